@@ -1,0 +1,22 @@
+import server/db { Schema }
+import server/scenarios { anonymous }
+import server/test_db
+import ./scenes { add_account, admin, test_keys }
+
+with scenarios
+with Keys, KeyChecks = test_keys()
+
+fn with_server(scene: fn()) { test_db.run(main, database.Migrations.steps, scene) }
+
+// ## Accounts
+
+test "only admins hand out tokens, and a new token ends the last one" {
+  with_server(() => {
+    pat = add_account("pat", :planner)
+    expect anonymous().post("/accounts/2/token", "").status() == 401
+    expect pat.post("/accounts/2/token", "").status() == 403
+    expect pat.post("/accounts", `{"name":"eve","role":"admin"}`).status() == 403
+    expect admin().post("/accounts/2/token", "").status() == 201
+    expect pat.post("/accounts/2/token", "").status() == 401
+  })
+}
