@@ -1,0 +1,54 @@
+// A menu: its dinners, what each sets aside, and what each takes from the others. Dinners, portions
+// and draws refer to each other by their positions in the menu's lists.
+import json { Json }
+import sql { Row }
+
+pub type Night = monday | tuesday | wednesday | thursday | friday | saturday | sunday
+pub Night is Json
+pub Night is Row
+
+pub type Grams = Int where 1 <= it <= 1_000_000
+pub type Limit = Int where 0 <= it <= 1_000
+
+// What the company allows for a food. One that's cooked on Monday and keeps for 3 days may be eaten
+// on Thursday, but not on Friday.
+pub data Limits is Json, Row { keep_days: Limit, max_reheats: Limit }
+
+// `night` is the one that the planner chose.
+pub data Dinner is Row { name: Text, night: Night }
+
+// Food that a dinner sets aside. It has in it all that the dinner takes, unless it's cooked apart.
+pub data Portion is Row {
+  dinner: Size,
+  food: Text,
+  limits: Limits,
+  grams: Grams,
+  is_cooked_apart: Bool,
+}
+
+// Some of a portion, which `dinner` takes as an ingredient.
+pub data Draw is Row { dinner: Size, portion: Size, grams: Grams, is_reheated: Bool }
+
+pub data Menu { dinners: List<Dinner>, portions: List<Portion>, draws: List<Draw> }
+  where every portion in portions { portion.dinner < dinners.size },
+    every draw in draws { draw.dinner < dinners.size and draw.portion < portions.size }
+
+pub fn Menu.grams_taken(self, portion: Size) -> Int {
+  claim result == @draws.filter(draw => draw.portion == portion).sum(draw => draw.grams)
+
+  @draws.sum(draw => if draw.portion == portion { draw.grams } else { 0 })
+}
+
+// The portions that are too small for all of the dinners that take from them.
+pub fn Menu.overdrawn(self) -> List<Size> {
+  claim every portion in 0..@portions.size {
+    result.has(portion) == (@grams_taken(portion) > @portions[portion].grams)
+  }
+
+  var found = List<Size>()
+  for at, portion in @portions {
+    if @grams_taken(at) > portion.grams { found.push(at) }
+  }
+
+  found
+}
