@@ -1,0 +1,187 @@
+// Follows each leftover from the dinner that first cooked it, through every dish that it goes into.
+import ./history { History, Lot }
+import ./menu { Menu, Night }
+
+// One way to cook a menu. `nights` has each dinner's night, or none if it isn't cooked. `bought`
+// has the draws that are replaced by fresh food from a shop.
+pub data Plan { nights: List<Night?>, bought: Set<Size> = Set() }
+
+pub fn as_planned(menu: Menu) -> Plan {
+  Plan { nights: menu.dinners.map(dinner => some(dinner.night)) }
+}
+
+pub fn Plan.night_of(self, dinner: Size) -> Night? { try @nights.get(dinner) }
+
+// ## What a chain means
+// These look back from a draw, along every chain that leads to it.
+
+// Whether every dinner in those chains is cooked, and before the one that draws on it.
+pub spec fn arrives(menu: Menu, plan: Plan, at: Size) -> Bool {
+  decreases nights_before(menu, plan, at)
+
+  draw = menu.draws.get(at) else return false
+  night = plan.night_of(draw.dinner) else return false
+  if plan.bought.has(at) { return true }
+
+  portion = menu.portions[draw.portion]
+  cooked_on = plan.night_of(portion.dinner) else return false
+  if Int(cooked_on) >= Int(night) { return false }
+  portion.is_cooked_apart or every earlier in 0..menu.draws.size {
+    if menu.draws[earlier].dinner == portion.dinner { arrives(menu, plan, earlier) }
+  }
+}
+
+// Whether `lot` is in the draw as it's served. A lot keeps the night on which it was first cooked
+// through every dish, and each reheating along the way adds to its count.
+pub spec fn contains(menu: Menu, plan: Plan, at: Size, lot: Lot) -> Bool {
+  decreases nights_before(menu, plan, at)
+
+  draw = menu.draws.get(at) else return false
+  night = plan.night_of(draw.dinner) else return false
+  portion = menu.portions[draw.portion]
+  is_own = lot.portion == draw.portion and lot.limits == portion.limits
+  if plan.bought.has(at) {
+    return is_own and lot.cooked_on == night and lot.reheats == 0
+  }
+
+  cooked_on = plan.night_of(portion.dinner) else return false
+  reheats = lot.reheats - if draw.is_reheated { 1 } else { 0 }
+  if Int(cooked_on) >= Int(night) or reheats < 0 { return false }
+  if is_own and lot.cooked_on == cooked_on and reheats == 0 { return true }
+  not portion.is_cooked_apart and any earlier in 0..menu.draws.size {
+    menu.draws[earlier].dinner == portion.dinner
+      and contains(menu, plan, earlier, Lot { ..lot, reheats })
+  }
+}
+
+spec fn nights_before(menu: Menu, plan: Plan, at: Size) -> Int {
+  draw = menu.draws.get(at) else return 0
+  night = plan.night_of(draw.dinner) else return 0
+  Int(night)
+}
+
+// Whether `traced` has the worst of all that's in the draw, or is none if that doesn't arrive.
+pub spec fn is_history_of(menu: Menu, plan: Plan, at: Size, traced: History?) -> Bool {
+  history = traced else return not arrives(menu, plan, at)
+  arrives(menu, plan, at)
+    and (every lot: Lot {
+      if contains(menu, plan, at, lot) { history.covers(lot) }
+    })
+    and (every lot: Lot {
+      if history.names(lot) { contains(menu, plan, at, lot) }
+    })
+}
+
+// ## Following the chains
+
+// All that a dinner takes, mixed together.
+type Pot = lacks_something | no_leftovers | leftovers(History)
+
+spec fn is_pot_of(menu: Menu, plan: Plan, dinner: Size, draws_done: Size, pot: Pot) -> Bool {
+  done = min(draws_done, menu.draws.size)
+  match pot {
+    :lacks_something => any at in 0..done {
+      menu.draws[at].dinner == dinner and not arrives(menu, plan, at)
+    }
+    :no_leftovers => every at in 0..done { menu.draws[at].dinner != dinner }
+    :leftovers(history) => (every at in 0..done {
+      if menu.draws[at].dinner == dinner {
+        arrives(menu, plan, at) and every lot: Lot {
+          if contains(menu, plan, at, lot) { history.covers(lot) }
+        }
+      }
+    })
+      and every lot: Lot {
+        if history.names(lot) {
+          any at in 0..done {
+            menu.draws[at].dinner == dinner and contains(menu, plan, at, lot)
+          }
+        }
+      }
+  }
+}
+
+spec fn has_pots_before(menu: Menu, plan: Plan, pots: [Pot], night: Int) -> Bool {
+  pots.size == menu.dinners.size and every dinner in 0..pots.size {
+    if plan.night_of(dinner) is some(cooked_on) and Int(cooked_on) < night {
+      is_pot_of(menu, plan, dinner, menu.draws.size, pots[dinner])
+    }
+  }
+}
+
+// Returns each draw's history, or none for one that doesn't arrive.
+pub fn follow(menu: Menu, plan: Plan) -> List<History?> {
+  claim result.size == menu.draws.size
+  claim every at in 0..result.size { is_history_of(menu, plan, at, result[at]) }
+
+  var pots = List.filled(menu.dinners.size, Pot.lacks_something)
+  for night in 0..Night.all.size {
+    invariant has_pots_before(menu, plan, pots, night)
+
+    for dinner in 0..menu.dinners.size {
+      invariant has_pots_before(menu, plan, pots, night)
+      invariant every done in 0..dinner {
+        if plan.night_of(done) is some(cooked_on) and Int(cooked_on) == night {
+          is_pot_of(menu, plan, done, menu.draws.size, pots[done])
+        }
+      }
+
+      if plan.night_of(dinner) is some(cooked_on) and Int(cooked_on) == night {
+        pots[dinner] = fill_pot(menu, plan, pots, dinner)
+      }
+    }
+  }
+
+  var histories = List<History?>()
+  for at in 0..menu.draws.size {
+    invariant histories.size == at
+      and every done in 0..at { is_history_of(menu, plan, done, histories[done]) }
+
+    histories.push(history_of(menu, plan, pots, at))
+  }
+
+  histories
+}
+
+fn fill_pot(menu: Menu, plan: Plan, pots: [Pot], dinner: Size) -> Pot {
+  proved require plan.night_of(dinner) is some(night)
+    and has_pots_before(menu, plan, pots, Int(night))
+  claim is_pot_of(menu, plan, dinner, menu.draws.size, result)
+
+  var pot = Pot.no_leftovers
+  for at, draw in menu.draws {
+    invariant pot is not :lacks_something and is_pot_of(menu, plan, dinner, at, pot)
+
+    if draw.dinner != dinner { continue }
+    added = history_of(menu, plan, pots, at) else return :lacks_something
+    pot = :leftovers(if pot is :leftovers(others) { others.mixed_with(added) } else { added })
+  }
+
+  pot
+}
+
+fn history_of(menu: Menu, plan: Plan, pots: [Pot], at: Size) -> History? {
+  proved require has_pots_before(menu, plan, pots, nights_before(menu, plan, at))
+  claim is_history_of(menu, plan, at, result)
+
+  draw = menu.draws[at]
+  night = try plan.night_of(draw.dinner)
+  if plan.bought.has(at) { return freshly_cooked(menu, draw.portion, night) }
+
+  portion = menu.portions[draw.portion]
+  cooked_on = try plan.night_of(portion.dinner)
+  if Int(cooked_on) >= Int(night) { return none }
+
+  own = freshly_cooked(menu, draw.portion, cooked_on)
+  set_aside = match if portion.is_cooked_apart { Pot.no_leftovers } else { pots[portion.dinner] } {
+    :lacks_something => return none
+    :no_leftovers => own
+    :leftovers(earlier) => earlier.mixed_with(own)
+  }
+
+  if draw.is_reheated { set_aside.reheated() } else { set_aside }
+}
+
+fn freshly_cooked(menu: Menu, portion: Size, cooked_on: Night) -> History {
+  History.of_only(Lot { portion, limits: menu.portions[portion].limits, cooked_on, reheats: 0 })
+}
