@@ -35,6 +35,7 @@ pub spec fn arrives(menu: Menu, plan: Plan, at: Size) -> Bool {
 // through every dish, and each reheating along the way adds to its count.
 pub spec fn contains(menu: Menu, plan: Plan, at: Size, lot: Lot) -> Bool {
   decreases nights_before(menu, plan, at)
+  claim if result { lot.reheats <= nights_before(menu, plan, at) }
 
   draw = menu.draws.get(at) else return false
   night = plan.night_of(draw.dinner) else return false

@@ -33,6 +33,16 @@ pub data Menu { dinners: List<Dinner>, portions: List<Portion>, draws: List<Draw
   where every portion in portions { portion.dinner < dinners.size },
     every draw in draws { draw.dinner < dinners.size and draw.portion < portions.size }
 
+// The dinner that a draw takes from.
+pub fn Menu.source_of(self, draw: Draw) -> Size { @portions[draw.portion].dinner }
+
+// Whether each portion is enough for all of the dinners that take from it.
+pub spec fn Menu.has_enough(self) -> Bool {
+  every at in 0..@portions.size {
+    @draws.filter(draw => draw.portion == at).sum(draw => draw.grams) <= @portions[at].grams
+  }
+}
+
 pub fn Menu.grams_taken(self, portion: Size) -> Int {
   claim result == @draws.filter(draw => draw.portion == portion).sum(draw => draw.grams)
 
@@ -41,6 +51,7 @@ pub fn Menu.grams_taken(self, portion: Size) -> Int {
 
 // The portions that are too small for all of the dinners that take from them.
 pub fn Menu.overdrawn(self) -> List<Size> {
+  claim result.is_empty() == @has_enough()
   claim every portion in 0..@portions.size {
     result.has(portion) == (@grams_taken(portion) > @portions[portion].grams)
   }
@@ -51,4 +62,14 @@ pub fn Menu.overdrawn(self) -> List<Size> {
   }
 
   found
+}
+
+// Skipping, moving and shopping only change which draws are served. Whichever those are, no portion
+// runs out.
+pub proof fn no_portion_runs_out(menu: Menu, portion: Size, is_served: fn(Draw) -> Bool) {
+  require menu.has_enough(), portion < menu.portions.size
+  claim menu.draws
+      .filter(draw => draw.portion == portion and is_served(draw))
+      .sum(draw => draw.grams)
+    <= menu.portions[portion].grams
 }

@@ -1,0 +1,98 @@
+// Decides whether each dinner gets what it takes, and why not.
+import ./chains { Plan, arrives, as_planned, contains, follow, is_history_of }
+import ./history { History, Lot }
+import ./menu { Menu, Night }
+
+// A lot here is the food that's past its limit, which may be from far up the chain.
+pub type Loss =
+  | source_not_cooked
+  | source_not_earlier
+  | source_lacks_ingredient
+  | too_old(Lot)
+  | reheated_too_often(Lot)
+
+// A draw is `not_needed` if its own dinner isn't cooked.
+pub type Supply = not_needed | bought | leftover(History) | lost(Loss)
+
+// Whether the draw arrives, and every food in it is within its own limits on `night`.
+pub spec fn is_safe(menu: Menu, plan: Plan, at: Size, night: Night) -> Bool {
+  arrives(menu, plan, at) and every lot: Lot {
+    if contains(menu, plan, at, lot) {
+      Int(night) - Int(lot.cooked_on) <= lot.limits.keep_days
+        and lot.reheats <= lot.limits.max_reheats
+    }
+  }
+}
+
+pub spec fn is_lost(menu: Menu, plan: Plan, at: Size) -> Bool {
+  draw = menu.draws.get(at) else return false
+  plan.night_of(draw.dinner) is some(night) and not is_safe(menu, plan, at, night)
+}
+
+// Returns what becomes of each draw.
+pub fn supplies(menu: Menu, plan: Plan) -> List<Supply> {
+  claim result.size == menu.draws.size
+  claim every at in 0..result.size { (result[at] is :lost(_)) == is_lost(menu, plan, at) }
+
+  histories = follow(menu, plan)
+  var found = List<Supply>()
+  for at, traced in histories {
+    invariant found.size == at
+      and every done in 0..at { (found[done] is :lost(_)) == is_lost(menu, plan, done) }
+
+    found.push(judge(menu, plan, at, traced))
+  }
+
+  found
+}
+
+fn judge(menu: Menu, plan: Plan, at: Size, traced: History?) -> Supply {
+  proved require is_history_of(menu, plan, at, traced)
+  claim (result is :lost(_)) == is_lost(menu, plan, at)
+
+  draw = menu.draws[at]
+  night = plan.night_of(draw.dinner) else return :not_needed
+  if plan.bought.has(at) { return :bought }
+
+  cooked_on = plan.night_of(menu.source_of(draw)) else return :lost(:source_not_cooked)
+  if Int(cooked_on) >= Int(night) { return :lost(:source_not_earlier) }
+
+  history = traced else return :lost(:source_lacks_ingredient)
+  if history.days_left(night) < 0 { return :lost(:too_old(history.first_to_expire)) }
+  if history.reheats_left() < 0 { return :lost(:reheated_too_often(history.least_reheatable)) }
+  :leftover(history)
+}
+
+// Whether the menu works on the nights that its planner chose.
+pub fn is_valid(menu: Menu) -> Bool {
+  claim result
+    == (menu.has_enough()
+      and every at in 0..menu.draws.size { not is_lost(menu, as_planned(menu), at) })
+
+  menu.overdrawn().is_empty()
+    and not supplies(menu, as_planned(menu)).any(supply => supply is :lost(_))
+}
+
+// The harm that the rules are against: a food that's too old or too often reheated for one dinner
+// is hidden in a new dish, and served at a later one.
+pub proof fn a_new_dish_never_rescues_a_leftover(
+  menu: Menu,
+  plan: Plan,
+  leftover: Size,
+  dish: Size,
+) {
+  require leftover < menu.draws.size, dish < menu.draws.size
+  require menu.source_of(menu.draws[dish]) == menu.draws[leftover].dinner
+  require not menu.portions[menu.draws[dish].portion].is_cooked_apart, not plan.bought.has(dish)
+  require plan.night_of(menu.draws[dish].dinner) is not none
+  claim if is_lost(menu, plan, leftover) { is_lost(menu, plan, dish) }
+
+  prove every lot: Lot {
+    if arrives(menu, plan, dish) and contains(menu, plan, leftover, lot) {
+      contains(menu, plan, dish, Lot {
+        ..lot,
+        reheats: lot.reheats + if menu.draws[dish].is_reheated { 1 } else { 0 },
+      })
+    }
+  }
+}
