@@ -5,8 +5,9 @@ import json { Json }
 import keys
 import sql { Row }
 import server/auth
-import server/http { Staff }
+import server/http { SignedIn, Staff }
 import server/tables
+import server/verbs { HasRole }
 
 // ## Callers
 
@@ -15,7 +16,13 @@ pub type Role = subscriber | planner | admin
 pub Role is Json
 pub Role is Row
 
+// A handler's first parameter is one of these. Each also lets in the roles above it.
+pub type Subscriber = SignedIn<Text>
+pub type Planner = HasRole<Text, planner_rank>
 pub type Admin = Staff<Text>
+
+const planner_rank = 1
+expect planner_rank == Int(Role.planner)
 
 // The first migration adds this account.
 const admin_id: Str = "1"
@@ -50,3 +57,11 @@ Accounts is tables.OfMember {
 pub fn accounts(admin: Admin) -> sql.Writable<Accounts, sql.Everyone> {
   Accounts.whole().for_staff(admin)
 }
+
+// ## Foods
+
+pub type Foods {}
+Foods is tables.Shared { name = "food" }
+
+pub fn foods() -> sql.Rows<Foods> { Foods.rows().read_only() }
+pub fn editable_foods(_: Planner) -> sql.Writable<Foods, sql.Everyone> { Foods.rows() }

@@ -23,5 +23,14 @@ pub Migrations is db.Schema {
         insert into account (name, role) values ('admin', 'staff')
         """,
     ),
+    db.step(
+      "create_food",
+      """
+        create table food (
+          name text primary key,
+          keep_days integer not null check (keep_days between 0 and 1000),
+          max_reheats integer not null check (max_reheats between 0 and 1000))
+        """,
+    ),
   ]
 }

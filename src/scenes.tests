@@ -2,7 +2,7 @@
 // clock. The clock starts on Monday 2027-03-01, just after 09:00 UTC.
 import json
 import keys { FakeKeys }
-import server/scenarios { TestClient, as_user }
+import server/scenarios { Reply, TestClient, as_user }
 import ./access { Role }
 
 const admin_token: Str = "the admin's token for tests"
@@ -22,4 +22,15 @@ pub fn add_account(name: Str, role: Role) -> TestClient {
   body = json.object().text("name", name).text("role", role.name).finish()
   id = admin().post("/accounts", body).int_at("id")
   with_token(name, admin().post("/accounts/{id}/token", "").text_at("token"))
+}
+
+pub fn set_limits(planner: TestClient, food: Str, keep_days: Int, max_reheats: Int) -> Reply {
+  planner.put(
+    "/foods",
+    json.object()
+      .text("name", food)
+      .int("keep_days", keep_days)
+      .int("max_reheats", max_reheats)
+      .finish(),
+  )
 }

@@ -1,0 +1,31 @@
+// Planners record how long the company allows each food to be kept, and how often reheated.
+import json { Json }
+import sql { Row }
+import server/db { Page, Tx }
+import server/http
+import server/owned
+import server/verbs { Verbs }
+import ./access { Planner, Subscriber }
+import ./kitchen/menu { Limit }
+import ./names { Name }
+
+pub fn add_routes(edit router: http.Router<Text>) {
+  router.read("GET /foods", list_foods)
+  router.change("PUT /foods", set_limits)
+}
+
+data Food is Json, Row { name: Name, keep_days: Limit, max_reheats: Limit }
+
+fn list_foods(_: Subscriber, paging: owned.Wanted<100>) -> Page<Food> {
+  db.page<Food>(access.foods(), "name", paging.page())
+}
+
+// Menus and weeks keep no copy of the limits, so new ones apply to them all at once.
+fn set_limits(planner: Planner, edit tx: Tx, food: Food) {
+  tx.execute("""
+    insert into {access.editable_foods(planner)} (name, keep_days, max_reheats)
+    values ({food.name}, {food.keep_days}, {food.max_reheats})
+    on conflict (name) do update
+    set keep_days = excluded.keep_days, max_reheats = excluded.max_reheats
+    """)
+}
