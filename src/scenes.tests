@@ -34,3 +34,6 @@ pub fn set_limits(planner: TestClient, food: Str, keep_days: Int, max_reheats: I
       .finish(),
   )
 }
+
+// The same menu as `roast_week` in kitchen/samples.tests.
+pub const roast_week_json: Str = embed "../examples/roast-week.json"
