@@ -6,6 +6,7 @@ import keys
 import sql { Row }
 import server/auth
 import server/http { SignedIn, Staff }
+import server/row_ids
 import server/tables
 import server/verbs { HasRole }
 
@@ -65,3 +66,44 @@ Foods is tables.Shared { name = "food" }
 
 pub fn foods() -> sql.Rows<Foods> { Foods.rows().read_only() }
 pub fn editable_foods(_: Planner) -> sql.Writable<Foods, sql.Everyone> { Foods.rows() }
+
+// ## Menus
+// All planners share them.
+
+pub type Menus {}
+Menus is tables.Shared { name = "menu" }
+
+pub Menus is row_ids.Table {
+  Key = Int
+  fn column() -> row_ids.Column { Menus.whole().ids_in("id") }
+}
+
+pub fn visible_menus(caller: Subscriber) -> sql.Rows<Menus> {
+  if caller.role >= planner_rank { Menus.rows().read_only() } else { published_menus() }
+}
+
+pub fn published_menus() -> sql.Rows<Menus> {
+  Menus.rows().where("status = 'published'").read_only()
+}
+
+pub fn editable_menus(_: Planner) -> sql.Writable<Menus, sql.Everyone> { Menus.rows() }
+
+// A menu's parts. Only read those of a menu that was found above, or that one of the caller's weeks
+// follows.
+
+pub type Dinners {}
+Dinners is tables.Shared { name = "dinner" }
+
+pub type Portions {}
+Portions is tables.Shared { name = "portion" }
+
+pub type Draws {}
+Draws is tables.Shared { name = "draw" }
+
+pub fn dinners() -> sql.Rows<Dinners> { Dinners.rows().read_only() }
+pub fn portions() -> sql.Rows<Portions> { Portions.rows().read_only() }
+pub fn draws() -> sql.Rows<Draws> { Draws.rows().read_only() }
+
+pub fn editable_dinners(_: Planner) -> sql.Writable<Dinners, sql.Everyone> { Dinners.rows() }
+pub fn editable_portions(_: Planner) -> sql.Writable<Portions, sql.Everyone> { Portions.rows() }
+pub fn editable_draws(_: Planner) -> sql.Writable<Draws, sql.Everyone> { Draws.rows() }

@@ -32,5 +32,46 @@ pub Migrations is db.Schema {
           max_reheats integer not null check (max_reheats between 0 and 1000))
         """,
     ),
+    db.step(
+      "create_menu",
+      """
+        create domain night as text check (value in
+          ('monday', 'tuesday', 'wednesday', 'thursday', 'friday', 'saturday', 'sunday'));
+        create domain grams as integer check (value between 1 and 1000000);
+        create table menu (
+          id bigserial primary key,
+          name text not null,
+          status text not null default 'draft'
+            check (status in ('draft', 'published', 'withdrawn')));
+        create table dinner (
+          menu_id bigint not null references menu on delete cascade,
+          position integer not null,
+          name text not null,
+          night night not null,
+          primary key (menu_id, position),
+          unique (menu_id, name),
+          unique (menu_id, night));
+        create table portion (
+          menu_id bigint not null,
+          position integer not null,
+          dinner integer not null,
+          food text not null references food,
+          grams grams not null,
+          is_cooked_apart boolean not null,
+          primary key (menu_id, position),
+          unique (menu_id, dinner, food),
+          foreign key (menu_id, dinner) references dinner on delete cascade);
+        create table draw (
+          menu_id bigint not null,
+          position integer not null,
+          dinner integer not null,
+          portion integer not null,
+          grams grams not null,
+          is_reheated boolean not null,
+          primary key (menu_id, position),
+          foreign key (menu_id, dinner) references dinner on delete cascade,
+          foreign key (menu_id, portion) references portion on delete cascade)
+        """,
+    ),
   ]
 }

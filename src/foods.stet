@@ -6,7 +6,7 @@ import server/http
 import server/owned
 import server/verbs { Verbs }
 import ./access { Planner, Subscriber }
-import ./kitchen/menu { Limit }
+import ./kitchen/menu { Limit, Limits }
 import ./names { Name }
 
 pub fn add_routes(edit router: http.Router<Text>) {
@@ -28,4 +28,13 @@ fn set_limits(planner: Planner, edit tx: Tx, food: Food) {
     on conflict (name) do update
     set keep_days = excluded.keep_days, max_reheats = excluded.max_reheats
     """)
+}
+
+// The limits of those foods that have any.
+pub fn limits_of(edit tx: Tx, wanted: [Text]) -> Map<Text, Limits> {
+  found = tx.all<Food>("select * from {access.foods()} where name = any({wanted})")
+  Map.of(
+    found,
+    food => (Text(food.name), Limits { keep_days: food.keep_days, max_reheats: food.max_reheats }),
+  )
 }

@@ -12,10 +12,12 @@ import ./access { Role }
 import ./accounts
 import ./database
 import ./foods
+import ./menus
 
 fn add_routes(edit router: http.Router<Text>) {
   accounts.add_routes(edit router)
   foods.add_routes(edit router)
+  menus.add_routes(edit router)
   router.health("/healthz", () => true)
 }
 

@@ -37,3 +37,16 @@ pub fn set_limits(planner: TestClient, food: Str, keep_days: Int, max_reheats: I
 
 // The same menu as `roast_week` in kitchen/samples.tests.
 pub const roast_week_json: Str = embed "../examples/roast-week.json"
+
+// Adds a planner, who sets limits that are just enough for the roast week.
+pub fn add_planner() -> TestClient {
+  pat = add_account("pat", :planner)
+  expect set_limits(pat, "chicken", 3, 2).status() == 204
+  expect set_limits(pat, "broth", 4, 2).status() == 204
+  pat
+}
+
+// Returns the new menu's path.
+pub fn add_draft(planner: TestClient, form: Str = roast_week_json) -> Text {
+  "/menus/{planner.post("/menus", form).int_at("id")}"
+}

@@ -1,0 +1,79 @@
+// The routes for menus.
+import error
+import json { Json }
+import sql { Row }
+import server/db { Page, Tx }
+import server/http { Created }
+import server/owned
+import server/row
+import server/row_ids { Id }
+import server/verbs { Verbs }
+import ./access { Menus, Planner, Subscriber }
+import ./foods
+import ./menu_form { DinnerForm, MenuForm, dinner_forms }
+import ./menu_rows
+
+// Enough for the largest menu, even if each character of each name is escaped.
+const max_menu_bytes = 1 << 20
+
+pub fn add_routes(edit router: http.Router<Text>) {
+  router.read("GET /menus", list_menus)
+  router.query("GET /menus/:id", show_menu)
+  router.change("DELETE /menus/:id", delete_draft)
+  router.with(http.Options { max_body: max_menu_bytes }, group => {
+    group.change("POST /menus", add_draft)
+    group.change("PUT /menus/:id", replace_draft)
+  })
+}
+
+type Status = draft | published | withdrawn
+Status is Row
+
+data Heading is Json, Row { id: Id<Menus>, name: Text, status: Status }
+
+data MenuView is Json { id: Id<Menus>, name: Text, status: Status, dinners: List<DinnerForm> }
+MenuView is row_ids.Searchable { skip dinners }
+
+fn list_menus(caller: Subscriber, paging: owned.Wanted<100>) -> Page<Heading> {
+  db.page<Heading>(access.visible_menus(caller), "id", paging.page())
+}
+
+fn show_menu(caller: Subscriber, edit tx: Tx, id: Id<Menus>) -> MenuView {
+  found = error.found(tx.find<Heading>(access.visible_menus(caller), id))
+  dinners = dinner_forms(menu_rows.load(edit tx, id.value))
+  MenuView { id, name: found.name, status: found.status, dinners }
+}
+
+fn add_draft(planner: Planner, edit tx: Tx, form: MenuForm) -> Created<MenuView> {
+  added = row.required(
+    tx.execute_one<Heading>(
+      "insert into {access.editable_menus(planner)} (name) values ({form.name}) returning *"
+    )
+  )
+  Created(save_dinners(edit tx, planner, added.id, form))
+}
+
+fn replace_draft(planner: Planner, edit tx: Tx, id: Id<Menus>, form: MenuForm) -> MenuView {
+  require_draft(edit tx, planner, id)
+  tx.must_change("update {access.editable_menus(planner)} set name = {form.name} where id = {id}")
+  save_dinners(edit tx, planner, id, form)
+}
+
+fn delete_draft(planner: Planner, edit tx: Tx, id: Id<Menus>) {
+  require_draft(edit tx, planner, id)
+  tx.must_change("delete from {access.editable_menus(planner)} where id = {id}")
+}
+
+// Weeks refer to a menu's parts, so those never change once it has been published.
+fn require_draft(edit tx: Tx, planner: Planner, id: Id<Menus>) {
+  found = error.found(tx.find_for_update<Heading>(access.editable_menus(planner), id))
+  if found.status is not :draft {
+    fail error.conflict("A menu can't change once it has been published.", code: "not_a_draft")
+  }
+}
+
+fn save_dinners(edit tx: Tx, planner: Planner, id: Id<Menus>, form: MenuForm) -> MenuView {
+  menu = form.resolve(foods.limits_of(edit tx, form.foods()))
+  menu_rows.save(edit tx, planner, id.value, menu)
+  MenuView { id, name: form.name, status: :draft, dinners: form.dinners }
+}
