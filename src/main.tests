@@ -1,3 +1,4 @@
+import tasks
 import server/db { Schema }
 import server/scenarios { anonymous, kill, start }
 import server/test_db
@@ -73,5 +74,73 @@ test "subscribers neither see nor change a draft" {
     expect ann.get(menu).status() == 404 and ann.get("/menus").int_at("items.size") == 0
     expect ann.post("/menus", roast_week_json).status() == 403
     expect ann.put(menu, roast_week_json).status() == 403 and ann.delete(menu).status() == 403
+  })
+}
+
+test "a check follows the roast through the broth and into the risotto" {
+  with_server(() => {
+    pat = add_planner()
+    menu = add_draft(pat)
+    passed = pat.get("{menu}/check")
+    expect passed.json_at("valid") == "true" and passed.json_at("losses") == "[]"
+    expect passed.json_at("meals.2.takes.0.history")
+      == `{"age_days":3,"reheats":2,"days_left":0,"reheats_left":0}`
+
+    _ = set_limits(pat, "chicken", 2, 2)
+    stale = pat.get("{menu}/check")
+    expect stale.json_at("valid") == "false" and stale.int_at("losses.size") == 1
+    expect stale.text_at("losses.0.dinner") == "Risotto"
+      and stale.text_at("losses.0.reason") == "too_old"
+    expect stale.text_at("losses.0.detail")
+      == "The chicken would be 3 days old, and its limit is 2."
+
+    _ = set_limits(pat, "chicken", 3, 1)
+    expect pat.get("{menu}/check").text_at("losses.0.detail")
+      == "The chicken would be reheated 2 times, and its limit is 1."
+    expect pat.post("{menu}/publish", "").text_at("code") == "invalid_menu"
+  })
+}
+
+test "a menu that takes more than it sets aside can't be published" {
+  with_server(() => {
+    pat = add_planner()
+    menu = add_draft(pat, roast_week_json.replace("400", "501"))
+    expect pat.get("{menu}/check").json_at("shortages")
+      == `[{"dinner":"Roast","food":"chicken","grams_set_aside":500,"grams_taken":501}]`
+    expect pat.post("{menu}/publish", "").text_at("code") == "invalid_menu"
+  })
+}
+
+test "a published menu never changes, and is seen until it's withdrawn" {
+  with_server(() => {
+    (pat, ann) = (add_planner(), add_account("ann", :subscriber))
+    menu = add_draft(pat)
+    expect pat.post("{menu}/withdraw", "").text_at("code") == "not_published"
+    expect ann.post("{menu}/publish", "").status() == 403
+    expect pat.post("{menu}/publish", "").text_at("status") == "published"
+    expect pat.put(menu, roast_week_json).text_at("code") == "not_a_draft"
+    expect ann.get(menu).status() == 200 and ann.post("{menu}/withdraw", "").status() == 403
+
+    expect pat.post("{menu}/withdraw", "").text_at("status") == "withdrawn"
+    expect pat.delete(menu).text_at("code") == "not_a_draft"
+    expect ann.get(menu).status() == 404 and ann.get("{menu}/check").status() == 404
+  })
+}
+
+test "an edit that races with publishing can't slip past the check" {
+  with_server(() => {
+    pat = add_planner()
+    menu = add_draft(pat)
+    statuses = tasks.map_index(2, i => {
+      if i == 0 {
+        return pat.put(menu, roast_week_json.replace("400", "501")).status()
+      }
+
+      pat.post("{menu}/publish", "").status()
+    })
+
+    expect statuses.sorted() == [200, 409]
+    is_published = pat.get(menu).text_at("status") == "published"
+    expect pat.get("{menu}/check").json_at("valid") == "{is_published}"
   })
 }

@@ -1,4 +1,4 @@
-// The routes for menus.
+// The routes for menus. A planner works on a draft until its check passes, and then publishes it.
 import error
 import json { Json }
 import sql { Row }
@@ -10,8 +10,11 @@ import server/row_ids { Id }
 import server/verbs { Verbs }
 import ./access { Menus, Planner, Subscriber }
 import ./foods
+import ./kitchen/chains { as_planned }
+import ./kitchen/supplies { is_valid }
 import ./menu_form { DinnerForm, MenuForm, dinner_forms }
 import ./menu_rows
+import ./report { LostIngredient, Meal, Shortage }
 
 // Enough for the largest menu, even if each character of each name is escaped.
 const max_menu_bytes = 1 << 20
@@ -20,6 +23,9 @@ pub fn add_routes(edit router: http.Router<Text>) {
   router.read("GET /menus", list_menus)
   router.query("GET /menus/:id", show_menu)
   router.change("DELETE /menus/:id", delete_draft)
+  router.query("GET /menus/:id/check", check_menu)
+  router.change("POST /menus/:id/publish", publish)
+  router.change("POST /menus/:id/withdraw", withdraw)
   router.with(http.Options { max_body: max_menu_bytes }, group => {
     group.change("POST /menus", add_draft)
     group.change("PUT /menus/:id", replace_draft)
@@ -76,4 +82,48 @@ fn save_dinners(edit tx: Tx, planner: Planner, id: Id<Menus>, form: MenuForm) ->
   menu = form.resolve(foods.limits_of(edit tx, form.foods()))
   menu_rows.save(edit tx, planner, id.value, menu)
   MenuView { id, name: form.name, status: :draft, dinners: form.dinners }
+}
+
+data Check is Json {
+  valid: Bool,
+  shortages: List<Shortage>,
+  losses: List<LostIngredient>,
+  meals: List<Meal>,
+}
+
+fn check_menu(caller: Subscriber, edit tx: Tx, id: Id<Menus>) -> Check {
+  _ = error.found(tx.find<Heading>(access.visible_menus(caller), id))
+  menu = menu_rows.load(edit tx, id.value)
+  plan = as_planned(menu)
+  Check {
+    valid: is_valid(menu),
+    shortages: report.shortages(menu),
+    losses: report.losses(menu, plan),
+    meals: report.meals(menu, plan),
+  }
+}
+
+fn publish(planner: Planner, edit tx: Tx, id: Id<Menus>) -> Heading {
+  found = error.found(tx.find_for_update<Heading>(access.editable_menus(planner), id))
+  if not is_valid(menu_rows.load(edit tx, id.value)) {
+    fail error.conflict("The menu doesn't pass its check.", code: "invalid_menu")
+  }
+
+  set_status(edit tx, planner, found, :published)
+}
+
+// No new week can begin from a withdrawn menu, but those that have begun carry on.
+fn withdraw(planner: Planner, edit tx: Tx, id: Id<Menus>) -> Heading {
+  found = error.found(tx.find_for_update<Heading>(access.editable_menus(planner), id))
+  if found.status is :draft {
+    fail error.conflict("The menu is still a draft.", code: "not_published")
+  }
+
+  set_status(edit tx, planner, found, :withdrawn)
+}
+
+fn set_status(edit tx: Tx, planner: Planner, before: Heading, status: Status) -> Heading {
+  after = Heading { ..copy before, status }
+  tx.save(access.editable_menus(planner), before, after)
+  after
 }

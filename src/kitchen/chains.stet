@@ -12,6 +12,13 @@ pub fn as_planned(menu: Menu) -> Plan {
 
 pub fn Plan.night_of(self, dinner: Size) -> Night? { try @nights.get(dinner) }
 
+pub fn Plan.dinner_on(self, night: Night) -> Size? { @nights.find(some(night)) }
+
+// The nights that have a dinner, in order, each with its dinner.
+pub fn Plan.sittings(self) -> List<(Night, Size)> {
+  Night.all.filter_map(night => some((night, try @dinner_on(night))))
+}
+
 // ## What a chain means
 // These look back from a draw, along every chain that leads to it.
 

@@ -36,6 +36,17 @@ pub data Menu { dinners: List<Dinner>, portions: List<Portion>, draws: List<Draw
 // The dinner that a draw takes from.
 pub fn Menu.source_of(self, draw: Draw) -> Size { @portions[draw.portion].dinner }
 
+pub fn Menu.food_of(self, draw: Draw) -> Str { @portions[draw.portion].food }
+
+pub fn Menu.draws_of(self, dinner: Size) -> List<Size> {
+  var found = List<Size>()
+  for at, draw in @draws {
+    if draw.dinner == dinner { found.push(at) }
+  }
+
+  found
+}
+
 // Whether each portion is enough for all of the dinners that take from it.
 pub spec fn Menu.has_enough(self) -> Bool {
   every at in 0..@portions.size {

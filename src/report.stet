@@ -1,0 +1,115 @@
+// Tells planners and subscribers what each dinner gets and loses, by name and in order of night.
+import json { Json }
+import ./kitchen/chains { Plan }
+import ./kitchen/menu { Draw, Menu, Night }
+import ./kitchen/supplies { Loss, Supply, supplies }
+
+pub data Meal is Json { night: Night, dinner: Text, takes: List<Ingredient> }
+
+pub type Status = leftover | bought | lost
+pub data Ingredient { food: Text, from: Text, grams: Int, status: Status, history: Wear? = none }
+
+// Each number is that of the worst food in the leftover, as it's served.
+pub data Wear { age_days: Int, reheats: Int, days_left: Int, reheats_left: Int }
+
+pub fn meals(menu: Menu, plan: Plan) -> List<Meal> {
+  supplied = supplies(menu, plan)
+  plan.sittings().map(((night, dinner)) => Meal {
+    night,
+    dinner: menu.dinners[dinner].name,
+    takes: menu.draws_of(dinner).map(at => ingredient(menu, menu.draws[at], supplied[at], night)),
+  })
+}
+
+fn ingredient(menu: Menu, draw: Draw, supply: Supply, night: Night) -> Ingredient {
+  (food, from, grams) = (menu.food_of(draw), source_name(menu, draw), draw.grams)
+  match supply {
+    :not_needed => panic("a dinner that's cooked needs all of its ingredients")
+    :bought => Ingredient { food, from, grams, status: :bought }
+    :lost(_) => Ingredient { food, from, grams, status: :lost }
+    :leftover(history) => {
+      wear = Wear {
+        age_days: history.oldest.age_on(night),
+        reheats: history.most_reheated.reheats,
+        days_left: history.days_left(night),
+        reheats_left: history.reheats_left(),
+      }
+
+      Ingredient { food, from, grams, status: :leftover, history: wear }
+    }
+  }
+}
+
+pub type Reason =
+  | source_not_cooked
+  | source_not_earlier
+  | source_lacks_ingredient
+  | too_old
+  | reheated_too_often
+
+pub data LostIngredient is Json {
+  night: Night,
+  dinner: Text,
+  food: Text,
+  from: Text,
+  grams: Int,
+  reason: Reason,
+  detail: Text,
+}
+
+pub fn losses(menu: Menu, plan: Plan) -> List<LostIngredient> {
+  supplied = supplies(menu, plan)
+  var found = List<LostIngredient>()
+  for (night, dinner) in plan.sittings() {
+    for at in menu.draws_of(dinner) {
+      :lost(loss) = supplied[at] else continue
+      draw = menu.draws[at]
+      from = source_name(menu, draw)
+      (reason, detail) = explain(menu, loss, from, night)
+      found.push(LostIngredient {
+        night,
+        dinner: menu.dinners[dinner].name,
+        food: menu.food_of(draw),
+        from,
+        grams: draw.grams,
+        reason,
+        detail,
+      })
+    }
+  }
+
+  found
+}
+
+fn explain(menu: Menu, loss: Loss, source: Str, night: Night) -> (Reason, Text) {
+  match loss {
+    :source_not_cooked => (:source_not_cooked, "{source} isn't being cooked.")
+    :source_not_earlier => (:source_not_earlier, "{source} isn't cooked on an earlier night.")
+    :source_lacks_ingredient => (:source_lacks_ingredient, "{source} has lost an ingredient.")
+    :too_old(lot) => {
+      (food, age) = (menu.portions[lot.portion].food, lot.age_on(night).with_noun("day", "days"))
+      (:too_old, "The {food} would be {age} old, and its limit is {lot.limits.keep_days}.")
+    }
+    :reheated_too_often(lot) => {
+      (food, times) = (menu.portions[lot.portion].food, lot.reheats.with_noun("time", "times"))
+      limit = lot.limits.max_reheats
+      (:reheated_too_often, "The {food} would be reheated {times}, and its limit is {limit}.")
+    }
+  }
+}
+
+fn source_name(menu: Menu, draw: Draw) -> Str { menu.dinners[menu.source_of(draw)].name }
+
+pub data Shortage is Json { dinner: Text, food: Text, grams_set_aside: Int, grams_taken: Int }
+
+pub fn shortages(menu: Menu) -> List<Shortage> {
+  menu.overdrawn().map(at => {
+    portion = menu.portions[at]
+    Shortage {
+      dinner: menu.dinners[portion.dinner].name,
+      food: portion.food,
+      grams_set_aside: portion.grams,
+      grams_taken: menu.grams_taken(at),
+    }
+  })
+}
