@@ -1,0 +1,88 @@
+// One subscriber's week of a menu, as their skips and moves have left it.
+import ./chains { Plan, as_planned }
+import ./menu { Menu, Night }
+
+pub type Week {
+  pub readonly menu: Menu,
+  pub readonly plan: Plan,
+  pub readonly skipped: Set<Night>,
+  pub readonly pinned: Set<Size>,  // The dinners that the subscriber moved to where they are.
+  pub readonly today: Int,  // Days since the week's Monday, which is negative before it begins.
+}
+  claim fits(@menu, @skipped, @plan.nights)
+
+// Whether each dinner that's cooked has a night to itself, and that night isn't skipped.
+pub fn fits(menu: Menu, skipped: Set<Night>, nights: [Night?]) -> Bool {
+  nights.size == menu.dinners.size and every dinner in 0..nights.size {
+    if nights[dinner] is some(night) {
+      not skipped.has(night) and every other in 0..dinner { nights[other] != some(night) }
+    } else {
+      true
+    }
+  }
+}
+
+pub fn Week.begin(take menu: Menu, today: Int) -> Week {
+  plan = as_planned(menu)
+  Week.resume(menu, plan, Set(), Set(), today)
+}
+
+pub fn Week.resume(
+  take menu: Menu,
+  take plan: Plan,
+  take skipped: Set<Night>,
+  take pinned: Set<Size>,
+  today: Int,
+) -> Week {
+  require fits(menu, skipped, plan.nights)
+
+  Week { menu, plan, skipped, pinned, today }
+}
+
+pub fn Week.has_passed(self, night: Night) -> Bool { Int(night) < @today }
+
+// The night may have passed, since people often say that they didn't cook only the next morning.
+pub fn Week.skip(edit self, night: Night) {
+  claim @skipped.has(night)
+  claim every dinner, before in old @plan.nights {
+    @plan.nights[dinner] == if before == some(night) { none } else { before }
+  }
+
+  if @plan.dinner_on(night) is some(dinner) {
+    @plan.nights[dinner] = none
+    _ = @pinned.swap_remove(dinner)
+  }
+
+  @skipped.add(night)
+}
+
+pub type MoveRefusal = night_passed | already_cooked | night_taken
+
+// A dinner that's already on that night trades places with this one. Moving to a night that was
+// skipped opens it again.
+pub fn Week.move(edit self, dinner: Size, to: Night) {
+  require dinner < @menu.dinners.size
+  claim if succeeds { @plan.nights[dinner] == some(to) and @pinned.has(dinner) }
+  claim if fails { identical(self, old self) }
+
+  // No dinner is lost, and none that has been cooked is made younger by moving it.
+  claim every other, before in old @plan.nights {
+    if before is some(night) {
+      @plan.nights[other] is some(now) and if @has_passed(night) { now == night }
+    }
+  }
+
+  from = @plan.nights[dinner]
+  if @has_passed(to) { fail MoveRefusal.night_passed }
+  if from is some(night) and @has_passed(night) { fail MoveRefusal.already_cooked }
+
+  if @plan.dinner_on(to) is some(displaced) {
+    if from is none { fail MoveRefusal.night_taken }
+    @plan.nights[displaced] = from
+    _ = @pinned.swap_remove(displaced)
+  }
+
+  @plan.nights[dinner] = to
+  @pinned.add(dinner)
+  _ = @skipped.swap_remove(to)
+}
