@@ -107,3 +107,19 @@ pub fn draws() -> sql.Rows<Draws> { Draws.rows().read_only() }
 pub fn editable_dinners(_: Planner) -> sql.Writable<Dinners, sql.Everyone> { Dinners.rows() }
 pub fn editable_portions(_: Planner) -> sql.Writable<Portions, sql.Everyone> { Portions.rows() }
 pub fn editable_draws(_: Planner) -> sql.Writable<Draws, sql.Everyone> { Draws.rows() }
+
+// ## Weeks
+
+pub type Weeks {}
+
+Weeks is tables.OfMember {
+  name = "week"
+  member_column = "subscriber_id"
+}
+
+pub Weeks is row_ids.Table {
+  Key = Int
+  fn column() -> row_ids.Column { Weeks.whole().ids_in("id") }
+}
+
+pub fn own_weeks(caller: Subscriber) -> sql.Writable<Weeks> { Weeks.writable(caller.owner()) }

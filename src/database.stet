@@ -73,5 +73,24 @@ pub Migrations is db.Schema {
           foreign key (menu_id, portion) references portion on delete cascade)
         """,
     ),
+    // `nights` has a night or a null for each of the menu's dinners, in order of position. `bought`
+    // has positions of draws, and `pinned` of dinners.
+    db.step(
+      "create_week",
+      """
+        create table week (
+          id bigserial primary key,
+          subscriber_id bigint not null references account,
+          menu_id bigint not null references menu,
+          starts_on date not null check (extract(isodow from starts_on) = 1),
+          time_zone text not null,
+          nights text[] not null,
+          bought bigint[] not null default array[]::bigint[],
+          skipped text[] not null default array[]::text[],
+          pinned bigint[] not null default array[]::bigint[],
+          unique (subscriber_id, starts_on));
+        create index week_by_menu on week (menu_id)
+        """,
+    ),
   ]
 }

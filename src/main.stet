@@ -13,11 +13,13 @@ import ./accounts
 import ./database
 import ./foods
 import ./menus
+import ./weeks
 
 fn add_routes(edit router: http.Router<Text>) {
   accounts.add_routes(edit router)
   foods.add_routes(edit router)
   menus.add_routes(edit router)
+  weeks.add_routes(edit router)
   router.health("/healthz", () => true)
 }
 

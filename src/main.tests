@@ -1,9 +1,11 @@
 import tasks
+import server/access_test { Customer }
 import server/db { Schema }
-import server/scenarios { anonymous, kill, start }
+import server/scenarios { TestClient, anonymous, kill, start, wait }
 import server/test_db
 import ./scenes {
-  add_account, add_draft, add_planner, admin, roast_week_json, set_limits, test_keys,
+  add_account, add_draft, add_planner, add_week, admin, begin_week, listed, losses, meals, move,
+  publish, skip, roast_week_json, set_limits, test_keys,
 }
 
 with scenarios
@@ -143,4 +145,110 @@ test "an edit that races with publishing can't slip past the check" {
     is_published = pat.get(menu).text_at("status") == "published"
     expect pat.get("{menu}/check").json_at("valid") == "{is_published}"
   })
+}
+
+// ## Weeks
+
+// Returns a subscriber, and the path of their roast week, which begins today.
+fn subscribe() -> (TestClient, Text) {
+  ann = add_account("ann", :subscriber)
+  week = add_week(ann, publish(add_planner()))
+  (ann, week)
+}
+
+// Time passes quickest while the server is off.
+fn pass_time(time: Duration) {
+  kill()
+  wait(time)
+  start([])
+}
+
+test "a week begins once, on a Monday, from a published menu" {
+  with_server(() => {
+    (pat, ann) = (add_planner(), add_account("ann", :subscriber))
+    menu_id = publish(pat)
+    expect meals(begin_week(ann, menu_id)) == "monday Roast, tuesday Soup, thursday Risotto"
+    expect begin_week(ann, menu_id).text_at("code") == "week_taken"
+    expect begin_week(ann, menu_id, "2027-03-09").text_at("field") == "starts_on"
+    expect begin_week(ann, menu_id, "2027-02-22").text_at("code") == "week_over"
+    expect begin_week(ann, menu_id, "2027-03-08", "Atlantis").text_at("field") == "time_zone"
+    expect begin_week(ann, menu_id, "9999-12-27").status() == 201
+    expect listed(ann.get("/weeks"), "items", ["starts_on"]) == "9999-12-27, 2027-03-01"
+
+    expect begin_week(pat, pat.post("/menus", roast_week_json).int_at("id")).status() == 404
+    _ = pat.post("/menus/{menu_id}/withdraw", "")
+    expect begin_week(ann, menu_id, "2027-03-08").status() == 404
+    expect ann.get("/weeks/1").status() == 200
+    expect ann.delete("/weeks/1").status() == 204 and ann.get("/weeks/1").status() == 404
+  })
+}
+
+test "a skip shows every meal down the chain that loses an ingredient" {
+  with_server(() => {
+    (ann, week) = subscribe()
+    skipped = skip(ann, week, "monday")
+    expect losses(skipped)
+      == "Soup chicken source_not_cooked, Risotto broth source_lacks_ingredient"
+    expect skipped.json_at("skipped") == `["monday"]`
+      and skipped.json_at("not_cooked") == `["Roast"]`
+    expect ann.get(week).body == skipped.body
+    expect losses(move(ann, week, "Roast", "monday")) == ""
+  })
+}
+
+test "a move shows what has become too old, and can't change the past" {
+  with_server(() => {
+    (ann, week) = subscribe()
+    expect losses(move(ann, week, "Risotto", "friday")) == "Risotto broth too_old"
+    expect move(ann, week, "Stew", "friday").text_at("field") == "dinner"
+
+    pass_time(24h)
+    expect move(ann, week, "Roast", "wednesday").text_at("code") == "already_cooked"
+    expect move(ann, week, "Soup", "monday").text_at("code") == "night_passed"
+  })
+}
+
+test "a tighter limit reaches a week that has begun" {
+  with_server(() => {
+    (ann, week) = subscribe()
+    _ = set_limits(admin(), "chicken", 3, 1)
+    expect losses(ann.get(week)) == "Risotto broth reheated_too_often"
+  })
+}
+
+test "skips that are sent at once are all kept" {
+  with_server(() => {
+    (ann, week) = subscribe()
+    nights = ["monday", "thursday", "sunday"]
+    expect tasks.map_index(3, i => skip(ann, week, nights[i]).status()) == [200, 200, 200]
+    expect ann.get(week).json_at("skipped") == `["monday","thursday","sunday"]`
+    expect meals(ann.get(week)) == "tuesday Soup"
+  })
+}
+
+// ## Access
+
+fn set_up_subscriber(name: Str) -> Customer {
+  (pat, subscriber) = (add_planner(), add_account(name, :subscriber))
+  menu_id = publish(pat)
+  week = add_week(subscriber, menu_id)
+  _ = begin_week(subscriber, menu_id, "2027-03-08")
+  _ = subscriber.get("/weeks?after={subscriber.get("/weeks?limit=1").text_at("next")}")
+  _ = move(subscriber, week, "Risotto", "friday")
+  _ = skip(subscriber, week, "monday")
+  Customer {
+    people: [subscriber],
+    staff: [admin(), pat],
+    staff_only: ["/accounts/*", "PUT /foods", "POST PUT DELETE /menus/*"],
+  }
+}
+
+// This finds each route by itself, and fails if one subscriber can see or change another's data.
+test "each route keeps subscribers apart" {
+  set_time_limit(5m)
+  access_test.run(with_server, set_up_subscriber, [
+    :shared("/foods"),
+    :shared("/menus/*"),
+    :shared_input("POST /weeks", "menu_id"),
+  ])
 }

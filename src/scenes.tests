@@ -50,3 +50,43 @@ pub fn add_planner() -> TestClient {
 pub fn add_draft(planner: TestClient, form: Str = roast_week_json) -> Text {
   "/menus/{planner.post("/menus", form).int_at("id")}"
 }
+
+// Publishes the roast week, and returns its id.
+pub fn publish(planner: TestClient) -> Int {
+  planner.post("{add_draft(planner)}/publish", "").int_at("id")
+}
+
+pub fn begin_week(
+  client: TestClient,
+  menu_id: Int,
+  starts_on: Str = "2027-03-01",
+  time_zone: Str = "UTC",
+) -> Reply {
+  body = json.object().int("menu_id", menu_id).text("starts_on", starts_on)
+  client.post("/weeks", body.text("time_zone", time_zone).finish())
+}
+
+// Returns the new week's path.
+pub fn add_week(client: TestClient, menu_id: Int) -> Text {
+  "/weeks/{begin_week(client, menu_id).int_at("id")}"
+}
+
+pub fn skip(client: TestClient, week: Str, night: Str) -> Reply {
+  client.post("{week}/skip", json.object().text("night", night).finish())
+}
+
+pub fn move(client: TestClient, week: Str, dinner: Str, to: Str) -> Reply {
+  client.post("{week}/move", json.object().text("dinner", dinner).text("to", to).finish())
+}
+
+// Some fields of each item in one of a reply's lists, as in "monday Roast, tuesday Soup".
+pub fn listed(reply: Reply, list: Str, fields: [Str]) -> Text {
+  List
+    .filled_by(reply.int_at("{list}.size"), at => {
+      fields.map(field => reply.text_at("{list}.{at}.{field}")).join(" ")
+    })
+    .join(", ")
+}
+
+pub fn meals(reply: Reply) -> Text { listed(reply, "meals", ["night", "dinner"]) }
+pub fn losses(reply: Reply) -> Text { listed(reply, "losses", ["dinner", "food", "reason"]) }

@@ -1,0 +1,173 @@
+// The routes for a subscriber's weeks.
+import error
+import json { Json }
+import sql { Row }
+import time { Date }
+import server/db { Page, Tx }
+import server/http { Created }
+import server/owned
+import server/row
+import server/row_ids { Id }
+import server/verbs { Verbs }
+import ./access { Subscriber, Weeks }
+import ./calendar { Monday }
+import ./kitchen/chains { Plan }
+import ./kitchen/menu { Night }
+import ./kitchen/week { MoveRefusal, Week }
+import ./menu_rows
+import ./report { LostIngredient, Meal }
+
+// About twenty years of them.
+const max_weeks_per_subscriber = 1_000
+
+pub fn add_routes(edit router: http.Router<Text>) {
+  router.read("GET /weeks", list_weeks)
+  router.change("POST /weeks", begin_week)
+  router.query("GET /weeks/:id", show_week)
+  router.change("DELETE /weeks/:id", delete_week)
+  router.change("POST /weeks/:id/skip", skip_night)
+  router.change("POST /weeks/:id/move", move_dinner)
+}
+
+// ## Rows
+
+data WeekRow is Row {
+  id: Id<Weeks>,
+  menu_id: Int,
+  starts_on: Date,
+  time_zone: Text,
+  nights: List<Night?>,
+  bought: Set<Size>,
+  skipped: Set<Night>,
+  pinned: Set<Size>,
+}
+
+fn WeekRow.load(self, edit tx: Tx) -> Week {
+  today = calendar.days_since(@starts_on, @time_zone, Clock.now())
+    else panic("the time zone was known when the week began")
+  plan = Plan { nights: @nights, bought: @bought }
+  Week.resume(menu_rows.load(edit tx, @menu_id), plan, @skipped, @pinned, today)
+}
+
+// Someone else's week gets 404, as if it didn't exist.
+fn update(
+  caller: Subscriber,
+  edit tx: Tx,
+  id: Id<Weeks>,
+  change: pure fn(edit Week) fails error.Error,
+) -> WeekView {
+  before = error.found(tx.find_for_update<WeekRow>(access.own_weeks(caller), id))
+  var week = before.load(edit tx)
+  change(edit week)
+  after = WeekRow {
+    ..copy before,
+    nights: week.plan.nights,
+    bought: week.plan.bought,
+    skipped: week.skipped,
+    pinned: week.pinned,
+  }
+
+  tx.save(access.own_weeks(caller), before, after)
+  view(after, week)
+}
+
+// ## Replies
+
+data WeekView is Json {
+  id: Id<Weeks>,
+  menu_id: Int,
+  starts_on: Date,
+  time_zone: Text,
+  skipped: List<Night>,
+  not_cooked: List<Text>,
+  meals: List<Meal>,
+  losses: List<LostIngredient>,
+}
+
+WeekView is row_ids.Searchable { skip not_cooked, meals, losses }
+
+fn view(stored: WeekRow, week: Week) -> WeekView {
+  var not_cooked = List<Text>()
+  for at, dinner in week.menu.dinners {
+    if week.plan.night_of(at) is none { not_cooked.push(dinner.name) }
+  }
+
+  WeekView {
+    id: stored.id,
+    menu_id: stored.menu_id,
+    starts_on: stored.starts_on,
+    time_zone: stored.time_zone,
+    skipped: Night.all.filter(night => week.skipped.has(night)),
+    not_cooked,
+    meals: report.meals(week.menu, week.plan),
+    losses: report.losses(week.menu, week.plan),
+  }
+}
+
+// ## Handlers
+
+data Heading is Json, Row { id: Int, menu_id: Int, starts_on: Date, time_zone: Text }
+
+fn list_weeks(caller: Subscriber, paging: owned.Wanted<100>) -> Page<Heading> {
+  db.page<Heading>(access.own_weeks(caller), "starts_on desc", paging.page())
+}
+
+data NewWeek is Json { menu_id: Int, starts_on: Monday, time_zone: Text = "UTC" }
+
+fn begin_week(caller: Subscriber, edit tx: Tx, new: NewWeek) -> Created<WeekView> {
+  days = calendar.days_since(new.starts_on, new.time_zone, Clock.now())
+  today = error.check_field("time_zone", days, "must be a zone such as Europe/Paris")
+  if today >= Night.all.size { fail error.conflict("That week is over.", code: "week_over") }
+
+  weeks = access.own_weeks(caller)
+  if row.required(tx.one<Int>("select count(*) from {weeks}")) >= max_weeks_per_subscriber {
+    fail error.conflict("Delete an old week first.", code: "too_many_weeks")
+  }
+
+  menu_id =
+    error.found(tx.one<Int>("select id from {access.published_menus()} where id = {new.menu_id}"))
+  week = Week.begin(menu_rows.load(edit tx, menu_id), today)
+  stored = tx.execute_one<WeekRow>("""
+    insert into {weeks} (menu_id, starts_on, time_zone, nights)
+    values ({menu_id}, {new.starts_on}, {new.time_zone}, {week.plan.nights}::text[])
+    on conflict (subscriber_id, starts_on) do nothing returning *
+    """)
+    else fail error.conflict("You already have a menu for that week.", code: "week_taken")
+  Created(view(stored, week))
+}
+
+fn show_week(caller: Subscriber, edit tx: Tx, id: Id<Weeks>) -> WeekView {
+  stored = error.found(tx.find<WeekRow>(access.own_weeks(caller), id))
+  view(stored, stored.load(edit tx))
+}
+
+fn delete_week(caller: Subscriber, edit tx: Tx, id: Id<Weeks>) {
+  tx.must_change("delete from {access.own_weeks(caller)} where id = {id}")
+}
+
+data Skip is Json { night: Night }
+
+fn skip_night(caller: Subscriber, edit tx: Tx, id: Id<Weeks>, skip: Skip) -> WeekView {
+  update(caller, edit tx, id, week => week.skip(skip.night))
+}
+
+data Move is Json { dinner: Text, to: Night }
+
+fn move_dinner(caller: Subscriber, edit tx: Tx, id: Id<Weeks>, move: Move) -> WeekView {
+  update(caller, edit tx, id, week => {
+    found = week.menu.dinners.find_where(dinner => dinner.name == move.dinner)
+    dinner = error.check_field("dinner", found, "the menu has no dinner of that name")
+    week.move(dinner, move.to) catch refusal {
+      fail error.conflict(explain(refusal), code: "{refusal}")
+    }
+  })
+}
+
+fn explain(refusal: MoveRefusal) -> error.Sentence {
+  match refusal {
+    :night_passed => "That night has passed."
+    :already_cooked =>
+      "That dinner's night has passed. If you didn't cook it, skip that night first."
+    :night_taken => "That night has a dinner, and this one has no night to give it."
+  }
+}
