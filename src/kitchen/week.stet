@@ -1,6 +1,7 @@
 // One subscriber's week of a menu, as their skips and moves have left it.
 import ./chains { Plan, as_planned }
 import ./menu { Menu, Night }
+import ./supplies { is_lost, supplies }
 
 pub type Week {
   pub readonly menu: Menu,
@@ -40,6 +41,31 @@ pub fn Week.resume(
 }
 
 pub fn Week.has_passed(self, night: Night) -> Bool { Int(night) < @today }
+
+// Whether under `plan`, every dinner that's still to come has all that it takes.
+pub spec fn Week.is_mended_by(self, plan: Plan) -> Bool {
+  every at, draw in @menu.draws {
+    if plan.night_of(draw.dinner) is some(night) and Int(night) >= @today {
+      not is_lost(@menu, plan, at)
+    }
+  }
+}
+
+// Returns the draw that would be lost soonest under `plan`, from tonight on.
+pub fn Week.next_loss(self, plan: Plan) -> Size? {
+  claim (result is none) == @is_mended_by(plan)
+  claim if result is some(at) { is_lost(@menu, plan, at) and not plan.bought.has(at) }
+
+  var soonest: (Night, Size)? = none
+  for at, supply in supplies(@menu, plan) {
+    night = plan.night_of(@menu.draws[at].dinner) else continue
+    if supply is not :lost(_) or @has_passed(night) { continue }
+    if soonest is some((earlier, _)) and Int(earlier) <= Int(night) { continue }
+    soonest = (night, at)
+  }
+
+  soonest.map(((_, at)) => at)
+}
 
 // The night may have passed, since people often say that they didn't cook only the next morning.
 pub fn Week.skip(edit self, night: Night) {

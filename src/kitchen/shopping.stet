@@ -1,0 +1,15 @@
+// Mends a week by buying fresh food in place of the leftovers that are lost.
+import ./chains { Plan }
+import ./week { Week }
+
+// Returns the week's plan with some more draws bought. It buys for the soonest loss and then looks
+// again, since that often mends the rest of the chain.
+pub fn with_shopping(week: Week) -> Plan {
+  claim week.is_mended_by(result)
+  claim result.nights == week.plan.nights and result.bought.has_all(week.plan.bought)
+  claim if week.is_mended_by(week.plan) { result == week.plan }
+
+  var plan = week.plan
+  while week.next_loss(plan) is some(at) { plan.bought.add(at) }
+  plan
+}
