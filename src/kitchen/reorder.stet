@@ -1,0 +1,119 @@
+// Mends a week by cooking its dinners on other nights.
+import ./chains { Plan }
+import ./menu { Menu, Night }
+import ./week { Week, fits }
+
+// Whether each dinner comes after every dinner that it draws on. It no longer draws on one for an
+// ingredient that was bought.
+pub spec fn is_in_order(menu: Menu, plan: Plan) -> Bool {
+  every at, draw in menu.draws {
+    if plan.night_of(draw.dinner) is some(night) and not plan.bought.has(at) {
+      plan.night_of(menu.portions[draw.portion].dinner) is some(source) and Int(source) < Int(night)
+    }
+  }
+}
+
+// Whether `plan` leaves alone the nights that have passed, and all that the subscriber has chosen,
+// including how many dinners they cook.
+pub spec fn respects(week: Week, plan: Plan) -> Bool {
+  fits(week.menu, week.skipped, plan.nights)
+    and plan.bought == week.plan.bought
+    and plan.nights.count(night => night is not none)
+      >= week.plan.nights.count(night => night is not none)
+    and every dinner, before in week.plan.nights {
+      if plan.nights[dinner] != before {
+        not week.pinned.has(dinner)
+          and (if before is some(night) { Int(night) >= week.today })
+          and (if plan.nights[dinner] is some(night) { Int(night) >= week.today })
+      }
+    }
+}
+
+pub spec fn may_offer(week: Week, plan: Plan) -> Bool {
+  is_in_order(week.menu, plan) and respects(week, plan) and week.is_mended_by(plan)
+}
+
+// Returns the order that mends the week with the least upset, or none if no order mends it.
+pub fn reordered(week: Week) -> Plan? {
+  claim if result is some(plan) { may_offer(week, plan) }
+
+  var best: Best? = none, placed = List<Night?>()
+  search(week, edit placed, Upset {}, edit best)
+  best?.plan
+}
+
+// How far an order is from the week as it stands. An earlier field outweighs all later ones.
+data Upset { dinners_dropped: Int = 0, dinners_changed: Int = 0, days_moved: Int = 0 }
+Upset is Ordered
+
+// A dinner that comes back is measured from the night that its planner chose.
+fn Upset.after_placing(self, week: Week, dinner: Size, to: Night?) -> Upset {
+  from = week.plan.nights[dinner]
+  if to == from { return self }
+
+  night = to else return Upset { ..self, dinners_dropped: @dinners_dropped + 1 }
+  days = (Int(night) - Int(from else week.menu.dinners[dinner].night)).abs()
+  Upset { ..self, dinners_changed: @dinners_changed + 1, days_moved: @days_moved + days }
+}
+
+data Best { plan: Plan, upset: Upset }
+
+// Tries each way to give nights to the dinners that come after those in `placed`. This only
+// proposes orders, and `is_acceptable` decides.
+fn search(week: Week, edit placed: List<Night?>, upset: Upset, edit best: Best?) {
+  proved require if best is some(found) { may_offer(week, found.plan) }
+  claim if best is some(found) { may_offer(week, found.plan) }
+
+  // Placing more dinners never lessens the upset, or brings back one that was left out.
+  if best is some(found) and found.upset <= upset { return }
+  if count_left_out(placed) > count_left_out(week.plan.nights) { return }
+
+  dinner = placed.size
+  if dinner == week.menu.dinners.size {
+    plan = Plan { nights: placed, bought: copy week.plan.bought }
+    if is_acceptable(week, plan) { best = Best { plan, upset } }
+    return
+  }
+
+  for night in choices {
+    if not may_place(week, dinner, night) or (night is not none and placed.has(night)) { continue }
+    placed.push(night)
+    search(week, edit placed, upset.after_placing(week, dinner, night), edit best)
+    _ = placed.pop()
+  }
+}
+
+const choices: List<Night?> = Night.all.map(night => some(night)) + [none]
+
+fn count_left_out(nights: [Night?]) -> Int { nights.count(night => night is none) }
+
+fn may_place(week: Week, dinner: Size, to: Night?) -> Bool {
+  from = week.plan.nights[dinner]
+  if to == from { return true }
+  if week.pinned.has(dinner) or (from is some(night) and week.has_passed(night)) { return false }
+  not (to is some(night) and (week.has_passed(night) or week.skipped.has(night)))
+}
+
+fn is_acceptable(week: Week, plan: Plan) -> Bool {
+  proved require plan.bought == week.plan.bought
+  claim result == may_offer(week, plan)
+
+  has_sources_first(week.menu, plan)
+    and fits(week.menu, week.skipped, plan.nights)
+    and count_left_out(plan.nights) <= count_left_out(week.plan.nights)
+    and (every dinner, night in plan.nights { may_place(week, dinner, night) })
+    and week.next_loss(plan) is none
+}
+
+fn has_sources_first(menu: Menu, plan: Plan) -> Bool {
+  claim result == is_in_order(menu, plan)
+
+  for at, draw in menu.draws {
+    night = plan.night_of(draw.dinner) else continue
+    if plan.bought.has(at) { continue }
+    source = plan.night_of(menu.source_of(draw)) else return false
+    if Int(source) >= Int(night) { return false }
+  }
+
+  true
+}
