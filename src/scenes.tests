@@ -90,3 +90,9 @@ pub fn listed(reply: Reply, list: Str, fields: [Str]) -> Text {
 
 pub fn meals(reply: Reply) -> Text { listed(reply, "meals", ["night", "dinner"]) }
 pub fn losses(reply: Reply) -> Text { listed(reply, "losses", ["dinner", "food", "reason"]) }
+
+// Accepts the "order" or the "shopping" that a reply offered.
+pub fn accept(client: TestClient, week: Str, shown: Reply, kind: Str) -> Reply {
+  offer = shown.text_at("offers.{kind}.id")
+  client.post("{week}/accept", json.object().text("offer", offer).finish())
+}

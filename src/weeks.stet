@@ -15,6 +15,7 @@ import ./kitchen/chains { Plan }
 import ./kitchen/menu { Night }
 import ./kitchen/week { MoveRefusal, Week }
 import ./menu_rows
+import ./offers { Offers }
 import ./report { LostIngredient, Meal }
 
 // About twenty years of them.
@@ -27,6 +28,7 @@ pub fn add_routes(edit router: http.Router<Text>) {
   router.change("DELETE /weeks/:id", delete_week)
   router.change("POST /weeks/:id/skip", skip_night)
   router.change("POST /weeks/:id/move", move_dinner)
+  router.change("POST /weeks/:id/accept", accept_offer)
 }
 
 // ## Rows
@@ -82,9 +84,10 @@ data WeekView is Json {
   not_cooked: List<Text>,
   meals: List<Meal>,
   losses: List<LostIngredient>,
+  offers: Offers,
 }
 
-WeekView is row_ids.Searchable { skip not_cooked, meals, losses }
+WeekView is row_ids.Searchable { skip not_cooked, meals, losses, offers }
 
 fn view(stored: WeekRow, week: Week) -> WeekView {
   var not_cooked = List<Text>()
@@ -101,6 +104,7 @@ fn view(stored: WeekRow, week: Week) -> WeekView {
     not_cooked,
     meals: report.meals(week.menu, week.plan),
     losses: report.losses(week.menu, week.plan),
+    offers: offers.for_week(week),
   }
 }
 
@@ -170,4 +174,14 @@ fn explain(refusal: MoveRefusal) -> error.Sentence {
       "That dinner's night has passed. If you didn't cook it, skip that night first."
     :night_taken => "That night has a dinner, and this one has no night to give it."
   }
+}
+
+data Acceptance is Json { offer: Text }
+
+fn accept_offer(caller: Subscriber, edit tx: Tx, id: Id<Weeks>, chosen: Acceptance) -> WeekView {
+  update(caller, edit tx, id, week => {
+    offers.accept(edit week, chosen.offer) catch _ {
+      fail error.conflict("That isn't on offer now. Look at the week again.", code: "stale_offer")
+    }
+  })
 }

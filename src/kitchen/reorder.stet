@@ -61,8 +61,11 @@ data Best { plan: Plan, upset: Upset }
 // Tries each way to give nights to the dinners that come after those in `placed`. This only
 // proposes orders, and `is_acceptable` decides.
 fn search(week: Week, edit placed: List<Night?>, upset: Upset, edit best: Best?) {
+  require placed.size <= week.menu.dinners.size
+  decreases week.menu.dinners.size - placed.size
   proved require if best is some(found) { may_offer(week, found.plan) }
   claim if best is some(found) { may_offer(week, found.plan) }
+  claim placed.size == (old placed).size
 
   // Placing more dinners never lessens the upset, or brings back one that was left out.
   if best is some(found) and found.upset <= upset { return }

@@ -67,6 +67,14 @@ pub fn Week.next_loss(self, plan: Plan) -> Size? {
   soonest.map(((_, at)) => at)
 }
 
+pub fn Week.needs_mending(self) -> Bool { @next_loss(@plan) is not none }
+
+pub fn Week.adopt(edit self, take plan: Plan) {
+  proved require fits(@menu, @skipped, plan.nights)
+
+  @plan = plan
+}
+
 // The night may have passed, since people often say that they didn't cook only the next morning.
 pub fn Week.skip(edit self, night: Night) {
   claim @skipped.has(night)
