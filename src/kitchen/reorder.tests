@@ -1,4 +1,6 @@
+import random
 import ./menu { Dinner, Limits }
+import ./model
 import ./samples { risotto, roast, roast_week }
 
 fn order_for(week: Week) -> List<Night?> { reordered(week)?.nights else [] }
@@ -42,4 +44,69 @@ test "no order is offered once a dinner's night has passed without its source" {
   var week = Week.begin(roast_week(), today: 2)
   week.skip(:monday)
   expect reordered(week) is none
+}
+
+// ## Against trying every order
+
+fn every_order(dinners: Size) -> List<List<Night?>> {
+  var orders: List<List<Night?>> = [[]]
+  for _ in 0..dinners {
+    orders = orders.flat_map(order => {
+      free = Night.all.filter(night => not order.has(night))
+      free.map(night => order + [some(night)]) + [order + [none]]
+    })
+  }
+
+  orders
+}
+
+// The dinners dropped, the dinners changed and the days moved, or none if the order won't do.
+fn plain_cost(week: Week, order: [Night?]) -> (Int, Int, Int)? {
+  var dropped = 0, restored = 0, changed = 0, days = 0
+  for dinner, to in order {
+    from = week.plan.nights[dinner]
+    if to == from { continue }
+    if week.pinned.has(dinner) or (from is some(was) and Int(was) < week.today) { return none }
+    night = to else {
+      dropped += 1
+      continue
+    }
+
+    if Int(night) < week.today or week.skipped.has(night) { return none }
+    if from is none { restored += 1 }
+    changed += 1
+    days += (Int(night) - Int(from else week.menu.dinners[dinner].night)).abs()
+  }
+
+  if dropped > restored { return none }
+  for at, draw in week.menu.draws {
+    night = order[draw.dinner] else continue
+    source = order[week.menu.portions[draw.portion].dinner]
+    if not week.plan.bought.has(at) and Int(try source) >= Int(night) { return none }
+  }
+
+  if not model.feeds_everyone(week, Plan { nights: order, bought: week.plan.bought }) {
+    return none
+  }
+
+  (dropped, changed, days)
+}
+
+test "an order is found whenever there is one, and none is less of an upset" {
+  set_time_limit(120s)
+  size = each(3, 4, 5)
+  orders = every_order(size)
+  var rng = random.new(3), mended = 0
+  for _ in 0..300 {
+    week = model.random_week(edit rng, size)
+    least = orders.filter_map(order => plain_cost(week, order)).min()
+    found = reordered(week)
+    expect (found is none) == (least is none)
+    if found is some(plan) {
+      expect plain_cost(week, plan.nights) == least
+      if plan != week.plan { mended += 1 }
+    }
+  }
+
+  expect mended >= 30  // The weeks are ones that put the search to work.
 }

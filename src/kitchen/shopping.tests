@@ -1,4 +1,6 @@
+import random
 import ./menu { Draw, Menu }
+import ./model
 import ./samples { risotto, roast_week }
 
 test "buying the soup's chicken also saves the risotto" {
@@ -24,4 +26,19 @@ test "nothing is bought for a night that has passed" {
   var week = Week.begin(roast_week(), today: 2)
   week.skip(:monday)
   expect with_shopping(week).bought.keys() == [1]
+}
+
+test "in a plain kitchen the list is enough, and no item can be left off it" {
+  var rng = random.new(2)
+  for _ in 0..2_000 {
+    week = model.random_week(edit rng, 2 + rng.below(6))
+    plan = with_shopping(week)
+    expect model.feeds_everyone(week, plan)
+    for item in plan.bought.difference(week.plan.bought) {
+      expect not model.feeds_everyone(week, Plan {
+        nights: copy plan.nights,
+        bought: plan.bought.difference(Set.of([item])),
+      })
+    }
+  }
 }

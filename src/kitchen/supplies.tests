@@ -1,4 +1,6 @@
+import random
 import ./menu { Draw, Limits }
+import ./model
 import ./samples { risotto, roast, roast_week }
 
 test "a week that meets its limits exactly is valid" {
@@ -49,4 +51,23 @@ test "an overdrawn portion makes a menu invalid" {
     grams: 101,
     is_reheated: false,
   }))
+}
+
+test "each ingredient is served just as in a plain kitchen" {
+  var rng = random.new(1)
+  for _ in 0..5_000 {
+    week = model.random_week(edit rng, 2 + rng.below(6))
+    expected = model.cook(week.menu, week.plan)
+    for at, supply in supplies(week.menu, week.plan) {
+      match (supply, week.plan.nights[week.menu.draws[at].dinner]) {
+        (_, none) => expect supply is :not_needed
+        (:bought, _) => expect week.plan.bought.has(at)
+        (:leftover(history), some(night)) => {
+          (age, reheats) = (history.oldest.age_on(night), history.most_reheated.reheats)
+          expect expected[at] == (age, reheats, history.days_left(night), history.reheats_left())
+        }
+        else => expect supply is :lost(_) and expected[at] is none
+      }
+    }
+  }
 }

@@ -1,0 +1,119 @@
+// A slow, plain kitchen, written from the spec's words, and small weeks to try it on. It cooks the
+// week a night at a time, and labels each tub in the fridge with every food that went into it.
+import random
+import ./chains { Plan }
+import ./menu { Dinner, Draw, Limits, Menu, Night, Portion }
+import ./week { Week }
+
+data Label { limits: Limits, age: Int, reheats: Int }
+
+// The worst of a serving's foods: age, reheatings, days left and reheatings left.
+pub type Worst = (Int, Int, Int, Int)
+
+fn worst(labels: [Label]) -> Worst? {
+  (
+    try labels.map(label => label.age).max(),
+    try labels.map(label => label.reheats).max(),
+    try labels.map(label => label.limits.keep_days - label.age).min(),
+    try labels.map(label => label.limits.max_reheats - label.reheats).min(),
+  )
+}
+
+// Returns how each draw is served, or none if it isn't.
+pub fn cook(menu: Menu, plan: Plan) -> List<Worst?> {
+  var fridge = Map<Int, List<Label>>(), served: List<Worst?> = menu.draws.map(_ => none)
+  for night in Night.all {
+    var pot = List<Label>(), has_everything = true
+    for at, draw in menu.draws {
+      if plan.nights[draw.dinner] != some(night) { continue }
+      var labels = List<Label>()
+      if plan.bought.has(at) {
+        labels.push(Label { limits: menu.portions[draw.portion].limits, age: 0, reheats: 0 })
+      } else if fridge.get(draw.portion) is some(tub) {
+        labels = tub.map(label => Label {
+          ..label,
+          reheats: label.reheats + if draw.is_reheated { 1 } else { 0 },
+        })
+      }
+
+      is_good = labels.all(
+        label => label.age <= label.limits.keep_days and label.reheats <= label.limits.max_reheats
+      )
+      if is_good { served[at] = worst(labels) }
+      if served[at] is none { has_everything = false }
+      pot.append(labels)
+    }
+
+    for at, portion in menu.portions {
+      if plan.nights[portion.dinner] != some(night) { continue }
+      own = Label { limits: portion.limits, age: 0, reheats: 0 }
+      if portion.is_cooked_apart {
+        fridge[at] = [own]
+      } else if has_everything {
+        fridge[at] = pot + [own]
+      }
+    }
+
+    for _, edit tub in fridge {
+      for edit label in tub { label.age += 1 }
+    }
+  }
+
+  served
+}
+
+pub fn feeds_everyone(week: Week, plan: Plan) -> Bool {
+  for at, serving in cook(week.menu, plan) {
+    night = plan.nights[week.menu.draws[at].dinner] else continue
+    if serving is none and Int(night) >= week.today { return false }
+  }
+
+  true
+}
+
+// ## Small weeks
+
+// Most draws are on an earlier dinner, so that chains form. The rest may run backward or in a ring.
+fn random_menu(edit rng: random.Rng, size: Size) -> Menu {
+  var nights = copy Night.all[..]
+  while nights.size > size { _ = nights.remove(rng.below(nights.size)) }
+
+  var portions = List<Portion>(), draws = List<Draw>()
+  for at in 0..size * 2 {
+    limits = Limits { keep_days: rng.below(7), max_reheats: rng.below(5) }
+    portions.push(Portion {
+      dinner: at / 2,
+      food: "food {at}",
+      limits,
+      grams: 100,
+      is_cooked_apart: rng.below(4) == 0,
+    })
+  }
+
+  for _ in 0..rng.below(size * 2) {
+    dinner = 1 + rng.below(size - 1)
+    portion = rng.below(if rng.below(12) == 0 { portions.size } else { dinner * 2 })
+    draws.push(Draw { dinner, portion, grams: 1, is_reheated: rng.below(3) > 0 })
+  }
+
+  Menu { dinners: nights.map(night => Dinner { name: night.name, night }), portions, draws }
+}
+
+// A week of `size` dinners, after a few skips and moves and perhaps a purchase.
+pub fn random_week(edit rng: random.Rng, size: Size) -> Week {
+  var week = Week.begin(random_menu(edit rng, size), today: rng.below(6) - 2)
+  for _ in 0..rng.below(4) {
+    night = Night.all[rng.below(7)]
+    if rng.below(2) == 0 {
+      week.skip(night)
+    } else {
+      week.move(rng.below(size), night) catch _ {}  // A refused move changes nothing.
+    }
+  }
+
+  if rng.below(3) == 0 and week.menu.draws.size > 0 {
+    week.adopt(Plan { nights: week.plan.nights, bought: Set.of([rng.below(week.menu.draws.size)]) })
+  }
+
+  week
+}
