@@ -13,6 +13,8 @@ pub fn load(edit tx: Tx, menu_id: Int) -> Menu {
     where menu_id = {menu_id} order by position
     """)
   draws = tx.all<Draw>("select * from {access.draws()} where menu_id = {menu_id} order by position")
+
+  // allow(slow-guard): the positions come from the database, and are checked once for each load.
   Menu { dinners, portions, draws }
 }
 

@@ -1,5 +1,6 @@
 // Mends a week by cooking its dinners on other nights.
 import ./chains { Plan }
+import ./dead_ends { DeadEnds }
 import ./menu { Menu, Night }
 import ./week { Week, fits }
 
@@ -38,7 +39,8 @@ pub fn reordered(week: Week) -> Plan? {
   claim if result is some(plan) { may_offer(week, plan) }
 
   var best: Best? = none, placed = List<Night?>()
-  search(week, edit placed, Upset {}, edit best)
+  var dead_ends = DeadEnds(week.menu, week.plan.bought)
+  search(week, edit placed, Upset {}, edit best, edit dead_ends)
   best?.plan
 }
 
@@ -59,8 +61,14 @@ fn Upset.after_placing(self, week: Week, dinner: Size, to: Night?) -> Upset {
 data Best { plan: Plan, upset: Upset }
 
 // Tries each way to give nights to the dinners that come after those in `placed`. This only
-// proposes orders, and `is_acceptable` decides.
-fn search(week: Week, edit placed: List<Night?>, upset: Upset, edit best: Best?) {
+// proposes orders, and `try_order` decides.
+fn search(
+  week: Week,
+  edit placed: List<Night?>,
+  upset: Upset,
+  edit best: Best?,
+  edit dead_ends: DeadEnds,
+) {
   require placed.size <= week.menu.dinners.size
   decreases week.menu.dinners.size - placed.size
   proved require if best is some(found) { may_offer(week, found.plan) }
@@ -73,15 +81,16 @@ fn search(week: Week, edit placed: List<Night?>, upset: Upset, edit best: Best?)
 
   dinner = placed.size
   if dinner == week.menu.dinners.size {
-    plan = Plan { nights: placed, bought: copy week.plan.bought }
-    if is_acceptable(week, plan) { best = Best { plan, upset } }
+    if try_order(week, placed, edit dead_ends) is some(plan) { best = Best { plan, upset } }
     return
   }
 
   for night in choices {
     if not may_place(week, dinner, night) or (night is not none and placed.has(night)) { continue }
     placed.push(night)
-    search(week, edit placed, upset.after_placing(week, dinner, night), edit best)
+
+    // allow(deep-input): it goes one level for each dinner, and a menu has at most seven.
+    search(week, edit placed, upset.after_placing(week, dinner, night), edit best, edit dead_ends)
     _ = placed.pop()
   }
 }
@@ -97,15 +106,27 @@ fn may_place(week: Week, dinner: Size, to: Night?) -> Bool {
   not (to is some(night) and (week.has_passed(night) or week.skipped.has(night)))
 }
 
-fn is_acceptable(week: Week, plan: Plan) -> Bool {
+fn try_order(week: Week, nights: [Night?], edit dead_ends: DeadEnds) -> Plan? {
+  claim if result is some(plan) { may_offer(week, plan) }
+
+  if dead_ends.rule_out(nights) { return none }
+
+  plan = Plan { nights, bought: copy week.plan.bought }
+  if not is_allowed(week, plan) { return none }
+
+  lost = week.next_loss(plan) else return plan
+  dead_ends.add(week.menu.draws[lost].dinner, nights)
+  none
+}
+
+fn is_allowed(week: Week, plan: Plan) -> Bool {
   proved require plan.bought == week.plan.bought
-  claim result == may_offer(week, plan)
+  claim result == (is_in_order(week.menu, plan) and respects(week, plan))
 
   has_sources_first(week.menu, plan)
     and fits(week.menu, week.skipped, plan.nights)
     and count_left_out(plan.nights) <= count_left_out(week.plan.nights)
-    and (every dinner, night in plan.nights { may_place(week, dinner, night) })
-    and week.next_loss(plan) is none
+    and every dinner, night in plan.nights { may_place(week, dinner, night) }
 }
 
 fn has_sources_first(menu: Menu, plan: Plan) -> Bool {

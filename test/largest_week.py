@@ -1,0 +1,116 @@
+#!/usr/bin/env python3
+"""Sends the largest menu that the limits allow through each route of the built server."""
+import json
+import os
+import subprocess
+import time
+import urllib.request
+
+ADMIN = "the admin's token for this script"
+NIGHTS = ["monday", "tuesday", "wednesday", "thursday", "friday", "saturday", "sunday"]
+
+# Each character of these takes twelve bytes once JSON has escaped it.
+FOODS = [chr(0x1F345 + n) * 100 for n in range(20)]
+DINNERS = [chr(0x1F370 + n) * 100 for n in range(7)]
+
+
+def call(method, path, body=None):
+    request = urllib.request.Request(
+        os.environ["URL"] + path,
+        method=method,
+        data=None if body is None else json.dumps(body).encode(),
+        headers={"authorization": f"Bearer {ADMIN}", "content-type": "application/json"},
+    )
+    began = time.monotonic()
+    with urllib.request.urlopen(request, timeout=30) as reply:
+        text = reply.read()
+    print(f"{method} {path}: {len(text)} bytes in {(time.monotonic() - began) * 1000:.0f} ms")
+    return json.loads(text) if text.startswith(b"{") else None
+
+
+def wait_for_server():
+    for _ in range(300):
+        try:
+            return call("GET", "/healthz")
+        except OSError:
+            time.sleep(0.1)
+    raise SystemExit("the server didn't start")
+
+
+def set_limits(max_reheats):
+    for food in FOODS:
+        call("PUT", "/foods", {"name": food, "keep_days": 1000, "max_reheats": max_reheats})
+
+
+def largest_menu(source_of):
+    """Each dinner sets aside every food, and takes every food from its source, if it has one."""
+    return {"name": DINNERS[0], "dinners": [{
+        "name": name,
+        "night": NIGHTS[at],
+        "sets_aside": [{"food": food, "grams": 1_000_000} for food in FOODS],
+        "takes": [{"food": food, "from": DINNERS[source_of(at)], "grams": 166_666}
+                  for food in FOODS if source_of(at) is not None],
+    } for at, name in enumerate(DINNERS)]}
+
+
+def begin_week(menu_id, monday):
+    call("POST", f"/menus/{menu_id}/publish")
+    return f"/weeks/{call('POST', '/weeks', {'menu_id': menu_id, 'starts_on': monday})['id']}"
+
+
+def test_longest_chain():
+    menu_id = call("POST", "/menus", largest_menu(lambda at: (at - 1) % 7))["id"]
+    menu = f"/menus/{menu_id}"
+    assert len(call("GET", f"{menu}/check")["losses"]) == 140  # It's a ring.
+
+    saved = call("PUT", menu, largest_menu(lambda at: at - 1 if at else None))
+    assert call("GET", menu) == saved
+    history = call("GET", f"{menu}/check")["meals"][6]["takes"][19]["history"]
+    assert history == {"age_days": 6, "reheats": 6, "days_left": 994, "reheats_left": 994}
+
+    week = begin_week(menu_id, "2999-01-07")
+    shown = call("POST", f"{week}/skip", {"night": "monday"})
+    assert len(shown["losses"]) == 120 and len(shown["offers"]["shopping"]["items"]) == 20
+    assert shown["offers"]["order"]["drops"] == [DINNERS[6]]
+    assert call("POST", f"{week}/accept", {"offer": shown["offers"]["order"]["id"]})["losses"] == []
+
+
+def test_longest_search():
+    """Any of six dinners may go on any of six nights, and each such order fails only at the end."""
+    menu_id = call("POST", "/menus", largest_menu(lambda at: 0 if at else None))["id"]
+    week = begin_week(menu_id, "2999-01-14")
+    for night in NIGHTS[1:6]:
+        call("POST", f"{week}/skip", {"night": night})
+    for night in reversed(NIGHTS[:6]):  # A move opens its night again.
+        call("POST", f"{week}/move", {"dinner": DINNERS[0], "to": night})
+
+    set_limits(max_reheats=0)
+    offers = call("GET", week)["offers"]
+    assert offers["order"] is None and len(offers["shopping"]["items"]) == 20
+    assert call("POST", f"{week}/accept", {"offer": offers["shopping"]["id"]})["losses"] == []
+
+
+def test_most_dead_ends():
+    """Two dinners draw on all five others, so few failed orders have their cause in common."""
+    set_limits(max_reheats=1000)
+    menu = largest_menu(lambda at: 0 if at >= 5 else None)
+    for dinner in menu["dinners"]:
+        for at, taken in enumerate(dinner["takes"]):
+            taken["from"] = DINNERS[at % 5]
+    week = begin_week(call("POST", "/menus", menu)["id"], "2999-01-21")
+
+    set_limits(max_reheats=0)
+    offers = call("GET", week)["offers"]
+    assert offers["order"] is None and len(offers["shopping"]["items"]) == 40
+
+
+server = subprocess.Popen([os.environ["PROGRAM"]], env={**os.environ, "ADMIN_TOKEN": ADMIN})
+try:
+    wait_for_server()
+    set_limits(max_reheats=1000)
+    test_longest_chain()
+    test_longest_search()
+    test_most_dead_ends()
+finally:
+    server.terminate()
+    server.wait()
