@@ -1,6 +1,7 @@
 import tasks
 import server/access_test { Customer }
 import server/db { Schema }
+import server/request_search
 import server/scenarios { Reply, TestClient, anonymous, kill, start, wait }
 import server/test_db
 import ./scenes {
@@ -308,7 +309,7 @@ test "a retry of an acceptance succeeds, even if a reply was lost" {
   })
 }
 
-// ## Access
+// ## Every route
 
 fn set_up_subscriber(name: Str) -> Customer {
   (pat, subscriber) = (add_planner(), add_account(name, :subscriber))
@@ -333,4 +334,9 @@ test "each route keeps subscribers apart" {
     :shared("/menus/*"),
     :shared_input("POST /weeks", "menu_id"),
   ])
+}
+
+test "no generated request panics or gets a 500" (seed: request_search.Seed) {
+  set_time_limit(5m)
+  request_search.run(with_server, seed, set_up_subscriber)
 }
