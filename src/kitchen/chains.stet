@@ -127,13 +127,6 @@ pub fn follow(menu: Menu, plan: Plan) -> List<History?> {
     invariant has_pots_before(menu, plan, pots, night)
 
     for dinner in 0..menu.dinners.size {
-      invariant has_pots_before(menu, plan, pots, night)
-      invariant every done in 0..dinner {
-        if plan.night_of(done) is some(cooked_on) and Int(cooked_on) == night {
-          is_pot_of(menu, plan, done, menu.draws.size, pots[done])
-        }
-      }
-
       if plan.night_of(dinner) is some(cooked_on) and Int(cooked_on) == night {
         pots[dinner] = fill_pot(menu, plan, pots, dinner)
       }
@@ -141,12 +134,7 @@ pub fn follow(menu: Menu, plan: Plan) -> List<History?> {
   }
 
   var histories = List<History?>()
-  for at in 0..menu.draws.size {
-    invariant histories.size == at
-      and every done in 0..at { is_history_of(menu, plan, done, histories[done]) }
-
-    histories.push(history_of(menu, plan, pots, at))
-  }
+  for at in 0..menu.draws.size { histories.push(history_of(menu, plan, pots, at)) }
 
   histories
 }

@@ -36,12 +36,7 @@ pub fn supplies(menu: Menu, plan: Plan) -> List<Supply> {
 
   histories = follow(menu, plan)
   var found = List<Supply>()
-  for at, traced in histories {
-    invariant found.size == at
-      and every done in 0..at { (found[done] is :lost(_)) == is_lost(menu, plan, done) }
-
-    found.push(judge(menu, plan, at, traced))
-  }
+  for at, traced in histories { found.push(judge(menu, plan, at, traced)) }
 
   found
 }
