@@ -13,3 +13,20 @@
 5. If I accept an offer, every dinner still to come has all that it needs.
 6. An offer never has me cook on a night that I skipped, undoes my move, or changes a night that has passed.
 7. Nobody else sees or changes my week, and only planners change menus and limits.
+
+## Other rules
+- Age is counted in whole days. Food that's cooked on Monday and keeps for 3 days may be eaten on Thursday.
+- A chain stays within its week, from Monday to Sunday.
+- Names have 1 to 100 characters and are compared exactly, so "Rice" isn't "rice". Grams are whole, from 1 to 1,000,000, and a limit is from 0 to 1,000.
+- A menu can only set aside a food that has limits, and can only take what the named dinner sets aside.
+- A menu can't be changed or deleted once it has been published. A withdrawn one may be published again, and its weeks carry on.
+- A published menu stays on offer if tighter limits make it invalid. Its check and its weeks then show the losses.
+- A subscriber has one week for each Monday, and 1,000 in all. A week that's over can't be begun.
+- A night passes at midnight in the week's time zone. Its dinner counts as cooked, unless the subscriber skips that night, which they may do afterward. Nothing can be moved to or from a night that has passed.
+- A move to a night that has a dinner swaps the two. A skipped dinner can only come back to an empty night. A move to a skipped night opens it again.
+- An offered order keeps each dinner that the subscriber moved, until they skip it or swap another into its place. It may use any other coming night that isn't skipped, including one that a move left empty.
+- Of the orders that work, the one offered drops the fewest dinners, then changes the fewest, and then moves them by the fewest days. It only drops a dinner to bring back another.
+- No order is offered once a dinner's night has passed without a dinner that it draws on, since rule 3 could no longer hold. The shopping list still is.
+- A loss on a night that has passed is still shown, but nothing is bought for it.
+- A shopping list buys for the soonest loss first. It has no needless item, but a shorter list may exist that replaces a leftover which isn't lost.
+- Bought food counts as cooked fresh on its dinner's night. That dinner no longer draws on its source for it, even if the source comes back.

@@ -1,3 +1,83 @@
 # Cook Once Menu Chains
 
 An HTTP service on Postgres that checks meal kit weeks in which one dinner's leftovers feed later dinners, and repairs the week when a night is skipped.
+
+Monday's roast becomes Tuesday's broth, which becomes Thursday's risotto. Planners record that as a *menu*, with the company's limits for each *food*. A subscriber cooks a published menu as a *week*. When they skip or move a night, they see which meals lose an ingredient, and are offered a short shopping list, and a new order if there is one.
+
+## Running it
+Postgres 14 or later has to be installed.
+
+    stet build
+    export ADMIN_TOKEN=$(openssl rand -hex 16)
+    kit/bin/with-database tmp/main &
+
+That serves http://127.0.0.1:8080 from a development database. In production, set `DATABASE_URL` and run the program by itself. `HOST` and `PORT` say where it listens.
+
+## An example
+The admin may do all that a planner or a subscriber may, so this needs just one token.
+
+    call() { curl -s -X "$1" "127.0.0.1:8080$2" -H "Authorization: Bearer $ADMIN_TOKEN" ${3:+--json "$3"}; echo; }
+
+    call PUT /foods '{"name": "chicken", "keep_days": 3, "max_reheats": 2}'
+    call PUT /foods '{"name": "broth", "keep_days": 4, "max_reheats": 2}'
+    call POST /menus @examples/roast-week.json
+    call GET /menus/1/check
+    call POST /menus/1/publish
+    call POST /weeks '{"menu_id": 1, "starts_on": "2035-01-01", "time_zone": "Europe/Paris"}'
+    call POST /weeks/1/skip '{"night": "monday"}'
+
+The last reply ends with this:
+
+    "losses": [
+      {"night": "tuesday", "dinner": "Soup", "food": "chicken", "from": "Roast", "grams": 400,
+       "reason": "source_not_cooked", "detail": "Roast isn't being cooked."},
+      {"night": "thursday", "dinner": "Risotto", "food": "broth", "from": "Soup", "grams": 750,
+       "reason": "source_lacks_ingredient", "detail": "Soup has lost an ingredient."}],
+    "offers": {
+      "order": {"id": "bd4532cd3164cb27", "nights": [
+        {"night": "tuesday", "dinner": "Roast"},
+        {"night": "wednesday", "dinner": "Soup"},
+        {"night": "thursday", "dinner": "Risotto"}], "drops": []},
+      "shopping": {"id": "230b9e3b291e2aa2", "items": [
+        {"food": "chicken", "grams": 400, "night": "tuesday", "dinner": "Soup"}]}}
+
+Accept either offer by its id:
+
+    call POST /weeks/1/accept '{"offer": "bd4532cd3164cb27"}'
+
+## The API
+| Route | Who | What it does |
+|-|-|-|
+| `POST /accounts` | admin | Adds `{name, role}`. The role is `subscriber`, `planner` or `admin` |
+| `POST /accounts/:id/token` | admin | Returns a new bearer token, and ends the last one |
+| `GET /foods` | any account | Lists the limits |
+| `PUT /foods` | planner | Sets `{name, keep_days, max_reheats}` |
+| `GET /menus`, `GET /menus/:id` | any account | Subscribers see only those that are published |
+| `POST /menus`, `PUT /menus/:id`, `DELETE /menus/:id` | planner | Adds, replaces or deletes a draft, which needn't be valid yet |
+| `GET /menus/:id/check` | any account | Returns `valid`, `shortages` of grams, `losses` and `meals` |
+| `POST /menus/:id/publish`, `POST /menus/:id/withdraw` | planner | Opens a valid menu to new weeks, or closes it |
+| `GET /weeks`, `GET /weeks/:id`, `DELETE /weeks/:id` | its owner | A week has its `meals`, `losses` and `offers` |
+| `POST /weeks` | any account | Begins `{menu_id, starts_on, time_zone}`. The date is a Monday, and the zone defaults to UTC |
+| `POST /weeks/:id/skip` | its owner | Skips `{night}` |
+| `POST /weeks/:id/move` | its owner | Moves `{dinner, to}`. This also brings back a dinner that was skipped |
+| `POST /weeks/:id/accept` | its owner | Applies `{offer}`, or returns 409 `stale_offer` if that's no longer on offer |
+| `GET /healthz` | anyone | Says that the server is up |
+
+A menu has up to seven dinners, one to a night, as in [examples/roast-week.json](examples/roast-week.json). Each has up to 20 lines in each of two lists:
+- `sets_aside` has `{food, grams}`. That food is taken to have in it everything that the dinner takes. Add `"cooked_apart": true` if it doesn't, as with a pot of plain rice.
+- `takes` has `{food, from, grams}`, where `from` names a dinner. That counts as a reheating, unless you add `"reheated": false`.
+
+In `meals`, an ingredient's `status` is `leftover`, `bought` or `lost`. A leftover's `history` has `age_days`, `reheats`, `days_left` and `reheats_left`, each for the worst food in it. A loss's `reason` is `source_not_cooked`, `source_not_earlier`, `source_lacks_ingredient`, `too_old` or `reheated_too_often`.
+
+Lists take `limit` and `after`, and return `items` and `next`. An error has `error`, and may have a `code` or a `field`. Send an `idempotency-key` header to make a write safe to retry. NOTES.md has the finer rules.
+
+## What's proved, and what's tested
+The proofs are about the functions that decide. Loading their input from the database, turning their answers into JSON, and working out today's date are only tested.
+
+- **Age and reheatings are never reset.** It's proved that a leftover's age and count are those of the worst food anywhere up its chains, and that cooking a lost leftover into a new dish never makes it usable.
+- **The right meals are flagged.** It's proved that an ingredient counts as lost exactly when a dinner up its chains isn't cooked in time, or a food in it is past its limits. Which reason is given is only tested.
+- **Grams.** It's proved that a menu is valid exactly when nothing is lost or overdrawn, and that no portion of such a menu runs out, whichever of its meals are cooked. That only a valid menu is published, and never changes afterward, is only tested.
+- **An offered order** puts each dinner after every dinner that it draws on, and leaves no coming dinner short. It keeps to the subscriber's skips and moves and the nights that have passed, and cooks no fewer dinners. Those rules are checked on every call, and it's proved that no order is offered without passing. That an order is found whenever there is one, and changes the least, is tested against trying every order of up to five dinners.
+- **A shopping list** is proved to leave no coming dinner short, and to move none. That no item could be left off it is only tested.
+- **Skips, moves and offers** are proved never to put two dinners on one night, or one on a skipped night.
+- **Who may see and change what** is only tested, on every route. So are requests that race or are retried, and the largest menu.
