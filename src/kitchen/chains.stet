@@ -7,10 +7,17 @@ import ./menu { Menu, Night }
 pub data Plan { nights: List<Night?>, bought: Set<Size> = Set() }
 
 pub fn as_planned(menu: Menu) -> Plan {
+  claim result.bought.is_empty()
+  claim every at, dinner in menu.dinners { result.night_of(at) == some(dinner.night) }
+
   Plan { nights: menu.dinners.map(dinner => some(dinner.night)) }
 }
 
-pub fn Plan.night_of(self, dinner: Size) -> Night? { try @nights.get(dinner) }
+pub fn Plan.night_of(self, dinner: Size) -> Night? {
+  claim result == if dinner < @nights.size { @nights[dinner] } else { none }
+
+  try @nights.get(dinner)
+}
 
 pub fn Plan.dinner_on(self, night: Night) -> Size? { @nights.find(some(night)) }
 

@@ -23,6 +23,13 @@ pub fn fits(menu: Menu, skipped: Set<Night>, nights: [Night?]) -> Bool {
   }
 }
 
+// The same rule from the subscriber's side, which holds only if `fits` is right.
+pub proof fn no_night_is_overbooked(week: Week, night: Night, dinner: Size, other: Size) {
+  require week.plan.night_of(dinner) == some(night)
+  claim not week.skipped.has(night)
+  claim if week.plan.night_of(other) == some(night) { other == dinner }
+}
+
 pub fn Week.begin(take menu: Menu, today: Int) -> Week {
   plan = as_planned(menu)
   Week.resume(menu, plan, Set(), Set(), today)
