@@ -11,6 +11,10 @@ pub type Week {
   pub readonly today: Int,  // Days since the week's Monday, which is negative before it begins.
 }
   claim fits(@menu, @skipped, @plan.nights)
+  // Nothing that's done to a week changes its menu or its date, or forgets a purchase.
+  claim every method {
+    @menu == old @menu and @today == old @today and @plan.bought.has_all(old @plan.bought)
+  }
 
 // Whether each dinner that's cooked has a night to itself, and that night isn't skipped.
 pub fn fits(menu: Menu, skipped: Set<Night>, nights: [Night?]) -> Bool {
@@ -31,6 +35,9 @@ pub proof fn no_night_is_overbooked(week: Week, night: Night, dinner: Size, othe
 }
 
 pub fn Week.begin(take menu: Menu, today: Int) -> Week {
+  claim result.menu == menu and result.plan == as_planned(menu) and result.today == today
+  claim result.skipped.is_empty() and result.pinned.is_empty()
+
   plan = as_planned(menu)
   Week.resume(menu, plan, Set(), Set(), today)
 }
@@ -43,6 +50,8 @@ pub fn Week.resume(
   today: Int,
 ) -> Week {
   require fits(menu, skipped, plan.nights)
+  claim result.menu == menu and identical(result.plan, plan) and result.today == today
+  claim identical(result.skipped, skipped) and identical(result.pinned, pinned)
 
   Week { menu, plan, skipped, pinned, today }
 }
@@ -77,16 +86,28 @@ pub fn Week.next_loss(self, plan: Plan) -> Size? {
 pub fn Week.needs_mending(self) -> Bool { @next_loss(@plan) is not none }
 
 pub fn Week.adopt(edit self, take plan: Plan) {
-  proved require fits(@menu, @skipped, plan.nights)
+  proved require fits(@menu, @skipped, plan.nights), plan.bought.has_all(@plan.bought)
+  claim identical(@plan, plan)
+  claim identical(@skipped, old @skipped) and identical(@pinned, old @pinned)
 
   @plan = plan
 }
 
 // The night may have passed, since people often say that they didn't cook only the next morning.
 pub fn Week.skip(edit self, night: Night) {
-  claim @skipped.has(night)
   claim every dinner, before in old @plan.nights {
     @plan.nights[dinner] == if before == some(night) { none } else { before }
+  }
+
+  // It keeps each purchase and each earlier skip, and each move but one to this night.
+  claim identical(@plan.bought, old @plan.bought)
+  claim every other: Night {
+    @skipped.has(other) == (other == night or (old @skipped).has(other))
+  }
+
+  claim every dinner: Size {
+    @pinned.has(dinner)
+      == ((old @pinned).has(dinner) and (old @plan).night_of(dinner) != some(night))
   }
 
   if @plan.dinner_on(night) is some(dinner) {
@@ -110,6 +131,36 @@ pub fn Week.move(edit self, dinner: Size, to: Night) {
   claim every other, before in old @plan.nights {
     if before is some(night) {
       @plan.nights[other] is some(now) and if @has_passed(night) { now == night }
+    }
+  }
+
+  // It's refused for just these reasons.
+  spec was_on = (old @plan.nights)[dinner]
+  claim fails
+    == (Int(to) < @today
+      or (was_on is some(night) and Int(night) < @today)
+      or (was_on is none and (old @plan.nights).has(some(to))))
+
+  // The only other dinner that moves is the one that it trades places with.
+  claim if succeeds {
+    every other, before in old @plan.nights {
+      other == dinner or @plan.nights[other] == if before == some(to) { was_on } else { before }
+    }
+  }
+
+  // It keeps each purchase, and each earlier skip or move but one of the night that it goes to.
+  claim identical(@plan.bought, old @plan.bought)
+  claim if succeeds {
+    every night: Night {
+      @skipped.has(night) == (night != to and (old @skipped).has(night))
+    }
+  }
+
+  claim if succeeds {
+    every other: Size {
+      other == dinner
+        or @pinned.has(other)
+          == ((old @pinned).has(other) and (old @plan).night_of(other) != some(to))
     }
   }
 
