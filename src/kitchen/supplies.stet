@@ -29,10 +29,38 @@ pub spec fn is_lost(menu: Menu, plan: Plan, at: Size) -> Bool {
   plan.night_of(draw.dinner) is some(night) and not is_safe(menu, plan, at, night)
 }
 
+// Whether `supply` is what becomes of the draw, with its whole history or a true reason.
+pub spec fn is_supply_of(menu: Menu, plan: Plan, at: Size, supply: Supply) -> Bool {
+  draw = menu.draws.get(at) else return false
+  night = plan.night_of(draw.dinner) else return supply is :not_needed
+  if plan.bought.has(at) { return supply is :bought }
+  match supply {
+    :not_needed | :bought => false
+    :leftover(history) => not is_lost(menu, plan, at) and is_history_of(menu, plan, at, history)
+    :lost(loss) => is_lost(menu, plan, at) and is_why_lost(menu, plan, at, night, loss)
+  }
+}
+
+pub spec fn is_why_lost(menu: Menu, plan: Plan, at: Size, night: Night, loss: Loss) -> Bool {
+  draw = menu.draws.get(at) else return false
+  source = plan.night_of(menu.portions[draw.portion].dinner)
+  match loss {
+    :source_not_cooked => source is none
+    :source_not_earlier => source is some(cooked_on) and Int(cooked_on) >= Int(night)
+    :source_lacks_ingredient =>
+      source is some(cooked_on) and Int(cooked_on) < Int(night) and not arrives(menu, plan, at)
+    :too_old(lot) =>
+      contains(menu, plan, at, lot) and Int(night) - Int(lot.cooked_on) > lot.limits.keep_days
+    :reheated_too_often(lot) =>
+      contains(menu, plan, at, lot) and lot.reheats > lot.limits.max_reheats
+  }
+}
+
 // Returns what becomes of each draw.
 pub fn supplies(menu: Menu, plan: Plan) -> List<Supply> {
   claim result.size == menu.draws.size
   claim every at in 0..result.size { (result[at] is :lost(_)) == is_lost(menu, plan, at) }
+  claim every at in 0..result.size { is_supply_of(menu, plan, at, result[at]) }
 
   histories = follow(menu, plan)
   var found = List<Supply>()
@@ -44,6 +72,7 @@ pub fn supplies(menu: Menu, plan: Plan) -> List<Supply> {
 fn judge(menu: Menu, plan: Plan, at: Size, traced: History?) -> Supply {
   proved require is_history_of(menu, plan, at, traced)
   claim (result is :lost(_)) == is_lost(menu, plan, at)
+  claim is_supply_of(menu, plan, at, result)
 
   draw = menu.draws[at]
   night = plan.night_of(draw.dinner) else return :not_needed
