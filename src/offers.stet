@@ -45,6 +45,8 @@ pub data OrderOffer { id: Text, nights: List<Sitting>, drops: List<Text> }
 pub data Sitting { night: Night, dinner: Text }
 
 fn order_offer(week: Week, plan: Plan) -> OrderOffer {
+  proved require plan.is_for(week.menu)
+
   dinners = week.menu.dinners
   var drops = List<Text>()
   for (_, dinner) in week.plan.sittings() {
@@ -59,6 +61,8 @@ pub data ShoppingOffer { id: Text, items: List<Purchase> }
 pub data Purchase { food: Text, grams: Int, night: Night, dinner: Text }
 
 fn shopping_offer(week: Week, plan: Plan) -> ShoppingOffer {
+  proved require plan.is_for(week.menu)
+
   menu = week.menu
   var items = List<Purchase>()
   for (night, dinner) in plan.sittings() {

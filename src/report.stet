@@ -1,8 +1,9 @@
 // Tells planners and subscribers what each dinner gets and loses, by name and in order of night.
 import json { Json }
-import ./kitchen/chains { Plan }
+import ./kitchen/chains { Plan, contains }
+import ./kitchen/history { Lot }
 import ./kitchen/menu { Draw, Menu, Night }
-import ./kitchen/supplies { Loss, Supply, supplies }
+import ./kitchen/supplies { Loss, Supply, is_lost, is_supply_of, supplies }
 
 pub data Meal is Json { night: Night, dinner: Text, takes: List<Ingredient> }
 
@@ -12,16 +13,79 @@ pub data Ingredient { food: Text, from: Text, grams: Int, status: Status, histor
 // Each number is that of the worst food in the leftover, as it's served.
 pub data Wear { age_days: Int, reheats: Int, days_left: Int, reheats_left: Int }
 
+// Whether no food anywhere up the draw's chains is worse than `wear` says, and each of its numbers
+// is true of one of them.
+spec fn is_wear_of(menu: Menu, plan: Plan, at: Size, night: Night, wear: Wear) -> Bool {
+  (every lot: Lot {
+    if contains(menu, plan, at, lot) {
+      Int(night) - Int(lot.cooked_on) <= wear.age_days
+        and lot.reheats <= wear.reheats
+        and Int(lot.cooked_on) + lot.limits.keep_days - Int(night) >= wear.days_left
+        and lot.limits.max_reheats - lot.reheats >= wear.reheats_left
+    }
+  })
+    and (any lot: Lot {
+      contains(menu, plan, at, lot) and Int(night) - Int(lot.cooked_on) == wear.age_days
+    })
+    and (any lot: Lot {
+      contains(menu, plan, at, lot) and lot.reheats == wear.reheats
+    })
+    and (any lot: Lot {
+      contains(menu, plan, at, lot)
+        and Int(lot.cooked_on) + lot.limits.keep_days - Int(night) == wear.days_left
+    })
+    and (any lot: Lot {
+      contains(menu, plan, at, lot) and lot.limits.max_reheats - lot.reheats == wear.reheats_left
+    })
+}
+
+spec fn is_ingredient_of(menu: Menu, plan: Plan, at: Size, shown: Ingredient) -> Bool {
+  draw = menu.draws.get(at) else return false
+  night = plan.night_of(draw.dinner) else return false
+  portion = menu.portions[draw.portion]
+  shown.food == portion.food
+    and shown.from == menu.dinners[portion.dinner].name
+    and shown.grams == draw.grams
+    and (shown.status is :bought) == plan.bought.has(at)
+    and (shown.status is :lost) == is_lost(menu, plan, at)
+    and (shown.status is :leftover) == (shown.history is not none)
+    and if shown.history is some(wear) { is_wear_of(menu, plan, at, night, wear) }
+}
+
+spec fn is_meal_of(menu: Menu, plan: Plan, dinner: Size, shown: Meal) -> Bool {
+  cooked = menu.dinners.get(dinner) else return false
+  draws = menu.draws_of(dinner)
+  shown.dinner == cooked.name
+    and plan.night_of(dinner) == some(shown.night)
+    and shown.takes.size == draws.size
+    and every line, at in draws { is_ingredient_of(menu, plan, at, shown.takes[line]) }
+}
+
 pub fn meals(menu: Menu, plan: Plan) -> List<Meal> {
+  proved require plan.is_for(menu)
+
+  // Each dinner that's cooked is shown once, with all that it takes.
+  spec sittings = plan.sittings()
+  claim result.size == sittings.size
+  claim every line, (_, dinner) in sittings { is_meal_of(menu, plan, dinner, result[line]) }
+
   supplied = supplies(menu, plan)
   plan.sittings().map(((night, dinner)) => Meal {
     night,
     dinner: menu.dinners[dinner].name,
-    takes: menu.draws_of(dinner).map(at => ingredient(menu, menu.draws[at], supplied[at], night)),
+    takes: menu.draws_of(dinner).map(at => ingredient(menu, at, supplied[at], night)),
   })
 }
 
-fn ingredient(menu: Menu, draw: Draw, supply: Supply, night: Night) -> Ingredient {
+fn ingredient(menu: Menu, at: Size, supply: Supply, night: Night) -> Ingredient {
+  claim every plan: Plan {
+    if is_supply_of(menu, plan, at, supply)
+        and plan.night_of(menu.draws[at].dinner) == some(night) {
+      is_ingredient_of(menu, plan, at, result)
+    }
+  }
+
+  draw = menu.draws[at]
   (food, from, grams) = (menu.food_of(draw), source_name(menu, draw), draw.grams)
   match supply {
     :not_needed => panic("a dinner that's cooked needs all of its ingredients")
@@ -58,6 +122,8 @@ pub data LostIngredient is Json {
 }
 
 pub fn losses(menu: Menu, plan: Plan) -> List<LostIngredient> {
+  proved require plan.is_for(menu)
+
   supplied = supplies(menu, plan)
   var found = List<LostIngredient>()
   for (night, dinner) in plan.sittings() {

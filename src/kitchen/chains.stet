@@ -6,8 +6,19 @@ import ./menu { Menu, Night }
 // has the draws that are replaced by fresh food from a shop.
 pub data Plan { nights: List<Night?>, bought: Set<Size> = Set() }
 
+// Whether it has a place for each of the menu's dinners, and no two share a night.
+pub spec fn Plan.is_for(self, menu: Menu) -> Bool {
+  @nights.size == menu.dinners.size and @has_one_dinner_a_night()
+}
+
+pub spec fn Plan.has_one_dinner_a_night(self) -> Bool {
+  every dinner, night in @nights {
+    night is none or every other in 0..dinner { @nights[other] != night }
+  }
+}
+
 pub fn as_planned(menu: Menu) -> Plan {
-  claim result.bought.is_empty()
+  claim result.bought.is_empty() and result.is_for(menu)
   claim every at, dinner in menu.dinners { result.night_of(at) == some(dinner.night) }
 
   Plan { nights: menu.dinners.map(dinner => some(dinner.night)) }
@@ -23,6 +34,16 @@ pub fn Plan.dinner_on(self, night: Night) -> Size? { @nights.find(some(night)) }
 
 // The nights that have a dinner, in order, each with its dinner.
 pub fn Plan.sittings(self) -> List<(Night, Size)> {
+  proved require @has_one_dinner_a_night()
+  claim every (night, dinner) in result { @night_of(dinner) == some(night) }
+  claim every dinner, cooked_on in @nights {
+    if cooked_on is some(night) { result.has((night, dinner)) }
+  }
+
+  claim every later in 0..result.size {
+    every earlier in 0..later { Int(result[earlier].0) < Int(result[later].0) }
+  }
+
   Night.all.filter_map(night => some((night, try @dinner_on(night))))
 }
 

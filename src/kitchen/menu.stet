@@ -31,14 +31,27 @@ pub data Draw is Row { dinner: Size, portion: Size, grams: Grams, is_reheated: B
 
 pub data Menu { dinners: List<Dinner>, portions: List<Portion>, draws: List<Draw> }
   where every portion in portions { portion.dinner < dinners.size },
-    every draw in draws { draw.dinner < dinners.size and draw.portion < portions.size }
+    every draw in draws { draw.dinner < dinners.size and draw.portion < portions.size },
+    every at, dinner in dinners {
+      every other in 0..at { dinners[other].night != dinner.night }
+    }
 
 // The dinner that a draw takes from.
 pub fn Menu.source_of(self, draw: Draw) -> Size { @portions[draw.portion].dinner }
 
 pub fn Menu.food_of(self, draw: Draw) -> Str { @portions[draw.portion].food }
 
+// Returns each of the dinner's draws once, in the menu's order.
 pub fn Menu.draws_of(self, dinner: Size) -> List<Size> {
+  claim every at in result { at < @draws.size and @draws[at].dinner == dinner }
+  claim every at, draw in @draws {
+    if draw.dinner == dinner { result.has(at) }
+  }
+
+  claim every later in 0..result.size {
+    every earlier in 0..later { result[earlier] < result[later] }
+  }
+
   var found = List<Size>()
   for at, draw in @draws {
     if draw.dinner == dinner { found.push(at) }
