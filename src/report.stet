@@ -3,7 +3,7 @@ import json { Json }
 import ./kitchen/chains { Plan, contains }
 import ./kitchen/history { Lot }
 import ./kitchen/menu { Draw, Menu, Night }
-import ./kitchen/supplies { Loss, Supply, is_lost, is_supply_of, supplies }
+import ./kitchen/supplies { Loss, Supply, is_lost, is_supply_of, is_why_lost, supplies }
 
 pub data Meal is Json { night: Night, dinner: Text, takes: List<Ingredient> }
 
@@ -121,30 +121,70 @@ pub data LostIngredient is Json {
   detail: Text,
 }
 
-pub fn losses(menu: Menu, plan: Plan) -> List<LostIngredient> {
-  proved require plan.is_for(menu)
+// Whether the draw is lost, and `shown` names it and gives a true reason.
+spec fn is_loss_of(menu: Menu, plan: Plan, at: Size, shown: LostIngredient) -> Bool {
+  draw = menu.draws.get(at) else return false
+  portion = menu.portions[draw.portion]
+  is_lost(menu, plan, at)
+    and plan.night_of(draw.dinner) == some(shown.night)
+    and shown.dinner == menu.dinners[draw.dinner].name
+    and shown.food == portion.food
+    and shown.from == menu.dinners[portion.dinner].name
+    and shown.grams == draw.grams
+    and match shown.reason {
+      :source_not_cooked => is_why_lost(menu, plan, at, shown.night, :source_not_cooked)
+      :source_not_earlier => is_why_lost(menu, plan, at, shown.night, :source_not_earlier)
+      :source_lacks_ingredient => is_why_lost(menu, plan, at, shown.night, :source_lacks_ingredient)
+      :too_old => any lot: Lot { is_why_lost(menu, plan, at, shown.night, :too_old(lot)) }
+      :reheated_too_often => any lot: Lot {
+        is_why_lost(menu, plan, at, shown.night, :reheated_too_often(lot))
+      }
+    }
+}
 
-  supplied = supplies(menu, plan)
-  var found = List<LostIngredient>()
-  for (night, dinner) in plan.sittings() {
-    for at in menu.draws_of(dinner) {
-      :lost(loss) = supplied[at] else continue
-      draw = menu.draws[at]
-      from = source_name(menu, draw)
-      (reason, detail) = explain(menu, loss, from, night)
-      found.push(LostIngredient {
-        night,
-        dinner: menu.dinners[dinner].name,
-        food: menu.food_of(draw),
-        from,
-        grams: draw.grams,
-        reason,
-        detail,
-      })
+pub fn losses(menu: Menu, plan: Plan) -> List<LostIngredient> {
+  // Every ingredient that's lost is shown, and no other.
+  claim every at in 0..menu.draws.size {
+    if is_lost(menu, plan, at) {
+      any shown in result { is_loss_of(menu, plan, at, shown) }
     }
   }
 
+  claim every shown in result {
+    any at in 0..menu.draws.size { is_loss_of(menu, plan, at, shown) }
+  }
+
+  claim result.size == plan.servings(menu).count(((_, at)) => is_lost(menu, plan, at))
+
+  supplied = supplies(menu, plan)
+  var found = List<LostIngredient>()
+  for (night, at) in plan.servings(menu) {
+    if supplied[at] is :lost(loss) { found.push(lost_ingredient(menu, at, loss, night)) }
+  }
+
   found
+}
+
+fn lost_ingredient(menu: Menu, at: Size, loss: Loss, night: Night) -> LostIngredient {
+  claim every plan: Plan {
+    if is_supply_of(menu, plan, at, :lost(loss))
+        and plan.night_of(menu.draws[at].dinner) == some(night) {
+      is_loss_of(menu, plan, at, result)
+    }
+  }
+
+  draw = menu.draws[at]
+  from = source_name(menu, draw)
+  (reason, detail) = explain(menu, loss, from, night)
+  LostIngredient {
+    night,
+    dinner: menu.dinners[draw.dinner].name,
+    food: menu.food_of(draw),
+    from,
+    grams: draw.grams,
+    reason,
+    detail,
+  }
 }
 
 fn explain(menu: Menu, loss: Loss, source: Str, night: Night) -> (Reason, Text) {

@@ -47,6 +47,35 @@ pub fn Plan.sittings(self) -> List<(Night, Size)> {
   Night.all.filter_map(night => some((night, try @dinner_on(night))))
 }
 
+// The draws of the dinners that are cooked, each once and with its night, in order of night.
+pub fn Plan.servings(self, menu: Menu) -> List<(Night, Size)> {
+  claim every (night, at) in result {
+    at < menu.draws.size and @night_of(menu.draws[at].dinner) == some(night)
+  }
+
+  claim every at, draw in menu.draws {
+    if @night_of(draw.dinner) is some(night) { result.has((night, at)) }
+  }
+
+  claim every later in 0..result.size {
+    every earlier in 0..later {
+      Int(result[earlier].0) <= Int(result[later].0) and result[earlier].1 != result[later].1
+    }
+  }
+
+  var found = List<(Night, Size)>()
+  for at, draw in menu.draws {
+    invariant every later in 0..found.size {
+      found[later].1 < at and every earlier in 0..later { found[earlier].1 != found[later].1 }
+    }
+
+    if @night_of(draw.dinner) is some(night) { found.push((night, at)) }
+  }
+
+  found.sort_by(((night, _)) => Int(night))
+  found
+}
+
 // ## What a chain means
 // These look back from a draw, along every chain that leads to it.
 
