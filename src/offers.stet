@@ -3,8 +3,8 @@ import codec
 import json { Json }
 import sha256
 import ./kitchen/chains { Plan }
-import ./kitchen/menu { Night }
-import ./kitchen/reorder { reordered }
+import ./kitchen/menu { Menu, Night }
+import ./kitchen/reorder { may_offer, reordered }
 import ./kitchen/shopping { with_shopping }
 import ./kitchen/week { Week }
 
@@ -33,6 +33,14 @@ pub data Offers { order: OrderOffer?, shopping: ShoppingOffer? }
 pub Offers is Json { writes_null = true }
 
 pub fn for_week(week: Week) -> Offers {
+  // There's a shopping list just when a coming dinner is short, and an order too if one is found.
+  claim (result.shopping is none) == week.is_mended_by(week.plan)
+  claim (result.order is none) == (week.is_mended_by(week.plan) or reordered(week) is none)
+  claim if result.shopping is some(shopping) { shopping.shows(week, with_shopping(week)) }
+  claim if result.order is some(order) {
+    reordered(week) is some(plan) and may_offer(week, plan) and order.shows(week, plan)
+  }
+
   if not week.needs_mending() { return Offers { order: none, shopping: none } }
   Offers {
     order: reordered(week).map(plan => order_offer(week, plan)),
@@ -44,12 +52,42 @@ pub fn for_week(week: Week) -> Offers {
 pub data OrderOffer { id: Text, nights: List<Sitting>, drops: List<Text> }
 pub data Sitting { night: Night, dinner: Text }
 
+// Whether it tells all that `plan` would change, and nothing that isn't so.
+spec fn OrderOffer.shows(self, week: Week, plan: Plan) -> Bool {
+  dinners = week.menu.dinners
+  plan.bought == week.plan.bought
+    and (every at, dinner in dinners {
+      if plan.night_of(at) is some(night) {
+        any sitting in @nights { sitting.night == night and sitting.dinner == dinner.name }
+      } else {
+        week.plan.night_of(at) is none or @drops.has(dinner.name)
+      }
+    })
+    and (every sitting in @nights {
+      any at, dinner in dinners {
+        sitting.dinner == dinner.name and plan.night_of(at) == some(sitting.night)
+      }
+    })
+    and (every name in @drops {
+      any at, dinner in dinners {
+        name == dinner.name and week.plan.night_of(at) is not none and plan.night_of(at) is none
+      }
+    })
+    and (every line in 1..@nights.size { Int(@nights[line - 1].night) < Int(@nights[line].night) })
+}
+
 fn order_offer(week: Week, plan: Plan) -> OrderOffer {
-  proved require plan.is_for(week.menu)
+  proved require plan.is_for(week.menu), plan.bought == week.plan.bought
+  claim result.shows(week, plan)
 
   dinners = week.menu.dinners
   var drops = List<Text>()
-  for (_, dinner) in week.plan.sittings() {
+  sittings = week.plan.sittings()
+  for done, (_, dinner) in sittings {
+    invariant every line in 0..done {
+      plan.night_of(sittings[line].1) is not none or drops.has(dinners[sittings[line].1].name)
+    }
+
     if plan.night_of(dinner) is none { drops.push(dinners[dinner].name) }
   }
 
@@ -60,22 +98,53 @@ fn order_offer(week: Week, plan: Plan) -> OrderOffer {
 pub data ShoppingOffer { id: Text, items: List<Purchase> }
 pub data Purchase { food: Text, grams: Int, night: Night, dinner: Text }
 
+// Whether `plan` buys the draw, and the subscriber hasn't bought it already.
+spec fn is_added(week: Week, plan: Plan, at: Size) -> Bool {
+  plan.bought.has(at) and not week.plan.bought.has(at)
+}
+
+spec fn Purchase.replaces(self, menu: Menu, plan: Plan, at: Size) -> Bool {
+  draw = menu.draws.get(at) else return false
+  @food == menu.portions[draw.portion].food
+    and @grams == draw.grams
+    and plan.night_of(draw.dinner) == some(@night)
+    and @dinner == menu.dinners[draw.dinner].name
+}
+
+// Whether `plan` moves no dinner, and this has one item for each draw that it adds.
+spec fn ShoppingOffer.shows(self, week: Week, plan: Plan) -> Bool {
+  menu = week.menu
+  plan.nights == week.plan.nights
+    and (every at in 0..menu.draws.size {
+      if is_added(week, plan, at) {
+        any item in @items { item.replaces(menu, plan, at) }
+      }
+    })
+    and (every item in @items {
+      any at in 0..menu.draws.size { is_added(week, plan, at) and item.replaces(menu, plan, at) }
+    })
+    and @items.size == plan.servings(menu).count(((_, at)) => is_added(week, plan, at))
+}
+
 fn shopping_offer(week: Week, plan: Plan) -> ShoppingOffer {
-  proved require plan.is_for(week.menu)
+  proved require plan.nights == week.plan.nights
+  proved require every at, draw in week.menu.draws {
+    if is_added(week, plan, at) { plan.night_of(draw.dinner) is not none }
+  }
+
+  claim result.shows(week, plan)
 
   menu = week.menu
   var items = List<Purchase>()
-  for (night, dinner) in plan.sittings() {
-    for at in menu.draws_of(dinner) {
-      if not plan.bought.has(at) or week.plan.bought.has(at) { continue }
-      draw = menu.draws[at]
-      items.push(Purchase {
-        food: menu.food_of(draw),
-        grams: draw.grams,
-        night,
-        dinner: menu.dinners[dinner].name,
-      })
-    }
+  for (night, at) in plan.servings(menu) {
+    if not plan.bought.has(at) or week.plan.bought.has(at) { continue }
+    draw = menu.draws[at]
+    items.push(Purchase {
+      food: menu.food_of(draw),
+      grams: draw.grams,
+      night,
+      dinner: menu.dinners[draw.dinner].name,
+    })
   }
 
   ShoppingOffer { id: offer_id(week, plan), items }

@@ -71,6 +71,9 @@ pub spec fn Week.is_mended_by(self, plan: Plan) -> Bool {
 pub fn Week.next_loss(self, plan: Plan) -> Size? {
   claim (result is none) == @is_mended_by(plan)
   claim if result is some(at) { is_lost(@menu, plan, at) and not plan.bought.has(at) }
+  claim if result is some(at) {
+    plan.night_of(@menu.draws[at].dinner) is some(night) and Int(night) >= @today
+  }
 
   var soonest: (Night, Size)? = none
   for at, supply in supplies(@menu, plan) {
