@@ -4,7 +4,7 @@ import json { Json }
 import sha256
 import ./kitchen/chains { Plan }
 import ./kitchen/menu { Menu, Night }
-import ./kitchen/reorder { may_offer, reordered }
+import ./kitchen/reorder { is_in_order, may_offer, reordered }
 import ./kitchen/shopping { with_shopping }
 import ./kitchen/week { Week }
 
@@ -21,12 +21,52 @@ pub data NoSuchOffer {}
 pub fn accept(edit week: Week, id: Str) {
   claim if succeeds { week.is_mended_by(week.plan) } else { identical(week, old week) }
 
+  // Just the offers that `for_week` shows are accepted, and each does what it showed.
+  claim if for_week(old week) returns shown {
+    succeeds
+      == ((shown.shopping is some(shopping) and shopping.id == id)
+        or (shown.order is some(order) and order.id == id))
+  }
+
+  claim if succeeds and for_week(old week) returns shown {
+    (shown.shopping is some(shopping) and shopping.id == id and shopping.shows(old week, week.plan))
+      or (shown.order is some(order)
+        and order.id == id
+        and order.shows(old week, week.plan)
+        and is_in_order(week.menu, week.plan))
+  }
+
+  // It never has me cook on a night that I skipped, undoes my move, or changes a night that has
+  // passed, even by buying for it.
+  claim identical(week.skipped, old week.skipped) and identical(week.pinned, old week.pinned)
+  claim every night in old week.skipped { not week.plan.nights.has(some(night)) }
+  claim every dinner in old week.pinned {
+    week.plan.night_of(dinner) == (old week.plan).night_of(dinner)
+  }
+
+  claim every night: Night {
+    if Int(night) < week.today {
+      is_night_unchanged(week.menu, old week.plan, week.plan, night)
+    }
+  }
+
   if not week.needs_mending() { fail NoSuchOffer {} }
 
   shopping = with_shopping(week)
   if offer_id(week, shopping) == id { return week.adopt(shopping) }
   if reordered(week) is some(order) and offer_id(week, order) == id { return week.adopt(order) }
   fail NoSuchOffer {}
+}
+
+spec fn is_night_unchanged(menu: Menu, before: Plan, after: Plan, night: Night) -> Bool {
+  (every dinner in 0..menu.dinners.size {
+    (before.night_of(dinner) == some(night)) == (after.night_of(dinner) == some(night))
+  })
+    and every at, draw in menu.draws {
+      if before.night_of(draw.dinner) == some(night) {
+        before.bought.has(at) == after.bought.has(at)
+      }
+    }
 }
 
 pub data Offers { order: OrderOffer?, shopping: ShoppingOffer? }
@@ -36,9 +76,15 @@ pub fn for_week(week: Week) -> Offers {
   // There's a shopping list just when a coming dinner is short, and an order too if one is found.
   claim (result.shopping is none) == week.is_mended_by(week.plan)
   claim (result.order is none) == (week.is_mended_by(week.plan) or reordered(week) is none)
-  claim if result.shopping is some(shopping) { shopping.shows(week, with_shopping(week)) }
+  claim if result.shopping is some(shopping) {
+    shopping.id == offer_id(week, with_shopping(week)) and shopping.shows(week, with_shopping(week))
+  }
+
   claim if result.order is some(order) {
-    reordered(week) is some(plan) and may_offer(week, plan) and order.shows(week, plan)
+    reordered(week) is some(plan)
+      and may_offer(week, plan)
+      and order.id == offer_id(week, plan)
+      and order.shows(week, plan)
   }
 
   if not week.needs_mending() { return Offers { order: none, shopping: none } }
@@ -54,6 +100,8 @@ pub data Sitting { night: Night, dinner: Text }
 
 // Whether it tells all that `plan` would change, and nothing that isn't so.
 spec fn OrderOffer.shows(self, week: Week, plan: Plan) -> Bool {
+  opaque
+
   dinners = week.menu.dinners
   plan.bought == week.plan.bought
     and (every at, dinner in dinners {
@@ -78,7 +126,7 @@ spec fn OrderOffer.shows(self, week: Week, plan: Plan) -> Bool {
 
 fn order_offer(week: Week, plan: Plan) -> OrderOffer {
   proved require plan.is_for(week.menu), plan.bought == week.plan.bought
-  claim result.shows(week, plan)
+  claim result.id == offer_id(week, plan) and result.shows(week, plan)
 
   dinners = week.menu.dinners
   var drops = List<Text>()
@@ -113,6 +161,8 @@ spec fn Purchase.replaces(self, menu: Menu, plan: Plan, at: Size) -> Bool {
 
 // Whether `plan` moves no dinner, and this has one item for each draw that it adds.
 spec fn ShoppingOffer.shows(self, week: Week, plan: Plan) -> Bool {
+  opaque
+
   menu = week.menu
   plan.nights == week.plan.nights
     and (every at in 0..menu.draws.size {
@@ -132,7 +182,7 @@ fn shopping_offer(week: Week, plan: Plan) -> ShoppingOffer {
     if is_added(week, plan, at) { plan.night_of(draw.dinner) is not none }
   }
 
-  claim result.shows(week, plan)
+  claim result.id == offer_id(week, plan) and result.shows(week, plan)
 
   menu = week.menu
   var items = List<Purchase>()
