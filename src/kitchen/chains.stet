@@ -119,10 +119,16 @@ pub spec fn contains(menu: Menu, plan: Plan, at: Size, lot: Lot) -> Bool {
   }
 }
 
-spec fn nights_before(menu: Menu, plan: Plan, at: Size) -> Int {
+pub spec fn nights_before(menu: Menu, plan: Plan, at: Size) -> Int {
   draw = menu.draws.get(at) else return 0
   night = plan.night_of(draw.dinner) else return 0
   Int(night)
+}
+
+pub spec fn is_served_alike(menu: Menu, plan: Plan, other: Plan, at: Size) -> Bool {
+  arrives(menu, plan, at) == arrives(menu, other, at) and every lot: Lot {
+    contains(menu, plan, at, lot) == contains(menu, other, at, lot)
+  }
 }
 
 // Whether `traced` has the worst of all that's in the draw, or is none if that doesn't arrive.

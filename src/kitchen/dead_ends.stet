@@ -1,18 +1,69 @@
 // Remembers why orders failed, so that a search needn't follow every chain of every order. Whether
 // a dinner gets its ingredients depends only on the nights of its lineage: itself, the dinners that
 // it draws on, and theirs in turn. So one failure rules out every order that has those nights.
+import ./chains { Plan, is_served_alike, nights_before }
 import ./menu { Menu, Night }
+import ./supplies { is_lost }
+import ./week { Week }
 
 pub type DeadEnds { lineages: List<List<Size>>, failed: Set<(Size, List<Night?>)> = Set() }
 
+// Whether each order that's ruled out would leave a coming dinner short.
+pub spec fn DeadEnds.are_true_of(self, week: Week) -> Bool {
+  @lineages.size == week.menu.dinners.size
+    and (every dinner, members in @lineages {
+      members.has(dinner) and is_lineage(week.menu, week.plan.bought, members)
+    })
+    and every (dinner, nights) in @failed {
+      dinner < @lineages.size and is_dead_end(week, @lineages[dinner], nights)
+    }
+}
+
+// Whether every order fails that has each of `members` on its one of `nights`.
+spec fn is_dead_end(week: Week, members: [Size], nights: [Night?]) -> Bool {
+  nights.size == members.size and every plan: Plan {
+    if plan.bought == week.plan.bought
+        and (every at, member in members { plan.night_of(member) == nights[at] }) {
+      not week.is_mended_by(plan)
+    }
+  }
+}
+
+// Whether `members` has each dinner that any of them draws on.
+spec fn is_lineage(menu: Menu, bought: Set<Size>, members: [Size]) -> Bool {
+  every at, draw in menu.draws {
+    if members.has(draw.dinner) and not bought.has(at) {
+      members.has(menu.portions[draw.portion].dinner)
+    }
+  }
+}
+
 pub fn DeadEnds.new(menu: Menu, bought: Set<Size>) -> DeadEnds {
+  claim every week: Week {
+    if week.menu == menu and week.plan.bought == bought { result.are_true_of(week) }
+  }
+
   DeadEnds { lineages: List.filled_by(menu.dinners.size, dinner => lineage(menu, bought, dinner)) }
 }
 
 fn lineage(menu: Menu, bought: Set<Size>, dinner: Size) -> List<Size> {
+  claim result.has(dinner) and is_lineage(menu, bought, result)
+
   var found: List<Size> = [dinner], next = 0
   while next < found.size {
-    for at in menu.draws_of(found[next]) {
+    invariant 0 <= next <= found.size and found.has(dinner)
+    invariant every at, draw in menu.draws {
+      if found[..next].has(draw.dinner) and not bought.has(at) { found.has(menu.source_of(draw)) }
+    }
+
+    spec before = found
+    draws = menu.draws_of(found[next])
+    for done, at in draws {
+      invariant before.is_prefix_of(found)
+      invariant every line in 0..done {
+        bought.has(draws[line]) or found.has(menu.source_of(menu.draws[draws[line]]))
+      }
+
       if not bought.has(at) { found.push_unique(menu.source_of(menu.draws[at])) }
     }
 
@@ -22,13 +73,67 @@ fn lineage(menu: Menu, bought: Set<Size>, dinner: Size) -> List<Size> {
   found
 }
 
-// Records that `dinner` loses an ingredient in this order.
-pub fn DeadEnds.add(edit self, dinner: Size, nights: [Night?]) { @failed.add(@key(dinner, nights)) }
+// Records that the draw `lost`, of a dinner that's still to come, is lost in this order.
+pub fn DeadEnds.add(edit self, week: Week, plan: Plan, lost: Size) {
+  proved require @are_true_of(week), plan.bought == week.plan.bought
+  proved require is_coming_loss(week, plan, lost)
+  claim @are_true_of(week)
+
+  key = @key(week.menu.draws[lost].dinner, plan.nights)
+  spec members = @lineages[key.0]
+  prove every other: Plan {
+    if other.bought == week.plan.bought
+        and (every at, member in members { other.night_of(member) == key.1[at] }) {
+      is_coming_loss(week, other, lost)
+    }
+  } by {
+    only_the_lineage_matters(week.menu, plan, other, members, lost)
+  }
+
+  @failed.add(key)
+}
+
+spec fn is_coming_loss(week: Week, plan: Plan, at: Size) -> Bool {
+  is_lost(week.menu, plan, at) and nights_before(week.menu, plan, at) >= week.today
+}
 
 pub fn DeadEnds.rule_out(self, nights: [Night?]) -> Bool {
+  claim every week: Week {
+    every plan: Plan {
+      if result
+          and @are_true_of(week)
+          and plan.nights == nights
+          and plan.bought == week.plan.bought {
+        not week.is_mended_by(plan)
+      }
+    }
+  }
+
   any dinner in 0..@lineages.size { @failed.has(@key(dinner, nights)) }
 }
 
 fn DeadEnds.key(self, dinner: Size, nights: [Night?]) -> (Size, List<Night?>) {
+  claim result.0 == dinner and result.1.size == @lineages[dinner].size
+  claim every at, member in @lineages[dinner] {
+    member < nights.size and result.1[at] == nights[member]
+  }
+
   (dinner, @lineages[dinner].map(member => nights[member]))
+}
+
+proof fn only_the_lineage_matters(menu: Menu, plan: Plan, other: Plan, members: [Size], at: Size) {
+  require at < menu.draws.size, members.has(menu.draws[at].dinner)
+  require plan.bought == other.bought, is_lineage(menu, plan.bought, members)
+  require every member in members { plan.night_of(member) == other.night_of(member) }
+  decreases nights_before(menu, plan, at)
+  claim is_served_alike(menu, plan, other, at)
+
+  prove every earlier in 0..menu.draws.size {
+    if members.has(menu.draws[earlier].dinner)
+        and nights_before(menu, plan, earlier) < nights_before(menu, plan, at) {
+      is_served_alike(menu, plan, other, earlier)
+    }
+  } by {
+    only_the_lineage_matters(menu, plan, other, members, earlier)
+  }
 }

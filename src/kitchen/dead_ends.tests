@@ -1,15 +1,24 @@
-import ./samples { risotto, roast_week, soup }
+import ./samples { roast_week }
+
+// The positions of `roast_week`'s draws.
+const chicken_in_soup = 0
+const broth_in_risotto = 1
 
 test "a failure rules out the orders that differ only further down the chain" {
-  var dead_ends = DeadEnds(roast_week(), Set())
-  dead_ends.add(soup, [:monday, :friday, :saturday])
+  week = Week.begin(roast_week(), today: 0)
+  var dead_ends = DeadEnds(week.menu, week.plan.bought)
+  dead_ends.add(week, Plan { nights: [:monday, :friday, :saturday] }, chicken_in_soup)
   expect dead_ends.rule_out([:monday, :friday, none])
   expect not dead_ends.rule_out([:monday, :thursday, :saturday])
 }
 
 test "moving a dinner two links up the chain is worth a try, unless a purchase cut the chain" {
   is_cut = each(false, true)
-  var dead_ends = DeadEnds(roast_week(), if is_cut { Set.of([0]) } else { Set() })
-  dead_ends.add(risotto, [:monday, :wednesday, :friday])
-  expect dead_ends.rule_out([:tuesday, :wednesday, :friday]) == is_cut
+  var plan = Plan { nights: [:monday, :wednesday, :sunday] }
+  if is_cut { plan.bought.add(chicken_in_soup) }
+
+  week = Week.resume(roast_week(), plan, Set(), Set(), today: 0)
+  var dead_ends = DeadEnds(week.menu, plan.bought)
+  dead_ends.add(week, plan, broth_in_risotto)
+  expect dead_ends.rule_out([:tuesday, :wednesday, :sunday]) == is_cut
 }

@@ -73,6 +73,8 @@ fn search(
   decreases week.menu.dinners.size - placed.size
   proved require if best is some(found) { may_offer(week, found.plan) }
   claim if best is some(found) { may_offer(week, found.plan) }
+  proved require dead_ends.are_true_of(week)
+  claim dead_ends.are_true_of(week)
   claim placed.size == (old placed).size
 
   // Placing more dinners never lessens the upset, or brings back one that was left out.
@@ -107,6 +109,8 @@ fn may_place(week: Week, dinner: Size, to: Night?) -> Bool {
 }
 
 fn try_order(week: Week, nights: [Night?], edit dead_ends: DeadEnds) -> Plan? {
+  proved require dead_ends.are_true_of(week)
+  claim dead_ends.are_true_of(week)
   claim if result is some(plan) { may_offer(week, plan) }
 
   if dead_ends.rule_out(nights) { return none }
@@ -115,7 +119,7 @@ fn try_order(week: Week, nights: [Night?], edit dead_ends: DeadEnds) -> Plan? {
   if not is_allowed(week, plan) { return none }
 
   lost = week.next_loss(plan) else return plan
-  dead_ends.add(week.menu.draws[lost].dinner, nights)
+  dead_ends.add(week, plan, lost)
   none
 }
 
