@@ -34,9 +34,37 @@ pub spec fn may_offer(week: Week, plan: Plan) -> Bool {
   is_in_order(week.menu, plan) and respects(week, plan) and week.is_mended_by(plan)
 }
 
+// How far an order is from the week as it stands. `nights` may be just the start of one.
+pub spec data Distance { dropped: Int, changed: Int, days: Int }
+
+pub spec fn distance(week: Week, nights: [Night?]) -> Distance {
+  to = nights.last() else return Distance { dropped: 0, changed: 0, days: 0 }
+  dinner = nights.size - 1
+  others = distance(week, nights[..dinner])
+  planned = week.menu.dinners.get(dinner) else return others
+  from = week.plan.nights[dinner]
+  if to == from { return others }
+
+  night = to else return Distance { ..others, dropped: others.dropped + 1 }
+  days = Int(night) - Int(from else planned.night)
+  Distance { ..others, changed: others.changed + 1, days: others.days + max(days, -days) }
+}
+
+// The fewest dinners dropped, then the fewest changed, and then the fewest days.
+pub spec fn Distance.is_at_most(self, other: Distance) -> Bool {
+  if @dropped != other.dropped { return @dropped < other.dropped }
+  if @changed != other.changed { return @changed < other.changed }
+  @days <= other.days
+}
+
 // Returns the order that mends the week with the least upset, or none if no order mends it.
 pub fn reordered(week: Week) -> Plan? {
   claim if result is some(plan) { may_offer(week, plan) }
+  claim every other: Plan {
+    if may_offer(week, other) {
+      result is some(plan) and distance(week, plan.nights).is_at_most(distance(week, other.nights))
+    }
+  }
 
   var best: Best? = none, placed = List<Night?>()
   var dead_ends = DeadEnds(week.menu, week.plan.bought)
@@ -44,7 +72,7 @@ pub fn reordered(week: Week) -> Plan? {
   best?.plan
 }
 
-// How far an order is from the week as it stands. An earlier field outweighs all later ones.
+// The search's running count of a Distance. An earlier field outweighs all later ones.
 data Upset { dinners_dropped: Int = 0, dinners_changed: Int = 0, days_moved: Int = 0 }
 Upset is Ordered
 
@@ -58,7 +86,42 @@ fn Upset.after_placing(self, week: Week, dinner: Size, to: Night?) -> Upset {
   Upset { ..self, dinners_changed: @dinners_changed + 1, days_moved: @days_moved + days }
 }
 
+spec fn Upset.measures(self, week: Week, nights: [Night?]) -> Bool {
+  distance(week, nights)
+    == Distance { dropped: @dinners_dropped, changed: @dinners_changed, days: @days_moved }
+}
+
 data Best { plan: Plan, upset: Upset }
+
+spec fn is_sound(week: Week, best: Best?) -> Bool {
+  if best is some(found) {
+    may_offer(week, found.plan) and found.upset.measures(week, found.plan.nights)
+  }
+}
+
+// Whether `best` is as good as each order that may be offered and that starts with `placed`.
+spec fn is_unbeaten(week: Week, best: Best?, placed: [Night?]) -> Bool {
+  every other: Plan {
+    if may_offer(week, other) and placed.is_prefix_of(other.nights) {
+      is_as_good(week, best, other)
+    }
+  }
+}
+
+spec fn is_as_good(week: Week, best: Best?, other: Plan) -> Bool {
+  best is some(found) and distance(week, found.plan.nights).is_at_most(distance(week, other.nights))
+}
+
+// Placing more dinners never lessens the upset, or brings back one that was left out.
+proof fn placing_more_never_helps(week: Week, placed: [Night?], nights: [Night?]) {
+  require placed.is_prefix_of(nights)
+  claim distance(week, placed).is_at_most(distance(week, nights))
+  claim placed.count(night => night is none) <= nights.count(night => night is none)
+
+  if nights.size > placed.size {
+    placing_more_never_helps(week, placed, nights[..nights.size - 1])
+  }
+}
 
 // Tries each way to give nights to the dinners that come after those in `placed`. This only
 // proposes orders, and `try_order` decides.
@@ -71,13 +134,20 @@ fn search(
 ) {
   require placed.size <= week.menu.dinners.size
   decreases week.menu.dinners.size - placed.size
-  proved require if best is some(found) { may_offer(week, found.plan) }
-  claim if best is some(found) { may_offer(week, found.plan) }
-  proved require dead_ends.are_true_of(week)
-  claim dead_ends.are_true_of(week)
-  claim placed.size == (old placed).size
+  proved require upset.measures(week, placed), is_sound(week, best), dead_ends.are_true_of(week)
+  claim placed == old placed and is_sound(week, best) and dead_ends.are_true_of(week)
+  claim if old best is some(earlier) { is_as_good(week, best, earlier.plan) }
+  claim is_unbeaten(week, best, placed)
 
-  // Placing more dinners never lessens the upset, or brings back one that was left out.
+  prove every other: Plan {
+    if may_offer(week, other) and placed.is_prefix_of(other.nights) {
+      distance(week, placed).is_at_most(distance(week, other.nights))
+        and count_left_out(placed) <= count_left_out(week.plan.nights)
+    }
+  } by {
+    placing_more_never_helps(week, placed, other.nights)
+  }
+
   if best is some(found) and found.upset <= upset { return }
   if count_left_out(placed) > count_left_out(week.plan.nights) { return }
 
@@ -87,7 +157,17 @@ fn search(
     return
   }
 
-  for night in choices {
+  for tried, night in choices {
+    invariant placed == old placed and is_sound(week, best) and dead_ends.are_true_of(week)
+    invariant if old best is some(earlier) { is_as_good(week, best, earlier.plan) }
+    invariant every other: Plan {
+      if may_offer(week, other)
+          and placed.is_prefix_of(other.nights)
+          and choices[..tried].has(other.nights[dinner]) {
+        is_as_good(week, best, other)
+      }
+    }
+
     if not may_place(week, dinner, night) or (night is not none and placed.has(night)) { continue }
     placed.push(night)
 
@@ -111,7 +191,10 @@ fn may_place(week: Week, dinner: Size, to: Night?) -> Bool {
 fn try_order(week: Week, nights: [Night?], edit dead_ends: DeadEnds) -> Plan? {
   proved require dead_ends.are_true_of(week)
   claim dead_ends.are_true_of(week)
-  claim if result is some(plan) { may_offer(week, plan) }
+  claim if result is some(plan) { plan.nights == nights and may_offer(week, plan) }
+  claim every other: Plan {
+    if other.nights == nights and may_offer(week, other) { result is not none }
+  }
 
   if dead_ends.rule_out(nights) { return none }
 

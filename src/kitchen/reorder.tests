@@ -94,10 +94,12 @@ fn plain_cost(week: Week, order: [Night?]) -> (Int, Int, Int)? {
 
 test "an order is found whenever there is one, and none is less of an upset" {
   set_time_limit(120s)
-  size = each(3, 4, 5)
+
+  // Seven dinners have 130,922 orders, so the largest menus get fewer weeks.
+  (size, weeks) = each((3, 300), (4, 300), (5, 300), (6, 100), (7, 60))
   orders = every_order(size)
   var rng = random.new(3), mended = 0
-  for _ in 0..300 {
+  for _ in 0..weeks {
     week = model.random_week(edit rng, size)
     least = orders.filter_map(order => plain_cost(week, order)).min()
     found = reordered(week)
@@ -108,5 +110,5 @@ test "an order is found whenever there is one, and none is less of an upset" {
     }
   }
 
-  expect mended >= 30  // The weeks are ones that put the search to work.
+  expect mended >= weeks / 10  // The weeks are ones that put the search to work.
 }
