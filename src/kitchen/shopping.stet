@@ -1,5 +1,7 @@
 // Mends a week by buying fresh food in place of the leftovers that are lost.
-import ./chains { Plan }
+import ./chains { Plan, is_served_alike, nights_before }
+import ./menu { Menu }
+import ./supplies { is_lost }
 import ./week { Week }
 
 // Returns the week's plan with some more draws bought. It buys for the soonest loss and then looks
@@ -16,7 +18,104 @@ pub fn with_shopping(week: Week) -> Plan {
     }
   }
 
+  // No item is needless: with any of them left off the list, a coming dinner is short.
+  claim every other: Plan {
+    every item in result.bought {
+      if not week.plan.bought.has(item) and leaves_off(result, item, other) {
+        not week.is_mended_by(other)
+      }
+    }
+  }
+
   var plan = week.plan
-  while week.next_loss(plan) is some(at) { plan.bought.add(at) }
+  while week.next_loss(plan) is some(at) {
+    invariant every item in plan.bought {
+      week.plan.bought.has(item) or is_needed(week, plan, item)
+    }
+
+    spec before = plan
+    plan.bought.add(at)
+    proof soonest_loss_is_needed(week, before, at, plan)
+  }
+
   plan
+}
+
+// Whether `other` is `plan` with all of its purchases but `item`.
+pub spec fn leaves_off(plan: Plan, item: Size, other: Plan) -> Bool {
+  other.nights == plan.nights
+    and every at: Size { other.bought.has(at) == (plan.bought.has(at) and at != item) }
+}
+
+// ## Why no item is needless
+// Each is lost when it's bought, and later ones are for that night or after, so they can't mend it.
+
+// Whether no coming dinner before the item's is short, and the item is lost unless it's bought,
+// whatever else is bought from its night on.
+spec fn is_needed(week: Week, plan: Plan, item: Size) -> Bool {
+  menu = week.menu
+  night = nights_before(menu, plan, item)
+  night >= week.today
+    and (every at in 0..menu.draws.size {
+      if week.today <= nights_before(menu, plan, at) < night { not is_lost(menu, plan, at) }
+    })
+    and every other: Plan {
+      if agree_before(menu, plan, other, night) and not other.bought.has(item) {
+        is_lost(menu, other, item)
+      }
+    }
+}
+
+spec fn agree_before(menu: Menu, plan: Plan, other: Plan, night: Int) -> Bool {
+  plan.nights == other.nights and every at in 0..menu.draws.size {
+    if nights_before(menu, plan, at) < night { plan.bought.has(at) == other.bought.has(at) }
+  }
+}
+
+proof fn soonest_loss_is_needed(week: Week, before: Plan, lost: Size, after: Plan) {
+  require leaves_off(after, lost, before), is_lost(week.menu, before, lost)
+
+  spec menu = week.menu
+  spec night = nights_before(menu, before, lost)
+
+  require night >= week.today
+  require every at in 0..menu.draws.size {
+    if week.today <= nights_before(menu, before, at) < night { not is_lost(menu, before, at) }
+  }
+
+  claim is_needed(week, after, lost)
+  claim every item: Size {
+    if is_needed(week, before, item) { is_needed(week, after, item) }
+  }
+
+  prove every at in 0..menu.draws.size {
+    if nights_before(menu, before, at) < night {
+      is_lost(menu, before, at) == is_lost(menu, after, at)
+    }
+  } by {
+    later_purchases_change_nothing(menu, before, after, at)
+  }
+
+  prove every other: Plan {
+    if agree_before(menu, before, other, night) and not other.bought.has(lost) {
+      is_lost(menu, other, lost)
+    }
+  } by {
+    later_purchases_change_nothing(menu, before, other, lost)
+  }
+}
+
+proof fn later_purchases_change_nothing(menu: Menu, plan: Plan, other: Plan, at: Size) {
+  require agree_before(menu, plan, other, nights_before(menu, plan, at))
+  require plan.bought.has(at) == other.bought.has(at)
+  decreases nights_before(menu, plan, at)
+  claim is_served_alike(menu, plan, other, at)
+
+  prove every earlier in 0..menu.draws.size {
+    if nights_before(menu, plan, earlier) < nights_before(menu, plan, at) {
+      is_served_alike(menu, plan, other, earlier)
+    }
+  } by {
+    later_purchases_change_nothing(menu, plan, other, earlier)
+  }
 }

@@ -1,5 +1,5 @@
 // One subscriber's week of a menu, as their skips and moves have left it.
-import ./chains { Plan, as_planned }
+import ./chains { Plan, as_planned, nights_before }
 import ./menu { Menu, Night }
 import ./supplies { is_lost, supplies }
 
@@ -75,8 +75,23 @@ pub fn Week.next_loss(self, plan: Plan) -> Size? {
     plan.night_of(@menu.draws[at].dinner) is some(night) and Int(night) >= @today
   }
 
+  claim if result is some(at) {
+    every other in 0..@menu.draws.size {
+      if is_lost(@menu, plan, other) and nights_before(@menu, plan, other) >= @today {
+        nights_before(@menu, plan, at) <= nights_before(@menu, plan, other)
+      }
+    }
+  }
+
   var soonest: (Night, Size)? = none
   for at, supply in supplies(@menu, plan) {
+    invariant if soonest is some((first, found)) { Int(first) == nights_before(@menu, plan, found) }
+    invariant every other in 0..at {
+      if is_lost(@menu, plan, other) and nights_before(@menu, plan, other) >= @today {
+        soonest is some((first, _)) and Int(first) <= nights_before(@menu, plan, other)
+      }
+    }
+
     night = plan.night_of(@menu.draws[at].dinner) else continue
     if supply is not :lost(_) or @has_passed(night) { continue }
     if soonest is some((earlier, _)) and Int(earlier) <= Int(night) { continue }
