@@ -1,5 +1,6 @@
-// The tables.
+// The tables, and the rules that the database checks at each commit.
 import server/db
+import server/db_rules
 import server/idempotency_sql
 
 pub type Migrations {}
@@ -92,5 +93,54 @@ pub Migrations is db.Schema {
         create index week_by_menu on week (menu_id)
         """,
     ),
+    // Rule 2 in NOTES.md. A week follows a menu that has been published, such a menu has enough of
+    // each portion, and it never changes. Routes refuse first, so only a bug gets as far as these.
+    db_rules.always(
+      "published_portion_is_enough",
+      "portion",
+      """
+        exists (select 1 from menu where id = portion.menu_id and status = 'draft')
+        or grams >= (select coalesce(sum(draw.grams), 0) from draw
+          where draw.menu_id = portion.menu_id and draw.portion = portion.position)
+        """,
+    ),
+    db_rules.on_update(
+      "published_menu_is_final",
+      "menu",
+      "old.status = 'draft' or (new.status <> 'draft' and new.name = old.name)",
+    ),
+    db_rules.on_delete("only_a_draft_is_deleted", "menu", "old.status = 'draft'"),
+    db_rules.on_insert("dinner_is_added_to_a_draft", "dinner", is_new_in_draft),
+    db_rules.on_update("dinner_is_never_updated", "dinner", "false"),
+    db_rules.on_delete("dinner_is_deleted_from_a_draft", "dinner", was_in_draft),
+    db_rules.on_insert("portion_is_added_to_a_draft", "portion", is_new_in_draft),
+    db_rules.on_update("portion_is_never_updated", "portion", "false"),
+    db_rules.on_delete("portion_is_deleted_from_a_draft", "portion", was_in_draft),
+    db_rules.on_insert("draw_is_added_to_a_draft", "draw", is_new_in_draft),
+    db_rules.on_update("draw_is_never_updated", "draw", "false"),
+    db_rules.on_delete("draw_is_deleted_from_a_draft", "draw", was_in_draft),
+    db_rules.on_update("week_keeps_its_menu", "week", "new.menu_id = old.menu_id"),
+    // With `db_rules.on_insert`, all who begin the same menu would take turns to commit. No lock is
+    // needed, since a menu never becomes a draft again.
+    db.step(
+      "week_is_not_of_a_draft",
+      """
+        create function refuse_week_of_draft() returns trigger language plpgsql as $$ begin
+          if exists (select 1 from menu where id = new.menu_id and status <> 'draft') then
+            return null;
+          end if;
+          raise check_violation using constraint = 'week_is_not_of_a_draft';
+        end $$;
+        create trigger week_is_not_of_a_draft after insert on week
+          for each row execute function refuse_week_of_draft()
+        """,
+    ),
   ]
 }
+
+// These are part of the steps above, so never edit them. A deleted draft is gone by the commit.
+const is_new_in_draft: Literal =
+  "exists (select 1 from menu where id = new.menu_id and status = 'draft')"
+
+const was_in_draft: Literal =
+  "not exists (select 1 from menu where id = old.menu_id and status <> 'draft')"

@@ -1,3 +1,4 @@
+import sql
 import tasks
 import server/access_test { Customer }
 import server/db { Schema }
@@ -306,6 +307,71 @@ test "a retry of an acceptance succeeds, even if a reply was lost" {
     _ = simulate(only: [:lost_reply], () => accept(keyed, week, shown, "order"))
     expect accept(keyed, week, shown, "order").status() == 200
     expect meals(ann.get(week)) == "tuesday Roast, wednesday Soup, thursday Risotto"
+  })
+}
+
+// ## The database's own rules
+
+// Sends a statement as a faulty route or another program might, and returns the rule that it broke.
+fn rule_broken_by(statement: Sql) -> Text? {
+  with db.Pool = db.new_pool(), Db = test_db.of_scene() {
+    _ = db.execute(db.unchecked(statement)) catch e {
+      if e.cause is :constraint(name) { return copy name }
+      return "{e}".replace("it broke the rule ", "")
+    }
+  }
+
+  none
+}
+
+test "the database refuses each way around a published menu's grams" {
+  with_server(() => {
+    // Menu 1 has a week, menu 2 is withdrawn, and menu 3 is a draft that's a gram short.
+    (ann, week) = subscribe()
+    _ = admin().post("/menus/{publish(admin())}/withdraw", "")
+    _ = add_draft(admin(), with_chicken_in_the_risotto(101))
+    before = ann.get(week).body
+
+    attempts: List<(Sql, Text)> = [
+      ("update menu set status = 'published' where id = 3", "published_portion_is_enough"),
+      ("update menu set status = 'withdrawn' where id = 3", "published_portion_is_enough"),
+      ("update week set menu_id = 3", "week_keeps_its_menu"),
+      (
+        "insert into week values (9, 1, 3, '2027-03-01', 'UTC', array['monday'])",
+        "week_is_not_of_a_draft",
+      ),
+      ("update menu set status = 'draft' where id = 1", "published_menu_is_final"),
+      ("update menu set name = 'Other' where id = 2", "published_menu_is_final"),
+      ("delete from menu where id = 2", "only_a_draft_is_deleted"),
+      ("insert into dinner values (1, 3, 'Pie', 'sunday')", "dinner_is_added_to_a_draft"),
+      ("update dinner set night = 'sunday' where position = 0", "dinner_is_never_updated"),
+      ("delete from dinner where menu_id = 1", "dinner_is_deleted_from_a_draft"),
+      ("insert into portion values (1, 2, 2, 'broth', 1, false)", "portion_is_added_to_a_draft"),
+      ("update portion set grams = grams - 1 where menu_id = 1", "portion_is_never_updated"),
+      ("delete from portion where menu_id = 2", "portion_is_deleted_from_a_draft"),
+      ("insert into draw values (2, 2, 2, 0, 1, false)", "draw_is_added_to_a_draft"),
+      ("update draw set grams = grams + 1 where menu_id = 1", "draw_is_never_updated"),
+      ("delete from draw where menu_id = 1", "draw_is_deleted_from_a_draft"),
+    ]
+
+    for (statement, rule) in attempts { expect rule_broken_by(statement) == rule }
+    expect ann.get(week).body == before
+  })
+}
+
+// The soup already takes 400 g of the 500 g.
+fn with_chicken_in_the_risotto(grams: Int) -> Text {
+  roast_week_json.replace("750", `750}, {"food": "chicken", "from": "Roast", "grams": ` + "{grams}")
+}
+
+test "a menu that shares a portion to its last gram is published and cooked" {
+  with_server(() => {
+    pat = add_planner()
+    expect pat.post("{add_draft(pat, with_chicken_in_the_risotto(101))}/publish", "").status()
+      == 409
+
+    published = pat.post("{add_draft(pat, with_chicken_in_the_risotto(100))}/publish", "")
+    expect begin_week(pat, published.int_at("id")).status() == 201
   })
 }
 
