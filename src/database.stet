@@ -135,6 +135,15 @@ pub Migrations is db.Schema {
           for each row execute function refuse_week_of_draft()
         """,
     ),
+    // "staff" isn't a Role, so this account's tokens never worked. One that was given up on mustn't
+    // start to work now.
+    db.step(
+      "mend_first_admin_role",
+      """
+        update account set role = 'admin', token_hash = null where role = 'staff';
+        alter table account add check (role in ('subscriber', 'planner', 'admin'))
+        """,
+    ),
   ]
 }
 

@@ -7,7 +7,7 @@ import server/scenarios { Reply, TestClient, anonymous, kill, start, wait }
 import server/test_db
 import ./scenes {
   accept, add_account, add_draft, add_planner, add_week, admin, begin_week, listed, losses, meals,
-  move, publish, skip, roast_week_json, set_limits, test_keys,
+  move, publish, skip, roast_week_json, set_limits, test_keys, with_token,
 }
 
 with scenarios
@@ -25,6 +25,15 @@ test "only admins hand out tokens, and a new token ends the last one" {
     expect pat.post("/accounts", `{"name":"eve","role":"admin"}`).status() == 403
     expect admin().post("/accounts/2/token", "").status() == 201
     expect pat.post("/accounts/2/token", "").status() == 401
+  })
+}
+
+test "a token for the first admin's account signs in, beside the one in the settings" {
+  with_server(() => {
+    issued = with_token("issued", admin().post("/accounts/1/token", "").text_at("token"))
+    for client in [issued, admin()] {
+      expect client.post("/accounts", `{"name":"pat","role":"planner"}`).status() == 201
+    }
   })
 }
 
