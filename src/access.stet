@@ -88,6 +88,11 @@ pub fn published_menus() -> sql.Rows<Menus> {
 
 pub fn editable_menus(_: Planner) -> sql.Writable<Menus, sql.Everyone> { Menus.rows() }
 
+// A statement can't publish a menu through these.
+pub fn editable_drafts(_: Planner) -> sql.Writable<Menus, sql.Everyone> {
+  Menus.rows().restrict_to("status = 'draft'")
+}
+
 // A menu's parts. Only read those of a menu that was found above, or that one of the caller's weeks
 // follows.
 

@@ -12,8 +12,21 @@ import ./access { Role }
 import ./accounts
 import ./database
 import ./foods
+import ./kitchen/supplies { is_valid }
+import ./menu_rows
 import ./menus
 import ./weeks
+
+// No route publishes a menu unless it's valid, as loaded in the same transaction.
+claim before menus.set_status(_, _, found, status) inside db.change {
+  if status is :published {
+    last menu_rows.load(_, menu_id) returned menu and menu_id == found.id.value and is_valid(menu)
+  } else {
+    status is :withdrawn and found.status is not :draft
+  }
+}
+
+claim never uses access.editable_menus except [menus.lock_menu, menus.set_status]
 
 fn add_routes(edit router: http.Router<Text>) {
   accounts.add_routes(edit router)

@@ -2,7 +2,7 @@
 import error
 import json { Json }
 import sql { Row }
-import server/db { Page, Tx }
+import server/db { Db, Page, Tx }
 import server/http { Created }
 import server/owned
 import server/row
@@ -53,7 +53,7 @@ fn show_menu(caller: Subscriber, edit tx: Tx, id: Id<Menus>) -> MenuView {
 fn add_draft(planner: Planner, edit tx: Tx, form: MenuForm) -> Created<MenuView> {
   added = row.required(
     tx.execute_one<Heading>(
-      "insert into {access.editable_menus(planner)} (name) values ({form.name}) returning *"
+      "insert into {access.editable_drafts(planner)} (name) values ({form.name}) returning *"
     )
   )
   Created(save_dinners(edit tx, planner, added.id, form))
@@ -61,18 +61,24 @@ fn add_draft(planner: Planner, edit tx: Tx, form: MenuForm) -> Created<MenuView>
 
 fn replace_draft(planner: Planner, edit tx: Tx, id: Id<Menus>, form: MenuForm) -> MenuView {
   require_draft(edit tx, planner, id)
-  tx.must_change("update {access.editable_menus(planner)} set name = {form.name} where id = {id}")
+  tx.must_change("update {access.editable_drafts(planner)} set name = {form.name} where id = {id}")
   save_dinners(edit tx, planner, id, form)
 }
 
 fn delete_draft(planner: Planner, edit tx: Tx, id: Id<Menus>) {
   require_draft(edit tx, planner, id)
-  tx.must_change("delete from {access.editable_menus(planner)} where id = {id}")
+  tx.must_change("delete from {access.editable_drafts(planner)} where id = {id}")
+}
+
+fn lock_menu(edit tx: Tx, planner: Planner, id: Id<Menus>) -> Heading {
+  claim never uses Db.write
+
+  error.found(tx.find_for_update<Heading>(access.editable_menus(planner), id))
 }
 
 // Weeks refer to a menu's parts, so those never change once it has been published.
 fn require_draft(edit tx: Tx, planner: Planner, id: Id<Menus>) {
-  found = error.found(tx.find_for_update<Heading>(access.editable_menus(planner), id))
+  found = lock_menu(edit tx, planner, id)
   if found.status is not :draft {
     fail error.conflict("A menu can't change once it has been published.", code: "not_a_draft")
   }
@@ -104,8 +110,8 @@ fn check_menu(caller: Subscriber, edit tx: Tx, id: Id<Menus>) -> Check {
 }
 
 fn publish(planner: Planner, edit tx: Tx, id: Id<Menus>) -> Heading {
-  found = error.found(tx.find_for_update<Heading>(access.editable_menus(planner), id))
-  if not is_valid(menu_rows.load(edit tx, id.value)) {
+  found = lock_menu(edit tx, planner, id)
+  if not is_valid(menu_rows.load(edit tx, found.id.value)) {
     fail error.conflict("The menu doesn't pass its check.", code: "invalid_menu")
   }
 
@@ -114,7 +120,7 @@ fn publish(planner: Planner, edit tx: Tx, id: Id<Menus>) -> Heading {
 
 // No new week can begin from a withdrawn menu, but those that have begun carry on.
 fn withdraw(planner: Planner, edit tx: Tx, id: Id<Menus>) -> Heading {
-  found = error.found(tx.find_for_update<Heading>(access.editable_menus(planner), id))
+  found = lock_menu(edit tx, planner, id)
   if found.status is :draft {
     fail error.conflict("The menu is still a draft.", code: "not_published")
   }
