@@ -59,13 +59,21 @@ pub fn accounts(admin: Admin) -> sql.Writable<Accounts, sql.Everyone> {
   Accounts.whole().for_staff(admin)
 }
 
+// ## Tables that planners keep
+
+fn readable<T: tables.Shared>() -> sql.Rows<T> { T.rows().read_only() }
+fn editable<T: tables.Shared>(_: Planner) -> sql.Writable<T, sql.Everyone> { T.rows() }
+
 // ## Foods
 
 pub type Foods {}
 Foods is tables.Shared { name = "food" }
 
-pub fn foods() -> sql.Rows<Foods> { Foods.rows().read_only() }
-pub fn editable_foods(_: Planner) -> sql.Writable<Foods, sql.Everyone> { Foods.rows() }
+pub fn foods() -> sql.Rows<Foods> { readable<Foods>() }
+
+pub fn editable_foods(planner: Planner) -> sql.Writable<Foods, sql.Everyone> {
+  editable<Foods>(planner)
+}
 
 // ## Menus
 // All planners share them.
@@ -79,18 +87,18 @@ pub Menus is row_ids.Table {
 }
 
 pub fn visible_menus(caller: Subscriber) -> sql.Rows<Menus> {
-  if caller.role >= planner_rank { Menus.rows().read_only() } else { published_menus() }
+  if caller.role >= planner_rank { readable<Menus>() } else { published_menus() }
 }
 
-pub fn published_menus() -> sql.Rows<Menus> {
-  Menus.rows().where("status = 'published'").read_only()
-}
+pub fn published_menus() -> sql.Rows<Menus> { readable<Menus>().where("status = 'published'") }
 
-pub fn editable_menus(_: Planner) -> sql.Writable<Menus, sql.Everyone> { Menus.rows() }
+pub fn editable_menus(planner: Planner) -> sql.Writable<Menus, sql.Everyone> {
+  editable<Menus>(planner)
+}
 
 // A statement can't publish a menu through these.
-pub fn editable_drafts(_: Planner) -> sql.Writable<Menus, sql.Everyone> {
-  Menus.rows().restrict_to("status = 'draft'")
+pub fn editable_drafts(planner: Planner) -> sql.Writable<Menus, sql.Everyone> {
+  editable<Menus>(planner).restrict_to("status = 'draft'")
 }
 
 // A menu's parts. Only read those of a menu that was found above, or that one of the caller's weeks
@@ -105,13 +113,21 @@ Portions is tables.Shared { name = "portion" }
 pub type Draws {}
 Draws is tables.Shared { name = "draw" }
 
-pub fn dinners() -> sql.Rows<Dinners> { Dinners.rows().read_only() }
-pub fn portions() -> sql.Rows<Portions> { Portions.rows().read_only() }
-pub fn draws() -> sql.Rows<Draws> { Draws.rows().read_only() }
+pub fn dinners() -> sql.Rows<Dinners> { readable<Dinners>() }
+pub fn portions() -> sql.Rows<Portions> { readable<Portions>() }
+pub fn draws() -> sql.Rows<Draws> { readable<Draws>() }
 
-pub fn editable_dinners(_: Planner) -> sql.Writable<Dinners, sql.Everyone> { Dinners.rows() }
-pub fn editable_portions(_: Planner) -> sql.Writable<Portions, sql.Everyone> { Portions.rows() }
-pub fn editable_draws(_: Planner) -> sql.Writable<Draws, sql.Everyone> { Draws.rows() }
+pub fn editable_dinners(planner: Planner) -> sql.Writable<Dinners, sql.Everyone> {
+  editable<Dinners>(planner)
+}
+
+pub fn editable_portions(planner: Planner) -> sql.Writable<Portions, sql.Everyone> {
+  editable<Portions>(planner)
+}
+
+pub fn editable_draws(planner: Planner) -> sql.Writable<Draws, sql.Everyone> {
+  editable<Draws>(planner)
+}
 
 // ## Weeks
 
@@ -127,4 +143,8 @@ pub Weeks is row_ids.Table {
   fn column() -> row_ids.Column { Weeks.whole().ids_in("id") }
 }
 
-pub fn own_weeks(caller: Subscriber) -> sql.Writable<Weeks> { Weeks.writable(caller.owner()) }
+pub fn own_weeks(caller: Subscriber) -> sql.Writable<Weeks> {
+  claim before tables.OfMember.writable(member, _) { member.id == caller.owner().id }
+
+  Weeks.writable(caller.owner())
+}

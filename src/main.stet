@@ -8,6 +8,8 @@ import system
 import server/config
 import server/db { Db }
 import server/http
+import server/owned
+import server/tables
 import ./access { Role }
 import ./accounts
 import ./database
@@ -27,6 +29,22 @@ claim before menus.set_status(_, _, found, status) inside db.change {
 }
 
 claim never uses access.editable_menus except [menus.lock_menu, menus.set_status]
+
+// Only the health check is open to someone who hasn't signed in.
+claim before http.Router.adds(_, route, _) {
+  route.entry is :credential | :staff or route.text == "GET /healthz"
+}
+
+// Nobody else sees or changes my week, not even an admin: no other code gets at that table.
+claim never uses tables.OfMember.writable except [access.own_weeks]
+claim never uses tables.OfMember.readable
+claim never uses tables.OfMember.readable_of_members
+claim never uses tables.OfMember.as_parents
+claim never uses owned.Whole.due_when
+claim never uses owned.Whole.for_staff except [access.accounts]
+
+// Only planners change menus and limits: it takes a Planner to get rows that can be written.
+claim never uses tables.Shared.rows except [access.readable, access.editable]
 
 fn add_routes(edit router: http.Router<Text>) {
   accounts.add_routes(edit router)
