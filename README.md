@@ -23,8 +23,9 @@ The admin may do all that a planner or a subscriber may, so this needs just one 
     call POST /menus @examples/roast-week.json
     call GET /menus/1/check
     call POST /menus/1/publish
-    call POST /weeks '{"menu_id": 1, "starts_on": "2035-01-01", "time_zone": "Europe/Paris"}'
-    call POST /weeks/1/skip '{"night": "monday"}'
+    week=$(call POST /weeks '{"menu_id": 1, "starts_on": "2035-01-01", "time_zone": "Europe/Paris"}' |
+      sed 's/{"id":\([0-9]*\).*/\1/')
+    call POST /weeks/$week/skip '{"night": "monday"}'
 
 The last reply ends with this:
 
@@ -43,7 +44,7 @@ The last reply ends with this:
 
 Accept either offer by its id:
 
-    call POST /weeks/1/accept '{"offer": "bd4532cd3164cb27"}'
+    call POST /weeks/$week/accept '{"offer": "bd4532cd3164cb27"}'
 
 ## The API
 | Route | Who | What it does |

@@ -5,6 +5,7 @@ import server/db { Schema }
 import server/request_search
 import server/scenarios { Reply, TestClient, anonymous, kill, start, wait }
 import server/test_db
+import server/two_worlds
 import ./scenes {
   accept, add_account, add_draft, add_planner, add_week, admin, begin_week, listed, losses, meals,
   move, publish, skip, roast_week_json, set_limits, test_keys, with_token,
@@ -178,7 +179,9 @@ test "a week begins once, on a Monday, from a published menu" {
   with_server(() => {
     (pat, ann) = (add_planner(), add_account("ann", :subscriber))
     menu_id = publish(pat)
-    expect meals(begin_week(ann, menu_id)) == "monday Roast, tuesday Soup, thursday Risotto"
+    begun = begin_week(ann, menu_id)
+    week = "/weeks/{begun.int_at("id")}"
+    expect meals(begun) == "monday Roast, tuesday Soup, thursday Risotto"
     expect begin_week(ann, menu_id).text_at("code") == "week_taken"
     expect begin_week(ann, menu_id, "2027-03-09").text_at("field") == "starts_on"
     expect begin_week(ann, menu_id, "2027-02-22").text_at("code") == "week_over"
@@ -189,8 +192,8 @@ test "a week begins once, on a Monday, from a published menu" {
     expect begin_week(pat, pat.post("/menus", roast_week_json).int_at("id")).status() == 404
     _ = pat.post("/menus/{menu_id}/withdraw", "")
     expect begin_week(ann, menu_id, "2027-03-08").status() == 404
-    expect ann.get("/weeks/1").status() == 200
-    expect ann.delete("/weeks/1").status() == 204 and ann.get("/weeks/1").status() == 404
+    expect ann.get(week).status() == 200
+    expect ann.delete(week).status() == 204 and ann.get(week).status() == 404
   })
 }
 
@@ -409,6 +412,40 @@ test "each route keeps subscribers apart" {
     :shared("/menus/*"),
     :shared_input("POST /weeks", "menu_id"),
   ])
+}
+
+// Runs a scene with Ann, a published menu's id, and one of each other kind of caller.
+fn with_outsiders(scene: fn(TestClient, Int, [TestClient])) {
+  (pat, ann, bo) = (add_planner(), add_account("ann", :subscriber), add_account("bo", :subscriber))
+  menu_id = publish(pat)
+  _ = add_week(bo, menu_id)
+  _ = pat.put(add_draft(pat), roast_week_json)  // The outsiders copy this request.
+  scene(ann, menu_id, [bo, pat, admin(), anonymous()])
+}
+
+test "nobody else can tell that Ann has a week" {
+  set_time_limit(5m)
+  two_worlds.run(with_server, worlds => with_outsiders((ann, menu_id, outsiders) => {
+    _ = worlds.secretly(owner: ann, outsiders, () => begin_week(ann, menu_id))
+    for outsider in outsiders { _ = begin_week(outsider, menu_id, "2027-03-08") }
+  }))
+}
+
+test "nobody else can tell what Ann has done with her week, even by repeating her request" {
+  set_time_limit(5m)
+  two_worlds.run(with_server, worlds => with_outsiders((ann, menu_id, outsiders) => {
+    (week, keyed) = (add_week(ann, menu_id), ann.with_header("idempotency-key", "k"))
+    _ = worlds.secretly_either(
+      owner: ann,
+      outsiders,
+      () => accept(ann, week, skip(keyed, week, "monday"), "shopping"),
+      () => move(keyed, week, "Risotto", "friday"),
+    )
+
+    for outsider in outsiders {
+      _ = skip(outsider.with_header("idempotency-key", "k"), week, "monday")
+    }
+  }))
 }
 
 test "no generated request panics or gets a 500" (seed: request_search.Seed) {

@@ -51,6 +51,10 @@ fn WeekRow.load(self, edit tx: Tx) -> Week {
   Week.resume(menu_rows.load(edit tx, @menu_id), plan, @skipped, @pinned, today)
 }
 
+// A counter would tell each subscriber how many weeks the others begin. JavaScript rounds a number
+// that's any larger than these.
+fn new_id() -> Int { Random.below(1 << 53) }
+
 // Someone else's week gets 404, as if it didn't exist.
 fn update(
   caller: Subscriber,
@@ -132,8 +136,8 @@ fn begin_week(caller: Subscriber, edit tx: Tx, new: NewWeek) -> Created<WeekView
     error.found(tx.one<Int>("select id from {access.published_menus()} where id = {new.menu_id}"))
   week = Week.begin(menu_rows.load(edit tx, menu_id), today)
   stored = tx.execute_one<WeekRow>("""
-    insert into {weeks} (menu_id, starts_on, time_zone, nights)
-    values ({menu_id}, {new.starts_on}, {new.time_zone}, {week.plan.nights}::text[])
+    insert into {weeks} (id, menu_id, starts_on, time_zone, nights)
+    values ({new_id()}, {menu_id}, {new.starts_on}, {new.time_zone}, {week.plan.nights}::text[])
     on conflict (subscriber_id, starts_on) do nothing returning *
     """)
     else fail error.conflict("You already have a menu for that week.", code: "week_taken")
