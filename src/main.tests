@@ -389,29 +389,47 @@ test "a menu that shares a portion to its last gram is published and cooked" {
 
 // ## Every route
 
+const menus_and_limits: Sql = """
+  select food::text from food union all select menu::text from menu
+  union all select dinner::text from dinner union all select portion::text from portion
+  union all select draw::text from draw order by 1
+  """
+
 fn set_up_subscriber(name: Str) -> Customer {
   (pat, subscriber) = (add_planner(), add_account(name, :subscriber))
   menu_id = publish(pat)
-  week = add_week(subscriber, menu_id)
-  _ = begin_week(subscriber, menu_id, "2027-03-08")
+  _ = pat.delete(add_draft(pat))
+  _ = pat.put(add_draft(pat), with_chicken_in_the_risotto(100))
+
+  // Nobody could guess an offer's id. So two weeks get the same offer, and one is left open for a
+  // copy of the other's acceptance.
+  for starts_on in ["2027-03-01", "2035-01-01"] {
+    week = "/weeks/{begin_week(subscriber, menu_id, starts_on).int_at("id")}"
+    _ = move(subscriber, week, "Risotto", "friday")
+    shown = skip(subscriber, week, "monday")
+    if starts_on == "2027-03-01" {
+      expect accept(subscriber, week, shown, "order").status() == 200
+    }
+  }
+
   _ = subscriber.get("/weeks?after={subscriber.get("/weeks?limit=1").text_at("next")}")
-  _ = move(subscriber, week, "Risotto", "friday")
-  _ = accept(subscriber, week, skip(subscriber, week, "monday"), "order")
   Customer {
     people: [subscriber],
     staff: [admin(), pat],
     staff_only: ["/accounts/*", "PUT /foods", "POST PUT DELETE /menus/*"],
+    never_changes: [([subscriber], menus_and_limits)],
   }
 }
 
 // This finds each route by itself, and fails if one subscriber can see or change another's data.
 test "each route keeps subscribers apart" {
   set_time_limit(5m)
-  access_test.run(with_server, set_up_subscriber, [
-    :shared("/foods"),
-    :shared("/menus/*"),
-    :shared_input("POST /weeks", "menu_id"),
-  ])
+  access_test.run(
+    with_server,
+    set_up_subscriber,
+    [:shared("/foods"), :shared("/menus/*"), :shared_input("POST /weeks", "menu_id")],
+    read_rows: test_db.rows,
+  )
 }
 
 // Runs a scene with Ann, a published menu's id, and one of each other kind of caller.
@@ -450,13 +468,5 @@ test "nobody else can tell what Ann has done with her week, even by repeating he
 
 test "no generated request panics or gets a 500" (seed: request_search.Seed) {
   set_time_limit(5m)
-
-  // The search can't guess an offer's id. The tests of offers above cover an acceptance that works.
-  request_search.run(
-    with_server,
-    seed,
-    set_up_subscriber,
-    except: ["POST /weeks/:id/accept"],
-    requests: 100,
-  )
+  request_search.run(with_server, seed, set_up_subscriber)
 }
