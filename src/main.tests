@@ -1,3 +1,5 @@
+import json
+import random
 import sql
 import tasks
 import server/access_test { Customer }
@@ -6,6 +8,13 @@ import server/request_search
 import server/scenarios { Reply, TestClient, anonymous, kill, start, wait }
 import server/test_db
 import server/two_worlds
+import ./kitchen/chains { as_planned, follow }
+import ./kitchen/menu { Menu, Night }
+import ./kitchen/model
+import ./kitchen/week { Week }
+import ./menu_form { MenuForm, dinner_forms }
+import ./offers
+import ./report
 import ./scenes {
   accept, add_account, add_draft, add_planner, add_week, admin, begin_week, listed, losses, meals,
   move, publish, skip, roast_week_json, set_limits, test_keys, with_token,
@@ -320,6 +329,96 @@ test "a retry of an acceptance succeeds, even if a reply was lost" {
     expect accept(keyed, week, shown, "order").status() == 200
     expect meals(ann.get(week)) == "tuesday Roast, wednesday Soup, thursday Risotto"
   })
+}
+
+// ## Against a week in memory
+// The claims stop at SQL, JSON and the clock. This takes the same steps with and without those.
+
+// Publishes a menu under loose limits, and then sets its own, which may make it invalid.
+fn publish_random_menu(edit rng: random.Rng) -> (Int, Menu) {
+  var menu = model.random_menu(edit rng, 2 + rng.below(6))
+  while follow(menu, as_planned(menu)).has(none) {
+    menu = model.random_menu(edit rng, menu.dinners.size)
+  }
+
+  for portion in menu.portions { _ = set_limits(admin(), portion.food, 9, 9) }
+  form = json.encode(MenuForm { name: "Random", dinners: dinner_forms(menu) })
+  id = admin().post("{add_draft(admin(), form)}/publish", "").int_at("id")
+  for portion in menu.portions {
+    _ = set_limits(admin(), portion.food, portion.limits.keep_days, portion.limits.max_reheats)
+  }
+
+  (id, Menu { ..menu, draws: menu.draws.sorted_by(draw => draw.dinner) })
+}
+
+fn expect_shown(reply: Reply, week: Week) {
+  expect reply.json_at("skipped") == json.encode(Night.all.filter(night => week.skipped.has(night)))
+  expect reply.json_at("meals") == json.encode(report.meals(week.menu, week.plan))
+  expect reply.json_at("losses") == json.encode(report.losses(week.menu, week.plan))
+  expect reply.json_at("offers") == json.encode(offers.for_week(week))
+}
+
+type Step = skip | move | accept | next_day
+
+test "a saved week goes just as one in memory does" {
+  set_time_limit(5m)
+  var rng = random.new(4), accepted = 0
+  for _ in 0..12 {
+    with_server(() => {
+      (menu_id, menu) = publish_random_menu(edit rng)
+      ann = add_account("ann", :subscriber)
+
+      // It's still Sunday in Honolulu.
+      path = "/weeks/{begin_week(ann, menu_id, time_zone: "Pacific/Honolulu").int_at("id")}"
+      var week = Week.begin(menu, today: -1), offered: List<Text> = ["never offered"]
+      for _ in 0..25 {
+        night = Night.all[rng.below(7)]
+        match [Step.skip, :skip, :move, :move, :move, :accept, :accept, :next_day][rng.below(8)] {
+          :skip => {
+            week.skip(night)
+            expect_shown(skip(ann, path, night.name), week)
+          }
+          :move => {
+            dinner = rng.below(menu.dinners.size)
+            reply = move(ann, path, menu.dinners[dinner].name, night.name)
+            {
+              week.move(dinner, night)
+              expect_shown(reply, week)
+            } catch refusal {
+              expect reply.text_at("code") == refusal.name
+            }
+          }
+          :accept => {
+            recent = offered.last_items(3)
+            id = recent[rng.below(recent.size)]
+            reply = ann.post("{path}/accept", json.object().text("offer", id).finish())
+            {
+              offers.accept(edit week, id)
+              expect_shown(reply, week)
+              expect model.feeds_everyone(week, week.plan)
+              accepted += 1
+            } catch _ {
+              expect reply.text_at("code") == "stale_offer"
+            }
+          }
+          :next_day => {
+            pass_time(24h)
+            week = Week.resume(menu, week.plan, week.skipped, week.pinned, week.today + 1)
+          }
+        }
+
+        shown = ann.get(path)
+        expect_shown(shown, week)
+        for kind in ["order", "shopping"] {
+          if shown.json_at("offers.{kind}") != "null" {
+            offered.push(shown.text_at("offers.{kind}.id"))
+          }
+        }
+      }
+    })
+  }
+
+  expect accepted >= 12  // The weeks are ones that need mending.
 }
 
 // ## The database's own rules

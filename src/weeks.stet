@@ -44,7 +44,16 @@ data WeekRow is Row {
   pinned: Set<Size>,
 }
 
+spec fn WeekRow.holds(self, week: Week) -> Bool {
+  @nights == week.plan.nights
+    and @bought == week.plan.bought
+    and @skipped == week.skipped
+    and @pinned == week.pinned
+}
+
 fn WeekRow.load(self, edit tx: Tx) -> Week {
+  claim if succeeds { @holds(result) }
+
   today = calendar.days_since(@starts_on, @time_zone, Clock.now())
     else panic("the time zone was known when the week began")
   plan = Plan { nights: @nights, bought: @bought }
@@ -62,6 +71,11 @@ fn update(
   id: Id<Weeks>,
   change: pure fn(edit Week) fails error.Error,
 ) -> WeekView {
+  // The week that's shown is the one that was saved.
+  claim before view(stored, shown) {
+    stored.holds(shown) and db.Tx.save<Weeks, sql.OneOwner, WeekRow>(after: stored) called
+  }
+
   before = error.found(tx.find_for_update<WeekRow>(access.own_weeks(caller), id))
   var week = before.load(edit tx)
   change(edit week)
@@ -94,6 +108,10 @@ data WeekView is Json {
 WeekView is row_ids.Searchable { skip not_cooked, meals, losses, offers }
 
 fn view(stored: WeekRow, week: Week) -> WeekView {
+  claim result.meals == report.meals(week.menu, week.plan)
+  claim result.losses == report.losses(week.menu, week.plan)
+  claim result.offers == offers.for_week(week)
+
   var not_cooked = List<Text>()
   for at, dinner in week.menu.dinners {
     if week.plan.night_of(at) is none { not_cooked.push(dinner.name) }

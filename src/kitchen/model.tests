@@ -74,7 +74,7 @@ pub fn feeds_everyone(week: Week, plan: Plan) -> Bool {
 // ## Small weeks
 
 // Most draws are on an earlier dinner, so that chains form. The rest may run backward or in a ring.
-fn random_menu(edit rng: random.Rng, size: Size) -> Menu {
+pub fn random_menu(edit rng: random.Rng, size: Size) -> Menu {
   var nights = copy Night.all[..]
   while nights.size > size { _ = nights.remove(rng.below(nights.size)) }
 
