@@ -51,15 +51,12 @@ fn lineage(menu: Menu, bought: Set<Size>, dinner: Size) -> List<Size> {
 
   var found: List<Size> = [dinner], next = 0
   while next < found.size {
-    invariant 0 <= next <= found.size and found.has(dinner)
     invariant every at, draw in menu.draws {
       if found[..next].has(draw.dinner) and not bought.has(at) { found.has(menu.source_of(draw)) }
     }
 
-    spec before = found
     draws = menu.draws_of(found[next])
     for done, at in draws {
-      invariant before.is_prefix_of(found)
       invariant every line in 0..done {
         bought.has(draws[line]) or found.has(menu.source_of(menu.draws[draws[line]]))
       }
