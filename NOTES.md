@@ -15,6 +15,7 @@
 7. Nobody else sees or changes my week, and only planners change menus and limits.
 
 ## Other rules
+- `ADMIN_TOKEN` always signs in as account 1. A token that's made for that account works beside it, and doesn't end it.
 - Age is counted in whole days. Food that's cooked on Monday and keeps for 3 days may be eaten on Thursday.
 - A chain stays within its week, from Monday to Sunday.
 - Names have 1 to 100 characters and are compared exactly, so "Rice" isn't "rice". Grams are whole, from 1 to 1,000,000, and a limit is from 0 to 1,000.
