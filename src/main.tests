@@ -2,6 +2,7 @@ import json
 import random
 import sql
 import tasks
+import time { Date }
 import server/access_test { Customer }
 import server/db { Schema }
 import server/request_search
@@ -178,9 +179,9 @@ fn subscribe() -> (TestClient, Text) {
 }
 
 // Time passes quickest while the server is off.
-fn pass_time(time: Duration) {
+fn pass_time(duration: Duration) {
   kill()
-  wait(time)
+  wait(duration)
   start([])
 }
 
@@ -246,6 +247,35 @@ test "skips that are sent at once are all kept" {
     expect tasks.map_index(3, i => skip(ann, week, nights[i]).status()) == [200, 200, 200]
     expect ann.get(week).json_at("skipped") == `["monday","thursday","sunday"]`
     expect meals(ann.get(week)) == "tuesday Soup"
+  })
+}
+
+fn later_monday(weeks_later: Int) -> Text {
+  first = Date { year: 2027, month: 3, day: 1 }
+  "{first.plus_days(7 * weeks_later) else panic("it's long before the year 9999")}"
+}
+
+// The reply to each of these skips is kept for a day, in case it's retried.
+test "a subscriber can begin all of their weeks at once, but can't fill the database with replies" {
+  set_time_limit(5m)
+  with_server(() => {
+    (ann, week) = subscribe()
+    for later in 1..1_000 {
+      expect begin_week(ann, 1, later_monday(later)).status() == 201
+    }
+
+    expect begin_week(ann, 1, later_monday(1_000)).text_at("code") == "too_many_weeks"
+
+    for sent in 1_002..=2_010 {
+      status = skip(ann.with_header("idempotency-key", "key {sent}"), week, "monday").status()
+      expect status == if sent <= 2_000 { 200 } else { 429 }
+    }
+
+    // She can still read, nobody else is held back, and she soon gets another turn.
+    expect ann.get(week).status() == 200
+    expect begin_week(add_account("bo", :subscriber), 1).status() == 201
+    wait(1m)
+    expect ["tuesday", "friday"].map(night => skip(ann, week, night).status()) == [200, 429]
   })
 }
 
