@@ -9,3 +9,6 @@ limits src/main.stet
   only src/access may use server/tables
   nobody may use db.unchecked
   nobody may use other opt-outs
+
+  // These would let a subscriber in without counting their changes. Take an access.Subscriber.
+  nobody may use http.SignedIn.admit, http.MaybeStaff.admit
