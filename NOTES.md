@@ -23,6 +23,7 @@
 - A menu can't be changed or deleted once it has been published. A withdrawn one may be published again, and its weeks carry on.
 - A published menu stays on offer if tighter limits make it invalid. Its check and its weeks then show the losses.
 - A subscriber has one week for each Monday, and 1,000 in all. A week that's over can't be begun. Its id is a random number, so that it doesn't count other people's weeks.
+- The limit on an account's writes counts those that are refused or retried too. Each copy of the server keeps its own count, and a restart clears it.
 - A night passes at midnight in the week's time zone. Its dinner counts as cooked, unless the subscriber skips that night, which they may do afterward. Nothing can be moved to or from a night that has passed.
 - A move to a night that has a dinner swaps the two. A skipped dinner can only come back to an empty night. A move to a skipped night opens it again.
 - An offered order keeps each dinner that the subscriber moved, until they skip it or swap another into its place. It may use any other coming night that isn't skipped, including one that a move left empty.

@@ -70,7 +70,7 @@ A menu has up to seven dinners, one to a night, as in [examples/roast-week.json]
 
 In `meals`, an ingredient's `status` is `leftover`, `bought` or `lost`. A leftover's `history` has `age_days`, `reheats`, `days_left` and `reheats_left`, each for the worst food in it. A loss's `reason` is `source_not_cooked`, `source_not_earlier`, `source_lacks_ingredient`, `too_old` or `reheated_too_often`.
 
-Lists take `limit` and `after`, and return `items` and `next`. An error has `error`, and may have a `code` or a `field`. Send an `idempotency-key` header to make a write safe to retry. NOTES.md has the finer rules.
+Lists take `limit` and `after`, and return `items` and `next`. An error has `error`, and may have a `code` or a `field`. Send an `idempotency-key` header to make a write safe to retry. An account may send 2,000 writes to its weeks at once, and earns back one a minute. Past that it gets 429, with a `retry-after`, and can still read. NOTES.md has the finer rules.
 
 ## What's proved, and what's tested
 The proofs run from a week or a menu in memory to the meals, losses and offers in its reply, and cover the calls that return. The numbers here are those of the rules in NOTES.md.

@@ -6,6 +6,7 @@ import keys
 import sql { Row }
 import server/auth
 import server/http { SignedIn, Staff }
+import server/rate
 import server/row_ids
 import server/tables
 import server/verbs { HasRole }
@@ -18,12 +19,29 @@ pub Role is Json
 pub Role is Row
 
 // A handler's first parameter is one of these. Each also lets in the roles above it.
-pub type Subscriber = SignedIn<Text>
+pub check Subscriber { account: SignedIn<Text> }
 pub type Planner = HasRole<Text, planner_rank>
 pub type Admin = Staff<Text>
 
 const planner_rank = 1
 expect planner_rank == Int(Role.planner)
+
+// A change's reply may be kept for a day, in case it's retried. The burst is enough to begin every
+// week that a subscriber may have, and to change each.
+const changes = rate.Rate { name: "changes", n: 1, per: 1m, burst: 2_000 }
+
+pub Subscriber is verbs.Caller<Text> {
+  checks = []
+  never_refuses = true
+
+  fn enter(by: SignedIn<Text>, request: http.Request) {
+    if request.may_write() { rate.enforce(changes, by.id) }
+  }
+
+  fn admit(take by: SignedIn<Text>, _given: (), edit _tx: verbs.NoDatabase) -> Subscriber {
+    Subscriber { account: by }
+  }
+}
 
 // The first migration adds this account.
 const admin_id: Str = "1"
@@ -87,7 +105,7 @@ pub Menus is row_ids.Table {
 }
 
 pub fn visible_menus(caller: Subscriber) -> sql.Rows<Menus> {
-  if caller.role >= planner_rank { readable<Menus>() } else { published_menus() }
+  if caller.account.role >= planner_rank { readable<Menus>() } else { published_menus() }
 }
 
 pub fn published_menus() -> sql.Rows<Menus> { readable<Menus>().where("status = 'published'") }
@@ -144,7 +162,7 @@ pub Weeks is row_ids.Table {
 }
 
 pub fn own_weeks(caller: Subscriber) -> sql.Writable<Weeks> {
-  claim before tables.OfMember.writable(member, _) { member.id == caller.owner().id }
+  claim before tables.OfMember.writable(member, _) { member.id == caller.account.owner().id }
 
-  Weeks.writable(caller.owner())
+  Weeks.writable(caller.account.owner())
 }

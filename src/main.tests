@@ -260,6 +260,7 @@ test "a subscriber can begin all of their weeks at once, but can't fill the data
   set_time_limit(5m)
   with_server(() => {
     (ann, week) = subscribe()
+    began = Clock.now()
     for later in 1..1_000 {
       expect begin_week(ann, 1, later_monday(later)).status() == 201
     }
@@ -267,8 +268,9 @@ test "a subscriber can begin all of their weeks at once, but can't fill the data
     expect begin_week(ann, 1, later_monday(1_000)).text_at("code") == "too_many_weeks"
 
     for sent in 1_002..=2_010 {
+      allowed = 2_000 + (Clock.now() - began).seconds() / 60
       status = skip(ann.with_header("idempotency-key", "key {sent}"), week, "monday").status()
-      expect status == if sent <= 2_000 { 200 } else { 429 }
+      expect status == if sent <= allowed { 200 } else { 429 }
     }
 
     // She can still read, nobody else is held back, and she soon gets another turn.
