@@ -61,6 +61,27 @@ test "planners set a food's limits, and subscribers only read them" {
   })
 }
 
+// What a paste from a page or a spreadsheet may bring along unseen.
+const strays: List<Text> = ["\u{a0}", "\u{3000}", "\u{200b}", "\u{feff}", "\u{9b}", "\u{202e}"]
+
+test "a new name with a stray space or a control character is refused" {
+  with_server(() => {
+    pat = add_planner()
+    for name in strays.flat_map(stray => ["chicken{stray}", "{stray}chicken"]) {
+      refusals = [
+        set_limits(pat, name, 1, 0),
+        admin().post("/accounts", json.object().text("name", name).text("role", "admin").finish()),
+        pat.post("/menus", roast_week_json.replace("Roast week", name)),
+        pat.post("/menus", roast_week_json.replace("Risotto", name)),
+      ]
+
+      expect refusals.map(reply => reply.status()) == [400, 400, 400, 400]
+      expect refusals.map(reply => reply.text_at("field"))
+        == ["name", "name", "name", "dinners[2].name"]
+    }
+  })
+}
+
 // ## Menus
 
 test "a draft is saved, replaced and deleted" {
