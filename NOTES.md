@@ -18,7 +18,8 @@
 - `ADMIN_TOKEN` always signs in as account 1. A token that's made for that account works beside it, and doesn't end it.
 - Age is counted in whole days. Food that's cooked on Monday and keeps for 3 days may be eaten on Thursday.
 - A chain stays within its week, from Monday to Sunday.
-- Names have 1 to 100 characters and are compared exactly, so "Rice" isn't "rice". Grams are whole, from 1 to 1,000,000, and a limit is from 0 to 1,000.
+- Names have 1 to 100 characters and are compared exactly, so "Rice" isn't "rice". A new one can't have a control character, a mark of direction, or any kind of space at either end.
+- Grams are whole, from 1 to 1,000,000, and a limit is from 0 to 1,000.
 - A menu can only set aside a food that has limits, and can only take what the named dinner sets aside.
 - A menu can't be changed or deleted once it has been published. A withdrawn one may be published again, and its weeks carry on.
 - A published menu stays on offer if tighter limits make it invalid. Its check and its weeks then show the losses.

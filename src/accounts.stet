@@ -20,6 +20,7 @@ data NewAccount is Json { name: Name, role: Role }
 data Added is Json, Row { id: Int }
 
 fn add_account(admin: Admin, edit tx: Tx, new: NewAccount) -> Created<Added> {
+  names.check_new("name", new.name)
   Created(row.required(tx.execute_one<Added>("""
     insert into {access.accounts(admin)} (name, role) values ({new.name}, {new.role})
     returning *

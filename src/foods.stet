@@ -22,6 +22,9 @@ fn list_foods(_: Subscriber, paging: owned.Wanted<100>) -> Page<Food> {
 
 // Menus and weeks keep no copy of the limits, so new ones apply to them all at once.
 fn set_limits(planner: Planner, edit tx: Tx, food: Food) {
+  // A food that's already there can have new limits, whatever its name.
+  if limits_of(edit tx, [Text(food.name)]).is_empty() { names.check_new("name", food.name) }
+
   tx.execute("""
     insert into {access.editable_foods(planner)} (name, keep_days, max_reheats)
     values ({food.name}, {food.keep_days}, {food.max_reheats})

@@ -82,6 +82,20 @@ test "a new name with a stray space or a control character is refused" {
   })
 }
 
+test "a saved name with a stray space is still shown, and its food's limits can be tightened" {
+  saved: Sql = """
+    insert into food values ('rice' || chr(160), 2, 1);
+    insert into menu (name) values ('Rice week' || chr(160));
+    insert into dinner values (1, 0, 'Pilaf' || chr(160), 'monday');
+    insert into portion values (1, 0, 0, 'rice' || chr(160), 500, false)
+    """
+  test_db.run(main, database.Migrations.steps, inserts: [saved], () => {
+    expect admin().get("/menus/1").text_at("dinners.0.sets_aside.0.food") == "rice\u{a0}"
+    expect set_limits(admin(), "rice\u{a0}", 1, 0).status() == 204
+    expect listed(admin().get("/foods"), "items", ["name", "keep_days"]) == "rice\u{a0} 1"
+  })
+}
+
 // ## Menus
 
 test "a draft is saved, replaced and deleted" {

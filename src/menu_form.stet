@@ -26,9 +26,10 @@ pub fn MenuForm.foods(self) -> List<Text> {
   @dinners.flat_map(dinner => dinner.sets_aside.map(line => Text(line.food)))
 }
 
-// Fails with 400 if a name stands for nothing, or for two things. Whether the menu works is a
-// separate question, so that a planner can save one that doesn't yet.
+// Fails with 400 if a name is badly written, or stands for nothing or for two things. Whether the
+// menu works is a separate question, so that a planner can save one that doesn't yet.
 pub fn MenuForm.resolve(self, limits: Map<Text, Limits>) -> Menu {
+  names.check_new("name", @name)
   dinners = @resolve_dinners()
   portions = @resolve_portions(limits)
   draws = @resolve_draws(portions)
@@ -38,6 +39,7 @@ pub fn MenuForm.resolve(self, limits: Map<Text, Limits>) -> Menu {
 fn MenuForm.resolve_dinners(self) -> List<Dinner> {
   var dinners = List<Dinner>()
   for at, form in @dinners {
+    names.check_new("dinners[{at}].name", form.name)
     if dinners.any(other => other.name == form.name) {
       fail invalid("dinners[{at}].name", "another dinner has that name")
     }
