@@ -11,6 +11,7 @@ import server/verbs { Verbs }
 import ./access { Menus, Planner, Subscriber }
 import ./foods
 import ./kitchen/chains { as_planned }
+import ./kitchen/menu { Menu }
 import ./kitchen/supplies { is_valid }
 import ./menu_form { DinnerForm, MenuForm, dinner_forms }
 import ./menu_rows
@@ -99,7 +100,17 @@ data Check is Json {
 
 fn check_menu(caller: Subscriber, edit tx: Tx, id: Id<Menus>) -> Check {
   _ = error.found(tx.find<Heading>(access.visible_menus(caller), id))
-  menu = menu_rows.load(edit tx, id.value)
+  check_of(menu_rows.load(edit tx, id.value))
+}
+
+fn check_of(menu: Menu) -> Check {
+  claim result.valid == is_valid(menu)
+  claim result.losses == report.losses(menu, as_planned(menu))
+  claim result.meals == report.meals(menu, as_planned(menu))
+
+  // A planner is never told that a menu is invalid without a reason, or valid in spite of one.
+  claim result.valid == (result.shortages.is_empty() and result.losses.is_empty())
+
   plan = as_planned(menu)
   Check {
     valid: is_valid(menu),
