@@ -76,7 +76,7 @@ Lists take `limit` and `after`, and return `items` and `next`. An error has `err
 The proofs run from a week or a menu in memory to the meals, losses and offers in its reply, and cover the calls that return. The numbers here are those of the rules in NOTES.md.
 
 - **Age and reheatings are never reset (1).** It's proved that each number in a leftover's `history` is that of the worst food anywhere up its chains, and that cooking a lost leftover into a new dish never makes it usable.
-- **Grams (2).** It's proved that a menu is valid exactly when nothing is lost or overdrawn, and that no portion of such a menu runs out, whichever of its meals are cooked. Its check is proved to say `valid` just then, and otherwise to list a loss or a shortage. A menu is checked each time that it's published, and it's proved that no route gets around that check. The rest is checked at run time, by Postgres: it refuses a published menu that overdraws, a change to a menu that has been published, and a week of a draft.
+- **Grams (2).** It's proved that a menu is valid exactly when nothing is lost or overdrawn, and that no portion of such a menu runs out, whichever of its meals are cooked. Its check is proved to say `valid` just then, and otherwise to list a loss or a shortage. A menu is checked each time that it's published, and it's proved that no route gets around that check. That trusts the condition in `access.editable_drafts` to keep a draft a draft. The rest is checked at run time, by Postgres: it refuses a published menu that overdraws, a change to a menu that has been published, and a week of a draft.
 - **An offered order (3)** puts each dinner after every dinner that it draws on, and leaves no coming dinner short. It keeps to the subscriber's skips and moves and the nights that have passed, and cooks no fewer dinners. Those rules are checked on every call, and it's proved that no order is offered without passing. It's also proved that a week that's short is offered an order whenever one would pass, that no other is less of an upset, and that the offer's `nights` and `drops` are that order's.
 - **The right meals are flagged (4).** It's proved that `losses` has each ingredient that's lost and no other, with a `reason` that's true. One is lost exactly when a dinner up its chains isn't cooked in time, or a food in it is past its limits. It's proved that `meals` has each dinner that's cooked, with the right `status` for all that it takes. The wording of a `detail`, and the lists `skipped`, `not_cooked` and `shortages`, are only tested.
 - **A shopping list** is proved to be offered exactly when a coming dinner is short, to leave none short, and to move none. It's proved to list just what it would buy, with no item that could be left off.

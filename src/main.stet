@@ -30,6 +30,15 @@ claim before menus.set_status(_, _, found, status) inside db.change {
 
 claim never uses access.editable_menus except [menus.lock_menu, menus.set_status]
 
+claim never uses access.editable except [
+  access.editable_menus,
+  access.editable_drafts,
+  access.editable_dinners,
+  access.editable_portions,
+  access.editable_draws,
+  access.editable_foods,
+]
+
 // Only the health check is open to someone who hasn't signed in.
 claim before http.Router.adds(_, route, _) {
   route.entry is :credential | :staff or route.text == "GET /healthz"
@@ -42,6 +51,7 @@ claim never uses tables.OfMember.readable_of_members
 claim never uses tables.OfMember.as_parents
 claim never uses owned.Whole.due_when
 claim never uses owned.Whole.for_staff except [access.accounts]
+claim never uses owned.Whole.find_by_token except [access.sign_in]
 
 // Only planners change menus and limits: it takes a Planner to get rows that can be written.
 claim never uses tables.Shared.rows except [access.readable, access.editable]
