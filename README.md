@@ -75,13 +75,13 @@ Lists take `limit` and `after`, and return `items` and `next`. An error has `err
 ## What's proved, and what's tested
 The proofs run from a week or a menu in memory to the meals, losses and offers in its reply, and cover the calls that return. The numbers here are those of the rules in NOTES.md.
 
-- **Age and reheatings are never reset (1).** It's proved that each number in a leftover's `history` is that of the worst food anywhere up its chains, and that cooking a lost leftover into a new dish never makes it usable.
+- **Age and reheatings are never reset (1).** It's proved that each number in a leftover's `history` is that of the worst food anywhere up its chains, and that cooking a lost leftover into a new dish never makes it usable. That takes a planner's word for `cooked_apart` and `reheated`, and counts bought food as fresh.
 - **Grams (2).** It's proved that a menu is valid exactly when nothing is lost or overdrawn, and that no portion of such a menu runs out, whichever of its meals are cooked. Its check is proved to say `valid` just then, and otherwise to list a loss or a shortage. A menu is checked each time that it's published, and it's proved that no route gets around that check. That trusts the condition in `access.editable_drafts` to keep a draft a draft. The rest is checked at run time, by Postgres: it refuses a published menu that overdraws, a change to a menu that has been published, and a week of a draft.
-- **An offered order (3)** puts each dinner after every dinner that it draws on, and leaves no coming dinner short. It keeps to the subscriber's skips and moves and the nights that have passed, and cooks no fewer dinners. Those rules are checked on every call, and it's proved that no order is offered without passing. It's also proved that a week that's short is offered an order whenever one would pass, that no other is less of an upset, and that the offer's `nights` and `drops` are that order's.
+- **An offered order (3)** puts each dinner after every dinner that it still draws on for food that wasn't bought, and leaves no coming dinner short. It keeps to the subscriber's skips and moves and the nights that have passed, and cooks no fewer dinners. Those rules are checked on every call, and it's proved that no order is offered without passing. It's also proved that a week that's short is offered an order whenever one would pass, that no other is less of an upset, and that the offer's `nights` and `drops` are that order's.
 - **The right meals are flagged (4).** It's proved that `losses` has each ingredient that's lost and no other, with a `reason` that's true. One is lost exactly when a dinner up its chains isn't cooked in time, or a food in it is past its limits. It's proved that `meals` has each dinner that's cooked, with the right `status` for all that it takes. The wording of a `detail`, and the lists `skipped`, `not_cooked` and `shortages`, are only tested.
 - **A shopping list** is proved to be offered exactly when a coming dinner is short, to leave none short, and to move none. It's proved to list just what it would buy, with no item that could be left off.
-- **Accepting an offer (5, 6)** is proved to leave no coming dinner short, to use no skipped night, to keep each dinner that the subscriber moved, and to change no night that has passed. It's proved to succeed for just the ids that the week would be shown at that moment, and to do what that offer shows. That an id from an earlier reply can't come to stand for another offer rests on a 64-bit hash, and is only tested.
+- **Accepting an offer (5, 6)** is proved to leave no coming dinner short, to use no skipped night, to keep each dinner that the subscriber moved, and to change no night that has passed. It's proved to succeed for just the ids that the week would be shown at that moment, and to do what that offer shows. That an id from one of a week's earlier replies can't come to stand for another of its offers rests on a 64-bit hash, and is only tested. Another week's offer may have the same id.
 - **A skip or a move** is proved to change only the night or the dinner that it names, and any dinner that a move trades places with. It keeps every purchase, and every other skip and move. No skip, move or offer puts two dinners on one night, or one on a skipped night.
-- **Who may see and change what (7).** It's proved that every route but `/healthz` needs a caller who is signed in. The compiler checks that all code reaches weeks through one function, which is proved to ask for the caller's own, and that it takes a planner or an admin to write a menu or a limit. That trusts the server library to test the role and to narrow the SQL. Finding a token's account is only tested. So is that no count, id or refusal gives a week away, by comparing what everyone else is sent with and without it.
+- **Who may see and change what (7).** It's proved that every route but `/healthz` needs a caller who is signed in. The compiler checks that all code reaches weeks through one function, which is proved to ask for the caller's own, and that it takes a planner or an admin to write a menu or a limit. That trusts the server library to test the role and to narrow the SQL. It doesn't keep out an admin, who can make a token for any account and use it. Finding a token's account is only tested. So is that no count, id or refusal gives a week away, by comparing what everyone else is sent with and without it.
 
-SQL, JSON, today's date, and a handler's passing on what it was sent are only tested. One test takes the same random steps on a server and on a week in memory, and another sends generated requests to every route. Requests that race or are retried are only tested too, as are the absence of panics and the time that the largest menu takes.
+SQL, JSON, today's date, matching a menu's names to its dinners and foods, the limit on writes, and a handler's passing on what it was sent are only tested. One test takes the same random steps on a server and on a week in memory, and another sends generated requests to every route. Requests that race or are retried are only tested too, as are the absence of panics and the time that the largest menu takes.

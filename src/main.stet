@@ -44,7 +44,8 @@ claim before http.Router.adds(_, route, _) {
   route.entry is :credential | :staff or route.text == "GET /healthz"
 }
 
-// Nobody else sees or changes my week, not even an admin: no other code gets at that table.
+// It takes my token to see or change my week, since no other code gets at that table. An admin can
+// make a new token for me, though, and use it.
 claim never uses tables.OfMember.writable except [access.own_weeks]
 claim never uses tables.OfMember.readable
 claim never uses tables.OfMember.readable_of_members
