@@ -70,6 +70,8 @@ A menu has up to seven dinners, one to a night, as in [examples/roast-week.json]
 
 In `meals`, an ingredient's `status` is `leftover`, `bought` or `lost`. A leftover's `history` has `age_days`, `reheats`, `days_left` and `reheats_left`, each for the worst food in it. A loss's `reason` is `source_not_cooked`, `source_not_earlier`, `source_lacks_ingredient`, `too_old` or `reheated_too_often`.
 
+An order has to put each dinner after those that it draws on, even on nights that have passed. That can leave a week with no order: once a dinner's night has passed without its source, only a shopping list is offered, even for another chain, until the subscriber skips that night too.
+
 Lists take `limit` and `after`, and return `items` and `next`. An error has `error`, and may have a `code` or a `field`. Send an `idempotency-key` header to make a write safe to retry. An account may send 2,000 writes to its weeks at once, and earns back one a minute. Past that it gets 429, with a `retry-after`, and can still read. NOTES.md has the finer rules.
 
 ## What's proved, and what's tested
