@@ -398,6 +398,80 @@ test "a retry of an acceptance succeeds, even if a reply was lost" {
   })
 }
 
+// ## Bought food
+
+// Returns a subscriber, and the path of next week's roast week. She has skipped its Monday, and
+// bought chicken for Tuesday's soup.
+fn buy_chicken() -> (TestClient, Text) {
+  ann = add_account("ann", :subscriber)
+  week = "/weeks/{begin_week(ann, publish(add_planner()), later_monday(1)).int_at("id")}"
+  shown = skip(ann, week, "monday")
+  expect shopping_list(shown) == "400 chicken tuesday Soup"
+  expect losses(accept(ann, week, shown, "shopping")) == ""
+  (ann, week)
+}
+
+fn chicken_status(reply: Reply) -> Text { reply.text_at("meals.0.takes.0.status") }
+
+test "bought food that's put off for too long is lost, and is bought again" {
+  with_server(() => {
+    (ann, week) = buy_chicken()
+    _ = move(ann, week, "Risotto", "sunday")
+    shown = move(ann, week, "Soup", "saturday")
+    expect losses(shown) == "Soup chicken too_old, Risotto broth too_old"
+    expect chicken_status(shown) == "lost" and shown.json_at("offers.order") == "null"
+    expect shopping_list(shown) == "400 chicken saturday Soup"
+
+    mended = accept(ann, week, shown, "shopping")
+    expect losses(mended) == "" and ann.get(week).body == mended.body
+    expect mended.json_at("meals.1.takes.0.history")
+      == `{"age_days":1,"reheats":1,"days_left":2,"reheats_left":1}`
+  })
+}
+
+test "bought food that's still good can be too old for the dish that's made from it" {
+  with_server(() => {
+    (ann, week) = buy_chicken()
+    _ = move(ann, week, "Risotto", "saturday")
+    shown = move(ann, week, "Soup", "friday")
+    expect chicken_status(shown) == "bought" and losses(shown) == "Risotto broth too_old"
+    expect shopping_list(shown) == "750 broth saturday Risotto"
+  })
+}
+
+test "bought food counts from an earlier night only while its dinner is on it" {
+  with_server(() => {
+    (ann, week) = buy_chicken()
+    for (night, age, days_left) in [("wednesday", 2, 1), ("monday", 3, 0), ("wednesday", 2, 1)] {
+      shown = move(ann, week, "Soup", night)
+      expect shown.int_at("meals.1.takes.0.history.age_days") == age
+      expect shown.int_at("meals.1.takes.0.history.days_left") == days_left
+      expect losses(shown) == ""
+    }
+  })
+}
+
+test "bought food isn't made younger by an order that puts off its dinner" {
+  with_server(() => {
+    (ann, week) = buy_chicken()
+    shown = move(ann, week, "Risotto", "saturday")
+    expect losses(shown) == "Risotto broth too_old" and shown.json_at("offers.order") == "null"
+    expect shopping_list(shown) == "750 broth saturday Risotto"
+  })
+}
+
+test "bought food keeps its night while its dinner is skipped" {
+  with_server(() => {
+    (ann, week) = buy_chicken()
+    _ = skip(ann, week, "tuesday")
+    expect chicken_status(move(ann, week, "Soup", "wednesday")) == "bought"
+
+    _ = skip(ann, week, "wednesday")
+    _ = skip(ann, week, "thursday")
+    expect losses(move(ann, week, "Soup", "saturday")) == "Soup chicken too_old"
+  })
+}
+
 // ## Against a week in memory
 // The claims stop at SQL, JSON and the clock. This takes the same steps with and without those.
 
