@@ -144,6 +144,23 @@ pub Migrations is db.Schema {
         alter table account add check (role in ('subscriber', 'planner', 'admin'))
         """,
     ),
+    // `bought_for` has a night for each of `bought`. An older build that's still serving would save
+    // a purchase without one, so the check refuses that.
+    db.step(
+      "add_week_bought_for",
+      """
+        alter table week add column bought_for text[] not null default array[]::text[];
+        update week set bought_for = array(
+          select coalesce(week.nights[draw.dinner + 1], dinner.night::text)
+          from unnest(week.bought) with ordinality as purchase (draw, line)
+          join draw on draw.menu_id = week.menu_id and draw.position = purchase.draw
+          join dinner on dinner.menu_id = week.menu_id and dinner.position = draw.dinner
+          order by purchase.line)
+        where cardinality(bought) > 0;
+        alter table week add constraint purchase_has_its_night
+          check (cardinality(bought_for) = cardinality(bought))
+        """,
+    ),
   ]
 }
 

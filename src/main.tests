@@ -472,6 +472,36 @@ test "bought food keeps its night while its dinner is skipped" {
   })
 }
 
+// The admin's roast weeks, from before a purchase had a night. In week 1, the soup was moved to
+// Wednesday after its chicken was bought. In week 2, the broth and then the chicken were bought,
+// and the soup was skipped. Nothing was bought in week 3.
+const old_weeks: Sql = """
+  insert into food values ('chicken', 3, 2), ('broth', 4, 2);
+  insert into menu (name) values ('Roast week');
+  insert into dinner
+  values (1, 0, 'Roast', 'monday'), (1, 1, 'Soup', 'tuesday'), (1, 2, 'Risotto', 'thursday');
+  insert into portion values (1, 0, 0, 'chicken', 500, false), (1, 1, 1, 'broth', 900, false);
+  insert into draw values (1, 0, 1, 0, 400, true), (1, 1, 2, 1, 750, true);
+  set constraints all immediate;
+  update menu set status = 'published';
+  insert into week (subscriber_id, menu_id, starts_on, time_zone, nights, bought) values
+    (1, 1, '2027-03-08', 'UTC', array[null, 'wednesday', 'thursday'], array[0]),
+    (1, 1, '2027-03-15', 'UTC', array[null, null, 'sunday'], array[1, 0]),
+    (1, 1, '2027-03-22', 'UTC', array['monday', 'tuesday', 'thursday'], default)
+  """
+
+// Starts the server on rows that were saved before the migration "add_week_bought_for".
+fn with_old_rows(saved: Sql, scene: fn()) {
+  test_db.run(main, database.Migrations.steps[..21], inserts: [saved], scene)
+}
+
+test "a saved purchase was bought for its dinner's night, or else for the planner's" {
+  with_old_rows(old_weeks, () => {
+    expect test_db.rows("select array_to_string(bought_for, ' ') from week order by id")
+      == [["wednesday"], ["sunday tuesday"], [""]]
+  })
+}
+
 // ## Against a week in memory
 // The claims stop at SQL, JSON and the clock. This takes the same steps with and without those.
 
@@ -608,6 +638,13 @@ test "the database refuses each way around a published menu's grams" {
 
     for (statement, rule) in attempts { expect rule_broken_by(statement) == rule }
     expect ann.get(week).body == before
+  })
+}
+
+test "the database refuses a purchase that has no night" {
+  with_server(() => {
+    _ = subscribe()
+    expect rule_broken_by("update week set bought = array[0]") == "purchase_has_its_night"
   })
 }
 

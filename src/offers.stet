@@ -5,7 +5,7 @@ import sha256
 import ./kitchen/chains { Plan }
 import ./kitchen/menu { Menu, Night }
 import ./kitchen/reorder { is_in_order, may_offer, reordered }
-import ./kitchen/shopping { with_shopping }
+import ./kitchen/shopping { is_added, with_shopping }
 import ./kitchen/week { Week }
 
 // Offers aren't stored. An id stands for the plan before and after, so it stops matching if the
@@ -64,7 +64,7 @@ spec fn is_night_unchanged(menu: Menu, before: Plan, after: Plan, night: Night) 
   })
     and every at, draw in menu.draws {
       if before.night_of(draw.dinner) == some(night) {
-        before.bought.has(at) == after.bought.has(at)
+        before.bought.get(at) == after.bought.get(at)
       }
     }
 }
@@ -146,16 +146,12 @@ fn order_offer(week: Week, plan: Plan) -> OrderOffer {
 pub data ShoppingOffer { id: Text, items: List<Purchase> }
 pub data Purchase { food: Text, grams: Int, night: Night, dinner: Text }
 
-// Whether `plan` buys the draw, and the subscriber hasn't bought it already.
-spec fn is_added(week: Week, plan: Plan, at: Size) -> Bool {
-  plan.bought.has(at) and not week.plan.bought.has(at)
-}
-
 spec fn Purchase.replaces(self, menu: Menu, plan: Plan, at: Size) -> Bool {
   draw = menu.draws.get(at) else return false
   @food == menu.portions[draw.portion].food
     and @grams == draw.grams
     and plan.night_of(draw.dinner) == some(@night)
+    and plan.bought.get(at) == some(@night)
     and @dinner == menu.dinners[draw.dinner].name
 }
 
@@ -179,7 +175,7 @@ spec fn ShoppingOffer.shows(self, week: Week, plan: Plan) -> Bool {
 fn shopping_offer(week: Week, plan: Plan) -> ShoppingOffer {
   proved require plan.nights == week.plan.nights
   proved require every at, draw in week.menu.draws {
-    if is_added(week, plan, at) { plan.night_of(draw.dinner) is not none }
+    if is_added(week, plan, at) { plan.bought.get(at) == plan.night_of(draw.dinner) }
   }
 
   claim result.id == offer_id(week, plan) and result.shows(week, plan)
@@ -187,7 +183,7 @@ fn shopping_offer(week: Week, plan: Plan) -> ShoppingOffer {
   menu = week.menu
   var items = List<Purchase>()
   for (night, at) in plan.servings(menu) {
-    if not plan.bought.has(at) or week.plan.bought.has(at) { continue }
+    if not plan.bought.has(at) or plan.bought.get(at) == week.plan.bought.get(at) { continue }
     draw = menu.draws[at]
     items.push(Purchase {
       food: menu.food_of(draw),

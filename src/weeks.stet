@@ -39,14 +39,18 @@ data WeekRow is Row {
   starts_on: Date,
   time_zone: Text,
   nights: List<Night?>,
-  bought: Set<Size>,
+  bought: List<Size>,
+  bought_for: List<Night>,
   skipped: Set<Night>,
   pinned: Set<Size>,
 }
 
 spec fn WeekRow.holds(self, week: Week) -> Bool {
   @nights == week.plan.nights
-    and @bought == week.plan.bought
+    and (every at in @bought { week.plan.bought.has(at) })
+    and (every at, night in week.plan.bought {
+      any line, draw in @bought { draw == at and @bought_for.get(line) == some(night) }
+    })
     and @skipped == week.skipped
     and @pinned == week.pinned
 }
@@ -56,7 +60,8 @@ fn WeekRow.load(self, edit tx: Tx) -> Week {
 
   today = calendar.days_since(@starts_on, @time_zone, Clock.now())
     else panic("the time zone was known when the week began")
-  plan = Plan { nights: @nights, bought: @bought }
+  purchases = List.filled_by(@bought.size, line => (@bought[line], @bought_for[line]))
+  plan = Plan { nights: @nights, bought: Map.of_pairs(purchases) }
   Week.resume(menu_rows.load(edit tx, @menu_id), plan, @skipped, @pinned, today)
 }
 
@@ -82,7 +87,8 @@ fn update(
   after = WeekRow {
     ..copy before,
     nights: week.plan.nights,
-    bought: week.plan.bought,
+    bought: week.plan.bought.keys(),
+    bought_for: week.plan.bought.values(),
     skipped: week.skipped,
     pinned: week.pinned,
   }

@@ -3,8 +3,9 @@ import ./history { History, Lot }
 import ./menu { Menu, Night }
 
 // One way to cook a menu. `nights` has each dinner's night, or none if it isn't cooked. `bought`
-// has the draws that are replaced by fresh food from a shop.
-pub data Plan { nights: List<Night?>, bought: Set<Size> = Set() }
+// has the draws that are replaced by food from a shop, each with the night that it was bought for.
+pub data Plan { nights: List<Night?>, bought: Purchases = Map() }
+pub type Purchases = Map<Size, Night>
 
 // Whether it has a place for each of the menu's dinners, and no two share a night.
 pub spec fn Plan.is_for(self, menu: Menu) -> Bool {

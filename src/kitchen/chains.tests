@@ -23,6 +23,6 @@ test "nothing arrives below a dinner that isn't cooked first" {
 }
 
 test "bought food starts a new chain on the night that it's cooked" {
-  plan = Plan { nights: [none, :tuesday, :thursday], bought: Set.of([0]) }
+  plan = Plan { nights: [none, :tuesday, :thursday], bought: Map.of_pairs([(0, :tuesday)]) }
   expect broth_on_thursday(roast_week(), plan) == (2, 1)
 }

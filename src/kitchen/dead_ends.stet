@@ -1,7 +1,7 @@
 // Remembers why orders failed, so that a search needn't follow every chain of every order. Whether
 // a dinner gets its ingredients depends only on the nights of its lineage: itself, the dinners that
 // it draws on, and theirs in turn. So one failure rules out every order that has those nights.
-import ./chains { Plan, is_served_alike, nights_before }
+import ./chains { Plan, Purchases, is_served_alike, nights_before }
 import ./menu { Menu, Night }
 import ./supplies { is_lost }
 import ./week { Week }
@@ -30,7 +30,7 @@ spec fn is_dead_end(week: Week, members: [Size], nights: [Night?]) -> Bool {
 }
 
 // Whether `members` has each dinner that any of them draws on.
-spec fn is_lineage(menu: Menu, bought: Set<Size>, members: [Size]) -> Bool {
+spec fn is_lineage(menu: Menu, bought: Purchases, members: [Size]) -> Bool {
   every at, draw in menu.draws {
     if members.has(draw.dinner) and not bought.has(at) {
       members.has(menu.portions[draw.portion].dinner)
@@ -38,7 +38,7 @@ spec fn is_lineage(menu: Menu, bought: Set<Size>, members: [Size]) -> Bool {
   }
 }
 
-pub fn DeadEnds.new(menu: Menu, bought: Set<Size>) -> DeadEnds {
+pub fn DeadEnds.new(menu: Menu, bought: Purchases) -> DeadEnds {
   claim every week: Week {
     if week.menu == menu and week.plan.bought == bought { result.are_true_of(week) }
   }
@@ -46,7 +46,7 @@ pub fn DeadEnds.new(menu: Menu, bought: Set<Size>) -> DeadEnds {
   DeadEnds { lineages: List.filled_by(menu.dinners.size, dinner => lineage(menu, bought, dinner)) }
 }
 
-fn lineage(menu: Menu, bought: Set<Size>, dinner: Size) -> List<Size> {
+fn lineage(menu: Menu, bought: Purchases, dinner: Size) -> List<Size> {
   claim result.has(dinner) and is_lineage(menu, bought, result)
 
   var found: List<Size> = [dinner], next = 0

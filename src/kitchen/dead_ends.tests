@@ -15,7 +15,7 @@ test "a failure rules out the orders that differ only further down the chain" {
 test "moving a dinner two links up the chain is worth a try, unless a purchase cut the chain" {
   is_cut = each(false, true)
   var plan = Plan { nights: [:monday, :wednesday, :sunday] }
-  if is_cut { plan.bought.add(chicken_in_soup) }
+  if is_cut { plan.bought[chicken_in_soup] = :wednesday }
 
   week = Week.resume(roast_week(), plan, Set(), Set(), today: 0)
   var dead_ends = DeadEnds(week.menu, plan.bought)

@@ -99,7 +99,7 @@ pub fn random_menu(edit rng: random.Rng, size: Size) -> Menu {
   Menu { dinners: nights.map(night => Dinner { name: night.name, night }), portions, draws }
 }
 
-// A week of `size` dinners, after a few skips and moves and perhaps a purchase.
+// A week of `size` dinners, after a few skips and moves and perhaps a purchase, for any night.
 pub fn random_week(edit rng: random.Rng, size: Size) -> Week {
   var week = Week.begin(random_menu(edit rng, size), today: rng.below(6) - 2)
   for _ in 0..rng.below(4) {
@@ -112,7 +112,10 @@ pub fn random_week(edit rng: random.Rng, size: Size) -> Week {
   }
 
   if rng.below(3) == 0 and week.menu.draws.size > 0 {
-    week.adopt(Plan { nights: week.plan.nights, bought: Set.of([rng.below(week.menu.draws.size)]) })
+    var plan = copy week.plan
+    purchase = rng.below(week.menu.draws.size * 7)
+    plan.bought[purchase / 7] = Night.all[purchase % 7]
+    week.adopt(plan)
   }
 
   week

@@ -2,26 +2,28 @@
 import ./chains { Plan, is_served_alike, nights_before }
 import ./menu { Menu }
 import ./supplies { is_lost }
-import ./week { Week }
+import ./week { Week, keeps_purchases }
 
 // Returns the week's plan with some more draws bought. It buys for the soonest loss and then looks
 // again, since that often mends the rest of the chain.
 pub fn with_shopping(week: Week) -> Plan {
   claim week.is_mended_by(result)
-  claim result.nights == week.plan.nights and result.bought.has_all(week.plan.bought)
+  claim result.nights == week.plan.nights and keeps_purchases(week.menu, week.plan, result)
   claim if week.is_mended_by(week.plan) { result == week.plan }
 
-  // Nothing is bought for a dinner that's skipped, or whose night has passed.
+  // Each item is bought for its dinner's night, and none for a dinner that's skipped or has passed.
   claim every at, draw in week.menu.draws {
-    if result.bought.has(at) and not week.plan.bought.has(at) {
-      result.night_of(draw.dinner) is some(night) and Int(night) >= week.today
+    if is_added(week, result, at) {
+      result.night_of(draw.dinner) is some(night)
+        and Int(night) >= week.today
+        and result.bought.get(at) == some(night)
     }
   }
 
   // No item is needless: with any of them left off the list, a coming dinner is short.
   claim every other: Plan {
-    every item in result.bought {
-      if not week.plan.bought.has(item) and leaves_off(result, item, other) {
+    every item, _ in result.bought {
+      if is_added(week, result, item) and leaves_off(week, result, item, other) {
         not week.is_mended_by(other)
       }
     }
@@ -29,22 +31,29 @@ pub fn with_shopping(week: Week) -> Plan {
 
   var plan = week.plan
   while week.next_loss(plan) is some(at) {
-    invariant every item in plan.bought {
-      week.plan.bought.has(item) or is_needed(week, plan, item)
+    invariant every item: Size {
+      if is_added(week, plan, item) { is_needed(week, plan, item) }
     }
 
     spec before = plan
-    plan.bought.add(at)
+    plan.bought[at] = plan.night_of(week.menu.draws[at].dinner)
+      else panic("only a dinner that's cooked loses anything")
     proof soonest_loss_is_needed(week, before, at, plan)
   }
 
   plan
 }
 
-// Whether `other` is `plan` with all of its purchases but `item`.
-pub spec fn leaves_off(plan: Plan, item: Size, other: Plan) -> Bool {
+// Whether `plan` buys the draw, and the subscriber hasn't bought it for that night already.
+pub spec fn is_added(week: Week, plan: Plan, at: Size) -> Bool {
+  plan.bought.has(at) and plan.bought.get(at) != week.plan.bought.get(at)
+}
+
+// Whether `other` is `plan` with `item` left off its list, so that any earlier purchase stands.
+pub spec fn leaves_off(week: Week, plan: Plan, item: Size, other: Plan) -> Bool {
   other.nights == plan.nights
-    and every at: Size { other.bought.has(at) == (plan.bought.has(at) and at != item) }
+    and other.bought.get(item) == week.plan.bought.get(item)
+    and every at: Size { at == item or other.bought.get(at) == plan.bought.get(at) }
 }
 
 // ## Why no item is needless
@@ -60,7 +69,8 @@ spec fn is_needed(week: Week, plan: Plan, item: Size) -> Bool {
       if week.today <= nights_before(menu, plan, at) < night { not is_lost(menu, plan, at) }
     })
     and every other: Plan {
-      if agree_before(menu, plan, other, night) and not other.bought.has(item) {
+      if agree_before(menu, plan, other, night)
+          and other.bought.get(item) == week.plan.bought.get(item) {
         is_lost(menu, other, item)
       }
     }
@@ -68,12 +78,12 @@ spec fn is_needed(week: Week, plan: Plan, item: Size) -> Bool {
 
 spec fn agree_before(menu: Menu, plan: Plan, other: Plan, night: Int) -> Bool {
   plan.nights == other.nights and every at in 0..menu.draws.size {
-    if nights_before(menu, plan, at) < night { plan.bought.has(at) == other.bought.has(at) }
+    if nights_before(menu, plan, at) < night { plan.bought.get(at) == other.bought.get(at) }
   }
 }
 
 proof fn soonest_loss_is_needed(week: Week, before: Plan, lost: Size, after: Plan) {
-  require leaves_off(after, lost, before), is_lost(week.menu, before, lost)
+  require leaves_off(week, after, lost, before), is_lost(week.menu, before, lost)
 
   spec menu = week.menu
   spec night = nights_before(menu, before, lost)
@@ -97,7 +107,8 @@ proof fn soonest_loss_is_needed(week: Week, before: Plan, lost: Size, after: Pla
   }
 
   prove every other: Plan {
-    if agree_before(menu, before, other, night) and not other.bought.has(lost) {
+    if agree_before(menu, before, other, night)
+        and other.bought.get(lost) == before.bought.get(lost) {
       is_lost(menu, other, lost)
     }
   } by {
@@ -107,7 +118,7 @@ proof fn soonest_loss_is_needed(week: Week, before: Plan, lost: Size, after: Pla
 
 proof fn later_purchases_change_nothing(menu: Menu, plan: Plan, other: Plan, at: Size) {
   require agree_before(menu, plan, other, nights_before(menu, plan, at))
-  require plan.bought.has(at) == other.bought.has(at)
+  require plan.bought.get(at) == other.bought.get(at)
   decreases nights_before(menu, plan, at)
   claim is_served_alike(menu, plan, other, at)
 

@@ -34,11 +34,16 @@ test "in a plain kitchen the list is enough, and no item can be left off it" {
     week = model.random_week(edit rng, 2 + rng.below(6))
     plan = with_shopping(week)
     expect model.feeds_everyone(week, plan)
-    for item in plan.bought.difference(week.plan.bought) {
-      expect not model.feeds_everyone(week, Plan {
-        nights: copy plan.nights,
-        bought: plan.bought.difference(Set.of([item])),
-      })
+    for item, night in plan.bought {
+      var shorter = copy plan
+      if week.plan.bought.get(item) is some(earlier) {
+        if earlier == night { continue }
+        shorter.bought[item] = earlier
+      } else {
+        shorter.bought.swap_remove(item)
+      }
+
+      expect not model.feeds_everyone(week, shorter)
     }
   }
 }

@@ -13,8 +13,15 @@ pub type Week {
   claim fits(@menu, @skipped, @plan.nights)
   // Nothing that's done to a week changes its menu or its date, or forgets a purchase.
   claim every method {
-    @menu == old @menu and @today == old @today and @plan.bought.has_all(old @plan.bought)
+    @menu == old @menu and @today == old @today and keeps_purchases(@menu, old @plan, @plan)
   }
+
+// Whether `after` has each of the purchases in `before`, for the same night unless it was lost.
+pub spec fn keeps_purchases(menu: Menu, before: Plan, after: Plan) -> Bool {
+  every at, night in before.bought {
+    after.bought.get(at) is some(now) and (now == night or is_lost(menu, before, at))
+  }
+}
 
 // Whether each dinner that's cooked has a night to itself, and that night isn't skipped.
 pub fn fits(menu: Menu, skipped: Set<Night>, nights: [Night?]) -> Bool {
@@ -104,7 +111,7 @@ pub fn Week.next_loss(self, plan: Plan) -> Size? {
 pub fn Week.needs_mending(self) -> Bool { @next_loss(@plan) is not none }
 
 pub fn Week.adopt(edit self, take plan: Plan) {
-  proved require fits(@menu, @skipped, plan.nights), plan.bought.has_all(@plan.bought)
+  proved require fits(@menu, @skipped, plan.nights), keeps_purchases(@menu, @plan, plan)
   claim identical(@plan, plan)
   claim identical(@skipped, old @skipped) and identical(@pinned, old @pinned)
 
