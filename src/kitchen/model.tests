@@ -27,8 +27,9 @@ pub fn cook(menu: Menu, plan: Plan) -> List<Worst?> {
     for at, draw in menu.draws {
       if plan.nights[draw.dinner] != some(night) { continue }
       var labels = List<Label>()
-      if plan.bought.has(at) {
-        labels.push(Label { limits: menu.portions[draw.portion].limits, age: 0, reheats: 0 })
+      if plan.bought.get(at) is some(bought_for) {
+        age = Night.all.count(other => Int(bought_for) <= Int(other) < Int(night))
+        labels.push(Label { limits: menu.portions[draw.portion].limits, age, reheats: 0 })
       } else if fridge.get(draw.portion) is some(tub) {
         labels = tub.map(label => Label {
           ..label,

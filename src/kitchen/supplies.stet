@@ -1,5 +1,5 @@
 // Decides whether each dinner gets what it takes, and why not.
-import ./chains { Plan, arrives, as_planned, contains, follow, is_history_of }
+import ./chains { Plan, arrives, as_planned, contains, follow, is_history_of, nights_before }
 import ./history { History, Lot }
 import ./menu { Menu, Night }
 
@@ -119,4 +119,30 @@ pub proof fn a_new_dish_never_rescues_a_leftover(
       })
     }
   }
+}
+
+// Whether each of these draws after the first is of a dish that was made from the one before.
+pub spec fn is_chain(menu: Menu, plan: Plan, draws: [Size]) -> Bool {
+  draws.size > 0 and (every at in draws { at < menu.draws.size }) and every link in 1..draws.size {
+    portion = menu.portions[menu.draws[draws[link]].portion]
+    portion.dinner == menu.draws[draws[link - 1]].dinner
+      and not portion.is_cooked_apart
+      and not plan.bought.has(draws[link])
+  }
+}
+
+// Whichever nights the dinners are on, the food that I bought is never served more than its
+// `keep_days` after the night that I bought it for, alone or in another dish.
+pub proof fn bought_food_never_keeps_longer(
+  menu: Menu,
+  plan: Plan,
+  chain: [Size],
+  bought_for: Night,
+) {
+  require is_chain(menu, plan, chain), plan.bought.get(chain[0]) == some(bought_for)
+
+  spec served = chain[chain.size - 1]
+  spec use_by = Int(bought_for) + menu.portions[menu.draws[chain[0]].portion].limits.keep_days
+
+  claim if nights_before(menu, plan, served) > use_by { is_lost(menu, plan, served) }
 }

@@ -61,7 +61,7 @@ test "each ingredient is served just as in a plain kitchen" {
     for at, supply in supplies(week.menu, week.plan) {
       match (supply, week.plan.nights[week.menu.draws[at].dinner]) {
         (_, none) => expect supply is :not_needed
-        (:bought, _) => expect week.plan.bought.has(at)
+        (:bought, _) => expect week.plan.bought.has(at) and expected[at] is not none
         (:leftover(history), some(night)) => {
           (age, reheats) = (history.oldest.age_on(night), history.most_reheated.reheats)
           expect expected[at] == (age, reheats, history.days_left(night), history.reheats_left())
