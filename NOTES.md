@@ -1,7 +1,6 @@
 # Notes
 
 ## Open questions
-- **Does bought food age?** No. It counts as cooked fresh on its dinner's night, even if a move or an offered order puts that off from Tuesday to Saturday. It could age from the night that it was bought for.
 - **Are "Rice" and "rice" one food?** No, and nor are two ways to encode "crème". So limits that are set under another spelling add a food, and leave the first one's as they were. Such a near match could be refused.
 
 ## Rules that must always hold
@@ -9,9 +8,10 @@
 2. Later meals never use more grams than earlier ones set aside.
 3. An offered order always puts each dinner after every dinner it draws on.
 4. When I skip or move a night, I'm shown every meal that loses an ingredient, and no other.
-5. If I accept an offer, every dinner still to come has all that it needs.
+5. If I accept an offer, every dinner still to come has all that it needs, within its limits, bought food included.
 6. An offer never has me cook on a night that I skipped, undoes my move, or changes a night that has passed.
 7. Nobody sees or changes my week without my account's token, and only planners change menus and limits.
+8. Moving a dinner, skipping it or accepting an order never makes the food that I bought keep longer, alone or in another dish. It keeps no longer than it would from the night that it was bought for.
 
 ## Other rules
 - `ADMIN_TOKEN` always signs in as account 1. A token that's made for that account works beside it, and doesn't end it.
@@ -34,5 +34,8 @@
 - Of the orders that work, the one offered drops the fewest dinners, then changes the fewest, and then moves them by the fewest days. It only drops a dinner to bring back another.
 - Rule 3 covers nights that have passed.
 - A shopping list buys only what's lost, soonest first, and needn't be the shortest.
+- Bought food counts as first cooked on its `night` on the accepted list, or on its dinner's night while that's earlier. Its own dinner doesn't count as a reheating. Past its food's `keep_days` it's lost as `too_old`, and a list buys it again for the night that its dinner is now on, in place of the old purchase.
+- Skipping a dinner and bringing it back keeps its purchases and their nights.
+- A purchase that was saved without a night counts as bought for the one that its dinner was saved on, or for the planner's if the dinner wasn't being cooked.
 - A purchase stands, even if its source comes back. Its dinner no longer draws on the source for it, so an order may then have the soup before the roast.
 - A loss on a night that has passed is still shown, but nothing is bought for it.

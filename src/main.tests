@@ -472,6 +472,19 @@ test "bought food keeps its night while its dinner is skipped" {
   })
 }
 
+test "a tighter limit reaches bought food, even if its source has come back" {
+  with_server(() => {
+    (ann, week) = buy_chicken()
+    _ = move(ann, week, "Risotto", "friday")
+    _ = move(ann, week, "Soup", "thursday")
+    expect move(ann, week, "Roast", "wednesday").text_at("meals.1.takes.0.status") == "bought"
+
+    _ = set_limits(admin(), "chicken", 1, 2)
+    expect losses(ann.get(week)) == "Soup chicken too_old, Risotto broth too_old"
+    expect shopping_list(ann.get(week)) == "400 chicken thursday Soup"
+  })
+}
+
 // The admin's roast weeks, from before a purchase had a night. In week 1, the soup was moved to
 // Wednesday after its chicken was bought. In week 2, the broth and then the chicken were bought,
 // and the soup was skipped. Nothing was bought in week 3.
@@ -499,6 +512,14 @@ test "a saved purchase was bought for its dinner's night, or else for the planne
   with_old_rows(old_weeks, () => {
     expect test_db.rows("select array_to_string(bought_for, ' ') from week order by id")
       == [["wednesday"], ["sunday tuesday"], [""]]
+
+    expect admin().get("/weeks/1").int_at("meals.1.takes.0.history.age_days") == 1
+    _ = move(admin(), "/weeks/1", "Risotto", "sunday")
+    shown = move(admin(), "/weeks/1", "Soup", "saturday")
+    expect chicken_status(shown) == "bought" and losses(shown) == "Risotto broth too_old"
+
+    expect losses(move(admin(), "/weeks/2", "Soup", "friday")) == ""
+    expect losses(move(admin(), "/weeks/2", "Soup", "saturday")) == "Soup chicken too_old"
   })
 }
 

@@ -46,7 +46,7 @@ spec fn is_ingredient_of(menu: Menu, plan: Plan, at: Size, shown: Ingredient) ->
   shown.food == portion.food
     and shown.from == menu.dinners[portion.dinner].name
     and shown.grams == draw.grams
-    and (shown.status is :bought) == plan.bought.has(at)
+    and (shown.status is :bought) == (plan.bought.has(at) and not is_lost(menu, plan, at))
     and (shown.status is :lost) == is_lost(menu, plan, at)
     and (shown.status is :leftover) == (shown.history is not none)
     and if shown.history is some(wear) { is_wear_of(menu, plan, at, night, wear) }

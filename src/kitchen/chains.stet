@@ -97,7 +97,8 @@ pub spec fn arrives(menu: Menu, plan: Plan, at: Size) -> Bool {
 }
 
 // Whether `lot` is in the draw as it's served. A lot keeps the night on which it was first cooked
-// through every dish, and each reheating along the way adds to its count.
+// through every dish, and each reheating along the way adds to its count. Bought food counts as
+// cooked on the night that it was bought for, or on its dinner's if that's earlier.
 pub spec fn contains(menu: Menu, plan: Plan, at: Size, lot: Lot) -> Bool {
   decreases nights_before(menu, plan, at)
   claim if result { lot.reheats <= nights_before(menu, plan, at) }
@@ -106,8 +107,8 @@ pub spec fn contains(menu: Menu, plan: Plan, at: Size, lot: Lot) -> Bool {
   night = plan.night_of(draw.dinner) else return false
   portion = menu.portions[draw.portion]
   is_own = lot.portion == draw.portion and lot.limits == portion.limits
-  if plan.bought.has(at) {
-    return is_own and lot.cooked_on == night and lot.reheats == 0
+  if plan.bought.get(at) is some(bought_for) {
+    return is_own and Int(lot.cooked_on) == min(Int(bought_for), Int(night)) and lot.reheats == 0
   }
 
   cooked_on = plan.night_of(portion.dinner) else return false
@@ -226,7 +227,10 @@ fn history_of(menu: Menu, plan: Plan, pots: [Pot], at: Size) -> History? {
 
   draw = menu.draws[at]
   night = try plan.night_of(draw.dinner)
-  if plan.bought.has(at) { return freshly_cooked(menu, draw.portion, night) }
+  if plan.bought.get(at) is some(bought_for) {
+    first_night = if Int(night) < Int(bought_for) { night } else { bought_for }
+    return freshly_cooked(menu, draw.portion, first_night)
+  }
 
   portion = menu.portions[draw.portion]
   cooked_on = try plan.night_of(portion.dinner)

@@ -22,7 +22,8 @@ test "nothing arrives below a dinner that isn't cooked first" {
   expect follow(roast_week(), Plan { nights: [roast_night, :tuesday, :thursday] }) == [none, none]
 }
 
-test "bought food starts a new chain on the night that it's cooked" {
-  plan = Plan { nights: [none, :tuesday, :thursday], bought: Map.of_pairs([(0, :tuesday)]) }
-  expect broth_on_thursday(roast_week(), plan) == (2, 1)
+test "bought food starts a new chain on its own night, or on its dinner's if that's earlier" {
+  (bought_for, age) = each((Night.monday, 3), (Night.tuesday, 2), (Night.sunday, 2))
+  plan = Plan { nights: [none, :tuesday, :thursday], bought: Map.of_pairs([(0, bought_for)]) }
+  expect broth_on_thursday(roast_week(), plan) == (age, 1)
 }

@@ -1,11 +1,11 @@
-// Mends a week by buying fresh food in place of the leftovers that are lost.
+// Mends a week by buying fresh food in place of the leftovers and purchases that are lost.
 import ./chains { Plan, is_served_alike, nights_before }
 import ./menu { Menu }
 import ./supplies { is_lost }
 import ./week { Week, keeps_purchases }
 
-// Returns the week's plan with some more draws bought. It buys for the soonest loss and then looks
-// again, since that often mends the rest of the chain.
+// Returns the week's plan with some draws bought, or bought again. It buys for the soonest loss and
+// then looks again, since that often mends the rest of the chain.
 pub fn with_shopping(week: Week) -> Plan {
   claim week.is_mended_by(result)
   claim result.nights == week.plan.nights and keeps_purchases(week.menu, week.plan, result)

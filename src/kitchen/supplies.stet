@@ -33,16 +33,20 @@ pub spec fn is_lost(menu: Menu, plan: Plan, at: Size) -> Bool {
 pub spec fn is_supply_of(menu: Menu, plan: Plan, at: Size, supply: Supply) -> Bool {
   draw = menu.draws.get(at) else return false
   night = plan.night_of(draw.dinner) else return supply is :not_needed
-  if plan.bought.has(at) { return supply is :bought }
   match supply {
-    :not_needed | :bought => false
-    :leftover(history) => not is_lost(menu, plan, at) and is_history_of(menu, plan, at, history)
+    :not_needed => false
+    :bought => plan.bought.has(at) and not is_lost(menu, plan, at)
+    :leftover(history) => not plan.bought.has(at)
+      and not is_lost(menu, plan, at)
+      and is_history_of(menu, plan, at, history)
     :lost(loss) => is_lost(menu, plan, at) and is_why_lost(menu, plan, at, night, loss)
   }
 }
 
 pub spec fn is_why_lost(menu: Menu, plan: Plan, at: Size, night: Night, loss: Loss) -> Bool {
   draw = menu.draws.get(at) else return false
+  if plan.bought.has(at) and loss is not :too_old(_) { return false }
+
   source = plan.night_of(menu.portions[draw.portion].dinner)
   match loss {
     :source_not_cooked => source is none
@@ -76,15 +80,16 @@ fn judge(menu: Menu, plan: Plan, at: Size, traced: History?) -> Supply {
 
   draw = menu.draws[at]
   night = plan.night_of(draw.dinner) else return :not_needed
-  if plan.bought.has(at) { return :bought }
-
-  cooked_on = plan.night_of(menu.source_of(draw)) else return :lost(:source_not_cooked)
-  if Int(cooked_on) >= Int(night) { return :lost(:source_not_earlier) }
+  is_bought = plan.bought.has(at)
+  if not is_bought {
+    cooked_on = plan.night_of(menu.source_of(draw)) else return :lost(:source_not_cooked)
+    if Int(cooked_on) >= Int(night) { return :lost(:source_not_earlier) }
+  }
 
   history = traced else return :lost(:source_lacks_ingredient)
   if history.days_left(night) < 0 { return :lost(:too_old(history.first_to_expire)) }
   if history.reheats_left() < 0 { return :lost(:reheated_too_often(history.least_reheatable)) }
-  :leftover(history)
+  if is_bought { :bought } else { :leftover(history) }
 }
 
 // Whether the menu works on the nights that its planner chose.
@@ -145,4 +150,40 @@ pub proof fn bought_food_never_keeps_longer(
   spec use_by = Int(bought_for) + menu.portions[menu.draws[chain[0]].portion].limits.keep_days
 
   claim if nights_before(menu, plan, served) > use_by { is_lost(menu, plan, served) }
+
+  a_purchase_stays_in_its_chain(menu, plan, chain, bought_for)
+}
+
+proof fn a_purchase_stays_in_its_chain(menu: Menu, plan: Plan, chain: [Size], bought_for: Night) {
+  require is_chain(menu, plan, chain), plan.bought.get(chain[0]) == some(bought_for)
+
+  spec served = chain[chain.size - 1]
+  spec limits = menu.portions[menu.draws[chain[0]].portion].limits
+
+  claim if arrives(menu, plan, served) {
+    any lot: Lot {
+      contains(menu, plan, served, lot)
+        and lot.limits == limits
+        and Int(lot.cooked_on) <= Int(bought_for)
+    }
+  }
+
+  if chain.size > 1 {
+    a_purchase_stays_in_its_chain(menu, plan, chain[..chain.size - 1], bought_for)
+    prove every lot: Lot {
+      if arrives(menu, plan, served) and contains(menu, plan, chain[chain.size - 2], lot) {
+        contains(menu, plan, served, Lot {
+          ..lot,
+          reheats: lot.reheats + if menu.draws[served].is_reheated { 1 } else { 0 },
+        })
+      }
+    }
+  } else if plan.night_of(menu.draws[served].dinner) is some(night) {
+    prove contains(menu, plan, served, Lot {
+      portion: menu.draws[served].portion,
+      limits,
+      cooked_on: if Int(night) < Int(bought_for) { night } else { bought_for },
+      reheats: 0,
+    })
+  }
 }

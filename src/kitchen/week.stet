@@ -77,9 +77,11 @@ pub spec fn Week.is_mended_by(self, plan: Plan) -> Bool {
 // Returns the draw that would be lost soonest under `plan`, from tonight on.
 pub fn Week.next_loss(self, plan: Plan) -> Size? {
   claim (result is none) == @is_mended_by(plan)
-  claim if result is some(at) { is_lost(@menu, plan, at) and not plan.bought.has(at) }
+  claim if result is some(at) { is_lost(@menu, plan, at) }
   claim if result is some(at) {
-    plan.night_of(@menu.draws[at].dinner) is some(night) and Int(night) >= @today
+    plan.night_of(@menu.draws[at].dinner) is some(night)
+      and Int(night) >= @today
+      and plan.bought.get(at) != some(night)
   }
 
   claim if result is some(at) {
