@@ -26,6 +26,11 @@ with Keys, KeyChecks = test_keys()
 
 fn with_server(scene: fn()) { test_db.run(main, database.Migrations.steps, scene) }
 
+// Starts the server on rows that were saved before the migration "add_week_bought_for".
+fn with_old_rows(saved: Sql, scene: fn()) {
+  test_db.run(main, database.Migrations.steps[..21], inserts: [saved], scene)
+}
+
 // ## Accounts
 
 test "only admins hand out tokens, and a new token ends the last one" {
@@ -93,6 +98,41 @@ test "a saved name with a stray space is still shown, and its food's limits can 
     expect admin().get("/menus/1").text_at("dinners.0.sets_aside.0.food") == "rice\u{a0}"
     expect set_limits(admin(), "rice\u{a0}", 1, 0).status() == 204
     expect listed(admin().get("/foods"), "items", ["name", "keep_days"]) == "rice\u{a0} 1"
+  })
+}
+
+// The food that a name was refused for being too like, or none if its limits were set.
+fn twin_in(reply: Reply) -> Text? {
+  if reply.status() == 204 { return none }
+  expect reply.status() == 409 and reply.text_at("code") == "similar_food"
+  reply.text_at("existing")
+}
+
+test "a food's twin in another case or encoding is refused, and accents still count" {
+  with_server(() => {
+    pat = add_planner()
+    before = pat.get("/foods").body
+    expect twin_in(set_limits(pat, "Chicken", 1, 0)) == "chicken"
+    expect pat.get("/foods").body == before
+
+    expect twin_in(set_limits(pat, "cr\u{e8}me", 1, 0)) is none
+    expect twin_in(set_limits(pat, "cre\u{300}me", 1, 0)) == "cr\u{e8}me"
+    expect twin_in(set_limits(pat, "CR\u{c8}ME", 1, 0)) == "cr\u{e8}me"
+    expect twin_in(set_limits(pat, "creme", 1, 0)) is none
+  })
+}
+
+test "twins that were saved earlier each keep their own limits, and get no third" {
+  saved: Sql = "insert into food values ('rice', 2, 1), ('Rice', 2, 1), ('tofu' || chr(160), 2, 1)"
+  with_old_rows(saved, () => {
+    expect twin_in(set_limits(admin(), "rice", 1, 0)) is none
+    expect twin_in(set_limits(admin(), "Rice", 0, 0)) is none
+    expect twin_in(set_limits(admin(), "RICE", 9, 9)) == "Rice"
+
+    // A stray space is another kind of difference, so the tidy name is still free.
+    expect twin_in(set_limits(admin(), "tofu", 3, 0)) is none
+    expect listed(admin().get("/foods"), "items", ["name", "keep_days"])
+      == "Rice 0, rice 1, tofu 3, tofu\u{a0} 2"
   })
 }
 
@@ -502,11 +542,6 @@ const old_weeks: Sql = """
     (1, 1, '2027-03-15', 'UTC', array[null, null, 'sunday'], array[1, 0]),
     (1, 1, '2027-03-22', 'UTC', array['monday', 'tuesday', 'thursday'], default)
   """
-
-// Starts the server on rows that were saved before the migration "add_week_bought_for".
-fn with_old_rows(saved: Sql, scene: fn()) {
-  test_db.run(main, database.Migrations.steps[..21], inserts: [saved], scene)
-}
 
 test "a saved purchase was bought for its dinner's night, or else for the planner's" {
   with_old_rows(old_weeks, () => {
