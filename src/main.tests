@@ -136,6 +136,37 @@ test "twins that were saved earlier each keep their own limits, and get no third
   })
 }
 
+// Each list has ways to write one letter, which differ only in case or encoding.
+const letters: List<List<Text>> = [
+  ["e", "E"],
+  ["\u{e8}", "\u{c8}", "e\u{300}", "E\u{300}"],
+  ["\u{1ec7}", "\u{1ec6}", "\u{ea}\u{323}", "e\u{323}\u{302}", "E\u{302}\u{323}"],
+  ["\u{e5}", "\u{c5}", "\u{212b}", "a\u{30a}"],
+  ["ß", "ẞ", "SS"],
+  ["σ", "ς", "Σ"],
+  ["\u{439}", "\u{419}", "\u{438}\u{306}"],
+  ["\u{304c}", "\u{304b}\u{3099}"],
+]
+
+test "each word is one food with no twin, however planners who add it at once spell it" {
+  set_time_limit(120s)
+  var rng = random.new(5)
+  with_server(() => {
+    planners = ["pat", "quinn", "ros"].map(name => add_account(name, :planner))
+    var spellings = Map<List<Int>, Text>()
+    for _ in 0..60 {
+      word = List.filled_by(2, _ => rng.below(letters.size))
+      names = planners.map(_ => word.map(at => letters[at][rng.below(letters[at].size)]).join(""))
+      twins = tasks.map_index(3, i => twin_in(set_limits(planners[i], names[i], 1, 1)))
+      first = spellings.get_or_insert(word, twins[0] else names[0])
+      expect twins == names.map(name => if name == first { none } else { some(first) })
+    }
+
+    expect listed(admin().get("/foods"), "items", ["name"])
+      == spellings.values().sorted().join(", ")
+  })
+}
+
 // ## Menus
 
 test "a draft is saved, replaced and deleted" {
