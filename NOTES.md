@@ -1,8 +1,5 @@
 # Notes
 
-## Open questions
-- **Are "Rice" and "rice" one food?** No, and nor are two ways to encode "crème". So limits that are set under another spelling add a food, and leave the first one's as they were. Such a near match could be refused.
-
 ## Rules that must always hold
 1. Cooking a leftover into a new dish never resets its age or its count of reheatings.
 2. Later meals never use more grams than earlier ones set aside.
@@ -12,6 +9,7 @@
 6. An offer never has me cook on a night that I skipped, undoes my move, or changes a night that has passed.
 7. Nobody sees or changes my week without my account's token, and only planners change menus and limits.
 8. Moving a dinner, skipping it or accepting an order never makes the food that I bought keep longer, alone or in another dish. It keeps no longer than it would from the night that it was bought for.
+9. No new food differs from another only in case or encoding.
 
 ## Other rules
 - `ADMIN_TOKEN` always signs in as account 1. A token that's made for that account works beside it, and doesn't end it.
@@ -22,6 +20,8 @@
 - Changed limits reach weeks that have begun, at once.
 - A chain stays within its week, from Monday to Sunday.
 - Names have 1 to 100 characters and are compared exactly. A new one can't have a control character, a mark of direction, or any kind of space at either end.
+- A new food that differs from another only in case, or in how an accented letter is encoded, gets 409 `similar_food`. Accents themselves count. Case goes by Unicode's default rules, so "ß" matches "SS", and the Turkish "ı" doesn't match "I".
+- An exact name always sets that food's limits, even among twins that were saved earlier. Menus name foods exactly.
 - Grams are whole, from 1 to 1,000,000, and a limit is from 0 to 1,000.
 - A menu can only set aside a food that has limits, and can only take what the named dinner sets aside.
 - A menu can't be changed or deleted once it has been published. A withdrawn one may be published again, and its weeks carry on.

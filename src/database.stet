@@ -161,6 +161,9 @@ pub Migrations is db.Schema {
           check (cardinality(bought_for) = cardinality(bought))
         """,
     ),
+    // Rule 9 in NOTES.md. `name_key` is from `names.key`. Foods that an older build added have
+    // none, and may be twins.
+    db.step("add_food_name_key", "alter table food add column name_key text unique"),
   ]
 }
 

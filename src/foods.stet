@@ -1,4 +1,5 @@
 // Planners record how long the company allows each food to be kept, and how often reheated.
+import error
 import json { Json }
 import sql { Row }
 import server/db { Page, Tx }
@@ -11,7 +12,7 @@ import ./names { Name }
 
 pub fn add_routes(edit router: http.Router<Text>) {
   router.read("GET /foods", list_foods)
-  router.change("PUT /foods", set_limits)
+  router.with_errors(with_existing_spelling, group => group.change("PUT /foods", set_limits))
 }
 
 data Food is Json, Row { name: Name, keep_days: Limit, max_reheats: Limit }
@@ -23,14 +24,43 @@ fn list_foods(_: Subscriber, paging: owned.Wanted<100>) -> Page<Food> {
 // Menus and weeks keep no copy of the limits, so new ones apply to them all at once.
 fn set_limits(planner: Planner, edit tx: Tx, food: Food) {
   // A food that's already there can have new limits, whatever its name.
-  if limits_of(edit tx, [Text(food.name)]).is_empty() { names.check_new("name", food.name) }
+  if limits_of(edit tx, [Text(food.name)]).is_empty() {
+    names.check_new("name", food.name)
+    if find_twin(edit tx, food.name) is some(twin) { fail similar_food(twin) }
+  }
 
   tx.execute("""
-    insert into {access.editable_foods(planner)} (name, keep_days, max_reheats)
-    values ({food.name}, {food.keep_days}, {food.max_reheats})
+    insert into {access.editable_foods(planner)} (name, name_key, keep_days, max_reheats)
+    values ({food.name}, {names.key(food.name)}, {food.keep_days}, {food.max_reheats})
     on conflict (name) do update
     set keep_days = excluded.keep_days, max_reheats = excluded.max_reheats
     """)
+}
+
+// SQL can't work out a key, so the foods that were saved without one are compared here.
+fn find_twin(edit tx: Tx, name: Str) -> Text? {
+  key = names.key(name)
+  candidates = tx.all<Text>(
+    "select name from {access.foods()} where name_key = {key} or name_key is null order by name"
+  )
+  candidates.first_where(other => names.key(other) == key)
+}
+
+fn similar_food(existing: Str) -> error.Error {
+  refusal = error.conflict("That food has another spelling.", code: "similar_food")
+  error.with_sentence(refusal, `That food is already listed, as "{existing}".`, [
+    ("existing", copy existing),
+  ])
+}
+
+// An error's own message is logged, so it can't have a name in it.
+fn with_existing_spelling(_: http.Request, failure: error.Error) -> http.Response {
+  some((sentence, [("existing", name)])) = failure.sentence() else fail failure
+  body = json.object()
+    .text("error", sentence.replace(`{existing}`, name))
+    .text("code", failure.client_code())
+    .text("existing", name)
+  http.json(failure.status, body.finish())
 }
 
 // The limits of those foods that have any.

@@ -112,7 +112,9 @@ test "a food's twin in another case or encoding is refused, and accents still co
   with_server(() => {
     pat = add_planner()
     before = pat.get("/foods").body
-    expect twin_in(set_limits(pat, "Chicken", 1, 0)) == "chicken"
+    refusal = set_limits(pat, "Chicken", 1, 0)
+    expect twin_in(refusal) == "chicken"
+    expect refusal.text_at("error") == `That food is already listed, as "chicken".`
     expect pat.get("/foods").body == before
 
     expect twin_in(set_limits(pat, "cr\u{e8}me", 1, 0)) is none

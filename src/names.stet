@@ -31,3 +31,8 @@ fn is_zero_width_space(char: Char) -> Bool { char is '\u{200b}' | '\u{2060}' | '
 
 expect is_tidy(each("Crème brûlée", "Soupe\u{a0}!", "親子\u{3000}丼", "Chili 🌶\u{fe0f}"))
 expect not is_tidy(each("\u{a0}", "rice\u{2060}", "two\u{2028}lines", "two\u{85}lines"))
+
+// Two names have the same key if they differ only in case, or in how a letter is encoded. Keys are
+// saved, so this can't change. `unicode.name_key` would also ignore a stray space in an old name,
+// and so keep out the tidy one.
+pub fn key(name: Str) -> Text { unicode.nfc(unicode.fold_full(unicode.nfd(name))) }
