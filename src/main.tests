@@ -181,7 +181,8 @@ test "a draft is saved, replaced and deleted" {
     start([])
     expect pat.get(menu).json_at("dinners.2.takes")
       == `[{"food":"broth","from":"Soup","grams":600,"reheated":false}]`
-    expect pat.get("/menus").json_at("items") == `[{"id":1,"name":"Roast week","status":"draft"}]`
+    expect pat.get("/menus").json_at("items")
+      == `[{"id":1,"name":"Roast week","status":"draft","valid":true}]`
     expect pat.delete(menu).status() == 204
     expect pat.get(menu).status() == 404
   })
@@ -256,6 +257,44 @@ test "a published menu never changes, and is seen until it's withdrawn" {
     expect pat.post("{menu}/withdraw", "").text_at("status") == "withdrawn"
     expect pat.delete(menu).text_at("code") == "not_a_draft"
     expect ann.get(menu).status() == 404 and ann.get("{menu}/check").status() == 404
+  })
+}
+
+test "the list shows each caller that a limit broke a menu, which can still be begun" {
+  with_server(() => {
+    (pat, ann) = (add_planner(), add_account("ann", :subscriber))
+    menu_id = publish(pat)
+    for (keep_days, is_valid) in [(3, true), (2, false), (3, true)] {
+      _ = set_limits(pat, "chicken", keep_days, 2)
+      for caller in [pat, ann, admin()] {
+        list = caller.get("/menus")
+        expect list.json_at("items.0.valid") == "{is_valid}"
+        expect list.text_at("items.0.status") == "published"
+      }
+
+      if not is_valid {
+        begun = begin_week(ann, menu_id)
+        expect losses(begun) == "Risotto broth too_old"
+        expect shopping_list(begun) == "750 broth thursday Risotto"
+      }
+    }
+  })
+}
+
+test "each page of the list agrees with its menus' checks" {
+  var rng = random.new(6)
+  with_server(() => {
+    pat = add_planner()
+    _ = add_draft(pat, with_chicken_in_the_risotto(101))
+    _ = add_draft(pat, `{"name":"Plain","dinners":[{"name":"Toast","night":"monday"}]}`)
+    _ = pat.post("/menus/{publish(pat)}/withdraw", "")
+    for _ in 0..9 { _ = publish_random_menu(edit rng) }
+
+    first = pat.get("/menus?limit=6")
+    pages = [first, pat.get("/menus?after={first.text_at("next")}")]
+    shown = pages.flat_map(page => List.filled_by(6, at => page.json_at("items.{at}.valid")))
+    expect shown[..3] == ["false", "true", "true"]
+    expect shown == List.filled_by(12, at => pat.get("/menus/{at + 1}/check").json_at("valid"))
   })
 }
 

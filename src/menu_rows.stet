@@ -1,21 +1,40 @@
 // Saves a menu's dinners, portions and draws, and loads them again.
+import sql { Row }
 import server/db { Tx }
 import ./access { Planner }
 import ./kitchen/menu { Dinner, Draw, Menu, Portion }
 
-// Each portion comes with its food's limits as they are now.
+data Part<T> { menu_id: Int, part: T }
+Part<T: Row> is Row
+
 pub fn load(edit tx: Tx, menu_id: Int) -> Menu {
-  dinners =
-    tx.all<Dinner>("select * from {access.dinners()} where menu_id = {menu_id} order by position")
-  portions = tx.all<Portion>("""
+  var menus = load_all(edit tx, [menu_id])
+  menus.remove(0)
+}
+
+// Returns a menu for each id, in order. Each portion comes with its food's limits as they are now.
+pub fn load_all(edit tx: Tx, ids: [Int]) -> List<Menu> {
+  dinners = tx.all<Part<Dinner>>(
+    "select * from {access.dinners()} where menu_id in ({ids}) order by position"
+  )
+  portions = tx.all<Part<Portion>>("""
     select portion.*, food.keep_days, food.max_reheats
     from {access.portions()} join {access.foods()} on food.name = portion.food
-    where menu_id = {menu_id} order by position
+    where menu_id in ({ids}) order by position
     """)
-  draws = tx.all<Draw>("select * from {access.draws()} where menu_id = {menu_id} order by position")
+  draws =
+    tx.all<Part<Draw>>("select * from {access.draws()} where menu_id in ({ids}) order by position")
 
   // allow(slow-guard): the positions come from the database, and are checked once for each load.
-  Menu { dinners, portions, draws }
+  ids.map(id => Menu {
+    dinners: parts_of(id, dinners),
+    portions: parts_of(id, portions),
+    draws: parts_of(id, draws),
+  })
+}
+
+fn parts_of<T: Copy>(menu_id: Int, rows: [Part<T>]) -> List<T> {
+  rows.filter(row => row.menu_id == menu_id).map(row => row.part)
 }
 
 pub fn save(edit tx: Tx, planner: Planner, menu_id: Int, menu: Menu) {

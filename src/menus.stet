@@ -21,7 +21,7 @@ import ./report { LostIngredient, Meal, Shortage }
 const max_menu_bytes = 1 << 20
 
 pub fn add_routes(edit router: http.Router<Text>) {
-  router.read("GET /menus", list_menus)
+  router.query("GET /menus", list_menus)
   router.query("GET /menus/:id", show_menu)
   router.change("DELETE /menus/:id", delete_draft)
   router.query("GET /menus/:id/check", check_menu)
@@ -41,8 +41,21 @@ data Heading is Json, Row { id: Id<Menus>, name: Text, status: Status }
 data MenuView is Json { id: Id<Menus>, name: Text, status: Status, dinners: List<DinnerForm> }
 MenuView is row_ids.Searchable { skip dinners }
 
-fn list_menus(caller: Subscriber, paging: owned.Wanted<100>) -> Page<Heading> {
-  db.page<Heading>(access.visible_menus(caller), "id", paging.page())
+data Listing is Json { id: Id<Menus>, name: Text, status: Status, valid: Bool }
+
+fn list_menus(caller: Subscriber, edit tx: Tx, paging: owned.Wanted<100>) -> Page<Listing> {
+  page = tx.page<Heading>(access.visible_menus(caller), "id", paging.page())
+  menus = menu_rows.load_all(edit tx, page.items.map(heading => heading.id.value))
+  Page {
+    items: List.filled_by(menus.size, at => listing(page.items[at], menus[at])),
+    next: page.next,
+  }
+}
+
+fn listing(heading: Heading, menu: Menu) -> Listing {
+  claim result.valid == check_of(menu).valid
+
+  Listing { id: heading.id, name: heading.name, status: heading.status, valid: is_valid(menu) }
 }
 
 fn show_menu(caller: Subscriber, edit tx: Tx, id: Id<Menus>) -> MenuView {

@@ -104,6 +104,17 @@ def test_most_dead_ends():
     assert offers["order"] is None and len(offers["shopping"]["items"]) == 40
 
 
+def test_fullest_page():
+    """Each menu on a page is checked as it's listed."""
+    menu = largest_menu(lambda at: at - 1 if at else None)
+    for _ in range(100 - len(call("GET", "/menus")["items"])):
+        call("POST", "/menus", menu)
+
+    for max_reheats, valid in [(1000, True), (0, False)]:
+        set_limits(max_reheats)
+        assert [item["valid"] for item in call("GET", "/menus")["items"]] == [valid] * 100
+
+
 server = subprocess.Popen([os.environ["PROGRAM"]], env={**os.environ, "ADMIN_TOKEN": ADMIN})
 try:
     wait_for_server()
@@ -111,6 +122,7 @@ try:
     test_longest_chain()
     test_longest_search()
     test_most_dead_ends()
+    test_fullest_page()
 finally:
     server.terminate()
     server.wait()
