@@ -37,9 +37,9 @@ def wait_for_server():
     raise SystemExit("the server didn't start")
 
 
-def set_limits(max_reheats):
+def set_limits(max_reheats, keep_days=1000):
     for food in FOODS:
-        call("PUT", "/foods", {"name": food, "keep_days": 1000, "max_reheats": max_reheats})
+        call("PUT", "/foods", {"name": food, "keep_days": keep_days, "max_reheats": max_reheats})
 
 
 def largest_menu(source_of):
@@ -104,6 +104,23 @@ def test_most_dead_ends():
     assert offers["order"] is None and len(offers["shopping"]["items"]) == 40
 
 
+def test_most_purchases():
+    """All that six dinners take is bought, and five of them are then put off by a night."""
+    set_limits(max_reheats=1000)
+    menu_id = call("POST", "/menus", largest_menu(lambda at: 0 if at else None))["id"]
+    week = begin_week(menu_id, "2999-01-28")
+
+    set_limits(max_reheats=1000, keep_days=0)
+    shopping = call("GET", week)["offers"]["shopping"]
+    assert len(shopping["items"]) == 120
+    call("POST", f"{week}/accept", {"offer": shopping["id"]})
+    for night in reversed(NIGHTS[1:6]):
+        offers = call("POST", f"{week}/move", {"dinner": DINNERS[6], "to": night})["offers"]
+
+    assert len(offers["shopping"]["items"]) == 100
+    assert call("POST", f"{week}/accept", {"offer": offers["shopping"]["id"]})["losses"] == []
+
+
 def test_fullest_page():
     """Each menu on a page is checked as it's listed."""
     menu = largest_menu(lambda at: at - 1 if at else None)
@@ -122,6 +139,7 @@ try:
     test_longest_chain()
     test_longest_search()
     test_most_dead_ends()
+    test_most_purchases()
     test_fullest_page()
 finally:
     server.terminate()
