@@ -39,7 +39,7 @@ The last reply ends with this:
         {"night": "tuesday", "dinner": "Roast"},
         {"night": "wednesday", "dinner": "Soup"},
         {"night": "thursday", "dinner": "Risotto"}], "drops": []},
-      "shopping": {"id": "230b9e3b291e2aa2", "items": [
+      "shopping": {"id": "8e3882746c7c8b4e", "items": [
         {"food": "chicken", "grams": 400, "night": "tuesday", "dinner": "Soup"}]}}
 
 Accept either offer by its id:
@@ -52,8 +52,8 @@ Accept either offer by its id:
 | `POST /accounts` | admin | Adds `{name, role}`. The role is `subscriber`, `planner` or `admin` |
 | `POST /accounts/:id/token` | admin | Returns a new bearer token, and ends the last one |
 | `GET /foods` | any account | Lists the limits |
-| `PUT /foods` | planner | Sets `{name, keep_days, max_reheats}` |
-| `GET /menus`, `GET /menus/:id` | any account | Subscribers see only those that are published |
+| `PUT /foods` | planner | Sets `{name, keep_days, max_reheats}`. A new name that differs from a food's only in case or encoding gets 409 `similar_food`, with that food's spelling in `existing` |
+| `GET /menus`, `GET /menus/:id` | any account | Subscribers see only those that are published. Each item of the list has the `valid` that its check would give |
 | `POST /menus`, `PUT /menus/:id`, `DELETE /menus/:id` | planner | Adds, replaces or deletes a draft, which needn't be valid yet |
 | `GET /menus/:id/check` | any account | Returns `valid`, `shortages` of grams, `losses` and `meals` |
 | `POST /menus/:id/publish`, `POST /menus/:id/withdraw` | planner | Opens a valid menu to new weeks, or closes it |
@@ -68,7 +68,7 @@ A menu has up to seven dinners, one to a night, as in [examples/roast-week.json]
 - `sets_aside` has `{food, grams}`. That food is taken to have in it everything that the dinner takes. Add `"cooked_apart": true` if it doesn't, as with a pot of plain rice.
 - `takes` has `{food, from, grams}`, where `from` names a dinner. That counts as a reheating, unless you add `"reheated": false`.
 
-In `meals`, an ingredient's `status` is `leftover`, `bought` or `lost`. A leftover's `history` has `age_days`, `reheats`, `days_left` and `reheats_left`, each for the worst food in it. A loss's `reason` is `source_not_cooked`, `source_not_earlier`, `source_lacks_ingredient`, `too_old` or `reheated_too_often`.
+In `meals`, an ingredient's `status` is `leftover`, `bought` or `lost`. A leftover's `history` has `age_days`, `reheats`, `days_left` and `reheats_left`, each for the worst food in it. A loss's `reason` is `source_not_cooked`, `source_not_earlier`, `source_lacks_ingredient`, `too_old` or `reheated_too_often`. Bought food ages from its `night` on the list that was accepted, and can be lost as `too_old`.
 
 An order has to put each dinner after those that it draws on, even on nights that have passed. That can leave a week with no order: once a dinner's night has passed without its source, only a shopping list is offered, even for another chain, until the subscriber skips that night too.
 
@@ -77,13 +77,15 @@ Lists take `limit` and `after`, and return `items` and `next`. An error has `err
 ## What's proved, and what's tested
 The proofs run from a week or a menu in memory to the meals, losses and offers in its reply, and cover the calls that return. The numbers here are those of the rules in NOTES.md.
 
-- **Age and reheatings are never reset (1).** It's proved that each number in a leftover's `history` is that of the worst food anywhere up its chains, and that cooking a lost leftover into a new dish never makes it usable. That takes a planner's word for `cooked_apart` and `reheated`, and counts bought food as fresh.
-- **Grams (2).** It's proved that a menu is valid exactly when nothing is lost or overdrawn, and that no portion of such a menu runs out, whichever of its meals are cooked. Its check is proved to say `valid` just then, and otherwise to list a loss or a shortage. A menu is checked each time that it's published, and it's proved that no route gets around that check. That trusts the condition in `access.editable_drafts` to keep a draft a draft. The rest is checked at run time, by Postgres: it refuses a published menu that overdraws, a change to a menu that has been published, and a week of a draft.
+- **Age and reheatings are never reset (1).** It's proved that each number in a leftover's `history` is that of the worst food anywhere up its chains, and that cooking a lost leftover into a new dish never makes it usable. That takes a planner's word for `cooked_apart` and `reheated`, and takes bought food to be fresh on the night that it was bought for, or on its dinner's if that's earlier.
+- **Grams (2).** It's proved that a menu is valid exactly when nothing is lost or overdrawn, and that no portion of such a menu runs out, whichever of its meals are cooked. Its check is proved to say `valid` just then, and otherwise to list a loss or a shortage. Its item in the list is proved to have the same `valid`, though pairing each item with its menu is only tested. A menu is checked each time that it's published, and it's proved that no route gets around that check. That trusts the condition in `access.editable_drafts` to keep a draft a draft. The rest is checked at run time, by Postgres: it refuses a published menu that overdraws, a change to a menu that has been published, and a week of a draft.
 - **An offered order (3)** puts each dinner after every dinner that it still draws on for food that wasn't bought, and leaves no coming dinner short. It keeps to the subscriber's skips and moves and the nights that have passed, and cooks no fewer dinners. Those rules are checked on every call, and it's proved that no order is offered without passing. It's also proved that a week that's short is offered an order whenever one would pass, that no other is less of an upset, and that the offer's `nights` and `drops` are that order's.
 - **The right meals are flagged (4).** It's proved that `losses` has each ingredient that's lost and no other, with a `reason` that's true. One is lost exactly when a dinner up its chains isn't cooked in time, or a food in it is past its limits. It's proved that `meals` has each dinner that's cooked, with the right `status` for all that it takes. The wording of a `detail`, and the lists `skipped`, `not_cooked` and `shortages`, are only tested.
-- **A shopping list** is proved to be offered exactly when a coming dinner is short, to leave none short, and to move none. It's proved to list just what it would buy, with no item that could be left off.
-- **Accepting an offer (5, 6)** is proved to leave no coming dinner short, to use no skipped night, to keep each dinner that the subscriber moved, and to change no night that has passed. It's proved to succeed for just the ids that the week would be shown at that moment, and to do what that offer shows. That an id from one of a week's earlier replies can't come to stand for another of its offers rests on a 64-bit hash, and is only tested. Another week's offer may have the same id.
-- **A skip or a move** is proved to change only the night or the dinner that it names, and any dinner that a move trades places with. It keeps every purchase, and every other skip and move. No skip, move or offer puts two dinners on one night, or one on a skipped night.
+- **A shopping list** is proved to be offered exactly when a coming dinner is short, to leave none short, and to move none. It's proved to list just what it would buy or buy again, each for its dinner's night, with no item that could be left off.
+- **Accepting an offer (5, 6)** is proved to leave no coming dinner short, even of bought food that's within its limits, to use no skipped night, to keep each dinner that the subscriber moved, and to change no night that has passed. It's proved to succeed for just the ids that the week would be shown at that moment, and to do what that offer shows. That an id from one of a week's earlier replies can't come to stand for another of its offers rests on a 64-bit hash, and is only tested. Another week's offer may have the same id.
+- **A skip or a move** is proved to change only the night or the dinner that it names, and any dinner that a move trades places with. It keeps every purchase and its night, and every other skip and move. No skip, move or offer puts two dinners on one night, or one on a skipped night.
 - **Who may see and change what (7).** It's proved that every route but `/healthz` needs a caller who is signed in. The compiler checks that all code reaches weeks through one function, which is proved to ask for the caller's own, and that it takes a planner or an admin to write a menu or a limit. That trusts the server library to test the role and to narrow the SQL. It doesn't keep out an admin, who can make a token for any account and use it. Finding a token's account is only tested. So is that no count, id or refusal gives a week away, by comparing what everyone else is sent with and without it.
+- **Bought food never keeps longer (8).** It's proved that, whichever nights the dinners are on, it's lost once more than its `keep_days` have passed since the night that it was bought for, and so is any dish that it's in. It's proved that no skip, move or order changes that night, and that a shopping list only does for a purchase that's lost. The nights that were given to older purchases are only tested.
+- **No new food is another's twin (9).** That's only tested, including with planners who add them at once.
 
 SQL, JSON, today's date, matching a menu's names to its dinners and foods, the limit on writes, and a handler's passing on what it was sent are only tested. One test takes the same random steps on a server and on a week in memory, and another sends generated requests to every route. Requests that race or are retried are only tested too, as are the absence of panics and the time that the largest menu takes.
