@@ -82,10 +82,10 @@ The proofs run from a week or a menu in memory to the meals, losses and offers i
 - **An offered order (3)** puts each dinner after every dinner that it still draws on for food that wasn't bought, and leaves no coming dinner short. It keeps to the subscriber's skips and moves and the nights that have passed, and cooks no fewer dinners. Those rules are checked on every call, and it's proved that no order is offered without passing. It's also proved that a week that's short is offered an order whenever one would pass, that no other is less of an upset, and that the offer's `nights` and `drops` are that order's.
 - **The right meals are flagged (4).** It's proved that `losses` has each ingredient that's lost and no other, with a `reason` that's true. One is lost exactly when a dinner up its chains isn't cooked in time, or a food in it is past its limits. It's proved that `meals` has each dinner that's cooked, with the right `status` for all that it takes. The wording of a `detail`, and the lists `skipped`, `not_cooked` and `shortages`, are only tested.
 - **A shopping list** is proved to be offered exactly when a coming dinner is short, to leave none short, and to move none. It's proved to list just what it would buy or buy again, each for its dinner's night, with no item that could be left off.
-- **Accepting an offer (5, 6)** is proved to leave no coming dinner short, even of bought food that's within its limits, to use no skipped night, to keep each dinner that the subscriber moved, and to change no night that has passed. It's proved to succeed for just the ids that the week would be shown at that moment, and to do what that offer shows. That an id from one of a week's earlier replies can't come to stand for another of its offers rests on a 64-bit hash, and is only tested. Another week's offer may have the same id.
+- **Accepting an offer (5, 6)** is proved to leave no coming dinner short, bought food included, to use no skipped night, to keep each dinner that the subscriber moved, and to change no night that has passed. It's proved to succeed for just the ids that the week would be shown at that moment, and to do what that offer shows. That an id from one of a week's earlier replies can't come to stand for another of its offers rests on a 64-bit hash, and is only tested. Another week's offer may have the same id.
 - **A skip or a move** is proved to change only the night or the dinner that it names, and any dinner that a move trades places with. It keeps every purchase and its night, and every other skip and move. No skip, move or offer puts two dinners on one night, or one on a skipped night.
 - **Who may see and change what (7).** It's proved that every route but `/healthz` needs a caller who is signed in. The compiler checks that all code reaches weeks through one function, which is proved to ask for the caller's own, and that it takes a planner or an admin to write a menu or a limit. That trusts the server library to test the role and to narrow the SQL. It doesn't keep out an admin, who can make a token for any account and use it. Finding a token's account is only tested. So is that no count, id or refusal gives a week away, by comparing what everyone else is sent with and without it.
-- **Bought food never keeps longer (8).** It's proved that, whichever nights the dinners are on, it's lost once more than its `keep_days` have passed since the night that it was bought for, and so is any dish that it's in. It's proved that no skip, move or order changes that night, and that a shopping list only does for a purchase that's lost. The nights that were given to older purchases are only tested.
+- **Bought food never keeps longer (8).** It's proved that, whichever nights the dinners are on, it's shown as lost if it would be served more than its `keep_days` after the night that it was bought for, alone or in another dish. It's proved that no skip, move or order changes that night, and that a shopping list only does for a purchase that's lost. The nights that were given to older purchases are only tested.
 - **No new food is another's twin (9).** That's only tested, including with planners who add them at once.
 
 SQL, JSON, today's date, matching a menu's names to its dinners and foods, the limit on writes, and a handler's passing on what it was sent are only tested. One test takes the same random steps on a server and on a week in memory, and another sends generated requests to every route. Requests that race or are retried are only tested too, as are the absence of panics and the time that the largest menu takes.
