@@ -1,10 +1,11 @@
 // Follows each leftover from the dinner that first cooked it, through every dish that it goes into.
 import ./history { History, Lot }
 import ./menu { Menu, Night }
+import ./shares { Stocks }
 
 // One way to cook a menu. `nights` has each dinner's night, or none if it isn't cooked. `bought`
 // has the draws that are replaced by food from a shop, each with the night that it was bought for.
-pub data Plan { nights: List<Night?>, bought: Purchases = Map() }
+pub data Plan { nights: List<Night?>, bought: Purchases = Map(), stock: Stocks = Map() }
 pub type Purchases = Map<Size, Night>
 
 // Whether it has a place for each of the menu's dinners, and no two share a night.

@@ -3,6 +3,7 @@
 import random
 import ./chains { Plan }
 import ./menu { Dinner, Draw, Limits, Menu, Night, Portion }
+import ./shares { Stock }
 import ./week { Week }
 
 data Label { limits: Limits, age: Int, reheats: Int }
@@ -17,6 +18,32 @@ fn worst(labels: [Label]) -> Worst? {
     try labels.map(label => label.limits.keep_days - label.age).min(),
     try labels.map(label => label.limits.max_reheats - label.reheats).min(),
   )
+}
+
+// Returns the grams that each draw gets, or none if it doesn't come to a tub for them.
+pub fn share_out(menu: Menu, plan: Plan) -> List<Int?> {
+  var tubs = Map<Int, Int>(), got: List<Int?> = menu.draws.map(_ => none)
+  for night in Night.all {
+    for at, draw in menu.draws {
+      if plan.nights[draw.dinner] != some(night) or plan.bought.has(at) { continue }
+      edit tub = tubs.get(draw.portion) else continue
+      var spooned = 0
+      while spooned < draw.grams and tub > 0 {
+        spooned += 1
+        tub -= 1
+      }
+
+      got[at] = spooned
+    }
+
+    for at, portion in menu.portions {
+      if plan.nights[portion.dinner] != some(night) { continue }
+      stock = plan.stock.get(at) else Stock { set_aside: portion.grams }
+      tubs[at] = stock.set_aside + stock.topped_up - stock.removed
+    }
+  }
+
+  got
 }
 
 // Returns how each draw is served, or none if it isn't.
@@ -120,4 +147,22 @@ pub fn random_week(edit rng: random.Rng, size: Size) -> Week {
   }
 
   week
+}
+
+// The same, with takes of a few grams each, and about as few left of most that has been cooked.
+pub fn random_week_with_reports(edit rng: random.Rng, size: Size) -> Week {
+  week = random_week(edit rng, size)
+  var draws = List<Draw>()
+  for draw in week.menu.draws { draws.push(Draw { ..draw, grams: 1 + rng.below(7) }) }
+
+  var plan = copy week.plan
+  today = rng.below(5)
+  for at, portion in week.menu.portions {
+    night = plan.nights[portion.dinner] else continue
+    if Int(night) > today or rng.below(4) == 0 { continue }
+    (set_aside, topped_up) = (rng.below(12), rng.below(3))
+    plan.stock[at] = Stock { set_aside, topped_up, removed: rng.below(topped_up + 1) }
+  }
+
+  Week.resume(Menu { ..week.menu, draws }, plan, week.skipped, week.pinned, today)
 }

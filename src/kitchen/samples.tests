@@ -1,5 +1,7 @@
 // Menus for the tests of this folder.
+import ./chains { Plan }
 import ./menu { Dinner, Draw, Limits, Menu, Portion }
+import ./shares { ReportedGrams, Stock }
 
 // The positions of `roast_week`'s dinners.
 pub const roast = 0
@@ -31,4 +33,23 @@ pub fn roast_week(chicken: Limits = Limits { keep_days: 3, max_reheats: 2 }) -> 
       Draw { dinner: risotto, portion: 1, grams: 750, is_reheated: true },
     ],
   }
+}
+
+// The roast week with 700 g of chicken, of which Wednesday's tacos take 300 g. They're the last
+// dinner and the last draw.
+pub fn taco_week(chicken: Limits = Limits { keep_days: 3, max_reheats: 2 }) -> Menu {
+  roast_menu = roast_week(chicken)
+  var portions = copy roast_menu.portions
+  portions[0].grams = 700
+  Menu {
+    dinners: roast_menu.dinners + [Dinner { name: "Tacos", night: :wednesday }],
+    portions,
+    draws: roast_menu.draws + [Draw { dinner: 3, portion: 0, grams: 300, is_reheated: true }],
+  }
+}
+
+// The plan with a report on the roast's chicken.
+pub fn with_chicken(take plan: Plan, set_aside: ReportedGrams) -> Plan {
+  plan.stock[0] = Stock { set_aside }
+  plan
 }
