@@ -110,6 +110,7 @@ pub type Reason =
   | source_lacks_ingredient
   | too_old
   | reheated_too_often
+  | not_enough
 
 pub data LostIngredient is Json {
   night: Night,
@@ -118,6 +119,7 @@ pub data LostIngredient is Json {
   from: Text,
   grams: Int,
   reason: Reason,
+  grams_short: Int?,
   detail: Text,
 }
 
@@ -131,6 +133,7 @@ spec fn is_loss_of(menu: Menu, plan: Plan, at: Size, shown: LostIngredient) -> B
     and shown.food == portion.food
     and shown.from == menu.dinners[portion.dinner].name
     and shown.grams == draw.grams
+    and (shown.grams_short is not none) == (shown.reason is :not_enough)
     and match shown.reason {
       :source_not_cooked => is_why_lost(menu, plan, at, shown.night, :source_not_cooked)
       :source_not_earlier => is_why_lost(menu, plan, at, shown.night, :source_not_earlier)
@@ -139,6 +142,8 @@ spec fn is_loss_of(menu: Menu, plan: Plan, at: Size, shown: LostIngredient) -> B
       :reheated_too_often => any lot: Lot {
         is_why_lost(menu, plan, at, shown.night, :reheated_too_often(lot))
       }
+      :not_enough => shown.grams_short is some(grams)
+        and is_why_lost(menu, plan, at, shown.night, :not_enough(grams))
     }
 }
 
@@ -183,6 +188,7 @@ fn lost_ingredient(menu: Menu, at: Size, loss: Loss, night: Night) -> LostIngred
     from,
     grams: draw.grams,
     reason,
+    grams_short: if loss is :not_enough(grams) { some(grams) } else { none },
     detail,
   }
 }
@@ -201,6 +207,7 @@ fn explain(menu: Menu, loss: Loss, source: Str, night: Night) -> (Reason, Text) 
       limit = lot.limits.max_reheats
       (:reheated_too_often, "The {food} would be reheated {times}, and its limit is {limit}.")
     }
+    :not_enough(grams) => (:not_enough, "What's left from {source} is {grams} g short.")
   }
 }
 

@@ -1,7 +1,7 @@
 // Follows each leftover from the dinner that first cooked it, through every dish that it goes into.
 import ./history { History, Lot }
 import ./menu { Menu, Night }
-import ./shares { Stocks }
+import ./shares { Stocks, are_shortfalls, gets_none, shortfalls }
 
 // One way to cook a menu. `nights` has each dinner's night, or none if it isn't cooked. `bought`
 // has the draws that are replaced by food from a shop, each with the night that it was bought for.
@@ -20,7 +20,7 @@ pub spec fn Plan.has_one_dinner_a_night(self) -> Bool {
 }
 
 pub fn as_planned(menu: Menu) -> Plan {
-  claim result.bought.is_empty() and result.is_for(menu)
+  claim result.bought.is_empty() and result.stock.is_empty() and result.is_for(menu)
   claim every at, dinner in menu.dinners { result.night_of(at) == some(dinner.night) }
 
   Plan { nights: menu.dinners.map(dinner => some(dinner.night)) }
@@ -81,7 +81,8 @@ pub fn Plan.servings(self, menu: Menu) -> List<(Night, Size)> {
 // ## What a chain means
 // These look back from a draw, along every chain that leads to it.
 
-// Whether every dinner in those chains is cooked, and before the one that draws on it.
+// Whether every dinner in those chains is cooked before the one that draws on it, and gets some of
+// all that it takes. The draw itself may still get none.
 pub spec fn arrives(menu: Menu, plan: Plan, at: Size) -> Bool {
   decreases nights_before(menu, plan, at)
 
@@ -93,7 +94,9 @@ pub spec fn arrives(menu: Menu, plan: Plan, at: Size) -> Bool {
   cooked_on = plan.night_of(portion.dinner) else return false
   if Int(cooked_on) >= Int(night) { return false }
   portion.is_cooked_apart or every earlier in 0..menu.draws.size {
-    if menu.draws[earlier].dinner == portion.dinner { arrives(menu, plan, earlier) }
+    if menu.draws[earlier].dinner == portion.dinner {
+      arrives(menu, plan, earlier) and not gets_none(menu, plan, earlier)
+    }
   }
 }
 
@@ -155,12 +158,12 @@ spec fn is_pot_of(menu: Menu, plan: Plan, dinner: Size, draws_done: Size, pot: P
   done = min(draws_done, menu.draws.size)
   match pot {
     :lacks_something => any at in 0..done {
-      menu.draws[at].dinner == dinner and not arrives(menu, plan, at)
+      menu.draws[at].dinner == dinner and (not arrives(menu, plan, at) or gets_none(menu, plan, at))
     }
     :no_leftovers => every at in 0..done { menu.draws[at].dinner != dinner }
     :leftovers(history) => (every at in 0..done {
       if menu.draws[at].dinner == dinner {
-        arrives(menu, plan, at) and every lot: Lot {
+        arrives(menu, plan, at) and not gets_none(menu, plan, at) and every lot: Lot {
           if contains(menu, plan, at, lot) { history.covers(lot) }
         }
       }
@@ -188,13 +191,14 @@ pub fn follow(menu: Menu, plan: Plan) -> List<History?> {
   claim result.size == menu.draws.size
   claim every at in 0..result.size { is_history_of(menu, plan, at, result[at]) }
 
+  short = shortfalls(menu, plan)
   var pots = List.filled(menu.dinners.size, Pot.lacks_something)
   for night in 0..Night.all.size {
     invariant has_pots_before(menu, plan, pots, night)
 
     for dinner in 0..menu.dinners.size {
       if plan.night_of(dinner) is some(cooked_on) and Int(cooked_on) == night {
-        pots[dinner] = fill_pot(menu, plan, pots, dinner)
+        pots[dinner] = fill_pot(menu, plan, short, pots, dinner)
       }
     }
   }
@@ -205,7 +209,8 @@ pub fn follow(menu: Menu, plan: Plan) -> List<History?> {
   histories
 }
 
-fn fill_pot(menu: Menu, plan: Plan, pots: [Pot], dinner: Size) -> Pot {
+fn fill_pot(menu: Menu, plan: Plan, short: [Int], pots: [Pot], dinner: Size) -> Pot {
+  proved require are_shortfalls(menu, plan, short)
   proved require plan.night_of(dinner) is some(night)
     and has_pots_before(menu, plan, pots, Int(night))
   claim is_pot_of(menu, plan, dinner, menu.draws.size, result)
@@ -215,6 +220,7 @@ fn fill_pot(menu: Menu, plan: Plan, pots: [Pot], dinner: Size) -> Pot {
     invariant pot is not :lacks_something and is_pot_of(menu, plan, dinner, at, pot)
 
     if draw.dinner != dinner { continue }
+    if short[at] == draw.grams { return :lacks_something }
     added = history_of(menu, plan, pots, at) else return :lacks_something
     pot = :leftovers(if pot is :leftovers(others) { others.mixed_with(added) } else { added })
   }

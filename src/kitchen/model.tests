@@ -46,8 +46,9 @@ pub fn share_out(menu: Menu, plan: Plan) -> List<Int?> {
   got
 }
 
-// Returns how each draw is served, or none if it isn't.
+// Returns how each draw is served, or none if it isn't served in full.
 pub fn cook(menu: Menu, plan: Plan) -> List<Worst?> {
+  got = share_out(menu, plan)
   var fridge = Map<Int, List<Label>>(), served: List<Worst?> = menu.draws.map(_ => none)
   for night in Night.all {
     var pot = List<Label>(), has_everything = true
@@ -57,7 +58,7 @@ pub fn cook(menu: Menu, plan: Plan) -> List<Worst?> {
       if plan.bought.get(at) is some(bought_for) {
         age = Night.all.count(other => Int(bought_for) <= Int(other) < Int(night))
         labels.push(Label { limits: menu.portions[draw.portion].limits, age, reheats: 0 })
-      } else if fridge.get(draw.portion) is some(tub) {
+      } else if fridge.get(draw.portion) is some(tub) and got[at] != some(0) {
         labels = tub.map(label => Label {
           ..label,
           reheats: label.reheats + if draw.is_reheated { 1 } else { 0 },
@@ -67,8 +68,11 @@ pub fn cook(menu: Menu, plan: Plan) -> List<Worst?> {
       is_good = labels.all(
         label => label.age <= label.limits.keep_days and label.reheats <= label.limits.max_reheats
       )
-      if is_good { served[at] = worst(labels) }
-      if served[at] is none { has_everything = false }
+      if is_good and (plan.bought.has(at) or got[at] == some(draw.grams)) {
+        served[at] = worst(labels)
+      }
+
+      if labels.is_empty() { has_everything = false }
       pot.append(labels)
     }
 
@@ -165,4 +169,8 @@ pub fn random_week_with_reports(edit rng: random.Rng, size: Size) -> Week {
   }
 
   Week.resume(Menu { ..week.menu, draws }, plan, week.skipped, week.pinned, today)
+}
+
+pub fn any_week(edit rng: random.Rng, size: Size, has_reports: Bool) -> Week {
+  if has_reports { random_week_with_reports(edit rng, size) } else { random_week(edit rng, size) }
 }

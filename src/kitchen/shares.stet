@@ -58,6 +58,16 @@ pub spec fn shortfall(menu: Menu, plan: Plan, at: Size) -> Int {
   draw.grams - min(draw.grams, max(stock.grams() - ahead, 0))
 }
 
+pub spec fn gets_none(menu: Menu, plan: Plan, at: Size) -> Bool {
+  menu.draws.get(at) is some(draw) and shortfall(menu, plan, at) == draw.grams
+}
+
+// Whether `short` has the grams that each draw is short of.
+pub spec fn are_shortfalls(menu: Menu, plan: Plan, short: [Int]) -> Bool {
+  short.size == menu.draws.size
+    and every at in 0..short.size { short[at] == shortfall(menu, plan, at) }
+}
+
 // ## Sharing
 
 pub fn is_sharing(menu: Menu, plan: Plan, at: Size) -> Bool {
@@ -70,10 +80,8 @@ pub fn is_sharing(menu: Menu, plan: Plan, at: Size) -> Bool {
     and not plan.bought.has(at)
 }
 
-// Returns the grams that each draw is short of.
 pub fn shortfalls(menu: Menu, plan: Plan) -> List<Int> {
-  claim result.size == menu.draws.size
-  claim every at in 0..result.size { result[at] == shortfall(menu, plan, at) }
+  claim are_shortfalls(menu, plan, result)
 
   var short = List.filled(menu.draws.size, 0)
   if plan.stock.is_empty() { return short }

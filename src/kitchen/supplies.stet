@@ -2,6 +2,7 @@
 import ./chains { Plan, arrives, as_planned, contains, follow, is_history_of, nights_before }
 import ./history { History, Lot }
 import ./menu { Menu, Night }
+import ./shares { gets_none, shortfall, shortfalls }
 
 // A lot here is the food that's past its limit, which may be from far up the chain.
 pub type Loss =
@@ -10,6 +11,7 @@ pub type Loss =
   | source_lacks_ingredient
   | too_old(Lot)
   | reheated_too_often(Lot)
+  | not_enough(grams_short: Int)
 
 // A draw is `not_needed` if its own dinner isn't cooked.
 pub type Supply = not_needed | bought | leftover(History) | lost(Loss)
@@ -24,9 +26,15 @@ pub spec fn is_safe(menu: Menu, plan: Plan, at: Size, night: Night) -> Bool {
   }
 }
 
-pub spec fn is_lost(menu: Menu, plan: Plan, at: Size) -> Bool {
+// Whether its dinner is cooked, and gets none of it that's fit to eat.
+pub spec fn is_missing(menu: Menu, plan: Plan, at: Size) -> Bool {
   draw = menu.draws.get(at) else return false
-  plan.night_of(draw.dinner) is some(night) and not is_safe(menu, plan, at, night)
+  night = plan.night_of(draw.dinner) else return false
+  not is_safe(menu, plan, at, night) or gets_none(menu, plan, at)
+}
+
+pub spec fn is_lost(menu: Menu, plan: Plan, at: Size) -> Bool {
+  is_missing(menu, plan, at) or shortfall(menu, plan, at) > 0
 }
 
 // Whether `supply` is what becomes of the draw, with its whole history or a true reason.
@@ -57,6 +65,8 @@ pub spec fn is_why_lost(menu: Menu, plan: Plan, at: Size, night: Night, loss: Lo
       contains(menu, plan, at, lot) and Int(night) - Int(lot.cooked_on) > lot.limits.keep_days
     :reheated_too_often(lot) =>
       contains(menu, plan, at, lot) and lot.reheats > lot.limits.max_reheats
+    :not_enough(grams) =>
+      is_safe(menu, plan, at, night) and grams > 0 and grams == shortfall(menu, plan, at)
   }
 }
 
@@ -66,15 +76,15 @@ pub fn supplies(menu: Menu, plan: Plan) -> List<Supply> {
   claim every at in 0..result.size { (result[at] is :lost(_)) == is_lost(menu, plan, at) }
   claim every at in 0..result.size { is_supply_of(menu, plan, at, result[at]) }
 
-  histories = follow(menu, plan)
+  (histories, short) = (follow(menu, plan), shortfalls(menu, plan))
   var found = List<Supply>()
-  for at, traced in histories { found.push(judge(menu, plan, at, traced)) }
+  for at, traced in histories { found.push(judge(menu, plan, at, traced, short[at])) }
 
   found
 }
 
-fn judge(menu: Menu, plan: Plan, at: Size, traced: History?) -> Supply {
-  proved require is_history_of(menu, plan, at, traced)
+fn judge(menu: Menu, plan: Plan, at: Size, traced: History?, grams_short: Int) -> Supply {
+  proved require is_history_of(menu, plan, at, traced), grams_short == shortfall(menu, plan, at)
   claim (result is :lost(_)) == is_lost(menu, plan, at)
   claim is_supply_of(menu, plan, at, result)
 
@@ -89,6 +99,7 @@ fn judge(menu: Menu, plan: Plan, at: Size, traced: History?) -> Supply {
   history = traced else return :lost(:source_lacks_ingredient)
   if history.days_left(night) < 0 { return :lost(:too_old(history.first_to_expire)) }
   if history.reheats_left() < 0 { return :lost(:reheated_too_often(history.least_reheatable)) }
+  if grams_short > 0 { return :lost(:not_enough(grams_short)) }
   if is_bought { :bought } else { :leftover(history) }
 }
 
@@ -114,7 +125,7 @@ pub proof fn a_new_dish_never_rescues_a_leftover(
   require menu.source_of(menu.draws[dish]) == menu.draws[leftover].dinner
   require not menu.portions[menu.draws[dish].portion].is_cooked_apart, not plan.bought.has(dish)
   require plan.night_of(menu.draws[dish].dinner) is not none
-  claim if is_lost(menu, plan, leftover) { is_lost(menu, plan, dish) }
+  claim if is_missing(menu, plan, leftover) { is_missing(menu, plan, dish) }
 
   prove every lot: Lot {
     if arrives(menu, plan, dish) and contains(menu, plan, leftover, lot) {

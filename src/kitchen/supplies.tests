@@ -1,7 +1,7 @@
 import random
 import ./menu { Draw, Limits }
 import ./model
-import ./samples { risotto, roast, roast_week }
+import ./samples { risotto, roast, roast_week, with_chicken }
 
 test "a week that meets its limits exactly is valid" {
   expect is_valid(roast_week(Limits { keep_days: 3, max_reheats: 2 }))
@@ -53,10 +53,29 @@ test "an overdrawn portion makes a menu invalid" {
   }))
 }
 
+test "a dinner that gets some of a leftover still makes its dish, which is no younger" {
+  plan = as_planned(roast_week())
+  (grams, short) = each((1, 399), (399, 1))
+  expect supplies(roast_week(), with_chicken(plan, grams))
+    == [:lost(:not_enough(short)), supplies(roast_week(), plan)[1]]
+}
+
+test "a dinner that gets none of a leftover makes no dish from it" {
+  expect supplies(roast_week(), with_chicken(as_planned(roast_week()), set_aside: 0))
+    == [:lost(:not_enough(400)), :lost(:source_lacks_ingredient)]
+}
+
+test "a take that's too old and gets none is shown as too old, and still makes no dish" {
+  menu = roast_week(Limits { keep_days: 0, max_reheats: 2 })
+  expect supplies(menu, with_chicken(as_planned(menu), set_aside: 0))
+    is [:lost(:too_old(_)), :lost(:source_lacks_ingredient)]
+}
+
 test "each ingredient is served just as in a plain kitchen" {
+  has_reports = each(false, true)
   var rng = random.new(1)
   for _ in 0..5_000 {
-    week = model.random_week(edit rng, 2 + rng.below(6))
+    week = model.any_week(edit rng, 2 + rng.below(6), has_reports)
     expected = model.cook(week.menu, week.plan)
     for at, supply in supplies(week.menu, week.plan) {
       match (supply, week.plan.nights[week.menu.draws[at].dinner]) {
