@@ -45,7 +45,7 @@ pub fn accept(edit week: Week, id: Str) {
   }
 
   claim every night: Night {
-    if Int(night) < week.today {
+    if Int(night) < old week.next_night {
       is_night_unchanged(week.menu, old week.plan, week.plan, night)
     }
   }

@@ -91,7 +91,7 @@ pub fn DeadEnds.add(edit self, week: Week, plan: Plan, lost: Size) {
 }
 
 spec fn is_coming_loss(week: Week, plan: Plan, at: Size) -> Bool {
-  is_lost(week.menu, plan, at) and nights_before(week.menu, plan, at) >= week.today
+  is_lost(week.menu, plan, at) and nights_before(week.menu, plan, at) >= week.next_night
 }
 
 pub fn DeadEnds.rule_out(self, nights: [Night?]) -> Bool {

@@ -94,10 +94,16 @@ pub fn cook(menu: Menu, plan: Plan) -> List<Worst?> {
   served
 }
 
+pub fn has_passed(week: Week, night: Night) -> Bool {
+  has_report =
+    week.plan.stock.any((at, _) => week.plan.nights[week.menu.portions[at].dinner] == some(night))
+  Int(night) < week.today or (Int(night) == week.today and has_report)
+}
+
 pub fn feeds_everyone(week: Week, plan: Plan) -> Bool {
   for at, serving in cook(week.menu, plan) {
     night = plan.nights[week.menu.draws[at].dinner] else continue
-    if serving is none and Int(night) >= week.today { return false }
+    if serving is none and not has_passed(week, night) { return false }
   }
 
   true

@@ -24,8 +24,8 @@ pub spec fn respects(week: Week, plan: Plan) -> Bool {
     and every dinner, before in week.plan.nights {
       if plan.nights[dinner] != before {
         not week.pinned.has(dinner)
-          and (if before is some(night) { Int(night) >= week.today })
-          and (if plan.nights[dinner] is some(night) { Int(night) >= week.today })
+          and (if before is some(night) { Int(night) >= week.next_night })
+          and (if plan.nights[dinner] is some(night) { Int(night) >= week.next_night })
       }
     }
 }

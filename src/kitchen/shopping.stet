@@ -15,7 +15,7 @@ pub fn with_shopping(week: Week) -> Plan {
   claim every at, draw in week.menu.draws {
     if is_added(week, result, at) {
       result.night_of(draw.dinner) is some(night)
-        and Int(night) >= week.today
+        and Int(night) >= week.next_night
         and result.bought.get(at) == some(night)
     }
   }
@@ -64,9 +64,9 @@ pub spec fn leaves_off(week: Week, plan: Plan, item: Size, other: Plan) -> Bool 
 spec fn is_needed(week: Week, plan: Plan, item: Size) -> Bool {
   menu = week.menu
   night = nights_before(menu, plan, item)
-  night >= week.today
+  night >= week.next_night
     and (every at in 0..menu.draws.size {
-      if week.today <= nights_before(menu, plan, at) < night { not is_lost(menu, plan, at) }
+      if week.next_night <= nights_before(menu, plan, at) < night { not is_lost(menu, plan, at) }
     })
     and every other: Plan {
       if agree_before(menu, plan, other, night)
@@ -88,9 +88,9 @@ proof fn soonest_loss_is_needed(week: Week, before: Plan, lost: Size, after: Pla
   spec menu = week.menu
   spec night = nights_before(menu, before, lost)
 
-  require night >= week.today
+  require night >= week.next_night
   require every at in 0..menu.draws.size {
-    if week.today <= nights_before(menu, before, at) < night { not is_lost(menu, before, at) }
+    if week.next_night <= nights_before(menu, before, at) < night { not is_lost(menu, before, at) }
   }
 
   claim is_needed(week, after, lost)

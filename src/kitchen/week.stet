@@ -1,4 +1,4 @@
-// One subscriber's week of a menu, as their skips and moves have left it.
+// One subscriber's week of a menu, as their skips, moves and reports have left it.
 import ./chains { Plan, as_planned, nights_before }
 import ./menu { Menu, Night }
 import ./supplies { is_lost, supplies }
@@ -9,8 +9,10 @@ pub type Week {
   pub readonly skipped: Set<Night>,
   pub readonly pinned: Set<Size>,  // The dinners that the subscriber moved to where they are.
   pub readonly today: Int,  // Days since the week's Monday, which is negative before it begins.
+  pub readonly next_night: Int,  // The first night that hasn't passed, counted in the same way.
 }
   claim fits(@menu, @skipped, @plan.nights)
+  claim @next_night == first_to_come(@menu, @plan, @today)
   // Nothing that's done to a week changes its menu or its date, or forgets a purchase.
   claim every method {
     @menu == old @menu and @today == old @today and keeps_purchases(@menu, old @plan, @plan)
@@ -21,6 +23,15 @@ pub spec fn keeps_purchases(menu: Menu, before: Plan, after: Plan) -> Bool {
   every at, night in before.bought {
     after.bought.get(at) is some(now) and (now == night or is_lost(menu, before, at))
   }
+}
+
+// Tonight counts as passed while its dinner has a report, since that dinner has been cooked.
+pub fn first_to_come(menu: Menu, plan: Plan, today: Int) -> Int {
+  has_report = any at, portion in menu.portions {
+    plan.stock.has(at) and plan.night_of(portion.dinner) is some(night) and Int(night) == today
+  }
+
+  if has_report { today + 1 } else { today }
 }
 
 // Whether each dinner that's cooked has a night to itself, and that night isn't skipped.
@@ -60,33 +71,34 @@ pub fn Week.resume(
   claim result.menu == menu and identical(result.plan, plan) and result.today == today
   claim identical(result.skipped, skipped) and identical(result.pinned, pinned)
 
-  Week { menu, plan, skipped, pinned, today }
+  next_night = first_to_come(menu, plan, today)
+  Week { menu, plan, skipped, pinned, today, next_night }
 }
 
-pub fn Week.has_passed(self, night: Night) -> Bool { Int(night) < @today }
+pub fn Week.has_passed(self, night: Night) -> Bool { Int(night) < @next_night }
 
 // Whether under `plan`, every dinner that's still to come has all that it takes.
 pub spec fn Week.is_mended_by(self, plan: Plan) -> Bool {
   every at, draw in @menu.draws {
-    if plan.night_of(draw.dinner) is some(night) and Int(night) >= @today {
+    if plan.night_of(draw.dinner) is some(night) and Int(night) >= @next_night {
       not is_lost(@menu, plan, at)
     }
   }
 }
 
-// Returns the draw that would be lost soonest under `plan`, from tonight on.
+// Returns the draw that would be lost soonest under `plan`, of a dinner that's still to come.
 pub fn Week.next_loss(self, plan: Plan) -> Size? {
   claim (result is none) == @is_mended_by(plan)
   claim if result is some(at) { is_lost(@menu, plan, at) }
   claim if result is some(at) {
     plan.night_of(@menu.draws[at].dinner) is some(night)
-      and Int(night) >= @today
+      and Int(night) >= @next_night
       and plan.bought.get(at) != some(night)
   }
 
   claim if result is some(at) {
     every other in 0..@menu.draws.size {
-      if is_lost(@menu, plan, other) and nights_before(@menu, plan, other) >= @today {
+      if is_lost(@menu, plan, other) and nights_before(@menu, plan, other) >= @next_night {
         nights_before(@menu, plan, at) <= nights_before(@menu, plan, other)
       }
     }
@@ -96,7 +108,7 @@ pub fn Week.next_loss(self, plan: Plan) -> Size? {
   for at, supply in supplies(@menu, plan) {
     invariant if soonest is some((first, found)) { Int(first) == nights_before(@menu, plan, found) }
     invariant every other in 0..at {
-      if is_lost(@menu, plan, other) and nights_before(@menu, plan, other) >= @today {
+      if is_lost(@menu, plan, other) and nights_before(@menu, plan, other) >= @next_night {
         soonest is some((first, _)) and Int(first) <= nights_before(@menu, plan, other)
       }
     }
@@ -118,6 +130,7 @@ pub fn Week.adopt(edit self, take plan: Plan) {
   claim identical(@skipped, old @skipped) and identical(@pinned, old @pinned)
 
   @plan = plan
+  @next_night = first_to_come(@menu, @plan, @today)
 }
 
 // The night may have passed, since people often say that they didn't cook only the next morning.
@@ -137,12 +150,20 @@ pub fn Week.skip(edit self, night: Night) {
       == ((old @pinned).has(dinner) and (old @plan).night_of(dinner) != some(night))
   }
 
+  // It forgets the reports and top-ups of what that night's dinner set aside, and no others.
+  claim every at, portion in @menu.portions {
+    is_skipped = (old @plan).night_of(portion.dinner) == some(night)
+    @plan.stock.get(at) == if is_skipped { none } else { (old @plan.stock).get(at) }
+  }
+
   if @plan.dinner_on(night) is some(dinner) {
     @plan.nights[dinner] = none
+    @plan.stock.retain((at, _) => @menu.portions[at].dinner != dinner)
     _ = @pinned.swap_remove(dinner)
   }
 
   @skipped.add(night)
+  @next_night = first_to_come(@menu, @plan, @today)
 }
 
 pub type MoveRefusal = night_passed | already_cooked | night_taken
@@ -157,15 +178,15 @@ pub fn Week.move(edit self, dinner: Size, to: Night) {
   // No dinner is lost, and none that has been cooked is made younger by moving it.
   claim every other, before in old @plan.nights {
     if before is some(night) {
-      @plan.nights[other] is some(now) and if @has_passed(night) { now == night }
+      @plan.nights[other] is some(now) and if (old self).has_passed(night) { now == night }
     }
   }
 
   // It's refused for just these reasons.
   spec was_on = (old @plan.nights)[dinner]
   claim fails
-    == (Int(to) < @today
-      or (was_on is some(night) and Int(night) < @today)
+    == (Int(to) < old @next_night
+      or (was_on is some(night) and Int(night) < old @next_night)
       or (was_on is none and (old @plan.nights).has(some(to))))
 
   // The only other dinner that moves is the one that it trades places with.
@@ -175,8 +196,8 @@ pub fn Week.move(edit self, dinner: Size, to: Night) {
     }
   }
 
-  // It keeps each purchase, and each earlier skip or move but one of the night that it goes to.
-  claim identical(@plan.bought, old @plan.bought)
+  // It keeps each purchase and report, and each skip or move but one of the night that it goes to.
+  claim identical(@plan.bought, old @plan.bought) and identical(@plan.stock, old @plan.stock)
   claim if succeeds {
     every night: Night {
       @skipped.has(night) == (night != to and (old @skipped).has(night))
@@ -204,4 +225,5 @@ pub fn Week.move(edit self, dinner: Size, to: Night) {
   @plan.nights[dinner] = to
   @pinned.add(dinner)
   _ = @skipped.swap_remove(to)
+  @next_night = first_to_come(@menu, @plan, @today)
 }
