@@ -1,6 +1,7 @@
 // Remembers why orders failed, so that a search needn't follow every chain of every order. Whether
 // a dinner gets its ingredients depends only on the nights of its lineage: itself, the dinners that
 // it draws on, and theirs in turn. So one failure rules out every order that has those nights.
+// Running short also depends on who else takes a share, so that's never recorded as a failure.
 import ./chains { Plan, Purchases, is_served_alike, nights_before }
 import ./menu { Menu, Night }
 import ./supplies { is_lost }
@@ -22,11 +23,18 @@ pub spec fn DeadEnds.are_true_of(self, week: Week) -> Bool {
 // Whether every order fails that has each of `members` on its one of `nights`.
 spec fn is_dead_end(week: Week, members: [Size], nights: [Night?]) -> Bool {
   nights.size == members.size and every plan: Plan {
-    if plan.bought == week.plan.bought
+    if only_moves_coming(week, plan)
         and (every at, member in members { plan.night_of(member) == nights[at] }) {
       not week.is_mended_by(plan)
     }
   }
+}
+
+// Whether `plan` differs from the week's only in the nights of dinners that are still to come.
+pub spec fn only_moves_coming(week: Week, plan: Plan) -> Bool {
+  plan.bought == week.plan.bought
+    and plan.stock == week.plan.stock
+    and week.keeps_passed_nights(plan)
 }
 
 // Whether `members` has each dinner that any of them draws on.
@@ -72,7 +80,7 @@ fn lineage(menu: Menu, bought: Purchases, dinner: Size) -> List<Size> {
 
 // Records that the draw `lost`, of a dinner that's still to come, is lost in this order.
 pub fn DeadEnds.add(edit self, week: Week, plan: Plan, lost: Size) {
-  proved require @are_true_of(week), plan.bought == week.plan.bought
+  proved require @are_true_of(week), only_moves_coming(week, plan), not week.runs_short(plan)
   proved require is_coming_loss(week, plan, lost)
   claim @are_true_of(week)
 
@@ -97,10 +105,7 @@ spec fn is_coming_loss(week: Week, plan: Plan, at: Size) -> Bool {
 pub fn DeadEnds.rule_out(self, nights: [Night?]) -> Bool {
   claim every week: Week {
     every plan: Plan {
-      if result
-          and @are_true_of(week)
-          and plan.nights == nights
-          and plan.bought == week.plan.bought {
+      if result and @are_true_of(week) and plan.nights == nights and only_moves_coming(week, plan) {
         not week.is_mended_by(plan)
       }
     }

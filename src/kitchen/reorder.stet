@@ -19,6 +19,7 @@ pub spec fn is_in_order(menu: Menu, plan: Plan) -> Bool {
 pub spec fn respects(week: Week, plan: Plan) -> Bool {
   fits(week.menu, week.skipped, plan.nights)
     and plan.bought == week.plan.bought
+    and plan.stock == week.plan.stock
     and plan.nights.count(night => night is not none)
       >= week.plan.nights.count(night => night is not none)
     and every dinner, before in week.plan.nights {
@@ -198,8 +199,8 @@ fn try_order(week: Week, nights: [Night?], edit dead_ends: DeadEnds) -> Plan? {
 
   if dead_ends.rule_out(nights) { return none }
 
-  plan = Plan { nights, bought: copy week.plan.bought }
-  if not is_allowed(week, plan) { return none }
+  plan = Plan { nights, bought: copy week.plan.bought, stock: copy week.plan.stock }
+  if not is_allowed(week, plan) or week.runs_short(plan) { return none }
 
   lost = week.next_loss(plan) else return plan
   dead_ends.add(week, plan, lost)
@@ -207,7 +208,7 @@ fn try_order(week: Week, nights: [Night?], edit dead_ends: DeadEnds) -> Plan? {
 }
 
 fn is_allowed(week: Week, plan: Plan) -> Bool {
-  proved require plan.bought == week.plan.bought
+  proved require plan.bought == week.plan.bought, plan.stock == week.plan.stock
   claim result == (is_in_order(week.menu, plan) and respects(week, plan))
 
   has_sources_first(week.menu, plan)

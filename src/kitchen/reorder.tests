@@ -1,7 +1,7 @@
 import random
 import ./menu { Dinner, Limits }
 import ./model
-import ./samples { risotto, roast, roast_week }
+import ./samples { risotto, roast, roast_week, taco_week, with_chicken }
 
 fn order_for(week: Week) -> List<Night?> { reordered(week)?.nights else [] }
 
@@ -46,6 +46,19 @@ test "no order is offered once a dinner's night has passed without its source" {
   expect reordered(week) is none
 }
 
+test "a dinner comes back only if there's enough for it, and may take another's share" {
+  var week = Week.begin(taco_week(Limits { keep_days: 6, max_reheats: 2 }), today: 1)
+  week.skip(:tuesday)
+  week.adopt(with_chicken(week.plan, set_aside: 700))
+  expect not order_for(week).has(none) and order_for(week).size == 4
+
+  week.adopt(with_chicken(week.plan, set_aside: each(400, 699)))
+  expect order_for(week) == [:monday, :wednesday, :thursday, none]
+
+  week.adopt(with_chicken(week.plan, set_aside: 399))
+  expect reordered(week) is none
+}
+
 // ## Against trying every order
 
 fn every_order(dinners: Size) -> List<List<Night?>> {
@@ -66,13 +79,16 @@ fn plain_cost(week: Week, order: [Night?]) -> (Int, Int, Int)? {
   for dinner, to in order {
     from = week.plan.nights[dinner]
     if to == from { continue }
-    if week.pinned.has(dinner) or (from is some(was) and Int(was) < week.today) { return none }
+    if week.pinned.has(dinner) or (from is some(was) and model.has_passed(week, was)) {
+      return none
+    }
+
     night = to else {
       dropped += 1
       continue
     }
 
-    if Int(night) < week.today or week.skipped.has(night) { return none }
+    if model.has_passed(week, night) or week.skipped.has(night) { return none }
     if from is none { restored += 1 }
     changed += 1
     days += (Int(night) - Int(from else week.menu.dinners[dinner].night)).abs()
@@ -85,9 +101,7 @@ fn plain_cost(week: Week, order: [Night?]) -> (Int, Int, Int)? {
     if not week.plan.bought.has(at) and Int(try source) >= Int(night) { return none }
   }
 
-  if not model.feeds_everyone(week, Plan { nights: order, bought: week.plan.bought }) {
-    return none
-  }
+  if not model.feeds_everyone(week, Plan { ..week.plan, nights: order }) { return none }
 
   (dropped, changed, days)
 }
@@ -97,10 +111,22 @@ test "an order is found whenever there is one, and none is less of an upset" {
 
   // Seven dinners have 130,922 orders, so the largest menus get fewer weeks.
   (size, weeks) = each((3, 300), (4, 300), (5, 300), (6, 100), (7, 60))
+  mended = compare_with_every_order(size, weeks, has_reports: false)
+  expect mended >= weeks / 10  // The weeks are ones that put the search to work.
+}
+
+test "the same holds in weeks that run short" {
+  set_time_limit(120s)
+  (size, weeks) = each((3, 3_000), (4, 3_000), (5, 1_000), (6, 300))
+  expect compare_with_every_order(size, weeks, has_reports: true) >= weeks / 50
+}
+
+// Returns how many of the weeks an order mended.
+fn compare_with_every_order(size: Size, weeks: Size, has_reports: Bool) -> Int {
   orders = every_order(size)
   var rng = random.new(3), mended = 0
   for _ in 0..weeks {
-    week = model.random_week(edit rng, size)
+    week = model.any_week(edit rng, size, has_reports)
     least = orders.filter_map(order => plain_cost(week, order)).min()
     found = reordered(week)
     expect (found is none) == (least is none)
@@ -110,5 +136,5 @@ test "an order is found whenever there is one, and none is less of an upset" {
     }
   }
 
-  expect mended >= weeks / 10  // The weeks are ones that put the search to work.
+  mended
 }

@@ -1,6 +1,7 @@
 // One subscriber's week of a menu, as their skips, moves and reports have left it.
 import ./chains { Plan, as_planned, nights_before }
 import ./menu { Menu, Night }
+import ./shares { shortfall, shortfalls }
 import ./supplies { is_lost, supplies }
 
 pub type Week {
@@ -77,6 +78,16 @@ pub fn Week.resume(
 
 pub fn Week.has_passed(self, night: Night) -> Bool { Int(night) < @next_night }
 
+// Whether under `plan`, each night that has passed has the dinner that it had.
+pub spec fn Week.keeps_passed_nights(self, plan: Plan) -> Bool {
+  every dinner in 0..@menu.dinners.size {
+    (before, after) = (@plan.night_of(dinner), plan.night_of(dinner))
+    before == after
+      or ((if before is some(night) { Int(night) >= @next_night })
+        and (if after is some(night) { Int(night) >= @next_night }))
+  }
+}
+
 // Whether under `plan`, every dinner that's still to come has all that it takes.
 pub spec fn Week.is_mended_by(self, plan: Plan) -> Bool {
   every at, draw in @menu.draws {
@@ -84,6 +95,21 @@ pub spec fn Week.is_mended_by(self, plan: Plan) -> Bool {
       not is_lost(@menu, plan, at)
     }
   }
+}
+
+// Whether under `plan`, a dinner that's still to come gets fewer grams than it takes.
+pub fn Week.runs_short(self, plan: Plan) -> Bool {
+  claim result == any at in 0..@menu.draws.size {
+    shortfall(@menu, plan, at) > 0 and nights_before(@menu, plan, at) >= @next_night
+  }
+
+  any at, grams in shortfalls(@menu, plan) {
+    grams > 0 and @is_coming(plan, @menu.draws[at].dinner)
+  }
+}
+
+pub fn Week.is_coming(self, plan: Plan, dinner: Size) -> Bool {
+  plan.night_of(dinner) is some(night) and not @has_passed(night)
 }
 
 // Returns the draw that would be lost soonest under `plan`, of a dinner that's still to come.
