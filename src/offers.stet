@@ -5,7 +5,7 @@ import sha256
 import ./kitchen/chains { Plan }
 import ./kitchen/menu { Menu, Night }
 import ./kitchen/reorder { is_in_order, may_offer, reordered }
-import ./kitchen/shopping { is_added, with_shopping }
+import ./kitchen/shopping { is_added, top_up, top_ups, with_shopping }
 import ./kitchen/week { Week }
 
 // Offers aren't stored. An id stands for the plan before and after, so it stops matching if the
@@ -14,7 +14,11 @@ fn offer_id(week: Week, plan: Plan) -> Text {
   codec.hex(sha256.sha256(spelled_out(week.plan) + spelled_out(plan))[..8])
 }
 
-fn spelled_out(plan: Plan) -> Text { json.encode(plan.nights) + json.encode(plan.bought) }
+// A week with no reports has the ids that it had before there were any.
+fn spelled_out(plan: Plan) -> Text {
+  stock = if plan.stock.is_empty() { "" } else { json.encode(plan.stock) }
+  json.encode(plan.nights) + json.encode(plan.bought) + stock
+}
 
 pub data NoSuchOffer {}
 
@@ -144,32 +148,41 @@ fn order_offer(week: Week, plan: Plan) -> OrderOffer {
 }
 
 pub data ShoppingOffer { id: Text, items: List<Purchase> }
-pub data Purchase { food: Text, grams: Int, night: Night, dinner: Text }
+pub data Purchase { food: Text, grams: Int, night: Night, dinner: Text, top_up: Bool }
 
-spec fn Purchase.replaces(self, menu: Menu, plan: Plan, at: Size) -> Bool {
-  draw = menu.draws.get(at) else return false
-  @food == menu.portions[draw.portion].food
-    and @grams == draw.grams
-    and plan.night_of(draw.dinner) == some(@night)
-    and plan.bought.get(at) == some(@night)
-    and @dinner == menu.dinners[draw.dinner].name
+spec fn is_listed(week: Week, plan: Plan, at: Size) -> Bool {
+  is_added(week, plan, at) or top_up(week, plan, at) > 0
 }
 
-// Whether `plan` moves no dinner, and this has one item for each draw that it adds.
+// Whether it replaces the whole draw, or else makes up just the grams that it's short of.
+spec fn Purchase.is_for(self, week: Week, plan: Plan, at: Size) -> Bool {
+  menu = week.menu
+  draw = menu.draws.get(at) else return false
+  @food == menu.portions[draw.portion].food
+    and plan.night_of(draw.dinner) == some(@night)
+    and @dinner == menu.dinners[draw.dinner].name
+    and if @top_up {
+      @grams == top_up(week, plan, at) and not plan.bought.has(at)
+    } else {
+      @grams == draw.grams and plan.bought.get(at) == some(@night)
+    }
+}
+
+// Whether `plan` moves no dinner, and this has one item for each draw that it adds or tops up.
 spec fn ShoppingOffer.shows(self, week: Week, plan: Plan) -> Bool {
   opaque
 
   menu = week.menu
   plan.nights == week.plan.nights
     and (every at in 0..menu.draws.size {
-      if is_added(week, plan, at) {
-        any item in @items { item.replaces(menu, plan, at) }
+      if is_listed(week, plan, at) {
+        any item in @items { item.is_for(week, plan, at) }
       }
     })
     and (every item in @items {
-      any at in 0..menu.draws.size { is_added(week, plan, at) and item.replaces(menu, plan, at) }
+      any at in 0..menu.draws.size { is_listed(week, plan, at) and item.is_for(week, plan, at) }
     })
-    and @items.size == plan.servings(menu).count(((_, at)) => is_added(week, plan, at))
+    and @items.size == plan.servings(menu).count(((_, at)) => is_listed(week, plan, at))
 }
 
 fn shopping_offer(week: Week, plan: Plan) -> ShoppingOffer {
@@ -181,15 +194,19 @@ fn shopping_offer(week: Week, plan: Plan) -> ShoppingOffer {
   claim result.id == offer_id(week, plan) and result.shows(week, plan)
 
   menu = week.menu
+  topped_up = top_ups(week, plan)
   var items = List<Purchase>()
   for (night, at) in plan.servings(menu) {
-    if not plan.bought.has(at) or plan.bought.get(at) == week.plan.bought.get(at) { continue }
+    is_top_up = topped_up[at] > 0
+    is_new = plan.bought.has(at) and plan.bought.get(at) != week.plan.bought.get(at)
+    if not is_top_up and not is_new { continue }
     draw = menu.draws[at]
     items.push(Purchase {
       food: menu.food_of(draw),
-      grams: draw.grams,
+      grams: if is_top_up { topped_up[at] } else { draw.grams },
       night,
       dinner: menu.dinners[draw.dinner].name,
+      top_up: is_top_up,
     })
   }
 

@@ -1,5 +1,6 @@
 import ./kitchen/chains { Purchases }
 import ./kitchen/samples { roast_week }
+import ./kitchen/shares { Stock }
 
 // The claims are about one week at one moment. That an id which was shown earlier can't come to
 // mean something else rests on this.
@@ -21,6 +22,17 @@ test "an id stands for one plan before, and one after" {
     }
   }
 
+  for stock in [
+    Stock { set_aside: 350 },
+    Stock { set_aside: 350, topped_up: 20 },
+    Stock { set_aside: 350, removed: 20 },
+    Stock { set_aside: 370, removed: 20 },
+  ] {
+    for portion in 0..2 {
+      plans.push(Plan { ..copy plans[0], stock: Map.of_pairs([(portion, stock)]) })
+    }
+  }
+
   var ids = Set<Text>()
   for before in plans {
     week = Week.resume(roast_week(), before, Set(), Set(), today: 0)
@@ -28,4 +40,11 @@ test "an id stands for one plan before, and one after" {
   }
 
   expect ids.size == plans.size * plans.size
+}
+
+test "a week with no reports has the ids that it had before there were any" {
+  var week = Week.begin(roast_week(), today: 0)
+  week.skip(:monday)
+  offered = for_week(week)
+  expect offered.order?.id == "bd4532cd3164cb27" and offered.shopping?.id == "8e3882746c7c8b4e"
 }

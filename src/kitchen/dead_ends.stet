@@ -78,10 +78,10 @@ fn lineage(menu: Menu, bought: Purchases, dinner: Size) -> List<Size> {
   found
 }
 
-// Records that the draw `lost`, of a dinner that's still to come, is lost in this order.
+// Records that the draw `lost`, of a dinner that's still to come, is missing in this order.
 pub fn DeadEnds.add(edit self, week: Week, plan: Plan, lost: Size) {
   proved require @are_true_of(week), only_moves_coming(week, plan), not week.runs_short(plan)
-  proved require is_coming_loss(week, plan, lost)
+  proved require week.will_miss(plan, lost)
   claim @are_true_of(week)
 
   key = @key(week.menu.draws[lost].dinner, plan.nights)

@@ -202,7 +202,7 @@ fn try_order(week: Week, nights: [Night?], edit dead_ends: DeadEnds) -> Plan? {
   plan = Plan { nights, bought: copy week.plan.bought, stock: copy week.plan.stock }
   if not is_allowed(week, plan) or week.runs_short(plan) { return none }
 
-  lost = week.next_loss(plan) else return plan
+  lost = week.next_missing(plan) else return plan
   dead_ends.add(week, plan, lost)
   none
 }

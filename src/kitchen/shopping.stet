@@ -1,11 +1,13 @@
-// Mends a week by buying fresh food in place of the leftovers and purchases that are lost.
+// Mends a week by topping up the leftovers that are a little short, and buying fresh food in place
+// of the other leftovers and purchases that are lost.
 import ./chains { Plan, is_served_alike, nights_before }
 import ./menu { Menu }
+import ./shares { shortfall, shortfalls }
 import ./supplies { is_lost }
 import ./week { Week, keeps_purchases }
 
-// Returns the week's plan with some draws bought, or bought again. It buys for the soonest loss and
-// then looks again, since that often mends the rest of the chain.
+// Returns the week's plan with some draws bought, or bought again, and some portions topped up. The
+// top-ups come last, since a draw that's bought whole frees its share.
 pub fn with_shopping(week: Week) -> Plan {
   claim week.is_mended_by(result)
   claim result.nights == week.plan.nights and keeps_purchases(week.menu, week.plan, result)
@@ -29,8 +31,39 @@ pub fn with_shopping(week: Week) -> Plan {
     }
   }
 
+  var plan = with_purchases(week)
+  for at, grams in top_ups(week, plan) {
+    if grams == 0 { continue }
+    edit stock = plan.stock.get(week.menu.draws[at].portion)
+      else panic("only a portion that has a report runs short")
+    stock.topped_up += grams
+  }
+
+  plan
+}
+
+// The grams that a coming dinner would be short of with `plan`'s purchases, if nothing more were
+// topped up.
+pub spec fn top_up(week: Week, plan: Plan, at: Size) -> Int {
+  if nights_before(week.menu, plan, at) < week.next_night { return 0 }
+  shortfall(week.menu, Plan { ..plan, stock: week.plan.stock }, at)
+}
+
+pub fn top_ups(week: Week, plan: Plan) -> List<Int> {
+  claim result.size == week.menu.draws.size
+  claim every at in 0..result.size { result[at] == top_up(week, plan, at) }
+
+  short = shortfalls(week.menu, Plan { ..plan, stock: week.plan.stock })
+  List.filled_by(short.size, at => {
+    if week.is_coming(plan, week.menu.draws[at].dinner) { short[at] } else { 0 }
+  })
+}
+
+// Buys the soonest draw that's missing and then looks again, since that often mends the rest of the
+// chain.
+fn with_purchases(week: Week) -> Plan {
   var plan = week.plan
-  while week.next_loss(plan) is some(at) {
+  while week.next_missing(plan) is some(at) {
     invariant every item: Size {
       if is_added(week, plan, item) { is_needed(week, plan, item) }
     }

@@ -1,7 +1,7 @@
 // Decides whether each dinner gets what it takes, and why not.
 import ./chains { Plan, arrives, as_planned, contains, follow, is_history_of, nights_before }
 import ./history { History, Lot }
-import ./menu { Menu, Night }
+import ./menu { Draw, Menu, Night }
 import ./shares { gets_none, shortfall, shortfalls }
 
 // A lot here is the food that's past its limit, which may be from far up the chain.
@@ -15,6 +15,11 @@ pub type Loss =
 
 // A draw is `not_needed` if its own dinner isn't cooked.
 pub type Supply = not_needed | bought | leftover(History) | lost(Loss)
+
+// Whether the draw is lost altogether, and isn't just short of some grams.
+pub fn Supply.leaves_nothing(self, draw: Draw) -> Bool {
+  if self is :lost(:not_enough(grams_short)) { grams_short == draw.grams } else { self is :lost(_) }
+}
 
 // Whether the draw arrives, and every food in it is within its own limits on `night`.
 pub spec fn is_safe(menu: Menu, plan: Plan, at: Size, night: Night) -> Bool {
@@ -74,6 +79,10 @@ pub spec fn is_why_lost(menu: Menu, plan: Plan, at: Size, night: Night, loss: Lo
 pub fn supplies(menu: Menu, plan: Plan) -> List<Supply> {
   claim result.size == menu.draws.size
   claim every at in 0..result.size { (result[at] is :lost(_)) == is_lost(menu, plan, at) }
+  claim every at, draw in menu.draws {
+    result[at].leaves_nothing(draw) == is_missing(menu, plan, at)
+  }
+
   claim every at in 0..result.size { is_supply_of(menu, plan, at, result[at]) }
 
   (histories, short) = (follow(menu, plan), shortfalls(menu, plan))

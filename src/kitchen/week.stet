@@ -1,8 +1,8 @@
 // One subscriber's week of a menu, as their skips, moves and reports have left it.
 import ./chains { Plan, as_planned, nights_before }
 import ./menu { Menu, Night }
-import ./shares { shortfall, shortfalls }
-import ./supplies { is_lost, supplies }
+import ./shares { shortfall, shortfalls, turn_of }
+import ./supplies { is_lost, is_missing, supplies }
 
 pub type Week {
   pub readonly menu: Menu,
@@ -112,35 +112,37 @@ pub fn Week.is_coming(self, plan: Plan, dinner: Size) -> Bool {
   plan.night_of(dinner) is some(night) and not @has_passed(night)
 }
 
-// Returns the draw that would be lost soonest under `plan`, of a dinner that's still to come.
-pub fn Week.next_loss(self, plan: Plan) -> Size? {
-  claim (result is none) == @is_mended_by(plan)
-  claim if result is some(at) { is_lost(@menu, plan, at) }
-  claim if result is some(at) {
-    plan.night_of(@menu.draws[at].dinner) is some(night)
-      and Int(night) >= @next_night
-      and plan.bought.get(at) != some(night)
-  }
+// Whether the draw is missing under `plan`, from a dinner that's still to come.
+pub spec fn Week.will_miss(self, plan: Plan, at: Size) -> Bool {
+  is_missing(@menu, plan, at) and nights_before(@menu, plan, at) >= @next_night
+}
 
-  claim if result is some(at) {
-    every other in 0..@menu.draws.size {
-      if is_lost(@menu, plan, other) and nights_before(@menu, plan, other) >= @next_night {
-        nights_before(@menu, plan, at) <= nights_before(@menu, plan, other)
-      }
+// Returns the first such draw, soonest first and then in the menu's order.
+pub fn Week.next_missing(self, plan: Plan) -> Size? {
+  claim if result is some(at) { @will_miss(plan, at) }
+  claim if result is some(at) { plan.bought.get(at) != plan.night_of(@menu.draws[at].dinner) }
+  claim every other in 0..@menu.draws.size {
+    if @will_miss(plan, other) {
+      result is some(at) and not turn_of(@menu, plan, other).is_before(turn_of(@menu, plan, at))
     }
   }
 
   var soonest: (Night, Size)? = none
   for at, supply in supplies(@menu, plan) {
-    invariant if soonest is some((first, found)) { Int(first) == nights_before(@menu, plan, found) }
+    invariant if soonest is some((first, found)) {
+      found < at and Int(first) == nights_before(@menu, plan, found)
+    }
+
     invariant every other in 0..at {
-      if is_lost(@menu, plan, other) and nights_before(@menu, plan, other) >= @next_night {
-        soonest is some((first, _)) and Int(first) <= nights_before(@menu, plan, other)
+      if @will_miss(plan, other) {
+        soonest is some((_, found))
+          and not turn_of(@menu, plan, other).is_before(turn_of(@menu, plan, found))
       }
     }
 
-    night = plan.night_of(@menu.draws[at].dinner) else continue
-    if supply is not :lost(_) or @has_passed(night) { continue }
+    draw = @menu.draws[at]
+    night = plan.night_of(draw.dinner) else continue
+    if not supply.leaves_nothing(draw) or @has_passed(night) { continue }
     if soonest is some((earlier, _)) and Int(earlier) <= Int(night) { continue }
     soonest = (night, at)
   }
@@ -148,7 +150,11 @@ pub fn Week.next_loss(self, plan: Plan) -> Size? {
   soonest.map(((_, at)) => at)
 }
 
-pub fn Week.needs_mending(self) -> Bool { @next_loss(@plan) is not none }
+pub fn Week.needs_mending(self) -> Bool {
+  claim result != @is_mended_by(@plan)
+
+  @runs_short(@plan) or @next_missing(@plan) is not none
+}
 
 pub fn Week.adopt(edit self, take plan: Plan) {
   proved require fits(@menu, @skipped, plan.nights), keeps_purchases(@menu, @plan, plan)
