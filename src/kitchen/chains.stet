@@ -149,6 +149,39 @@ pub spec fn is_history_of(menu: Menu, plan: Plan, at: Size, traced: History?) ->
     })
 }
 
+// Whether the portion's dinner is cooked, and gets some of all that goes into it.
+pub spec fn is_made(menu: Menu, plan: Plan, at: Size) -> Bool {
+  portion = menu.portions.get(at) else return false
+  plan.night_of(portion.dinner) is not none
+    and (portion.is_cooked_apart or every taken, draw in menu.draws {
+      if draw.dinner == portion.dinner {
+        arrives(menu, plan, taken) and not gets_none(menu, plan, taken)
+      }
+    })
+}
+
+// Whether `lot` is in the portion as it's set aside.
+pub spec fn portion_contains(menu: Menu, plan: Plan, at: Size, lot: Lot) -> Bool {
+  portion = menu.portions.get(at) else return false
+  cooked_on = plan.night_of(portion.dinner) else return false
+  lot == Lot { portion: at, limits: portion.limits, cooked_on, reheats: 0 }
+    or (not portion.is_cooked_apart and any taken, draw in menu.draws {
+      draw.dinner == portion.dinner and contains(menu, plan, taken, lot)
+    })
+}
+
+// Whether `traced` has the worst of all that's in the portion, or is none if that isn't made.
+pub spec fn is_history_of_portion(menu: Menu, plan: Plan, at: Size, traced: History?) -> Bool {
+  history = traced else return not is_made(menu, plan, at)
+  is_made(menu, plan, at)
+    and (every lot: Lot {
+      if portion_contains(menu, plan, at, lot) { history.covers(lot) }
+    })
+    and (every lot: Lot {
+      if history.names(lot) { portion_contains(menu, plan, at, lot) }
+    })
+}
+
 // ## Following the chains
 
 // All that a dinner takes, mixed together.
@@ -191,6 +224,25 @@ pub fn follow(menu: Menu, plan: Plan) -> List<History?> {
   claim result.size == menu.draws.size
   claim every at in 0..result.size { is_history_of(menu, plan, at, result[at]) }
 
+  pots = fill_pots(menu, plan)
+  var histories = List<History?>()
+  for at in 0..menu.draws.size { histories.push(history_of(menu, plan, pots, at)) }
+
+  histories
+}
+
+// Returns each portion's history as it's set aside, or none for one that isn't made.
+pub fn follow_portions(menu: Menu, plan: Plan) -> List<History?> {
+  claim result.size == menu.portions.size
+  claim every at in 0..result.size { is_history_of_portion(menu, plan, at, result[at]) }
+
+  pots = fill_pots(menu, plan)
+  List.filled_by(menu.portions.size, at => history_of_portion(menu, plan, pots, at))
+}
+
+fn fill_pots(menu: Menu, plan: Plan) -> List<Pot> {
+  claim has_pots_before(menu, plan, result, Night.all.size)
+
   short = shortfalls(menu, plan)
   var pots = List.filled(menu.dinners.size, Pot.lacks_something)
   for night in 0..Night.all.size {
@@ -203,10 +255,7 @@ pub fn follow(menu: Menu, plan: Plan) -> List<History?> {
     }
   }
 
-  var histories = List<History?>()
-  for at in 0..menu.draws.size { histories.push(history_of(menu, plan, pots, at)) }
-
-  histories
+  pots
 }
 
 fn fill_pot(menu: Menu, plan: Plan, short: [Int], pots: [Pot], dinner: Size) -> Pot {
@@ -239,18 +288,28 @@ fn history_of(menu: Menu, plan: Plan, pots: [Pot], at: Size) -> History? {
     return freshly_cooked(menu, draw.portion, first_night)
   }
 
-  portion = menu.portions[draw.portion]
-  cooked_on = try plan.night_of(portion.dinner)
+  cooked_on = try plan.night_of(menu.source_of(draw))
   if Int(cooked_on) >= Int(night) { return none }
 
-  own = freshly_cooked(menu, draw.portion, cooked_on)
-  set_aside = match if portion.is_cooked_apart { Pot.no_leftovers } else { pots[portion.dinner] } {
-    :lacks_something => return none
+  set_aside = try history_of_portion(menu, plan, pots, draw.portion)
+  if draw.is_reheated { set_aside.reheated() } else { set_aside }
+}
+
+fn history_of_portion(menu: Menu, plan: Plan, pots: [Pot], at: Size) -> History? {
+  proved require at < menu.portions.size
+  proved require if plan.night_of(menu.portions[at].dinner) is some(night) {
+    has_pots_before(menu, plan, pots, Int(night) + 1)
+  }
+
+  claim is_history_of_portion(menu, plan, at, result)
+
+  portion = menu.portions[at]
+  own = freshly_cooked(menu, at, try plan.night_of(portion.dinner))
+  match if portion.is_cooked_apart { Pot.no_leftovers } else { pots[portion.dinner] } {
+    :lacks_something => none
     :no_leftovers => own
     :leftovers(earlier) => earlier.mixed_with(own)
   }
-
-  if draw.is_reheated { set_aside.reheated() } else { set_aside }
 }
 
 fn freshly_cooked(menu: Menu, portion: Size, cooked_on: Night) -> History {

@@ -47,7 +47,10 @@ pub fn share_out(menu: Menu, plan: Plan) -> List<Int?> {
 }
 
 // Returns how each draw is served, or none if it isn't served in full.
-pub fn cook(menu: Menu, plan: Plan) -> List<Worst?> {
+pub fn cook(menu: Menu, plan: Plan) -> List<Worst?> { cook_and_keep(menu, plan).0 }
+
+// Also returns each tub's labels, as they are on the Monday after the week.
+fn cook_and_keep(menu: Menu, plan: Plan) -> (List<Worst?>, Map<Int, List<Label>>) {
   got = share_out(menu, plan)
   var fridge = Map<Int, List<Label>>(), served: List<Worst?> = menu.draws.map(_ => none)
   for night in Night.all {
@@ -91,7 +94,7 @@ pub fn cook(menu: Menu, plan: Plan) -> List<Worst?> {
     }
   }
 
-  served
+  (served, fridge)
 }
 
 pub fn has_passed(week: Week, night: Night) -> Bool {
@@ -107,6 +110,31 @@ pub fn feeds_everyone(week: Week, plan: Plan) -> Bool {
   }
 
   true
+}
+
+// `use_by` counts from 0 for Monday.
+pub data Tub { portion: Size, used: Int, reserved: Int, spare: Int, use_by: Int, reheats_left: Int }
+
+pub fn fridge(week: Week) -> List<Tub> {
+  (menu, plan) = (week.menu, week.plan)
+  got = share_out(menu, plan)
+  var tubs = List<Tub>()
+  for portion, labels in cook_and_keep(menu, plan).1 {
+    if Int(plan.nights[menu.portions[portion].dinner] else continue) > week.today { continue }
+    stock = plan.stock.get(portion) else Stock { set_aside: menu.portions[portion].grams }
+    var used = 0, reserved = 0, spare = stock.set_aside + stock.topped_up - stock.removed
+    for at, draw in menu.draws {
+      if draw.portion != portion { continue }
+      (grams, night) = (got[at] else continue, plan.nights[draw.dinner] else continue)
+      if has_passed(week, night) { used += grams } else { reserved += grams }
+      spare -= grams
+    }
+
+    (_, _, days_left, reheats_left) = worst(labels) else panic("a tub has its own label")
+    tubs.push(Tub { portion, used, reserved, spare, use_by: 7 + days_left, reheats_left })
+  }
+
+  tubs
 }
 
 // ## Small weeks

@@ -62,6 +62,16 @@ pub spec fn gets_none(menu: Menu, plan: Plan, at: Size) -> Bool {
   menu.draws.get(at) is some(draw) and shortfall(menu, plan, at) == draw.grams
 }
 
+// What the draw gets of `portion`, if it comes before `turn`.
+pub spec fn gets(menu: Menu, plan: Plan, portion: Size, turn: Turn, at: Int) -> Int {
+  asked = asks(menu, plan, portion, turn, at)
+  if asked > 0 { asked - shortfall(menu, plan, at) } else { 0 }
+}
+
+pub spec fn served_before(menu: Menu, plan: Plan, portion: Size, turn: Turn) -> Int {
+  range_list(0, menu.draws.size).sum(at => gets(menu, plan, portion, turn, at))
+}
+
 // Whether `short` has the grams that each draw is short of.
 pub spec fn are_shortfalls(menu: Menu, plan: Plan, short: [Int]) -> Bool {
   short.size == menu.draws.size
@@ -70,7 +80,7 @@ pub spec fn are_shortfalls(menu: Menu, plan: Plan, short: [Int]) -> Bool {
 
 // ## Sharing
 
-pub fn is_sharing(menu: Menu, plan: Plan, at: Size) -> Bool {
+fn is_sharing(menu: Menu, plan: Plan, at: Size) -> Bool {
   claim result == has_share(menu, plan, at)
 
   draw = menu.draws[at]
@@ -101,4 +111,20 @@ pub fn shortfalls(menu: Menu, plan: Plan) -> List<Int> {
   }
 
   short
+}
+
+// The grams of a portion that go to the dinners before a night, which counts from 0 for Monday.
+pub fn grams_served(menu: Menu, plan: Plan, short: [Int], portion: Size, before: Int) -> Int {
+  proved require are_shortfalls(menu, plan, short)
+  claim result == served_before(menu, plan, portion, Turn { night: before, line: 0 })
+
+  var served = 0
+  for at, draw in menu.draws {
+    if draw.portion != portion or not is_sharing(menu, plan, at) { continue }
+    if plan.night_of(draw.dinner) is some(night) and Int(night) < before {
+      served += draw.grams - short[at]
+    }
+  }
+
+  served
 }
