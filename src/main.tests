@@ -397,9 +397,10 @@ test "skips that are sent at once are all kept" {
   })
 }
 
+const first_monday = Date { year: 2027, month: 3, day: 1 }
+
 fn later_monday(weeks_later: Int) -> Text {
-  first = Date { year: 2027, month: 3, day: 1 }
-  "{first.plus_days(7 * weeks_later) else panic("it's long before the year 9999")}"
+  "{first_monday.plus_days(7 * weeks_later) else panic("it's long before the year 9999")}"
 }
 
 // The reply to each of these skips is kept for a day, in case it's retried.
@@ -630,6 +631,39 @@ test "a saved purchase was bought for its dinner's night, or else for the planne
   })
 }
 
+// ## The fridge
+
+// Each line's food, and then its grams as the ticket writes them.
+fn fridge(reply: Reply) -> Text {
+  grams = ["set_aside", "topped_up", "removed", "used", "reserved", "spare"]
+  List
+    .filled_by(reply.int_at("fridge.size"), at => {
+      figures = grams.map(field => reply.text_at("fridge.{at}.{field}")).join("/")
+      "{reply.text_at("fridge.{at}.food")} {figures}"
+    })
+    .join(", ")
+}
+
+fn keeping(reply: Reply) -> Text {
+  listed(reply, "fridge", ["dinner", "use_by", "reheats_left"])
+}
+
+test "the fridge fills as dinners are cooked, and a skip leaves its dinner's share spare" {
+  with_server(() => {
+    (ann, week) = subscribe()
+    expect begin_week(ann, 1, later_monday(1)).json_at("fridge") == "[]"
+    expect ann.get(week).json_at("fridge")
+      == `[{"dinner":"Roast","food":"chicken","set_aside":500,"topped_up":0,"removed":0,"used":0,`
+        + `"reserved":400,"spare":100,"use_by":"2027-03-04","reheats_left":2}]`
+
+    pass_time(48h)
+    shown = ann.get(week)
+    expect fridge(shown) == "chicken 500/0/0/400/0/100, broth 900/0/0/0/750/150"
+    expect keeping(shown) == "Roast 2027-03-04 2, Soup 2027-03-04 1"
+    expect fridge(skip(ann, week, "tuesday")) == "chicken 500/0/0/0/0/500"
+  })
+}
+
 // ## Against a week in memory
 // The claims stop at SQL, JSON and the clock. This takes the same steps with and without those.
 
@@ -653,6 +687,7 @@ fn publish_random_menu(edit rng: random.Rng) -> (Int, Menu) {
 fn expect_shown(reply: Reply, week: Week) {
   expect reply.json_at("skipped") == json.encode(Night.all.filter(night => week.skipped.has(night)))
   expect reply.json_at("meals") == json.encode(report.meals(week.menu, week.plan))
+  expect reply.json_at("fridge") == json.encode(report.fridge_lines(week, first_monday))
   expect reply.json_at("losses") == json.encode(report.losses(week.menu, week.plan))
   expect reply.json_at("offers") == json.encode(offers.for_week(week))
 }

@@ -1,9 +1,12 @@
 // Tells planners and subscribers what each dinner gets and loses, by name and in order of night.
 import json { Json }
+import time { Date }
 import ./kitchen/chains { Plan, contains }
+import ./kitchen/fridge { Line }
 import ./kitchen/history { Lot }
 import ./kitchen/menu { Draw, Menu, Night }
 import ./kitchen/supplies { Loss, Supply, is_lost, is_supply_of, is_why_lost, supplies }
+import ./kitchen/week { Week }
 
 pub data Meal is Json { night: Night, dinner: Text, takes: List<Ingredient> }
 
@@ -212,6 +215,44 @@ fn explain(menu: Menu, loss: Loss, source: Str, night: Night) -> (Reason, Text) 
 }
 
 fn source_name(menu: Menu, draw: Draw) -> Str { menu.dinners[menu.source_of(draw)].name }
+
+// `use_by` and `reheats_left` are those of the worst food in it, before anyone reheats it.
+pub data FridgeLine is Json {
+  dinner: Text,
+  food: Text,
+  set_aside: Int,
+  topped_up: Int,
+  removed: Int,
+  used: Int,
+  reserved: Int,
+  spare: Int,
+  use_by: Date,
+  reheats_left: Int,
+}
+
+pub fn fridge_lines(week: Week, monday: Date) -> List<FridgeLine> {
+  fridge.lines(week).map(line => fridge_line(week.menu, monday, line))
+}
+
+fn fridge_line(menu: Menu, monday: Date, line: Line) -> FridgeLine {
+  claim result.set_aside + result.topped_up
+    == result.removed + result.used + result.reserved + result.spare
+
+  portion = menu.portions[line.portion]
+  FridgeLine {
+    dinner: menu.dinners[portion.dinner].name,
+    food: portion.food,
+    set_aside: line.stock.set_aside,
+    topped_up: line.stock.topped_up,
+    removed: line.stock.removed,
+    used: line.used,
+    reserved: line.reserved,
+    spare: line.spare(),
+    use_by: monday.plus_days(line.history.first_to_expire.use_by())
+      else panic("only a week that has begun has lines, and it's long before the year 9999"),
+    reheats_left: line.history.reheats_left(),
+  }
+}
 
 pub data Shortage is Json { dinner: Text, food: Text, grams_set_aside: Int, grams_taken: Int }
 

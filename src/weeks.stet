@@ -16,7 +16,7 @@ import ./kitchen/menu { Night }
 import ./kitchen/week { MoveRefusal, Week }
 import ./menu_rows
 import ./offers { Offers }
-import ./report { LostIngredient, Meal }
+import ./report { FridgeLine, LostIngredient, Meal }
 
 // About twenty years of them.
 const max_weeks_per_subscriber = 1_000
@@ -107,14 +107,16 @@ data WeekView is Json {
   skipped: List<Night>,
   not_cooked: List<Text>,
   meals: List<Meal>,
+  fridge: List<FridgeLine>,
   losses: List<LostIngredient>,
   offers: Offers,
 }
 
-WeekView is row_ids.Searchable { skip not_cooked, meals, losses, offers }
+WeekView is row_ids.Searchable { skip not_cooked, meals, fridge, losses, offers }
 
 fn view(stored: WeekRow, week: Week) -> WeekView {
   claim result.meals == report.meals(week.menu, week.plan)
+  claim result.fridge == report.fridge_lines(week, stored.starts_on)
   claim result.losses == report.losses(week.menu, week.plan)
   claim result.offers == offers.for_week(week)
 
@@ -131,6 +133,7 @@ fn view(stored: WeekRow, week: Week) -> WeekView {
     skipped: Night.all.filter(night => week.skipped.has(night)),
     not_cooked,
     meals: report.meals(week.menu, week.plan),
+    fridge: report.fridge_lines(week, stored.starts_on),
     losses: report.losses(week.menu, week.plan),
     offers: offers.for_week(week),
   }
