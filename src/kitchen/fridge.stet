@@ -1,8 +1,8 @@
-// What's in a subscriber's fridge, and whom it's for.
+// What's in a subscriber's fridge, and whom it's for, and their reports of what's really there.
 import ./chains { follow_portions, is_history_of_portion, is_made }
 import ./history { History }
 import ./menu { Night }
-import ./shares { Stock, Turn, grams_served, served_before, shortfalls }
+import ./shares { ReportedGrams, Stock, Turn, grams_served, served_before, shortfalls }
 import ./week { Week }
 
 // A portion that was set aside on `night`. `used` is for dinners whose nights have passed, and
@@ -77,4 +77,49 @@ pub fn lines(week: Week) -> List<Line> {
 
 pub fn stock_of(week: Week, portion: Size) -> Stock {
   week.plan.stock.get(portion) else Stock { set_aside: week.menu.portions[portion].grams }
+}
+
+// A figure that's none is left as it was.
+pub data Report { set_aside: ReportedGrams? = none, removed: ReportedGrams? = none }
+
+pub type ReportRefusal = not_in_fridge | overdrawn
+
+pub fn record(edit week: Week, portion: Size, report: Report) {
+  require portion < week.menu.portions.size
+  claim if fails { identical(week, old week) }
+
+  // It's refused for just these reasons.
+  spec was = stock_of(old week, portion)
+  spec put_by = report.set_aside else was.set_aside
+  spec taken_out = report.removed else was.removed
+  claim (fails ReportRefusal.not_in_fridge) == not has_line(old week, portion)
+  claim fails
+    == (not has_line(old week, portion)
+      or put_by + was.topped_up - taken_out < used_of(old week, portion))
+
+  // It replaces the figures that it gives, and changes nothing else.
+  claim if succeeds {
+    week.plan.stock.get(portion) is some(now)
+      and now.set_aside == put_by
+      and now.removed == taken_out
+      and now.topped_up == was.topped_up
+  }
+
+  claim every other: Size {
+    other == portion or week.plan.stock.get(other) == (old week.plan.stock).get(other)
+  }
+
+  claim week.plan.nights == old week.plan.nights
+    and identical(week.plan.bought, old week.plan.bought)
+  claim identical(week.skipped, old week.skipped) and identical(week.pinned, old week.pinned)
+
+  line =
+    lines(week).first_where(line => line.portion == portion) else fail ReportRefusal.not_in_fridge
+  set_aside = report.set_aside else line.stock.set_aside
+  removed = report.removed else line.stock.removed
+  if set_aside + line.stock.topped_up - removed < line.used { fail ReportRefusal.overdrawn }
+
+  var plan = week.plan
+  plan.stock[portion] = Stock { ..line.stock, set_aside, removed }
+  week.adopt(plan)
 }

@@ -1,7 +1,9 @@
 import random
+import ./chains { Plan }
 import ./menu { Limits }
 import ./model
 import ./samples { roast_week, with_chicken }
+import ./shopping { with_shopping }
 
 fn portions_in(week: Week) -> List<Size> { lines(week).map(line => line.portion) }
 
@@ -23,6 +25,63 @@ test "a dish that was made from food past its limits has a line, which says so" 
   broth = lines(week)[1]
   expect broth.history.days_left(:tuesday) == -1 and broth.history.reheats_left() == -1
   expect broth.reserved == 750
+}
+
+test "a report replaces the figures that it gives, and keeps the others" {
+  var week = Week.begin(roast_week(), today: 1)
+  record(edit week, 0, Report { removed: 30 })
+  record(edit week, 0, Report { removed: 20 })
+  expect stock_of(week, 0) == Stock { set_aside: 500, removed: 20 }
+
+  record(edit week, 0, Report { set_aside: 350 })
+  week.adopt(with_shopping(week))
+  record(edit week, 0, Report { set_aside: 0 })
+  expect stock_of(week, 0) == Stock { set_aside: 0, topped_up: 70, removed: 20 }
+  expect record(edit week, 0, Report { removed: 71 }) fails :overdrawn
+}
+
+test "a report on tonight's dish keeps what went into it from being reported away" {
+  var week = Week.begin(roast_week(), today: 1)
+  record(edit week, 1, Report { removed: 0 })
+  expect record(edit week, 0, Report { set_aside: 399 }) fails :overdrawn
+}
+
+test "a report gives a dinner that has passed more of what it was short of, but never less" {
+  var week = Week.begin(roast_week(), today: 2)
+  week.adopt(with_chicken(week.plan, set_aside: 350))
+  record(edit week, 0, Report { set_aside: 380 })
+  expect lines(week)[0].used == 380
+  expect record(edit week, 0, Report { set_aside: 350 }) fails :overdrawn
+}
+
+test "in a plain kitchen, no report or top-up changes a tub's age or takes from a past dinner" {
+  var rng = random.new(9), recorded = 0
+  for _ in 0..5_000 {
+    before = model.random_week_with_reports(edit rng, 2 + rng.below(6))
+    var week = copy before
+    if rng.below(3) == 0 {
+      week.adopt(Plan { ..copy week.plan, stock: with_shopping(week).stock })
+    } else {
+      report = Report { set_aside: rng.below(12), removed: rng.below(4) }
+      record(edit week, rng.below(week.menu.portions.size), report) catch _ { continue }
+      recorded += 1
+    }
+
+    (had, has) = (model.share_out(week.menu, before.plan), model.share_out(week.menu, week.plan))
+    for at, draw in week.menu.draws {
+      night = week.plan.nights[draw.dinner] else continue
+      if model.has_passed(week, night) { expect (has[at] else 0) >= (had[at] else 0) }
+    }
+
+    for tub in model.fridge(week) {
+      expect tub.spare >= 0
+      earlier =
+        model.fridge(before).first_where(other => other.portion == tub.portion) else continue
+      expect tub.use_by == earlier.use_by and tub.reheats_left == earlier.reheats_left
+    }
+  }
+
+  expect recorded >= 500
 }
 
 test "the fridge has just the tubs that a plain kitchen's does" {
