@@ -164,6 +164,8 @@ pub Migrations is db.Schema {
     // Rule 9 in NOTES.md. `name_key` is from `names.key`. Foods that an older build added have
     // none, and may be twins.
     db.step("add_food_name_key", "alter table food add column name_key text unique"),
+    // `stock` pairs the position of each portion that has a report with its figures.
+    db.step("add_week_stock", "alter table week add column stock jsonb not null default '[]'"),
   ]
 }
 

@@ -13,12 +13,13 @@ import ./kitchen/chains { as_planned, follow }
 import ./kitchen/menu { Menu, Night }
 import ./kitchen/model
 import ./kitchen/week { Week }
-import ./menu_form { MenuForm, dinner_forms }
+import ./menu_form { DinnerForm, MenuForm, dinner_forms }
 import ./offers
 import ./report
 import ./scenes {
   accept, add_account, add_draft, add_planner, add_week, admin, begin_week, listed, losses, meals,
-  move, publish, skip, roast_week_json, set_limits, test_keys, with_token,
+  move, publish, report_chicken, report_on, skip, roast_week_json, set_limits, test_keys,
+  with_token,
 }
 
 with scenarios
@@ -664,6 +665,153 @@ test "the fridge fills as dinners are cooked, and a skip leaves its dinner's sha
   })
 }
 
+fn subscribe_to_tacos() -> (TestClient, Text) {
+  tacos = `{"name": "Tacos", "night": "wednesday",`
+    + `"takes": [{"food": "chicken", "from": "Roast", "grams": 300}]}`
+  var form = json.decode<MenuForm>(roast_week_json.replace("500", "700"))
+  form.dinners.push(json.decode<DinnerForm>(tacos))
+
+  (pat, ann) = (add_planner(), add_account("ann", :subscriber))
+  menu_id = pat.post("{add_draft(pat, json.encode(form))}/publish", "").int_at("id")
+  week = add_week(ann, menu_id)
+  (ann, week)
+}
+
+fn items(reply: Reply) -> Text {
+  listed(reply, "offers.shopping.items", ["grams", "food", "night", "dinner", "top_up"])
+}
+
+fn shortfalls(reply: Reply) -> Text { listed(reply, "losses", ["dinner", "reason", "grams_short"]) }
+
+test "a small roast is topped up, and the top-up is as old as the roast" {
+  with_server(() => {
+    (ann, week) = subscribe()
+    pass_time(24h)
+    first = report_chicken(ann, week, `"set_aside": 350`)
+    expect first.json_at("losses")
+      == `[{"night":"tuesday","dinner":"Soup","food":"chicken","from":"Roast","grams":400,`
+        + `"reason":"not_enough","grams_short":50,"detail":"What's left from Roast is 50 g short."}]`
+    expect first.json_at("offers.order") == "null"
+      and items(first) == "50 chicken tuesday Soup true"
+
+    second = report_chicken(ann, week, `"removed": 20`)
+    expect accept(ann, week, first, "shopping").text_at("code") == "stale_offer"
+    expect items(second) == "70 chicken tuesday Soup true"
+
+    mended = accept(ann, week, second, "shopping")
+    expect losses(mended) == "" and ann.get(week).body == mended.body
+    expect fridge(mended) == "chicken 350/70/20/0/400/0, broth 900/0/0/0/750/150"
+    wear = ["status", "history.age_days", "history.reheats"]
+    expect listed(mended, "meals.1.takes", wear) == "leftover 1 1"
+    expect listed(mended, "meals.2.takes", wear) == "leftover 3 2"
+  })
+}
+
+test "a leftover that's all gone is bought whole, and stays bought if it turns up" {
+  with_server(() => {
+    (ann, week) = subscribe()
+    pass_time(24h)
+    shown = report_chicken(ann, week, `"removed": 500`)
+    expect losses(shown) == "Soup chicken not_enough, Risotto broth source_lacks_ingredient"
+    expect shown.int_at("losses.0.grams_short") == 400
+    expect not shown.json_at("losses.1").contains("grams_short")
+    expect fridge(shown) == "chicken 500/0/500/0/0/0"
+    expect items(shown) == "400 chicken tuesday Soup false"
+
+    mended = accept(ann, week, shown, "shopping")
+    expect mended.text_at("meals.1.takes.0.status") == "bought"
+    expect keeping(mended) == "Roast 2027-03-04 2, Soup 2027-03-05 2"
+
+    found = report_chicken(ann, week, `"removed": 0`)
+    expect found.text_at("meals.1.takes.0.status") == "bought"
+    expect fridge(found) == "chicken 500/0/0/0/0/500, broth 900/0/0/0/750/150"
+  })
+}
+
+test "the soonest dinner is served first, so a move changes who is short" {
+  with_server(() => {
+    (ann, week) = subscribe_to_tacos()
+    pass_time(24h)
+    shown = report_chicken(ann, week, `"set_aside": 350`)
+    expect shortfalls(shown) == "Soup not_enough 50, Tacos not_enough 300"
+    expect items(shown) == "50 chicken tuesday Soup true, 300 chicken wednesday Tacos false"
+
+    moved = move(ann, week, "Tacos", "tuesday")
+    expect shortfalls(moved) == "Soup not_enough 350"
+    expect items(moved) == "350 chicken wednesday Soup true"
+  })
+}
+
+test "a report that's bad, or would take from a dinner that has passed, changes nothing" {
+  with_server(() => {
+    (ann, week) = subscribe()
+    pass_time(48h)
+    before = ann.get(week).body
+    for figures in [`"removed": 101`, `"set_aside": 399`] {
+      refusal = report_chicken(ann, week, figures)
+      expect refusal.status() == 409 and refusal.text_at("code") == "overdrawn"
+    }
+
+    for (refusal, field) in [
+      (report_chicken(ann, week, `"removed": -1`), "removed"),
+      (report_chicken(ann, week, `"removed": 0.5`), "removed"),
+      (report_chicken(ann, week, `"set_aside": 1000001`), "set_aside"),
+      (report_chicken(ann, week, `"set_aside": null, "removed": 0`), "set_aside"),
+      (report_on(ann, week, "Roast", "broth", `"removed": 0`), "food"),
+      (report_on(ann, week, "Stew", "chicken", `"removed": 0`), "dinner"),
+    ] {
+      expect refusal.status() == 400 and refusal.text_at("field") == field
+    }
+
+    expect ann.post("{week}/fridge", `{"dinner": "Roast", "food": "chicken"}`).status() == 400
+    expect report_chicken(add_account("bo", :subscriber), week, `"removed": 0`).status() == 404
+    expect ann.get(week).body == before
+
+    expect fridge(report_chicken(ann, week, `"removed": 100`))
+      == "chicken 500/0/100/400/0/0, broth 900/0/0/0/750/150"
+  })
+}
+
+test "a report closes tonight, until a skip forgets it and its top-up" {
+  with_server(() => {
+    (ann, week) = subscribe()
+    refusal = report_on(ann, week, "Soup", "broth", `"removed": 0`)
+    expect refusal.status() == 409 and refusal.text_at("code") == "not_in_fridge"
+
+    shown = report_chicken(ann, week, `"set_aside": 350`)
+    expect move(ann, week, "Roast", "wednesday").text_at("code") == "already_cooked"
+    expect move(ann, week, "Soup", "monday").text_at("code") == "night_passed"
+    expect fridge(accept(ann, week, shown, "shopping")) == "chicken 350/50/0/0/400/0"
+
+    _ = skip(ann, week, "monday")
+    back = move(ann, week, "Roast", "monday")
+    expect losses(back) == "" and fridge(back) == "chicken 500/0/0/0/400/100"
+  })
+}
+
+test "an order brings a dinner back only if there's enough for it" {
+  with_server(() => {
+    (ann, week) = subscribe_to_tacos()
+    _ = set_limits(admin(), "chicken", 6, 2)
+    pass_time(24h)
+
+    skipped = skip(ann, week, "tuesday")
+    expect skipped.json_at("offers.order.nights").contains("Soup")
+    expect skipped.json_at("offers.order.drops") == "[]"
+
+    enough_for_one = report_chicken(ann, week, `"set_aside": 400`)
+    expect listed(enough_for_one, "offers.order.nights", ["night", "dinner"])
+      == "monday Roast, wednesday Soup, thursday Risotto"
+    expect enough_for_one.json_at("offers.order.drops") == `["Tacos"]`
+
+    too_little = report_chicken(ann, week, `"set_aside": 399`)
+    expect too_little.json_at("offers.order") == "null"
+    for shown in [skipped, enough_for_one, too_little] {
+      expect items(shown) == "750 broth thursday Risotto false"
+    }
+  })
+}
+
 // ## Against a week in memory
 // The claims stop at SQL, JSON and the clock. This takes the same steps with and without those.
 
@@ -843,14 +991,18 @@ fn set_up_subscriber(name: Str) -> Customer {
 
   // Nobody could guess an offer's id. So two weeks get the same offer, and one is left open for a
   // copy of the other's acceptance.
-  for starts_on in ["2027-03-01", "2035-01-01"] {
+  for starts_on in ["2027-03-08", "2035-01-01"] {
     week = "/weeks/{begin_week(subscriber, menu_id, starts_on).int_at("id")}"
     _ = move(subscriber, week, "Risotto", "friday")
     shown = skip(subscriber, week, "monday")
-    if starts_on == "2027-03-01" {
+    if starts_on == "2027-03-08" {
       expect accept(subscriber, week, shown, "order").status() == 200
     }
   }
+
+  // Only a week that has begun has anything in its fridge.
+  begun = add_week(subscriber, menu_id)
+  expect report_chicken(subscriber, begun, `"set_aside": 350, "removed": 20`).status() == 200
 
   _ = subscriber.get("/weeks?after={subscriber.get("/weeks?limit=1").text_at("next")}")
   Customer {

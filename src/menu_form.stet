@@ -93,7 +93,7 @@ fn MenuForm.resolve_draws(self, portions: [Portion]) -> List<Draw> {
   draws
 }
 
-fn find_portion(portions: [Portion], dinner: Size, food: Str) -> Size? {
+pub fn find_portion(portions: [Portion], dinner: Size, food: Str) -> Size? {
   portions.find_where(portion => portion.dinner == dinner and portion.food == food)
 }
 

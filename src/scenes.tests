@@ -79,6 +79,18 @@ pub fn move(client: TestClient, week: Str, dinner: Str, to: Str) -> Reply {
   client.post("{week}/move", json.object().text("dinner", dinner).text("to", to).finish())
 }
 
+// `figures` is the rest of the body, as in `"removed": 20`.
+pub fn report_on(client: TestClient, week: Str, dinner: Str, food: Str, figures: Str) -> Reply {
+  client.post(
+    "{week}/fridge",
+    `{"dinner": "` + dinner + `", "food": "` + food + `", ` + figures + "}",
+  )
+}
+
+pub fn report_chicken(client: TestClient, week: Str, figures: Str) -> Reply {
+  report_on(client, week, "Roast", "chicken", figures)
+}
+
 // Some fields of each item in one of a reply's lists, as in "monday Roast, tuesday Soup".
 pub fn listed(reply: Reply, list: Str, fields: [Str]) -> Text {
   List

@@ -12,8 +12,11 @@ import server/verbs { Verbs }
 import ./access { Subscriber, Weeks }
 import ./calendar { Monday }
 import ./kitchen/chains { Plan }
+import ./kitchen/fridge { Report, ReportRefusal }
 import ./kitchen/menu { Night }
+import ./kitchen/shares { ReportedGrams, Stocks }
 import ./kitchen/week { MoveRefusal, Week }
+import ./menu_form { find_portion }
 import ./menu_rows
 import ./offers { Offers }
 import ./report { FridgeLine, LostIngredient, Meal }
@@ -29,6 +32,7 @@ pub fn add_routes(edit router: http.Router<Text>) {
   router.change("POST /weeks/:id/skip", skip_night)
   router.change("POST /weeks/:id/move", move_dinner)
   router.change("POST /weeks/:id/accept", accept_offer)
+  router.change("POST /weeks/:id/fridge", report_leftover)
 }
 
 // ## Rows
@@ -43,6 +47,7 @@ data WeekRow is Row {
   bought_for: List<Night>,
   skipped: Set<Night>,
   pinned: Set<Size>,
+  stock: json.AsText<Stocks>,
 }
 
 spec fn WeekRow.holds(self, week: Week) -> Bool {
@@ -53,6 +58,7 @@ spec fn WeekRow.holds(self, week: Week) -> Bool {
     })
     and @skipped == week.skipped
     and @pinned == week.pinned
+    and @stock.value == week.plan.stock
 }
 
 fn WeekRow.load(self, edit tx: Tx) -> Week {
@@ -61,7 +67,7 @@ fn WeekRow.load(self, edit tx: Tx) -> Week {
   today = calendar.days_since(@starts_on, @time_zone, Clock.now())
     else panic("the time zone was known when the week began")
   purchases = List.filled_by(@bought.size, line => (@bought[line], @bought_for[line]))
-  plan = Plan { nights: @nights, bought: Map.of_pairs(purchases) }
+  plan = Plan { nights: @nights, bought: Map.of_pairs(purchases), stock: @stock.value }
   Week.resume(menu_rows.load(edit tx, @menu_id), plan, @skipped, @pinned, today)
 }
 
@@ -91,6 +97,7 @@ fn update(
     bought_for: week.plan.bought.values(),
     skipped: week.skipped,
     pinned: week.pinned,
+    stock: json.AsText(week.plan.stock),
   }
 
   tx.save(access.own_weeks(caller), before, after)
@@ -190,12 +197,16 @@ data Move is Json { dinner: Text, to: Night }
 
 fn move_dinner(caller: Subscriber, edit tx: Tx, id: Id<Weeks>, move: Move) -> WeekView {
   update(caller, edit tx, id, week => {
-    found = week.menu.dinners.find_where(dinner => dinner.name == move.dinner)
-    dinner = error.check_field("dinner", found, "the menu has no dinner of that name")
+    dinner = find_dinner(week, move.dinner)
     week.move(dinner, move.to) catch refusal {
       fail error.conflict(explain(refusal), code: "{refusal}")
     }
   })
+}
+
+fn find_dinner(week: Week, name: Str) -> Size {
+  found = week.menu.dinners.find_where(dinner => dinner.name == name)
+  error.check_field("dinner", found, "the menu has no dinner of that name")
 }
 
 fn explain(refusal: MoveRefusal) -> error.Sentence {
@@ -215,4 +226,29 @@ fn accept_offer(caller: Subscriber, edit tx: Tx, id: Id<Weeks>, chosen: Acceptan
       fail error.conflict("That isn't on offer now. Look at the week again.", code: "stale_offer")
     }
   })
+}
+
+data ReportForm { dinner: Text, food: Text, set_aside: ReportedGrams?, removed: ReportedGrams? }
+ReportForm is Json { null_is_none = false }
+
+fn report_leftover(caller: Subscriber, edit tx: Tx, id: Id<Weeks>, form: ReportForm) -> WeekView {
+  update(caller, edit tx, id, week => {
+    found = find_portion(week.menu.portions, find_dinner(week, form.dinner), form.food)
+    portion = error.check_field("food", found, "that dinner doesn't set this food aside")
+    if form.set_aside is none and form.removed is none {
+      fail error.bad_request("A report needs set_aside, removed or both.")
+    }
+
+    figures = Report { set_aside: form.set_aside, removed: form.removed }
+    fridge.record(edit week, portion, figures) catch refusal {
+      fail error.conflict(explain_report(refusal), code: "{refusal}")
+    }
+  })
+}
+
+fn explain_report(refusal: ReportRefusal) -> error.Sentence {
+  match refusal {
+    :not_in_fridge => "That isn't in the fridge now."
+    :overdrawn => "That would leave less than the dinners that have passed have used."
+  }
 }
