@@ -10,6 +10,7 @@ import server/scenarios { Reply, TestClient, anonymous, kill, start, wait }
 import server/test_db
 import server/two_worlds
 import ./kitchen/chains { as_planned, follow }
+import ./kitchen/fridge { Report, record }
 import ./kitchen/menu { Menu, Night }
 import ./kitchen/model
 import ./kitchen/week { Week }
@@ -635,7 +636,7 @@ test "a saved purchase was bought for its dinner's night, or else for the planne
 // ## The fridge
 
 // Each line's food, and then its grams as the ticket writes them.
-fn fridge(reply: Reply) -> Text {
+fn in_fridge(reply: Reply) -> Text {
   grams = ["set_aside", "topped_up", "removed", "used", "reserved", "spare"]
   List
     .filled_by(reply.int_at("fridge.size"), at => {
@@ -659,9 +660,9 @@ test "the fridge fills as dinners are cooked, and a skip leaves its dinner's sha
 
     pass_time(48h)
     shown = ann.get(week)
-    expect fridge(shown) == "chicken 500/0/0/400/0/100, broth 900/0/0/0/750/150"
+    expect in_fridge(shown) == "chicken 500/0/0/400/0/100, broth 900/0/0/0/750/150"
     expect keeping(shown) == "Roast 2027-03-04 2, Soup 2027-03-04 1"
-    expect fridge(skip(ann, week, "tuesday")) == "chicken 500/0/0/0/0/500"
+    expect in_fridge(skip(ann, week, "tuesday")) == "chicken 500/0/0/0/0/500"
   })
 }
 
@@ -700,7 +701,7 @@ test "a small roast is topped up, and the top-up is as old as the roast" {
 
     mended = accept(ann, week, second, "shopping")
     expect losses(mended) == "" and ann.get(week).body == mended.body
-    expect fridge(mended) == "chicken 350/70/20/0/400/0, broth 900/0/0/0/750/150"
+    expect in_fridge(mended) == "chicken 350/70/20/0/400/0, broth 900/0/0/0/750/150"
     wear = ["status", "history.age_days", "history.reheats"]
     expect listed(mended, "meals.1.takes", wear) == "leftover 1 1"
     expect listed(mended, "meals.2.takes", wear) == "leftover 3 2"
@@ -715,7 +716,7 @@ test "a leftover that's all gone is bought whole, and stays bought if it turns u
     expect losses(shown) == "Soup chicken not_enough, Risotto broth source_lacks_ingredient"
     expect shown.int_at("losses.0.grams_short") == 400
     expect not shown.json_at("losses.1").contains("grams_short")
-    expect fridge(shown) == "chicken 500/0/500/0/0/0"
+    expect in_fridge(shown) == "chicken 500/0/500/0/0/0"
     expect items(shown) == "400 chicken tuesday Soup false"
 
     mended = accept(ann, week, shown, "shopping")
@@ -724,7 +725,7 @@ test "a leftover that's all gone is bought whole, and stays bought if it turns u
 
     found = report_chicken(ann, week, `"removed": 0`)
     expect found.text_at("meals.1.takes.0.status") == "bought"
-    expect fridge(found) == "chicken 500/0/0/0/0/500, broth 900/0/0/0/750/150"
+    expect in_fridge(found) == "chicken 500/0/0/0/0/500, broth 900/0/0/0/750/150"
   })
 }
 
@@ -767,7 +768,7 @@ test "a report that's bad, or would take from a dinner that has passed, changes 
     expect report_chicken(add_account("bo", :subscriber), week, `"removed": 0`).status() == 404
     expect ann.get(week).body == before
 
-    expect fridge(report_chicken(ann, week, `"removed": 100`))
+    expect in_fridge(report_chicken(ann, week, `"removed": 100`))
       == "chicken 500/0/100/400/0/0, broth 900/0/0/0/750/150"
   })
 }
@@ -781,11 +782,11 @@ test "a report closes tonight, until a skip forgets it and its top-up" {
     shown = report_chicken(ann, week, `"set_aside": 350`)
     expect move(ann, week, "Roast", "wednesday").text_at("code") == "already_cooked"
     expect move(ann, week, "Soup", "monday").text_at("code") == "night_passed"
-    expect fridge(accept(ann, week, shown, "shopping")) == "chicken 350/50/0/0/400/0"
+    expect in_fridge(accept(ann, week, shown, "shopping")) == "chicken 350/50/0/0/400/0"
 
     _ = skip(ann, week, "monday")
     back = move(ann, week, "Roast", "monday")
-    expect losses(back) == "" and fridge(back) == "chicken 500/0/0/0/400/100"
+    expect losses(back) == "" and in_fridge(back) == "chicken 500/0/0/0/400/100"
   })
 }
 
@@ -809,6 +810,53 @@ test "an order brings a dinner back only if there's enough for it" {
     for shown in [skipped, enough_for_one, too_little] {
       expect items(shown) == "750 broth thursday Risotto false"
     }
+  })
+}
+
+test "reports that are sent at once are all kept" {
+  with_server(() => {
+    (ann, week) = subscribe()
+    pass_time(24h)
+    sent = [
+      ("Roast", "chicken", `"set_aside": 450`),
+      ("Roast", "chicken", `"removed": 50`),
+      ("Soup", "broth", `"removed": 10`),
+    ]
+
+    statuses =
+      tasks.map_index(3, i => report_on(ann, week, sent[i].0, sent[i].1, sent[i].2).status())
+    expect statuses == [200, 200, 200]
+    expect in_fridge(ann.get(week)) == "chicken 450/0/50/400/0/0, broth 900/0/10/0/750/140"
+  })
+}
+
+test "of two reports at once that would overdraw a line together, only one is kept" {
+  with_server(() => {
+    (ann, week) = subscribe()
+    pass_time(48h)
+    figures = [`"set_aside": 440`, `"removed": 60`]
+    statuses = tasks.map_index(2, i => report_chicken(ann, week, figures[i]).status())
+    expect statuses.sorted() == [200, 409] and ann.get(week).int_at("fridge.0.spare") == 40
+  })
+}
+
+test "a top-up that's accepted twice at once is added once" {
+  with_server(() => {
+    (ann, week) = subscribe()
+    shown = report_chicken(ann, week, `"set_aside": 350`)
+    statuses = tasks.map_index(2, _ => accept(ann, week, shown, "shopping").status())
+    expect statuses.sorted() == [200, 409]
+      and in_fridge(ann.get(week)) == "chicken 350/50/0/0/400/0"
+  })
+}
+
+test "a saved week opens with no reports" {
+  with_old_rows(old_weeks, () => {
+    pass_time(21 * 24h)
+    expect in_fridge(admin().get("/weeks/1")) == "broth 900/0/0/750/0/150"
+    expect in_fridge(admin().get("/weeks/3")) == "chicken 500/0/0/0/400/100"
+    expect in_fridge(report_chicken(admin(), "/weeks/3", `"removed": 5`))
+      == "chicken 500/0/5/0/400/95"
   })
 }
 
@@ -840,11 +888,22 @@ fn expect_shown(reply: Reply, week: Week) {
   expect reply.json_at("offers") == json.encode(offers.for_week(week))
 }
 
-type Step = skip | move | accept | next_day
+// Those in the fridge that a coming dinner takes from, since a report there can leave it short.
+fn portions_to_report(week: Week) -> List<Size> {
+  model.fridge(week).filter(tub => tub.reserved > 0).map(tub => tub.portion)
+}
+
+type Step = skip | move | accept | next_day | report
+
+const usual_steps: List<Step> = [:skip, :skip, :move, :move, :move, :accept, :accept, :next_day]
+
+const fridge_steps: List<Step> =
+  usual_steps + [:report, :report, :report, :report, :accept, :accept]
 
 test "a saved week goes just as one in memory does" {
   set_time_limit(5m)
-  var rng = random.new(4), accepted = 0
+  steps = each(usual_steps, fridge_steps)
+  var rng = random.new(4), accepted = 0, topped_up = 0
   for _ in 0..12 {
     with_server(() => {
       (menu_id, menu) = publish_random_menu(edit rng)
@@ -855,7 +914,7 @@ test "a saved week goes just as one in memory does" {
       var week = Week.begin(menu, today: -1), offered: List<Text> = ["never offered"]
       for _ in 0..25 {
         night = Night.all[rng.below(7)]
-        match [Step.skip, :skip, :move, :move, :move, :accept, :accept, :next_day][rng.below(8)] {
+        match steps[rng.below(steps.size)] {
           :skip => {
             week.skip(night)
             expect_shown(skip(ann, path, night.name), week)
@@ -879,8 +938,27 @@ test "a saved week goes just as one in memory does" {
               expect_shown(reply, week)
               expect model.feeds_everyone(week, week.plan)
               accepted += 1
+              if week.plan.stock.any((_, stock) => stock.topped_up > 0) { topped_up += 1 }
             } catch _ {
               expect reply.text_at("code") == "stale_offer"
+            }
+          }
+          :report => {
+            at = rng.choice(portions_to_report(week)) else rng.below(menu.portions.size)
+            (dinner, food) = (menu.dinners[menu.portions[at].dinner].name, menu.portions[at].food)
+            (set_aside, removed) = (rng.below(6), rng.below(2))
+            reply = report_on(
+              ann,
+              path,
+              dinner,
+              food,
+              "\"set_aside\": {set_aside}, \"removed\": {removed}",
+            )
+            {
+              record(edit week, at, Report { set_aside, removed })
+              expect_shown(reply, week)
+            } catch refusal {
+              expect reply.text_at("code") == refusal.name
             }
           }
           :next_day => {
@@ -901,6 +979,7 @@ test "a saved week goes just as one in memory does" {
   }
 
   expect accepted >= 12  // The weeks are ones that need mending.
+  expect (topped_up > 0) == steps.has(:report)
 }
 
 // ## The database's own rules
@@ -1049,7 +1128,10 @@ test "nobody else can tell what Ann has done with her week, even by repeating he
       owner: ann,
       outsiders,
       () => accept(ann, week, skip(keyed, week, "monday"), "shopping"),
-      () => move(keyed, week, "Risotto", "friday"),
+      () => {
+        _ = report_chicken(ann, week, `"set_aside": 350`)
+        move(keyed, week, "Risotto", "friday")
+      },
     )
 
     for outsider in outsiders {

@@ -159,7 +159,7 @@ pub fn random_menu(edit rng: random.Rng, size: Size) -> Menu {
   for _ in 0..rng.below(size * 2) {
     dinner = 1 + rng.below(size - 1)
     portion = rng.below(if rng.below(12) == 0 { portions.size } else { dinner * 2 })
-    draws.push(Draw { dinner, portion, grams: 1, is_reheated: rng.below(3) > 0 })
+    draws.push(Draw { dinner, portion, grams: 7 - draws.size % 7, is_reheated: rng.below(3) > 0 })
   }
 
   Menu { dinners: nights.map(night => Dinner { name: night.name, night }), portions, draws }
@@ -187,12 +187,9 @@ pub fn random_week(edit rng: random.Rng, size: Size) -> Week {
   week
 }
 
-// The same, with takes of a few grams each, and about as few left of most that has been cooked.
+// The same, once it has begun, with only a few grams left of most that has been cooked.
 pub fn random_week_with_reports(edit rng: random.Rng, size: Size) -> Week {
   week = random_week(edit rng, size)
-  var draws = List<Draw>()
-  for draw in week.menu.draws { draws.push(Draw { ..draw, grams: 1 + rng.below(7) }) }
-
   var plan = copy week.plan
   today = rng.below(5)
   for at, portion in week.menu.portions {
@@ -202,7 +199,7 @@ pub fn random_week_with_reports(edit rng: random.Rng, size: Size) -> Week {
     plan.stock[at] = Stock { set_aside, topped_up, removed: rng.below(topped_up + 1) }
   }
 
-  Week.resume(Menu { ..week.menu, draws }, plan, week.skipped, week.pinned, today)
+  Week.resume(week.menu, plan, week.skipped, week.pinned, today)
 }
 
 pub fn any_week(edit rng: random.Rng, size: Size, has_reports: Bool) -> Week {
