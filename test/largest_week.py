@@ -1,5 +1,6 @@
 #!/usr/bin/env python3
 """Sends the largest menu that the limits allow through each route of the built server."""
+import datetime
 import json
 import os
 import subprocess
@@ -53,9 +54,10 @@ def largest_menu(source_of):
     } for at, name in enumerate(DINNERS)]}
 
 
-def begin_week(menu_id, monday):
+def begin_week(menu_id, monday, time_zone="UTC"):
     call("POST", f"/menus/{menu_id}/publish")
-    return f"/weeks/{call('POST', '/weeks', {'menu_id': menu_id, 'starts_on': monday})['id']}"
+    week = call("POST", "/weeks", {"menu_id": menu_id, "starts_on": monday, "time_zone": time_zone})
+    return f"/weeks/{week['id']}"
 
 
 def test_longest_chain():
@@ -121,6 +123,30 @@ def test_most_purchases():
     assert call("POST", f"{week}/accept", {"offer": offers["shopping"]["id"]})["losses"] == []
 
 
+def test_fullest_fridge():
+    """Each line of this week's fridge has a report, and Monday's have a gram for coming dinners."""
+    set_limits(max_reheats=1000)
+    menu_id = call("POST", "/menus", largest_menu(lambda at: 0 if at else None))["id"]
+
+    # It's about noon in this zone, so the date won't change during the test.
+    now = datetime.datetime.now(datetime.timezone.utc)
+    tonight = now.weekday()
+    monday = now.date() - datetime.timedelta(days=tonight)
+    week = begin_week(menu_id, monday.isoformat(), f"Etc/GMT{now.hour - 12:+d}")
+
+    for at in reversed(range(tonight + 1)):
+        removed = 1_000_000 - (0 if at else 166_666 * tonight + 1)
+        for food in FOODS:
+            report = {"dinner": DINNERS[at], "food": food, "set_aside": 1_000_000, "removed": removed}
+            shown = call("POST", f"{week}/fridge", report)
+
+    assert len(shown["fridge"]) == 20 * (tonight + 1) and len(shown["losses"]) == 20 * (6 - tonight)
+    if tonight < 6:
+        shopping = shown["offers"]["shopping"]
+        assert [item["grams"] for item in shopping["items"] if item["top_up"]] == [166_665] * 20
+        assert call("POST", f"{week}/accept", {"offer": shopping["id"]})["losses"] == []
+
+
 def test_fullest_page():
     """Each menu on a page is checked as it's listed."""
     menu = largest_menu(lambda at: at - 1 if at else None)
@@ -140,6 +166,7 @@ try:
     test_longest_search()
     test_most_dead_ends()
     test_most_purchases()
+    test_fullest_fridge()
     test_fullest_page()
 finally:
     server.terminate()
