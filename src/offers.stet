@@ -4,9 +4,10 @@ import json { Json }
 import sha256
 import ./kitchen/chains { Plan }
 import ./kitchen/menu { Menu, Night }
-import ./kitchen/reorder { is_in_order, may_offer, reordered }
-import ./kitchen/shopping { is_added, top_up, top_ups, with_shopping }
-import ./kitchen/week { Week }
+import ./kitchen/reorder { is_in_order, may_offer, reordered, respects }
+import ./kitchen/shares { shortfall }
+import ./kitchen/shopping { is_added, is_topped_up, top_up, top_ups, with_shopping }
+import ./kitchen/week { Week, passed_shares_stand }
 
 // Offers aren't stored. An id stands for the plan before and after, so it stops matching if the
 // week, the limits or the date have changed what would be offered.
@@ -48,18 +49,49 @@ pub fn accept(edit week: Week, id: Str) {
     week.plan.night_of(dinner) == (old week.plan).night_of(dinner)
   }
 
-  claim every night: Night {
-    if Int(night) < old week.next_night {
-      is_night_unchanged(week.menu, old week.plan, week.plan, night)
-    }
-  }
+  claim if succeeds { leaves_the_past(old week, week.plan) }
 
   if not week.needs_mending() { fail NoSuchOffer {} }
 
   shopping = with_shopping(week)
+  prove leaves_the_past(week, shopping)
   if offer_id(week, shopping) == id { return week.adopt(shopping) }
-  if reordered(week) is some(order) and offer_id(week, order) == id { return week.adopt(order) }
+
+  if reordered(week) is some(order) and offer_id(week, order) == id {
+    proof an_order_leaves_the_past(week, order)
+    return week.adopt(order)
+  }
+
   fail NoSuchOffer {}
+}
+
+// Whether each night that has passed keeps its dinner, its purchases and just the grams that it
+// had.
+spec fn leaves_the_past(week: Week, plan: Plan) -> Bool {
+  opaque
+
+  menu = week.menu
+  (every night: Night {
+    if week.has_passed(night) { is_night_unchanged(menu, week.plan, plan, night) }
+  })
+    and every at, draw in menu.draws {
+      if week.plan.night_of(draw.dinner) is some(night) and week.has_passed(night) {
+        shortfall(menu, plan, at) == shortfall(menu, week.plan, at)
+      }
+    }
+}
+
+proof fn an_order_leaves_the_past(week: Week, order: Plan) {
+  require respects(week, order)
+  claim leaves_the_past(week, order)
+
+  prove every at, draw in week.menu.draws {
+    if week.plan.night_of(draw.dinner) is some(night) and week.has_passed(night) {
+      shortfall(week.menu, order, at) == shortfall(week.menu, week.plan, at)
+    }
+  } by {
+    passed_shares_stand(week, order, at)
+  }
 }
 
 spec fn is_night_unchanged(menu: Menu, before: Plan, after: Plan, night: Night) -> Bool {
@@ -108,6 +140,7 @@ spec fn OrderOffer.shows(self, week: Week, plan: Plan) -> Bool {
 
   dinners = week.menu.dinners
   plan.bought == week.plan.bought
+    and plan.stock == week.plan.stock
     and (every at, dinner in dinners {
       if plan.night_of(at) is some(night) {
         any sitting in @nights { sitting.night == night and sitting.dinner == dinner.name }
@@ -129,7 +162,9 @@ spec fn OrderOffer.shows(self, week: Week, plan: Plan) -> Bool {
 }
 
 fn order_offer(week: Week, plan: Plan) -> OrderOffer {
-  proved require plan.is_for(week.menu), plan.bought == week.plan.bought
+  proved require plan.is_for(week.menu),
+    plan.bought == week.plan.bought,
+    plan.stock == week.plan.stock
   claim result.id == offer_id(week, plan) and result.shows(week, plan)
 
   dinners = week.menu.dinners
@@ -174,6 +209,7 @@ spec fn ShoppingOffer.shows(self, week: Week, plan: Plan) -> Bool {
 
   menu = week.menu
   plan.nights == week.plan.nights
+    and is_topped_up(week, plan, menu.draws.size, plan.stock)
     and (every at in 0..menu.draws.size {
       if is_listed(week, plan, at) {
         any item in @items { item.is_for(week, plan, at) }
@@ -187,6 +223,7 @@ spec fn ShoppingOffer.shows(self, week: Week, plan: Plan) -> Bool {
 
 fn shopping_offer(week: Week, plan: Plan) -> ShoppingOffer {
   proved require plan.nights == week.plan.nights
+  proved require is_topped_up(week, plan, week.menu.draws.size, plan.stock)
   proved require every at, draw in week.menu.draws {
     if is_added(week, plan, at) { plan.bought.get(at) == plan.night_of(draw.dinner) }
   }

@@ -230,13 +230,47 @@ pub data FridgeLine is Json {
   reheats_left: Int,
 }
 
+// Whether `shown` has the line's grams, and the limits of the worst food in it.
+spec fn shows_line(menu: Menu, monday: Date, line: Line, shown: FridgeLine) -> Bool {
+  portion = menu.portions.get(line.portion) else return false
+  shown.dinner == menu.dinners[portion.dinner].name
+    and shown.food == portion.food
+    and shown.set_aside == line.stock.set_aside
+    and shown.topped_up == line.stock.topped_up
+    and shown.removed == line.stock.removed
+    and shown.used == line.used
+    and shown.reserved == line.reserved
+    and shown.set_aside + shown.topped_up
+      == shown.removed + shown.used + shown.reserved + shown.spare
+    and monday.plus_days(line.history.first_to_expire.use_by()) == some(shown.use_by)
+    and shown.reheats_left == line.history.reheats_left()
+}
+
 pub fn fridge_lines(week: Week, monday: Date) -> List<FridgeLine> {
-  fridge.lines(week).map(line => fridge_line(week.menu, monday, line))
+  claim result.size == fridge.lines(week).size
+  claim every at, line in fridge.lines(week) { shows_line(week.menu, monday, line, result[at]) }
+
+  // My dinners never get more of a leftover than I really have.
+  claim every shown in result {
+    shown.set_aside + shown.topped_up == shown.removed + shown.used + shown.reserved + shown.spare
+      and min(shown.set_aside, min(shown.topped_up, shown.removed)) >= 0
+      and if week.menu.has_enough() { min(shown.used, min(shown.reserved, shown.spare)) >= 0 }
+  }
+
+  lines = fridge.lines(week)
+  prove every line in lines {
+    if week.menu.has_enough() {
+      line.used >= 0 and line.reserved >= 0 and line.used + line.reserved <= line.stock.grams()
+    }
+  } by {
+    fridge.no_line_is_overdrawn(week, line)
+  }
+
+  lines.map(line => fridge_line(week.menu, monday, line))
 }
 
 fn fridge_line(menu: Menu, monday: Date, line: Line) -> FridgeLine {
-  claim result.set_aside + result.topped_up
-    == result.removed + result.used + result.reserved + result.spare
+  claim shows_line(menu, monday, line, result)
 
   portion = menu.portions[line.portion]
   FridgeLine {

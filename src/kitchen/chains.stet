@@ -182,6 +182,42 @@ pub spec fn is_history_of_portion(menu: Menu, plan: Plan, at: Size, traced: Hist
     })
 }
 
+// No report or top-up makes a leftover younger or less reheated, in a dinner or in the fridge.
+pub proof fn stock_changes_no_history(menu: Menu, plan: Plan, other: Plan, lot: Lot) {
+  require plan.nights == other.nights, plan.bought == other.bought
+  claim every at: Size {
+    contains(menu, plan, at, lot) == contains(menu, other, at, lot)
+  }
+
+  claim every at: Size {
+    portion_contains(menu, plan, at, lot) == portion_contains(menu, other, at, lot)
+  }
+
+  prove every at: Size {
+    contains(menu, plan, at, lot) == contains(menu, other, at, lot)
+  } by {
+    stock_changes_no_lot(menu, plan, other, at)
+  }
+}
+
+pub proof fn stock_changes_no_lot(menu: Menu, plan: Plan, other: Plan, at: Size) {
+  require plan.nights == other.nights, plan.bought == other.bought
+  decreases nights_before(menu, plan, at)
+  claim every lot: Lot {
+    contains(menu, plan, at, lot) == contains(menu, other, at, lot)
+  }
+
+  prove every earlier in 0..menu.draws.size {
+    if nights_before(menu, plan, earlier) < nights_before(menu, plan, at) {
+      every lot: Lot {
+        contains(menu, plan, earlier, lot) == contains(menu, other, earlier, lot)
+      }
+    }
+  } by {
+    stock_changes_no_lot(menu, plan, other, earlier)
+  }
+}
+
 // ## Following the chains
 
 // All that a dinner takes, mixed together.

@@ -4,8 +4,8 @@
 // Running short also depends on who else takes a share, so that's never recorded as a failure.
 import ./chains { Plan, Purchases, is_served_alike, nights_before }
 import ./menu { Menu, Night }
-import ./supplies { is_lost }
-import ./week { Week }
+import ./shares { gets_none, shortfall }
+import ./week { Week, passed_shares_stand }
 
 pub type DeadEnds { lineages: List<List<Size>>, failed: Set<(Size, List<Night?>)> = Set() }
 
@@ -80,26 +80,22 @@ fn lineage(menu: Menu, bought: Purchases, dinner: Size) -> List<Size> {
 
 // Records that the draw `lost`, of a dinner that's still to come, is missing in this order.
 pub fn DeadEnds.add(edit self, week: Week, plan: Plan, lost: Size) {
-  proved require @are_true_of(week), only_moves_coming(week, plan), not week.runs_short(plan)
+  proved require @are_true_of(week), only_moves_coming(week, plan), not week.is_short_under(plan)
   proved require week.will_miss(plan, lost)
   claim @are_true_of(week)
 
   key = @key(week.menu.draws[lost].dinner, plan.nights)
   spec members = @lineages[key.0]
   prove every other: Plan {
-    if other.bought == week.plan.bought
+    if only_moves_coming(week, other)
         and (every at, member in members { other.night_of(member) == key.1[at] }) {
-      is_coming_loss(week, other, lost)
+      not week.is_mended_by(other)
     }
   } by {
-    only_the_lineage_matters(week.menu, plan, other, members, lost)
+    a_failure_recurs(week, plan, other, members, lost)
   }
 
   @failed.add(key)
-}
-
-spec fn is_coming_loss(week: Week, plan: Plan, at: Size) -> Bool {
-  is_lost(week.menu, plan, at) and nights_before(week.menu, plan, at) >= week.next_night
 }
 
 pub fn DeadEnds.rule_out(self, nights: [Night?]) -> Bool {
@@ -123,10 +119,44 @@ fn DeadEnds.key(self, dinner: Size, nights: [Night?]) -> (Size, List<Night?>) {
   (dinner, @lineages[dinner].map(member => nights[member]))
 }
 
+// An order that keeps the lineage's nights either runs short too, or gives it the same shares.
+proof fn a_failure_recurs(week: Week, plan: Plan, other: Plan, members: [Size], lost: Size) {
+  spec menu = week.menu
+
+  require only_moves_coming(week, plan),
+    only_moves_coming(week, other),
+    not week.is_short_under(plan)
+  require week.will_miss(plan, lost), members.has(menu.draws[lost].dinner)
+  require is_lineage(menu, plan.bought, members)
+  require every member in members { plan.night_of(member) == other.night_of(member) }
+
+  claim not week.is_mended_by(other)
+
+  if week.is_mended_by(other) {
+    prove every at, draw in menu.draws {
+      if members.has(draw.dinner) { shortfall(menu, plan, at) == shortfall(menu, other, at) }
+    } by {
+      if plan.night_of(draw.dinner) is some(night) and Int(night) < week.next_night {
+        passed_shares_stand(week, plan, at)
+        passed_shares_stand(week, other, at)
+      }
+    }
+
+    only_the_lineage_matters(menu, plan, other, members, lost)
+    prove week.will_miss(other, lost)
+  }
+}
+
 proof fn only_the_lineage_matters(menu: Menu, plan: Plan, other: Plan, members: [Size], at: Size) {
   require at < menu.draws.size, members.has(menu.draws[at].dinner)
   require plan.bought == other.bought, is_lineage(menu, plan.bought, members)
   require every member in members { plan.night_of(member) == other.night_of(member) }
+  require every taken, draw in menu.draws {
+    if members.has(draw.dinner) {
+      gets_none(menu, plan, taken) == gets_none(menu, other, taken)
+    }
+  }
+
   decreases nights_before(menu, plan, at)
   claim is_served_alike(menu, plan, other, at)
 

@@ -1,8 +1,17 @@
 // What's in a subscriber's fridge, and whom it's for, and their reports of what's really there.
-import ./chains { follow_portions, is_history_of_portion, is_made }
+import ./chains {
+  Plan, arrives, follow_portions, is_history_of_portion, is_made, nights_before,
+  stock_changes_no_lot,
+}
 import ./history { History }
-import ./menu { Night }
-import ./shares { ReportedGrams, Stock, Turn, grams_served, served_before, shortfalls }
+import ./menu { Menu, Night }
+import ./shares {
+  ReportedGrams, Stock, Turn, a_draw_counts_after_its_turn, asking_only_grows,
+  equal_plans_share_alike, grams_served, has_share, later_turns_change_nothing,
+  no_more_is_asked_than_planned, no_more_is_served_than_there_is, served_before, shortfall,
+  shortfalls, turn_of, what_a_draw_gets,
+}
+import ./supplies { is_lost }
 import ./week { Week }
 
 // A portion that was set aside on `night`. `used` is for dinners whose nights have passed, and
@@ -41,6 +50,45 @@ pub spec fn is_line_of(week: Week, line: Line) -> Bool {
     and is_history_of_portion(menu, plan, line.portion, line.history)
 }
 
+// My dinners never get more of a leftover than I really have. Every published menu has enough.
+pub proof fn no_line_is_overdrawn(week: Week, line: Line) {
+  require is_line_of(week, line), week.menu.has_enough()
+  claim line.used >= 0 and line.reserved >= 0 and line.used + line.reserved <= line.stock.grams()
+
+  (menu, plan) = (week.menu, week.plan)
+  (now, end) = (Turn { night: week.next_night, line: 0 }, Turn { night: 7, line: 0 })
+  no_more_is_served_than_there_is(menu, plan, line.portion, now)
+  no_more_is_served_than_there_is(menu, plan, line.portion, end)
+  no_more_is_asked_than_planned(menu, plan, line.portion, end)
+  asking_only_grows(menu, plan, line.portion, now, end)
+}
+
+// Whether `portion` comes before line `at` of `night`, by night and then in the menu's order.
+spec fn is_listed_before(week: Week, portion: Size, night: Int, at: Int) -> Bool {
+  week.menu.portions.get(portion) is some(listed)
+    and week.plan.night_of(listed.dinner) is some(own)
+    and (Int(own) < night or (Int(own) == night and portion < at))
+}
+
+spec fn are_lines_before(week: Week, found: [Line], night: Int, at: Int) -> Bool {
+  (every line in found { is_listed_before(week, line.portion, night, at) })
+    and (every portion in 0..week.menu.portions.size {
+      if has_line(week, portion) and is_listed_before(week, portion, night, at) {
+        any line in found { line.portion == portion }
+      }
+    })
+    and every later in 0..found.size {
+      every earlier in 0..later {
+        is_listed_before(
+          week,
+          found[earlier].portion,
+          Int(found[later].night),
+          found[later].portion,
+        )
+      }
+    }
+}
+
 // Returns a line for each portion that's in the fridge, by night and then in the menu's order.
 pub fn lines(week: Week) -> List<Line> {
   claim every line in result { is_line_of(week, line) }
@@ -62,8 +110,14 @@ pub fn lines(week: Week) -> List<Line> {
   (histories, short) = (follow_portions(menu, plan), shortfalls(menu, plan))
   var found = List<Line>()
   for days, night in Night.all {
+    invariant are_lines_before(week, found, days, 0)
+    invariant every line in found { is_line_of(week, line) }
+
     if days > week.today { break }
     for at, portion in menu.portions {
+      invariant are_lines_before(week, found, days, at)
+      invariant every line in found { is_line_of(week, line) }
+
       if plan.night_of(portion.dinner) != some(night) { continue }
       history = histories[at] else continue
       used = grams_served(menu, plan, short, at, before: week.next_night)
@@ -113,6 +167,19 @@ pub fn record(edit week: Week, portion: Size, report: Report) {
     and identical(week.plan.bought, old week.plan.bought)
   claim identical(week.skipped, old week.skipped) and identical(week.pinned, old week.pinned)
 
+  // A dinner that has a report has been cooked, even if it's tonight's.
+  claim if succeeds {
+    week.plan.night_of(week.menu.portions[portion].dinner) is some(night) and week.has_passed(night)
+  }
+
+  // It takes no grams from a dinner whose night has passed, and costs none of them an ingredient.
+  claim every at in 0..week.menu.draws.size {
+    if nights_before(week.menu, week.plan, at) < week.next_night {
+      shortfall(week.menu, week.plan, at) <= shortfall(week.menu, old week.plan, at)
+        and (if is_lost(week.menu, week.plan, at) { is_lost(week.menu, old week.plan, at) })
+    }
+  }
+
   line =
     lines(week).first_where(line => line.portion == portion) else fail ReportRefusal.not_in_fridge
   set_aside = report.set_aside else line.stock.set_aside
@@ -121,5 +188,80 @@ pub fn record(edit week: Week, portion: Size, report: Report) {
 
   var plan = week.plan
   plan.stock[portion] = Stock { ..line.stock, set_aside, removed }
+  spec before = week
   week.adopt(plan)
+  prove every at in 0..week.menu.draws.size {
+    if nights_before(week.menu, week.plan, at) < week.next_night {
+      shortfall(week.menu, week.plan, at) <= shortfall(week.menu, before.plan, at)
+    }
+  } by {
+    what_was_used_stays_used(before, week, portion, at)
+  }
+
+  prove every at in 0..week.menu.draws.size {
+    if nights_before(week.menu, week.plan, at) < week.next_night
+        and is_lost(week.menu, week.plan, at) {
+      is_lost(week.menu, before.plan, at)
+    }
+  } by {
+    more_grams_lose_nothing(week.menu, before.plan, week.plan, at)
+  }
+}
+
+// ## Why a report takes nothing from the past
+
+proof fn what_was_used_stays_used(before: Week, after: Week, portion: Size, at: Size) {
+  spec menu = before.menu
+
+  require after.menu == menu, after.today == before.today, has_line(before, portion)
+  require after.plan.nights == before.plan.nights, after.plan.bought == before.plan.bought
+  require every other: Size {
+    other == portion or after.plan.stock.get(other) == before.plan.stock.get(other)
+  }
+
+  require after.plan.stock.get(portion) is some(stock) and stock.grams() >= used_of(before, portion)
+  require at < menu.draws.size, nights_before(menu, after.plan, at) < after.next_night
+
+  claim shortfall(menu, after.plan, at) <= shortfall(menu, before.plan, at)
+
+  if menu.draws[at].portion != portion {
+    equal_plans_share_alike(menu, before.plan, after.plan, at)
+  } else if has_share(menu, before.plan, at) {
+    now = Turn { night: before.next_night, line: 0 }
+    prove turn_of(menu, before.plan, at).is_before(now)
+    no_more_is_served_than_there_is(menu, before.plan, portion, now)
+    a_draw_counts_after_its_turn(menu, before.plan, at, now)
+    later_turns_change_nothing(
+      menu,
+      before.plan,
+      after.plan,
+      portion,
+      turn_of(menu, before.plan, at),
+    )
+    what_a_draw_gets(menu, before.plan, at)
+    what_a_draw_gets(menu, after.plan, at)
+  }
+}
+
+proof fn more_grams_lose_nothing(menu: Menu, before: Plan, after: Plan, at: Size) {
+  require before.nights == after.nights, before.bought == after.bought, at < menu.draws.size
+  require every other in 0..menu.draws.size {
+    if nights_before(menu, before, other) <= nights_before(menu, before, at) {
+      shortfall(menu, after, other) <= shortfall(menu, before, other)
+    }
+  }
+
+  decreases nights_before(menu, before, at)
+  claim if arrives(menu, before, at) { arrives(menu, after, at) }
+  claim if is_lost(menu, after, at) { is_lost(menu, before, at) }
+
+  stock_changes_no_lot(menu, before, after, at)
+  prove every earlier in 0..menu.draws.size {
+    if nights_before(menu, before, earlier) < nights_before(menu, before, at)
+        and arrives(menu, before, earlier) {
+      arrives(menu, after, earlier)
+    }
+  } by {
+    more_grams_lose_nothing(menu, before, after, earlier)
+  }
 }

@@ -76,6 +76,7 @@ pub fn Menu.grams_taken(self, portion: Size) -> Int {
 // The portions that are too small for all of the dinners that take from them.
 pub fn Menu.overdrawn(self) -> List<Size> {
   claim result.is_empty() == @has_enough()
+  claim every portion in result { portion < @portions.size }
   claim every portion in 0..@portions.size {
     result.has(portion) == (@grams_taken(portion) > @portions[portion].grams)
   }

@@ -2,6 +2,7 @@
 import ./chains { Plan }
 import ./dead_ends { DeadEnds }
 import ./menu { Menu, Night }
+import ./shares { equal_plans_share_alike, shortfall }
 import ./week { Week, fits }
 
 // Whether each dinner comes after every dinner that it draws on. It no longer draws on one for an
@@ -200,6 +201,16 @@ fn try_order(week: Week, nights: [Night?], edit dead_ends: DeadEnds) -> Plan? {
   if dead_ends.rule_out(nights) { return none }
 
   plan = Plan { nights, bought: copy week.plan.bought, stock: copy week.plan.stock }
+  prove every other: Plan {
+    every at in 0..week.menu.draws.size {
+      if other.nights == nights and may_offer(week, other) {
+        shortfall(week.menu, plan, at) == shortfall(week.menu, other, at)
+      }
+    }
+  } by {
+    equal_plans_share_alike(week.menu, plan, other, at)
+  }
+
   if not is_allowed(week, plan) or week.runs_short(plan) { return none }
 
   lost = week.next_missing(plan) else return plan

@@ -2,9 +2,12 @@
 // of the other leftovers and purchases that are lost.
 import ./chains { Plan, is_served_alike, nights_before }
 import ./menu { Menu }
-import ./shares { shortfall, shortfalls }
-import ./supplies { is_lost }
-import ./week { Week, keeps_purchases }
+import ./shares {
+  Stocks, Turn, a_draw_counts_after_its_turn, asked_before, gets_none, has_share,
+  later_turns_change_nothing, shortfall, shortfalls, turn_of, what_a_draw_gets,
+}
+import ./supplies { is_missing }
+import ./week { Week, keeps_purchases, passed_shares_stand }
 
 // Returns the week's plan with some draws bought, or bought again, and some portions topped up. The
 // top-ups come last, since a draw that's bought whole frees its share.
@@ -22,23 +25,30 @@ pub fn with_shopping(week: Week) -> Plan {
     }
   }
 
-  // No item is needless: with any of them left off the list, a coming dinner is short.
+  // Each top-up adds just the grams that a coming dinner is short of, to a leftover that it gets
+  // some of. Nothing else in the fridge changes.
+  claim is_topped_up(week, result, week.menu.draws.size, result.stock)
+  claim every at, draw in week.menu.draws { top_up(week, result, at) < draw.grams }
+
+  // A dinner whose night has passed keeps just the grams that it had.
+  claim every at in 0..week.menu.draws.size {
+    if nights_before(week.menu, week.plan, at) < week.next_night {
+      shortfall(week.menu, result, at) == shortfall(week.menu, week.plan, at)
+    }
+  }
+
+  // Nothing is bought whole that needn't be: with it left off the list, a coming dinner gets none.
   claim every other: Plan {
     every item, _ in result.bought {
       if is_added(week, result, item) and leaves_off(week, result, item, other) {
-        not week.is_mended_by(other)
+        week.will_miss(other, item) and not week.is_mended_by(other)
       }
     }
   }
 
-  var plan = with_purchases(week)
-  for at, grams in top_ups(week, plan) {
-    if grams == 0 { continue }
-    edit stock = plan.stock.get(week.menu.draws[at].portion)
-      else panic("only a portion that has a report runs short")
-    stock.topped_up += grams
-  }
-
+  bought = with_purchases(week)
+  plan = with_top_ups(week, bought)
+  proof top_ups_finish_the_job(week, bought, plan)
   plan
 }
 
@@ -59,13 +69,71 @@ pub fn top_ups(week: Week, plan: Plan) -> List<Int> {
   })
 }
 
+// Whether `stock` is the week's, with the top-ups of the menu's first `lines` draws added.
+pub spec fn is_topped_up(week: Week, plan: Plan, lines: Size, stock: Stocks) -> Bool {
+  draws = week.menu.draws
+  done = min(lines, draws.size)
+  (every at in 0..done {
+    if top_up(week, plan, at) > 0 {
+      week.plan.stock.get(draws[at].portion) is some(was)
+        and stock.get(draws[at].portion) is some(now)
+        and now.set_aside == was.set_aside
+        and now.removed == was.removed
+        and now.topped_up == was.topped_up + top_up(week, plan, at)
+    }
+  })
+    and every portion: Size {
+      stock.get(portion) == week.plan.stock.get(portion)
+        or any at in 0..done { draws[at].portion == portion and top_up(week, plan, at) > 0 }
+    }
+}
+
+fn with_top_ups(week: Week, bought: Plan) -> Plan {
+  proved require misses_nothing(week, bought)
+  claim is_finish_of(week, bought, result)
+
+  var stocks = week.plan.stock
+  for at, grams in top_ups(week, bought) {
+    invariant is_topped_up(week, bought, at, stocks)
+
+    if grams == 0 { continue }
+    prove every earlier in 0..at {
+      week.menu.draws[earlier].portion != week.menu.draws[at].portion
+        or top_up(week, bought, earlier) == 0
+    } by {
+      one_top_up_for_a_portion(week, bought, earlier, at)
+    }
+
+    edit stock = stocks.get(week.menu.draws[at].portion)
+      else panic("only a portion that has a report runs short")
+    stock.topped_up += grams
+  }
+
+  Plan { ..bought, stock: stocks }
+}
+
 // Buys the soonest draw that's missing and then looks again, since that often mends the rest of the
 // chain.
 fn with_purchases(week: Week) -> Plan {
+  claim misses_nothing(week, result)
+  claim result.nights == week.plan.nights and keeps_purchases(week.menu, week.plan, result)
+  claim if week.is_mended_by(week.plan) { identical(result, week.plan) }
+  claim every item: Size {
+    if is_added(week, result, item) {
+      is_needed(week, result, item)
+        and result.bought.get(item) == result.night_of(week.menu.draws[item].dinner)
+    }
+  }
+
   var plan = week.plan
   while week.next_missing(plan) is some(at) {
+    invariant identical(plan.stock, week.plan.stock) and plan.nights == week.plan.nights
+    invariant keeps_purchases(week.menu, week.plan, plan)
     invariant every item: Size {
-      if is_added(week, plan, item) { is_needed(week, plan, item) }
+      if is_added(week, plan, item) {
+        is_needed(week, plan, item)
+          and plan.bought.get(item) == plan.night_of(week.menu.draws[item].dinner)
+      }
     }
 
     spec before = plan
@@ -85,45 +153,62 @@ pub spec fn is_added(week: Week, plan: Plan, at: Size) -> Bool {
 // Whether `other` is `plan` with `item` left off its list, so that any earlier purchase stands.
 pub spec fn leaves_off(week: Week, plan: Plan, item: Size, other: Plan) -> Bool {
   other.nights == plan.nights
+    and other.stock == plan.stock
     and other.bought.get(item) == week.plan.bought.get(item)
     and every at: Size { at == item or other.bought.get(at) == plan.bought.get(at) }
 }
 
 // ## Why no item is needless
-// Each is lost when it's bought, and later ones are for that night or after, so they can't mend it.
+// Each is missing when it's bought, and later ones take their turns after it, so they can't mend
+// it.
 
-// Whether no coming dinner before the item's is short, and the item is lost unless it's bought,
-// whatever else is bought from its night on.
+// Whether no coming draw before the item is missing, and the item is missing unless it's bought,
+// whatever is bought after it.
 spec fn is_needed(week: Week, plan: Plan, item: Size) -> Bool {
   menu = week.menu
-  night = nights_before(menu, plan, item)
-  night >= week.next_night
+  turn = turn_of(menu, plan, item)
+  item < menu.draws.size
+    and turn.night >= week.next_night
     and (every at in 0..menu.draws.size {
-      if week.next_night <= nights_before(menu, plan, at) < night { not is_lost(menu, plan, at) }
+      if turn_of(menu, plan, at).is_before(turn) { not week.will_miss(plan, at) }
     })
     and every other: Plan {
-      if agree_before(menu, plan, other, night)
+      if agree_before(menu, plan, other, turn)
           and other.bought.get(item) == week.plan.bought.get(item) {
-        is_lost(menu, other, item)
+        is_missing(menu, other, item)
       }
     }
 }
 
-spec fn agree_before(menu: Menu, plan: Plan, other: Plan, night: Int) -> Bool {
-  plan.nights == other.nights and every at in 0..menu.draws.size {
-    if nights_before(menu, plan, at) < night { plan.bought.get(at) == other.bought.get(at) }
-  }
+// Whether the plans buy the same before `turn`, and run out of each portion at the same turns up to
+// there.
+spec fn agree_before(menu: Menu, plan: Plan, other: Plan, turn: Turn) -> Bool {
+  plan.nights == other.nights
+    and (every at in 0..menu.draws.size {
+      if turn_of(menu, plan, at).is_before(turn) { plan.bought.get(at) == other.bought.get(at) }
+    })
+    and every at in 0..menu.draws.size {
+      if not turn.is_before(turn_of(menu, plan, at)) {
+        has_run_out(menu, plan, plan.stock, at) == has_run_out(menu, plan, other.stock, at)
+      }
+    }
+}
+
+// Whether `stock` has none of the draw's portion left when its turn comes.
+spec fn has_run_out(menu: Menu, plan: Plan, stock: Stocks, at: Size) -> Bool {
+  draw = menu.draws.get(at) else return false
+  stock.get(draw.portion) is some(left)
+    and left.grams() <= asked_before(menu, plan, draw.portion, turn_of(menu, plan, at))
 }
 
 proof fn soonest_loss_is_needed(week: Week, before: Plan, lost: Size, after: Plan) {
-  require leaves_off(week, after, lost, before), is_lost(week.menu, before, lost)
+  require leaves_off(week, after, lost, before), week.will_miss(before, lost)
 
   spec menu = week.menu
-  spec night = nights_before(menu, before, lost)
+  spec turn = turn_of(menu, before, lost)
 
-  require night >= week.next_night
   require every at in 0..menu.draws.size {
-    if week.next_night <= nights_before(menu, before, at) < night { not is_lost(menu, before, at) }
+    if turn_of(menu, before, at).is_before(turn) { not week.will_miss(before, at) }
   }
 
   claim is_needed(week, after, lost)
@@ -132,17 +217,33 @@ proof fn soonest_loss_is_needed(week: Week, before: Plan, lost: Size, after: Pla
   }
 
   prove every at in 0..menu.draws.size {
-    if nights_before(menu, before, at) < night {
-      is_lost(menu, before, at) == is_lost(menu, after, at)
+    if not turn.is_before(turn_of(menu, before, at)) {
+      every stock: Stocks {
+        has_run_out(menu, before, stock, at) == has_run_out(menu, after, stock, at)
+      }
+    }
+  } by {
+    later_turns_change_nothing(
+      menu,
+      before,
+      after,
+      menu.draws[at].portion,
+      turn_of(menu, before, at),
+    )
+  }
+
+  prove every at in 0..menu.draws.size {
+    if turn_of(menu, before, at).is_before(turn) {
+      is_missing(menu, before, at) == is_missing(menu, after, at)
     }
   } by {
     later_purchases_change_nothing(menu, before, after, at)
   }
 
   prove every other: Plan {
-    if agree_before(menu, before, other, night)
+    if agree_before(menu, before, other, turn)
         and other.bought.get(lost) == before.bought.get(lost) {
-      is_lost(menu, other, lost)
+      is_missing(menu, other, lost)
     }
   } by {
     later_purchases_change_nothing(menu, before, other, lost)
@@ -150,16 +251,140 @@ proof fn soonest_loss_is_needed(week: Week, before: Plan, lost: Size, after: Pla
 }
 
 proof fn later_purchases_change_nothing(menu: Menu, plan: Plan, other: Plan, at: Size) {
-  require agree_before(menu, plan, other, nights_before(menu, plan, at))
+  require at < menu.draws.size, agree_before(menu, plan, other, turn_of(menu, plan, at))
   require plan.bought.get(at) == other.bought.get(at)
   decreases nights_before(menu, plan, at)
   claim is_served_alike(menu, plan, other, at)
+  claim gets_none(menu, plan, at) == gets_none(menu, other, at)
+  claim is_missing(menu, plan, at) == is_missing(menu, other, at)
 
+  later_turns_change_nothing(menu, plan, other, menu.draws[at].portion, turn_of(menu, plan, at))
+  prove has_share(menu, plan, at) == has_share(menu, other, at)
+  prove has_run_out(menu, plan, plan.stock, at) == has_run_out(menu, plan, other.stock, at)
+  if has_share(menu, plan, at) {
+    what_a_draw_gets(menu, plan, at)
+    what_a_draw_gets(menu, other, at)
+  }
+
+  prove gets_none(menu, plan, at) == gets_none(menu, other, at)
   prove every earlier in 0..menu.draws.size {
     if nights_before(menu, plan, earlier) < nights_before(menu, plan, at) {
       is_served_alike(menu, plan, other, earlier)
+        and gets_none(menu, plan, earlier) == gets_none(menu, other, earlier)
     }
   } by {
     later_purchases_change_nothing(menu, plan, other, earlier)
+  }
+}
+
+// ## Why the top-ups finish the job
+// A draw that's topped up gets the last gram of its portion, before and after. So no other draw's
+// share changes.
+
+spec fn misses_nothing(week: Week, bought: Plan) -> Bool {
+  identical(bought.stock, week.plan.stock)
+    and every at in 0..week.menu.draws.size { not week.will_miss(bought, at) }
+}
+
+spec fn is_finish_of(week: Week, bought: Plan, plan: Plan) -> Bool {
+  plan.nights == bought.nights
+    and identical(plan.bought, bought.bought)
+    and is_topped_up(week, bought, week.menu.draws.size, plan.stock)
+}
+
+proof fn one_top_up_for_a_portion(week: Week, bought: Plan, at: Size, other: Size) {
+  spec menu = week.menu
+
+  require misses_nothing(week, bought), at < other < menu.draws.size
+
+  claim menu.draws[at].portion != menu.draws[other].portion
+    or top_up(week, bought, at) == 0
+    or top_up(week, bought, other) == 0
+
+  if top_up(week, bought, at) > 0 and top_up(week, bought, other) > 0 {
+    prove not week.will_miss(bought, at) and not week.will_miss(bought, other)
+    a_draw_counts_after_its_turn(menu, bought, at, turn_of(menu, bought, other))
+    a_draw_counts_after_its_turn(menu, bought, other, turn_of(menu, bought, at))
+  }
+}
+
+proof fn a_top_up_helps_only_its_draw(week: Week, bought: Plan, plan: Plan, at: Size) {
+  spec menu = week.menu
+
+  require misses_nothing(week, bought), is_finish_of(week, bought, plan), at < menu.draws.size
+
+  claim has_run_out(menu, bought, bought.stock, at) == has_run_out(menu, bought, plan.stock, at)
+  claim shortfall(menu, plan, at) == shortfall(menu, bought, at) - top_up(week, bought, at)
+
+  portion = menu.draws[at].portion
+  later_turns_change_nothing(menu, bought, plan, portion, turn_of(menu, bought, at))
+  prove has_share(menu, plan, at) == has_share(menu, bought, at)
+  if has_share(menu, bought, at) {
+    what_a_draw_gets(menu, bought, at)
+    what_a_draw_gets(menu, plan, at)
+  }
+
+  lines = range_list(0, menu.draws.size)
+  topped = lines.find_where(
+    other => menu.draws[other].portion == portion and top_up(week, bought, other) > 0
+  ) else return
+  prove not week.will_miss(bought, topped) and has_share(menu, bought, topped)
+  what_a_draw_gets(menu, bought, topped)
+  spec ahead = asked_before(menu, bought, portion, turn_of(menu, bought, topped))
+  prove bought.stock.get(portion) is some(was)
+    and plan.stock.get(portion) is some(now)
+    and ahead < was.grams() < now.grams()
+    and now.grams() == ahead + menu.draws[topped].grams
+  a_draw_counts_after_its_turn(menu, bought, topped, turn_of(menu, bought, at))
+  if has_share(menu, bought, at) and at != topped {
+    a_draw_counts_after_its_turn(menu, bought, at, turn_of(menu, bought, topped))
+    prove not week.will_miss(bought, at)
+    prove turn_of(menu, bought, at).is_before(turn_of(menu, bought, topped))
+    prove shortfall(menu, bought, at) == 0 and shortfall(menu, plan, at) == 0
+  }
+}
+
+proof fn top_ups_finish_the_job(week: Week, bought: Plan, plan: Plan) {
+  spec menu = week.menu
+
+  require misses_nothing(week, bought), is_finish_of(week, bought, plan)
+  require bought.nights == week.plan.nights, keeps_purchases(menu, week.plan, bought)
+  require every item: Size {
+    if is_added(week, bought, item) { is_needed(week, bought, item) }
+  }
+
+  claim week.is_mended_by(plan)
+  claim every at in 0..menu.draws.size { top_up(week, plan, at) == top_up(week, bought, at) }
+  claim every at in 0..menu.draws.size {
+    if nights_before(menu, week.plan, at) < week.next_night {
+      shortfall(menu, plan, at) == shortfall(menu, week.plan, at)
+    }
+  }
+
+  claim every other: Plan {
+    every item, _ in plan.bought {
+      if is_added(week, plan, item) and leaves_off(week, plan, item, other) {
+        week.will_miss(other, item)
+      }
+    }
+  }
+
+  prove every at in 0..menu.draws.size {
+    has_run_out(menu, bought, bought.stock, at) == has_run_out(menu, bought, plan.stock, at)
+      and shortfall(menu, plan, at) == shortfall(menu, bought, at) - top_up(week, bought, at)
+  } by {
+    a_top_up_helps_only_its_draw(week, bought, plan, at)
+  }
+
+  prove every at in 0..menu.draws.size { not week.will_miss(plan, at) } by {
+    later_purchases_change_nothing(menu, bought, plan, at)
+  }
+
+  prove every at, draw in menu.draws {
+    if bought.night_of(draw.dinner) is some(night) and Int(night) < week.next_night {
+      shortfall(menu, bought, at) == shortfall(menu, week.plan, at)
+    }
+  } by {
+    passed_shares_stand(week, bought, at)
   }
 }

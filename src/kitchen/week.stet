@@ -1,7 +1,7 @@
 // One subscriber's week of a menu, as their skips, moves and reports have left it.
 import ./chains { Plan, as_planned, nights_before }
 import ./menu { Menu, Night }
-import ./shares { shortfall, shortfalls, turn_of }
+import ./shares { has_share, later_turns_change_nothing, shortfall, shortfalls, turn_of }
 import ./supplies { is_lost, is_missing, supplies }
 
 pub type Week {
@@ -13,7 +13,7 @@ pub type Week {
   pub readonly next_night: Int,  // The first night that hasn't passed, counted in the same way.
 }
   claim fits(@menu, @skipped, @plan.nights)
-  claim @next_night == first_to_come(@menu, @plan, @today)
+  claim @next_night == if has_report_on(@menu, @plan, @today) { @today + 1 } else { @today }
   // Nothing that's done to a week changes its menu or its date, or forgets a purchase.
   claim every method {
     @menu == old @menu and @today == old @today and keeps_purchases(@menu, old @plan, @plan)
@@ -26,8 +26,19 @@ pub spec fn keeps_purchases(menu: Menu, before: Plan, after: Plan) -> Bool {
   }
 }
 
+// Whether there's a report on anything that the dinner of that day sets aside.
+pub spec fn has_report_on(menu: Menu, plan: Plan, day: Int) -> Bool {
+  any at in 0..menu.portions.size {
+    plan.stock.has(at)
+      and plan.night_of(menu.portions[at].dinner) is some(night)
+      and Int(night) == day
+  }
+}
+
 // Tonight counts as passed while its dinner has a report, since that dinner has been cooked.
-pub fn first_to_come(menu: Menu, plan: Plan, today: Int) -> Int {
+fn first_to_come(menu: Menu, plan: Plan, today: Int) -> Int {
+  claim result == if has_report_on(menu, plan, today) { today + 1 } else { today }
+
   has_report = any at, portion in menu.portions {
     plan.stock.has(at) and plan.night_of(portion.dinner) is some(night) and Int(night) == today
   }
@@ -88,6 +99,27 @@ pub spec fn Week.keeps_passed_nights(self, plan: Plan) -> Bool {
   }
 }
 
+// Nothing that's moved or bought for a coming night takes grams from a dinner that has passed.
+pub proof fn passed_shares_stand(week: Week, plan: Plan, at: Size) {
+  spec menu = week.menu
+
+  require week.keeps_passed_nights(plan), plan.stock == week.plan.stock
+  require every other in 0..menu.draws.size {
+    if nights_before(menu, week.plan, other) < week.next_night {
+      plan.bought.has(other) == week.plan.bought.has(other)
+    }
+  }
+
+  require at < menu.draws.size
+  require plan.night_of(menu.draws[at].dinner) is some(night) and Int(night) < week.next_night
+
+  claim shortfall(menu, plan, at) == shortfall(menu, week.plan, at)
+
+  prove has_share(menu, plan, at) == has_share(menu, week.plan, at)
+  prove turn_of(menu, plan, at) == turn_of(menu, week.plan, at)
+  later_turns_change_nothing(menu, plan, week.plan, menu.draws[at].portion, turn_of(menu, plan, at))
+}
+
 // Whether under `plan`, every dinner that's still to come has all that it takes.
 pub spec fn Week.is_mended_by(self, plan: Plan) -> Bool {
   every at, draw in @menu.draws {
@@ -98,10 +130,14 @@ pub spec fn Week.is_mended_by(self, plan: Plan) -> Bool {
 }
 
 // Whether under `plan`, a dinner that's still to come gets fewer grams than it takes.
-pub fn Week.runs_short(self, plan: Plan) -> Bool {
-  claim result == any at in 0..@menu.draws.size {
+pub spec fn Week.is_short_under(self, plan: Plan) -> Bool {
+  any at in 0..@menu.draws.size {
     shortfall(@menu, plan, at) > 0 and nights_before(@menu, plan, at) >= @next_night
   }
+}
+
+pub fn Week.runs_short(self, plan: Plan) -> Bool {
+  claim result == @is_short_under(plan)
 
   any at, grams in shortfalls(@menu, plan) {
     grams > 0 and @is_coming(plan, @menu.draws[at].dinner)
