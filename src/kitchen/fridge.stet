@@ -110,9 +110,6 @@ pub fn lines(week: Week) -> List<Line> {
   (histories, short) = (follow_portions(menu, plan), shortfalls(menu, plan))
   var found = List<Line>()
   for days, night in Night.all {
-    invariant are_lines_before(week, found, days, 0)
-    invariant every line in found { is_line_of(week, line) }
-
     if days > week.today { break }
     for at, portion in menu.portions {
       invariant are_lines_before(week, found, days, at)
@@ -238,8 +235,6 @@ proof fn what_was_used_stays_used(before: Week, after: Week, portion: Size, at: 
       portion,
       turn_of(menu, before.plan, at),
     )
-    what_a_draw_gets(menu, before.plan, at)
-    what_a_draw_gets(menu, after.plan, at)
   }
 }
 

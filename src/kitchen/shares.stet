@@ -112,8 +112,6 @@ pub fn shortfalls(menu: Menu, plan: Plan) -> List<Int> {
   var asked = List.filled(menu.portions.size, 0)
   proof nothing_comes_first(menu, plan)
   for night in 0..Night.all.size {
-    invariant is_shared_until(menu, plan, Turn { night, line: 0 }, asked, short)
-
     for at, draw in menu.draws {
       invariant is_shared_until(menu, plan, Turn { night, line: at }, asked, short)
 
@@ -201,7 +199,6 @@ pub proof fn no_more_is_served_than_there_is(menu: Menu, plan: Plan, portion: Si
     one_more_night(menu, plan, turn.night - 1)
   } else {
     sum_bounds(range_list(0, menu.draws.size), at => asks(menu, plan, portion, turn, at), 0, 0)
-    sum_bounds(range_list(0, menu.draws.size), at => gets(menu, plan, portion, turn, at), 0, 0)
   }
 }
 
@@ -228,27 +225,11 @@ pub proof fn equal_plans_share_alike(menu: Menu, plan: Plan, other: Plan, at: Si
 pub proof fn no_more_is_asked_than_planned(menu: Menu, plan: Plan, portion: Size, turn: Turn) {
   require menu.has_enough(), portion < menu.portions.size
   claim asked_before(menu, plan, portion, turn) <= menu.portions[portion].grams
-
-  asked_of_first_lines(menu, plan, portion, turn, menu.draws.size)
-}
-
-proof fn asked_of_first_lines(menu: Menu, plan: Plan, portion: Size, turn: Turn, lines: Size) {
-  require lines <= menu.draws.size
-  claim range_list(0, lines).sum(at => asks(menu, plan, portion, turn, at))
-    <= menu.draws[..lines].filter(draw => draw.portion == portion).sum(draw => draw.grams)
-
-  if lines > 0 { asked_of_first_lines(menu, plan, portion, turn, lines - 1) }
 }
 
 pub proof fn asking_only_grows(menu: Menu, plan: Plan, portion: Size, turn: Turn, later: Turn) {
   require not later.is_before(turn) or later.night >= Night.all.size
   claim asked_before(menu, plan, portion, turn) <= asked_before(menu, plan, portion, later)
-
-  sum_le(
-    range_list(0, menu.draws.size),
-    at => asks(menu, plan, portion, turn, at),
-    at => asks(menu, plan, portion, later, at),
-  )
 }
 
 // What a draw asks for counts at every later turn, and at no earlier one.
@@ -265,8 +246,6 @@ pub proof fn a_draw_counts_after_its_turn(menu: Menu, plan: Plan, at: Size, turn
   if own.is_before(turn) {
     one_more_turn(menu, plan, own.night, at)
     asking_only_grows(menu, plan, draw.portion, Turn { night: own.night, line: at + 1 }, turn)
-  } else {
-    asking_only_grows(menu, plan, draw.portion, turn, own)
   }
 }
 
@@ -287,12 +266,6 @@ pub proof fn later_turns_change_nothing(
 ) {
   require share_alike_before(menu, plan, other, turn)
   claim asked_before(menu, plan, portion, turn) == asked_before(menu, other, portion, turn)
-
-  sum_same(
-    range_list(0, menu.draws.size),
-    at => asks(menu, plan, portion, turn, at),
-    at => asks(menu, other, portion, turn, at),
-  )
 }
 
 // Whether `asked` has what's asked of each portion before `turn`, and `short` is right up to there.

@@ -259,8 +259,6 @@ proof fn later_purchases_change_nothing(menu: Menu, plan: Plan, other: Plan, at:
   claim is_missing(menu, plan, at) == is_missing(menu, other, at)
 
   later_turns_change_nothing(menu, plan, other, menu.draws[at].portion, turn_of(menu, plan, at))
-  prove has_share(menu, plan, at) == has_share(menu, other, at)
-  prove has_run_out(menu, plan, plan.stock, at) == has_run_out(menu, plan, other.stock, at)
   if has_share(menu, plan, at) {
     what_a_draw_gets(menu, plan, at)
     what_a_draw_gets(menu, other, at)
@@ -302,7 +300,6 @@ proof fn one_top_up_for_a_portion(week: Week, bought: Plan, at: Size, other: Siz
     or top_up(week, bought, other) == 0
 
   if top_up(week, bought, at) > 0 and top_up(week, bought, other) > 0 {
-    prove not week.will_miss(bought, at) and not week.will_miss(bought, other)
     a_draw_counts_after_its_turn(menu, bought, at, turn_of(menu, bought, other))
     a_draw_counts_after_its_turn(menu, bought, other, turn_of(menu, bought, at))
   }
@@ -318,7 +315,6 @@ proof fn a_top_up_helps_only_its_draw(week: Week, bought: Plan, plan: Plan, at: 
 
   portion = menu.draws[at].portion
   later_turns_change_nothing(menu, bought, plan, portion, turn_of(menu, bought, at))
-  prove has_share(menu, plan, at) == has_share(menu, bought, at)
   if has_share(menu, bought, at) {
     what_a_draw_gets(menu, bought, at)
     what_a_draw_gets(menu, plan, at)
@@ -335,12 +331,11 @@ proof fn a_top_up_helps_only_its_draw(week: Week, bought: Plan, plan: Plan, at: 
     and plan.stock.get(portion) is some(now)
     and ahead < was.grams() < now.grams()
     and now.grams() == ahead + menu.draws[topped].grams
-  a_draw_counts_after_its_turn(menu, bought, topped, turn_of(menu, bought, at))
   if has_share(menu, bought, at) and at != topped {
     a_draw_counts_after_its_turn(menu, bought, at, turn_of(menu, bought, topped))
-    prove not week.will_miss(bought, at)
+
+    // A draw that came later would get none, and so would have been bought whole.
     prove turn_of(menu, bought, at).is_before(turn_of(menu, bought, topped))
-    prove shortfall(menu, bought, at) == 0 and shortfall(menu, plan, at) == 0
   }
 }
 

@@ -169,13 +169,6 @@ pub fn Week.next_missing(self, plan: Plan) -> Size? {
       found < at and Int(first) == nights_before(@menu, plan, found)
     }
 
-    invariant every other in 0..at {
-      if @will_miss(plan, other) {
-        soonest is some((_, found))
-          and not turn_of(@menu, plan, other).is_before(turn_of(@menu, plan, found))
-      }
-    }
-
     draw = @menu.draws[at]
     night = plan.night_of(draw.dinner) else continue
     if not supply.leaves_nothing(draw) or @has_passed(night) { continue }
