@@ -191,6 +191,8 @@ spec fn is_listed(week: Week, plan: Plan, at: Size) -> Bool {
 
 // Whether it replaces the whole draw, or else makes up just the grams that it's short of.
 spec fn Purchase.is_for(self, week: Week, plan: Plan, at: Size) -> Bool {
+  opaque
+
   menu = week.menu
   draw = menu.draws.get(at) else return false
   @food == menu.portions[draw.portion].food
@@ -234,18 +236,29 @@ fn shopping_offer(week: Week, plan: Plan) -> ShoppingOffer {
   topped_up = top_ups(week, plan)
   var items = List<Purchase>()
   for (night, at) in plan.servings(menu) {
-    is_top_up = topped_up[at] > 0
     is_new = plan.bought.has(at) and plan.bought.get(at) != week.plan.bought.get(at)
-    if not is_top_up and not is_new { continue }
-    draw = menu.draws[at]
-    items.push(Purchase {
-      food: menu.food_of(draw),
-      grams: if is_top_up { topped_up[at] } else { draw.grams },
-      night,
-      dinner: menu.dinners[draw.dinner].name,
-      top_up: is_top_up,
-    })
+    if is_new or topped_up[at] > 0 { items.push(purchase(week, at, night, topped_up[at])) }
   }
 
   ShoppingOffer { id: offer_id(week, plan), items }
+}
+
+// The draw is bought whole if there's nothing to top up.
+fn purchase(week: Week, at: Size, night: Night, top_up_grams: Int) -> Purchase {
+  claim every plan: Plan {
+    if plan.night_of(week.menu.draws[at].dinner) == some(night)
+        and top_up_grams == top_up(week, plan, at)
+        and (top_up_grams > 0 or plan.bought.get(at) == some(night)) {
+      result.is_for(week, plan, at)
+    }
+  }
+
+  draw = week.menu.draws[at]
+  Purchase {
+    food: week.menu.food_of(draw),
+    grams: if top_up_grams > 0 { top_up_grams } else { draw.grams },
+    night,
+    dinner: week.menu.dinners[draw.dinner].name,
+    top_up: top_up_grams > 0,
+  }
 }

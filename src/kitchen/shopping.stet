@@ -1,5 +1,5 @@
-// Mends a week by topping up the leftovers that are a little short, and buying fresh food in place
-// of the other leftovers and purchases that are lost.
+// Mends a week by topping up the leftovers that run short, and buying fresh food in place of the
+// other leftovers and purchases that are lost.
 import ./chains { Plan, is_served_alike, nights_before }
 import ./menu { Menu }
 import ./shares {
