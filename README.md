@@ -2,7 +2,7 @@
 
 An HTTP service on Postgres that checks meal kit weeks in which one dinner's leftovers feed later dinners, and repairs the week when a night is skipped.
 
-Monday's roast becomes Tuesday's broth, which becomes Thursday's risotto. Planners record that as a *menu*, with the company's limits for each *food*. A subscriber cooks a published menu as a *week*. When they skip or move a night, they see which meals lose an ingredient, and are offered a short shopping list, and a new order if there is one.
+Monday's roast becomes Tuesday's broth, which becomes Thursday's risotto. Planners record that as a *menu*, with the company's limits for each *food*. A subscriber cooks a published menu as a *week*. When they skip or move a night, they see which meals lose an ingredient, and are offered a short shopping list, and a new order if there is one. They can also report what's really in their *fridge*, and the week goes by that.
 
 ## Running it
 Postgres 14 or later has to be installed.
@@ -40,7 +40,7 @@ The last reply ends with this:
         {"night": "wednesday", "dinner": "Soup"},
         {"night": "thursday", "dinner": "Risotto"}], "drops": []},
       "shopping": {"id": "8e3882746c7c8b4e", "items": [
-        {"food": "chicken", "grams": 400, "night": "tuesday", "dinner": "Soup"}]}}
+        {"food": "chicken", "grams": 400, "night": "tuesday", "dinner": "Soup", "top_up": false}]}}
 
 Accept either offer by its id:
 
@@ -57,35 +57,47 @@ Accept either offer by its id:
 | `POST /menus`, `PUT /menus/:id`, `DELETE /menus/:id` | planner | Adds, replaces or deletes a draft, which needn't be valid yet |
 | `GET /menus/:id/check` | any account | Returns `valid`, `shortages` of grams, `losses` and `meals` |
 | `POST /menus/:id/publish`, `POST /menus/:id/withdraw` | planner | Opens a valid menu to new weeks, or closes it |
-| `GET /weeks`, `GET /weeks/:id`, `DELETE /weeks/:id` | its owner | A week has its `meals`, `losses` and `offers` |
+| `GET /weeks`, `GET /weeks/:id`, `DELETE /weeks/:id` | its owner | A week has its `meals`, `fridge`, `losses` and `offers` |
 | `POST /weeks` | any account | Begins `{menu_id, starts_on, time_zone}`. The date is a Monday, and the zone defaults to UTC |
 | `POST /weeks/:id/skip` | its owner | Skips `{night}` |
 | `POST /weeks/:id/move` | its owner | Moves `{dinner, to}`. This also brings back a dinner that was skipped |
 | `POST /weeks/:id/accept` | its owner | Applies `{offer}`, or returns 409 `stale_offer` if that's no longer on offer |
+| `POST /weeks/:id/fridge` | its owner | Reports `{dinner, food, set_aside, removed}`, with one figure or both |
 | `GET /healthz` | anyone | Says that the server is up |
 
 A menu has up to seven dinners, one to a night, as in [examples/roast-week.json](examples/roast-week.json). Each has up to 20 lines in each of two lists:
 - `sets_aside` has `{food, grams}`. That food is taken to have in it everything that the dinner takes. Add `"cooked_apart": true` if it doesn't, as with a pot of plain rice.
 - `takes` has `{food, from, grams}`, where `from` names a dinner. That counts as a reheating, unless you add `"reheated": false`.
 
-In `meals`, an ingredient's `status` is `leftover`, `bought` or `lost`. A leftover's `history` has `age_days`, `reheats`, `days_left` and `reheats_left`, each for the worst food in it. A loss's `reason` is `source_not_cooked`, `source_not_earlier`, `source_lacks_ingredient`, `too_old` or `reheated_too_often`. Bought food ages from its `night` on the list that was accepted, and can be lost as `too_old`.
+In `meals`, an ingredient's `status` is `leftover`, `bought` or `lost`. A leftover's `history` has `age_days`, `reheats`, `days_left` and `reheats_left`, each for the worst food in it. A loss's `reason` is `source_not_cooked`, `source_not_earlier`, `source_lacks_ingredient`, `too_old`, `reheated_too_often` or `not_enough`. The last has `grams_short`, and is only given if no other applies. Bought food ages from its `night` on the list that was accepted, and can be lost as `too_old`.
+
+A week's `fridge` has a line for each food that's set aside by a dinner that's cooked tonight or earlier, unless the dish lacks an ingredient. Lines go by night, and then in the menu's order. Each has its `dinner` and `food`, and:
+- `set_aside`, `topped_up` and `removed`, in grams. They start as the planner's figure, 0 and 0.
+- `used` by dinners whose nights have passed, `reserved` for coming dinners, and `spare`.
+- `use_by`, the last date on which it may be eaten, and `reheats_left`, before anyone reheats it. Each is for the worst food in it.
+
+In a report, `set_aside` is what was really put by, and `removed` is the total that was eaten or binned outside the menu's dinners. Each replaces the last figure. A report gets 409 `not_in_fridge` if there's no such line now, and 409 `overdrawn` if it would leave less than the line's `used`.
+
+The soonest dinner gets its share of a leftover first. If a take is `not_enough` and gets some, its shopping item has `"top_up": true`, and just the missing grams, which join the leftover. Any other take that's lost is bought whole. Menus and their checks go by the planner's figures alone.
 
 An order has to put each dinner after those that it draws on, even on nights that have passed. That can leave a week with no order: once a dinner's night has passed without its source, only a shopping list is offered, even for another chain, until the subscriber skips that night too.
 
 Lists take `limit` and `after`, and return `items` and `next`. An error has `error`, and may have a `code` or a `field`. Send an `idempotency-key` header to make a write safe to retry. An account may send 2,000 writes to its weeks at once, and earns back one a minute. Past that it gets 429, with a `retry-after`, and can still read. NOTES.md has the finer rules.
 
 ## What's proved, and what's tested
-The proofs run from a week or a menu in memory to the meals, losses and offers in its reply, and cover the calls that return. The numbers here are those of the rules in NOTES.md.
+The proofs run from a week or a menu in memory to the meals, fridge, losses and offers in its reply, and cover the calls that return. The numbers here are those of the rules in NOTES.md.
 
-- **Age and reheatings are never reset (1).** It's proved that each number in a leftover's `history` is that of the worst food anywhere up its chains, and that cooking a lost leftover into a new dish never makes it usable. That takes a planner's word for `cooked_apart` and `reheated`, and takes bought food to be fresh on the night that it was bought for, or on its dinner's if that's earlier.
+- **Age and reheatings are never reset (1).** It's proved that each number in a leftover's `history` is that of the worst food anywhere up its chains, and that cooking a lost leftover into a new dish never makes it usable, unless it was only short of some grams. That takes a planner's word for `cooked_apart` and `reheated`, and takes bought food to be fresh on the night that it was bought for, or on its dinner's if that's earlier.
 - **Grams (2).** It's proved that a menu is valid exactly when nothing is lost or overdrawn, and that no portion of such a menu runs out, whichever of its meals are cooked. Its check is proved to say `valid` just then, and otherwise to list a loss or a shortage. Its item in the list is proved to have the same `valid`, though pairing each item with its menu is only tested. A menu is checked each time that it's published, and it's proved that no route gets around that check. That trusts the condition in `access.editable_drafts` to keep a draft a draft. The rest is checked at run time, by Postgres: it refuses a published menu that overdraws, a change to a menu that has been published, and a week of a draft.
-- **An offered order (3)** puts each dinner after every dinner that it still draws on for food that wasn't bought, and leaves no coming dinner short. It keeps to the subscriber's skips and moves and the nights that have passed, and cooks no fewer dinners. Those rules are checked on every call, and it's proved that no order is offered without passing. It's also proved that a week that's short is offered an order whenever one would pass, that no other is less of an upset, and that the offer's `nights` and `drops` are that order's.
-- **The right meals are flagged (4).** It's proved that `losses` has each ingredient that's lost and no other, with a `reason` that's true. One is lost exactly when a dinner up its chains isn't cooked in time, or a food in it is past its limits. It's proved that `meals` has each dinner that's cooked, with the right `status` for all that it takes. The wording of a `detail`, and the lists `skipped`, `not_cooked` and `shortages`, are only tested.
-- **A shopping list** is proved to be offered exactly when a coming dinner is short, to leave none short, and to move none. It's proved to list just what it would buy or buy again, each for its dinner's night, with no item that could be left off.
-- **Accepting an offer (5, 6)** is proved to leave no coming dinner short, bought food included, to use no skipped night, to keep each dinner that the subscriber moved, and to change no night that has passed. It's proved to succeed for just the ids that the week would be shown at that moment, and to do what that offer shows. That an id from one of a week's earlier replies can't come to stand for another of its offers rests on a 64-bit hash, and is only tested. Another week's offer may have the same id.
-- **A skip or a move** is proved to change only the night or the dinner that it names, and any dinner that a move trades places with. It keeps every purchase and its night, and every other skip and move. No skip, move or offer puts two dinners on one night, or one on a skipped night.
+- **The fridge (2).** It's proved that `fridge` has just the lines that it should, in order, and that each take gets what it asks for or all that remains, soonest first. On each line, `used` and `reserved` are the sums of those shares, and `use_by` and `reheats_left` are those of the worst food in it. It's proved that `set_aside` + `topped_up` = `removed` + `used` + `reserved` + `spare`, and that none is negative if the menu has enough, as every published one does.
+- **A report or a top-up (10).** It's proved that a report is refused just when there's no such line or it would be overdrawn, that a refusal changes nothing, and that otherwise it replaces only the figures that it gives, and its dinner's night counts as passed. It's proved that no report takes grams or an ingredient from a dinner whose night has passed, that accepting an offer leaves such a dinner just the grams that it had, and that reports and top-ups play no part in a food's age or reheatings. The 400s are only tested.
+- **An offered order (3)** puts each dinner after every dinner that it still draws on for food that wasn't bought, and leaves no coming dinner short of an ingredient or of grams. It keeps to the subscriber's skips and moves and the nights that have passed, and cooks no fewer dinners. Those rules are checked on every call, and it's proved that no order is offered without passing. It's also proved that a week that's short is offered an order whenever one would pass, that no other is less of an upset, and that the offer's `nights` and `drops` are that order's.
+- **The right meals are flagged (4).** It's proved that `losses` has each ingredient that's lost and no other, with a `reason` that's true. One is lost exactly when a dinner up its chains isn't cooked in time or gets none of a take, a food in it is past its limits, or it gets too few grams. `grams_short` is proved to be the grams that it doesn't get. It's proved that `meals` has each dinner that's cooked, with the right `status` for all that it takes. The wording of a `detail`, and the lists `skipped`, `not_cooked` and `shortages`, are only tested.
+- **A shopping list** is proved to be offered exactly when a coming dinner is short, to leave none short, and to move none. It's proved to list just what it would buy, buy again or top up, each for its dinner's night. Nothing is bought whole unless its dinner would otherwise get none that's fit to eat, and a top-up is just the grams that its dinner would otherwise be short of.
+- **Accepting an offer (5, 6)** is proved to leave no coming dinner short by a gram, bought food included, to use no skipped night, to keep each dinner that the subscriber moved, and to change no night that has passed. It's proved to succeed for just the ids that the week would be shown at that moment, and to do what that offer shows. That an id from one of a week's earlier replies can't come to stand for another of its offers rests on a 64-bit hash, and is only tested. Another week's offer may have the same id.
+- **A skip or a move** is proved to change only the night or the dinner that it names, and any dinner that a move trades places with. It keeps every purchase and its night, and every other skip and move. A skip forgets the reports and top-ups of what its dinner set aside, and neither forgets any other. No skip, move or offer puts two dinners on one night, or one on a skipped night.
 - **Who may see and change what (7).** It's proved that every route but `/healthz` needs a caller who is signed in. The compiler checks that all code reaches weeks through one function, which is proved to ask for the caller's own, and that it takes a planner or an admin to write a menu or a limit. That trusts the server library to test the role and to narrow the SQL. It doesn't keep out an admin, who can make a token for any account and use it. Finding a token's account is only tested. So is that no count, id or refusal gives a week away, by comparing what everyone else is sent with and without it.
 - **Bought food never keeps longer (8).** It's proved that, whichever nights the dinners are on, it's shown as lost if it would be served more than its `keep_days` after the night that it was bought for, alone or in another dish. It's proved that no skip, move or order changes that night, and that a shopping list only does for a purchase that's lost. The nights that were given to older purchases are only tested.
 - **No new food is another's twin (9).** That's only tested, including with planners who add them at once.
 
-SQL, JSON, today's date, matching a menu's names to its dinners and foods, the limit on writes, and a handler's passing on what it was sent are only tested. One test takes the same random steps on a server and on a week in memory, and another sends generated requests to every route. Requests that race or are retried are only tested too, as are the absence of panics and the time that the largest menu takes.
+SQL, JSON, today's date, matching a menu's or a report's names to its dinners and foods, the limit on writes, and a handler's passing on what it was sent are only tested. One test takes the same random steps on a server and on a week in memory, and another sends generated requests to every route. Requests that race or are retried are only tested too, as are the absence of panics and the time that the largest menu takes.
