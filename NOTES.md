@@ -45,5 +45,5 @@
 - A top-up joins its leftover, with that leftover's age and reheatings, and is shared like the rest. Its take still draws on its source.
 - Skipping a dinner's night forgets the reports and top-ups of what it set aside. A dish that loses its line because it lacks an ingredient keeps them, in case the line comes back.
 - A report that raises a line's grams gives them first to any dinner that was short, even on a night that has passed.
-- A figure that's null in a report gets 400. A report that changes any figure makes the week's offers stale.
+- A figure that's null in a report gets 400. A line's first report, or one that changes a figure, makes the week's offers stale.
 - A line's `reheats_left` is negative if a food in it has already been reheated too often.

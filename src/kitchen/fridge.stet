@@ -127,6 +127,15 @@ pub fn lines(week: Week) -> List<Line> {
 }
 
 pub fn stock_of(week: Week, portion: Size) -> Stock {
+  // Until there's a report, a line has the planner's figure, 0 and 0.
+  claim if week.plan.stock.get(portion) is some(reported) {
+    result == reported
+  } else {
+    result.set_aside == week.menu.portions[portion].grams
+      and result.topped_up == 0
+      and result.removed == 0
+  }
+
   week.plan.stock.get(portion) else Stock { set_aside: week.menu.portions[portion].grams }
 }
 
