@@ -1,5 +1,8 @@
 # Notes
 
+## Open question
+- **May a food take a second trip?** The ticket on totals buys all of a food on its soonest night. But chicken that keeps for 3 days can't be bought on Tuesday for Saturday's tacos, or for a broth that's eaten on Saturday, without breaking rule 5. That rule wins: such an item goes in a later total of the same food. Any list that can keep rule 5 with one total for each food has just that.
+
 ## Rules that must always hold
 1. Cooking a leftover into a new dish never resets its age or its count of reheatings.
 2. Later meals never use more grams than earlier ones set aside, apart from what's bought. My dinners never get more of a leftover than I really have: on every line of the fridge, `set_aside` + `topped_up` = `removed` + `used` + `reserved` + `spare`, and none is negative.
@@ -11,6 +14,8 @@
 8. Moving a dinner, skipping it or accepting an order never makes the food that I bought keep longer, alone or in another dish. It keeps no longer than it would from the night that it was bought for.
 9. No new food differs from another only in case or encoding.
 10. No report or top-up makes a leftover younger or less reheated, or takes grams from a dinner whose night has passed.
+11. For each food, a shopping list's totals add up to just the grams of its items.
+12. Accepting a list buys what its totals showed, for the nights that they showed, and nothing else.
 
 ## Other rules
 - `ADMIN_TOKEN` always signs in as account 1. A token that's made for that account works beside it, and doesn't end it.
@@ -35,7 +40,8 @@
 - Of the orders that work, the one offered drops the fewest dinners, then changes the fewest, and then moves them by the fewest days. It only drops a dinner to bring back another.
 - Rule 3 covers nights that have passed.
 - A shopping list buys only what's lost, soonest first, and needn't be the shortest. It counts the shares that its own earlier items free, so a top-up may be less than the loss's `grams_short`, and a take that gets none now may only need a top-up.
-- Bought food counts as first cooked on its `night` on the accepted list, or on its dinner's night while that's earlier. Its own dinner doesn't count as a reheating. Past its food's `keep_days` it's lost as `too_old`, and a list buys it again for the night that its dinner is now on, in place of the old purchase.
+- Each item joins the soonest total of its food from whose night it would keep, for its own dinner and for each coming dinner that takes a dish made from it. If there's none, it begins a new total on its own night. A top-up always goes in its food's first total.
+- Bought food counts as first cooked on its total's `night` on the accepted list, or on its dinner's night while that's earlier. Its own dinner doesn't count as a reheating. Past its food's `keep_days` it's lost as `too_old`, and a list buys it again, in place of the old purchase. A purchase that's still good is in no total, and keeps its night.
 - Skipping a dinner and bringing it back keeps its purchases and their nights.
 - A purchase that was saved without a night counts as bought for the one that its dinner was saved on, or for the planner's if the dinner wasn't being cooked.
 - A purchase stands, even if its source comes back. Its dinner no longer draws on the source for it, so an order may then have the soup before the roast.
