@@ -6,7 +6,8 @@ import ./kitchen/chains { Plan }
 import ./kitchen/menu { Menu, Night }
 import ./kitchen/reorder { is_in_order, may_offer, reordered, respects }
 import ./kitchen/shares { shortfall }
-import ./kitchen/shopping { is_added, is_topped_up, top_up, top_ups, with_shopping }
+import ./kitchen/shopping { is_added, is_listed, is_topped_up, listed, top_up, top_ups }
+import ./kitchen/trips { with_trips }
 import ./kitchen/week { Week, passed_shares_stand }
 
 // Offers aren't stored. An id stands for the plan before and after, so it stops matching if the
@@ -53,7 +54,7 @@ pub fn accept(edit week: Week, id: Str) {
 
   if not week.needs_mending() { fail NoSuchOffer {} }
 
-  shopping = with_shopping(week)
+  shopping = with_trips(week)
   prove leaves_the_past(week, shopping)
   if offer_id(week, shopping) == id { return week.adopt(shopping) }
 
@@ -113,7 +114,7 @@ pub fn for_week(week: Week) -> Offers {
   claim (result.shopping is none) == week.is_mended_by(week.plan)
   claim (result.order is none) == (week.is_mended_by(week.plan) or reordered(week) is none)
   claim if result.shopping is some(shopping) {
-    shopping.id == offer_id(week, with_shopping(week)) and shopping.shows(week, with_shopping(week))
+    shopping.id == offer_id(week, with_trips(week)) and shopping.shows(week, with_trips(week))
   }
 
   claim if result.order is some(order) {
@@ -126,7 +127,7 @@ pub fn for_week(week: Week) -> Offers {
   if not week.needs_mending() { return Offers { order: none, shopping: none } }
   Offers {
     order: reordered(week).map(plan => order_offer(week, plan)),
-    shopping: shopping_offer(week, with_shopping(week)),
+    shopping: shopping_offer(week, with_trips(week)),
   }
 }
 
@@ -185,10 +186,6 @@ fn order_offer(week: Week, plan: Plan) -> OrderOffer {
 pub data ShoppingOffer { id: Text, items: List<Purchase> }
 pub data Purchase { food: Text, grams: Int, night: Night, dinner: Text, top_up: Bool }
 
-spec fn is_listed(week: Week, plan: Plan, at: Size) -> Bool {
-  is_added(week, plan, at) or top_up(week, plan, at) > 0
-}
-
 // Whether it replaces the whole draw, or else makes up just the grams that it's short of.
 spec fn Purchase.is_for(self, week: Week, plan: Plan, at: Size) -> Bool {
   opaque
@@ -232,14 +229,8 @@ fn shopping_offer(week: Week, plan: Plan) -> ShoppingOffer {
 
   claim result.id == offer_id(week, plan) and result.shows(week, plan)
 
-  menu = week.menu
   topped_up = top_ups(week, plan)
-  var items = List<Purchase>()
-  for (night, at) in plan.servings(menu) {
-    is_new = plan.bought.has(at) and plan.bought.get(at) != week.plan.bought.get(at)
-    if is_new or topped_up[at] > 0 { items.push(purchase(week, at, night, topped_up[at])) }
-  }
-
+  items = listed(week, plan).map(((night, at)) => purchase(week, at, night, topped_up[at]))
   ShoppingOffer { id: offer_id(week, plan), items }
 }
 

@@ -202,6 +202,16 @@ pub fn random_week_with_reports(edit rng: random.Rng, size: Size) -> Week {
   Week.resume(week.menu, plan, week.skipped, week.pinned, today)
 }
 
+// The same week with only two foods, so that its shopping list often has one of them twice.
+pub fn with_two_foods(week: Week) -> Week {
+  portions = List.filled_by(week.menu.portions.size, at => {
+    first = week.menu.portions[at % 2]
+    Portion { ..week.menu.portions[at], food: first.food, limits: first.limits }
+  })
+
+  Week.resume(Menu { ..week.menu, portions }, week.plan, week.skipped, week.pinned, week.today)
+}
+
 pub fn any_week(edit rng: random.Rng, size: Size, has_reports: Bool) -> Week {
   if has_reports { random_week_with_reports(edit rng, size) } else { random_week(edit rng, size) }
 }

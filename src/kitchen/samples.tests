@@ -7,6 +7,7 @@ import ./shares { ReportedGrams, Stock }
 pub const roast = 0
 pub const soup = 1
 pub const risotto = 2
+pub const tacos = 3  // Only `taco_week` has them.
 
 // Monday's roast becomes Tuesday's broth, which becomes Thursday's risotto. The default limits are
 // just enough for that.
@@ -44,7 +45,7 @@ pub fn taco_week(chicken: Limits = Limits { keep_days: 3, max_reheats: 2 }) -> M
   Menu {
     dinners: roast_menu.dinners + [Dinner { name: "Tacos", night: :wednesday }],
     portions,
-    draws: roast_menu.draws + [Draw { dinner: 3, portion: 0, grams: 300, is_reheated: true }],
+    draws: roast_menu.draws + [Draw { dinner: tacos, portion: 0, grams: 300, is_reheated: true }],
   }
 }
 

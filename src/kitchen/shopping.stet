@@ -1,7 +1,7 @@
 // Mends a week by topping up the leftovers that run short, and buying fresh food in place of the
 // other leftovers and purchases that are lost.
 import ./chains { Plan, is_served_alike, nights_before }
-import ./menu { Menu }
+import ./menu { Menu, Night }
 import ./shares {
   Stocks, Turn, a_draw_counts_after_its_turn, asked_before, gets_none, has_share,
   later_turns_change_nothing, shortfall, shortfalls, turn_of, what_a_draw_gets,
@@ -66,6 +66,19 @@ pub fn top_ups(week: Week, plan: Plan) -> List<Int> {
   short = shortfalls(week.menu, Plan { ..plan, stock: week.plan.stock })
   List.filled_by(short.size, at => {
     if week.is_coming(plan, week.menu.draws[at].dinner) { short[at] } else { 0 }
+  })
+}
+
+pub spec fn is_listed(week: Week, plan: Plan, at: Size) -> Bool {
+  is_added(week, plan, at) or top_up(week, plan, at) > 0
+}
+
+// The draws that `plan` buys or tops up, each with its dinner's night, soonest first.
+pub fn listed(week: Week, plan: Plan) -> List<(Night, Size)> {
+  topped_up = top_ups(week, plan)
+  plan.servings(week.menu).filter(((_, at)) => {
+    is_new = plan.bought.has(at) and plan.bought.get(at) != week.plan.bought.get(at)
+    is_new or topped_up[at] > 0
   })
 }
 
