@@ -14,7 +14,7 @@ import ./kitchen/fridge { Report, record }
 import ./kitchen/menu { Menu, Night }
 import ./kitchen/model
 import ./kitchen/week { Week }
-import ./menu_form { DinnerForm, MenuForm, dinner_forms }
+import ./menu_form { DinnerForm, MenuForm, SetAside, Taken, dinner_forms }
 import ./offers
 import ./report
 import ./scenes {
@@ -666,14 +666,18 @@ test "the fridge fills as dinners are cooked, and a skip leaves its dinner's sha
   })
 }
 
-fn subscribe_to_tacos() -> (TestClient, Text) {
+// The roast week with 700 g of chicken, of which Wednesday's tacos take 300 g.
+fn taco_form() -> MenuForm {
   tacos = `{"name": "Tacos", "night": "wednesday",`
     + `"takes": [{"food": "chicken", "from": "Roast", "grams": 300}]}`
   var form = json.decode<MenuForm>(roast_week_json.replace("500", "700"))
   form.dinners.push(json.decode<DinnerForm>(tacos))
+  form
+}
 
+fn subscribe_to_tacos() -> (TestClient, Text) {
   (pat, ann) = (add_planner(), add_account("ann", :subscriber))
-  menu_id = pat.post("{add_draft(pat, json.encode(form))}/publish", "").int_at("id")
+  menu_id = pat.post("{add_draft(pat, json.encode(taco_form()))}/publish", "").int_at("id")
   week = add_week(ann, menu_id)
   (ann, week)
 }
@@ -857,6 +861,130 @@ test "a saved week opens with no reports" {
     expect in_fridge(admin().get("/weeks/3")) == "chicken 500/0/0/0/400/100"
     expect in_fridge(report_chicken(admin(), "/weeks/3", `"removed": 5`))
       == "chicken 500/0/5/0/400/95"
+  })
+}
+
+// ## Totals
+
+// Returns a subscriber, and the path of their week of that menu, which begins next Monday.
+fn plan_next_week(form: MenuForm = taco_form()) -> (TestClient, Text) {
+  (pat, ann) = (add_planner(), add_account("ann", :subscriber))
+  _ = set_limits(pat, "gravy", 3, 2)
+  _ = set_limits(pat, "filling", 4, 2)
+  menu_id = pat.post("{add_draft(pat, json.encode(form))}/publish", "").int_at("id")
+  week = "/weeks/{begin_week(ann, menu_id, "2027-03-08").int_at("id")}"
+  (ann, week)
+}
+
+fn totals(reply: Reply) -> Text {
+  listed(reply, "offers.shopping.totals", ["grams", "food", "night"])
+}
+
+test "two dinners' chicken is one total, and all of it ages from that night" {
+  with_server(() => {
+    (ann, week) = plan_next_week()
+    shown = skip(ann, week, "monday")
+    expect items(shown) == "400 chicken tuesday Soup false, 300 chicken wednesday Tacos false"
+    expect shown.json_at("offers.shopping.totals")
+      == `[{"food":"chicken","grams":700,"night":"tuesday"}]`
+
+    mended = accept(ann, week, shown, "shopping")
+    expect chicken_status(mended) == "bought"
+      and mended.text_at("meals.1.takes.0.status") == "bought"
+    expect losses(mended) == "" and losses(move(ann, week, "Tacos", "friday")) == ""
+
+    late = move(ann, week, "Tacos", "saturday")
+    expect losses(late) == "Tacos chicken too_old" and totals(late) == "300 chicken saturday"
+  })
+}
+
+test "each food has a total of its own" {
+  with_server(() => {
+    (ann, week) = plan_next_week()
+    _ = skip(ann, week, "monday")
+    expect totals(skip(ann, week, "tuesday")) == "300 chicken wednesday, 750 broth thursday"
+  })
+}
+
+test "a top-up counts in its food's total, and still joins its leftover" {
+  with_server(() => {
+    (ann, week) = plan_next_week()
+    pass_time(8 * 24h)
+    shown = report_chicken(ann, week, `"set_aside": 350`)
+    expect items(shown) == "50 chicken tuesday Soup true, 300 chicken wednesday Tacos false"
+    expect totals(shown) == "350 chicken tuesday"
+
+    mended = accept(ann, week, shown, "shopping")
+    expect in_fridge(mended) == "chicken 350/50/0/0/400/0, broth 900/0/0/0/750/150"
+    expect mended.text_at("fridge.0.use_by") == "2027-03-11"
+    expect listed(mended, "meals.1.takes", ["status", "history.age_days"]) == "leftover 1"
+    expect mended.text_at("meals.2.takes.0.status") == "bought"
+    expect losses(move(ann, week, "Tacos", "saturday")) == "Tacos chicken too_old"
+  })
+}
+
+test "a dish is as old as the total that its chicken was bought in" {
+  with_server(() => {
+    (ann, week) = plan_next_week()
+    _ = move(ann, week, "Tacos", "tuesday")
+    shown = skip(ann, week, "monday")
+    expect totals(shown) == "700 chicken tuesday"
+    expect accept(ann, week, shown, "shopping").json_at("meals.2.takes.0.history")
+      == `{"age_days":2,"reheats":1,"days_left":1,"reheats_left":1}`
+  })
+}
+
+test "a dish that no dinner takes keeps from its chicken's total too" {
+  var form = taco_form()
+  form.dinners[3].sets_aside.push(SetAside { food: "filling", grams: 200 })
+  with_server(() => {
+    (ann, week) = plan_next_week(form)
+    _ = accept(ann, week, skip(ann, week, "monday"), "shopping")
+    pass_time(9 * 24h)
+    expect listed(ann.get(week), "fridge", ["food", "use_by"])
+      == "broth 2027-03-12, filling 2027-03-12"
+  })
+}
+
+test "totals go in the order of their first items" {
+  var form = taco_form()
+  form.dinners[0].sets_aside.push(SetAside { food: "gravy", grams: 200 })
+  form.dinners[1].takes.insert(0, Taken { food: "gravy", from: "Roast", grams: 100 })
+  with_server(() => {
+    (ann, week) = plan_next_week(form)
+    expect totals(skip(ann, week, "monday")) == "100 gravy tuesday, 700 chicken tuesday"
+  })
+}
+
+test "a loss on a night that has passed is in no total" {
+  with_server(() => {
+    (ann, week) = plan_next_week()
+    pass_time(9 * 24h)
+    shown = skip(ann, week, "monday")
+    expect losses(shown).starts_with("Soup chicken source_not_cooked")
+    expect totals(shown) == "300 chicken wednesday, 750 broth thursday"
+  })
+}
+
+test "chicken that wouldn't keep from the first trip has a second total" {
+  with_server(() => {
+    (ann, week) = plan_next_week()
+    _ = move(ann, week, "Tacos", "saturday")
+    shown = skip(ann, week, "monday")
+    expect items(shown) == "400 chicken tuesday Soup false, 300 chicken saturday Tacos false"
+    expect totals(shown) == "400 chicken tuesday, 300 chicken saturday"
+    expect losses(accept(ann, week, shown, "shopping")) == ""
+  })
+}
+
+test "a list is refused once a limit has changed its totals, though its items are the same" {
+  with_server(() => {
+    (ann, week) = plan_next_week()
+    _ = move(ann, week, "Tacos", "saturday")
+    shown = skip(ann, week, "monday")
+    _ = set_limits(admin(), "chicken", 4, 2)
+    expect items(ann.get(week)) == items(shown) and totals(ann.get(week)) == "700 chicken tuesday"
+    expect accept(ann, week, shown, "shopping").text_at("code") == "stale_offer"
   })
 }
 

@@ -7,6 +7,7 @@ import ./kitchen/menu { Menu, Night }
 import ./kitchen/reorder { is_in_order, may_offer, reordered, respects }
 import ./kitchen/shares { shortfall }
 import ./kitchen/shopping { is_added, is_listed, is_topped_up, listed, top_up, top_ups }
+import ./kitchen/totals { Total, totals }
 import ./kitchen/trips { with_trips }
 import ./kitchen/week { Week, passed_shares_stand }
 
@@ -183,7 +184,7 @@ fn order_offer(week: Week, plan: Plan) -> OrderOffer {
   OrderOffer { id: offer_id(week, plan), nights, drops }
 }
 
-pub data ShoppingOffer { id: Text, items: List<Purchase> }
+pub data ShoppingOffer { id: Text, items: List<Purchase>, totals: List<Total> }
 pub data Purchase { food: Text, grams: Int, night: Night, dinner: Text, top_up: Bool }
 
 // Whether it replaces the whole draw, or else makes up just the grams that it's short of.
@@ -231,7 +232,7 @@ fn shopping_offer(week: Week, plan: Plan) -> ShoppingOffer {
 
   topped_up = top_ups(week, plan)
   items = listed(week, plan).map(((night, at)) => purchase(week, at, night, topped_up[at]))
-  ShoppingOffer { id: offer_id(week, plan), items }
+  ShoppingOffer { id: offer_id(week, plan), items, totals: totals(week, plan) }
 }
 
 // The draw is bought whole if there's nothing to top up.

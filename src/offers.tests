@@ -1,4 +1,6 @@
+import random
 import ./kitchen/chains { Purchases }
+import ./kitchen/model
 import ./kitchen/samples { roast_week }
 import ./kitchen/shares { Stock }
 
@@ -47,4 +49,54 @@ test "a week with no reports has the ids that it had before there were any" {
   week.skip(:monday)
   offered = for_week(week)
   expect offered.order?.id == "bd4532cd3164cb27" and offered.shopping?.id == "8e3882746c7c8b4e"
+}
+
+// The ticket's totals, with no thought for how long anything keeps.
+fn one_for_each_food(items: [Purchase]) -> List<Total> {
+  Set.of(items.map(item => item.food)).keys().map(food => {
+    alike = items.filter(item => item.food == food)
+    soonest = alike.min_by(item => Int(item.night)) else panic("a food comes from an item")
+    Total { food, grams: alike.sum(item => item.grams), night: soonest.night }
+  })
+}
+
+test "a list's totals add up its items, and accepting it buys just those" {
+  has_reports = each(false, true)
+  var rng = random.new(5), gathered = 0, split = 0
+  for _ in 0..5_000 {
+    before = model.with_two_foods(model.any_week(edit rng, 2 + rng.below(6), has_reports))
+    shown = for_week(before).shopping else continue
+    simplest = one_for_each_food(shown.items)
+    if shown.totals.size == simplest.size { expect shown.totals == simplest } else { split += 1 }
+    if shown.totals.size < shown.items.size { gathered += 1 }
+
+    var week = copy before
+    accept(edit week, shown.id)
+    expect model.feeds_everyone(week, week.plan)
+
+    var bought = Map<(Text, Night), Int>()
+    for at, night in week.plan.bought {
+      if before.plan.bought.get(at) == some(night) { continue }
+      draw = week.menu.draws[at]
+      bought.get_or_insert((Text(week.menu.food_of(draw)), night), 0) += draw.grams
+    }
+
+    for at, stock in week.plan.stock {
+      grams = stock.topped_up - before.plan.stock[at].topped_up
+      trip = simplest.first_where(total => total.food == week.menu.portions[at].food)
+      if grams != 0 {
+        first = trip else panic("it topped up a food that wasn't on the list")
+        bought.get_or_insert((first.food, first.night), 0) += grams
+      }
+    }
+
+    expect bought == Map.of(shown.totals, total => ((total.food, total.night), total.grams))
+    expect bought.size == shown.totals.size
+    for whole in simplest {
+      expect shown.totals.filter(total => total.food == whole.food).sum(total => total.grams)
+        == whole.grams
+    }
+  }
+
+  expect gathered >= 100 and split >= 100
 }
