@@ -114,13 +114,28 @@ def test_most_purchases():
 
     set_limits(max_reheats=1000, keep_days=0)
     shopping = call("GET", week)["offers"]["shopping"]
-    assert len(shopping["items"]) == 120
+    assert len(shopping["items"]) == 120 and len(shopping["totals"]) == 120
     call("POST", f"{week}/accept", {"offer": shopping["id"]})
     for night in reversed(NIGHTS[1:6]):
         offers = call("POST", f"{week}/move", {"dinner": DINNERS[6], "to": night})["offers"]
 
     assert len(offers["shopping"]["items"]) == 100
     assert call("POST", f"{week}/accept", {"offer": offers["shopping"]["id"]})["losses"] == []
+
+
+def test_largest_totals():
+    """Six dinners need every food, which keeps for all of them, and then for three at a time."""
+    set_limits(max_reheats=1000)
+    menu_id = call("POST", "/menus", largest_menu(lambda at: 0 if at else None))["id"]
+    week = begin_week(menu_id, "2999-02-04")
+    call("POST", f"{week}/skip", {"night": "monday"})
+
+    for keep_days, nights in [(5, ["tuesday"]), (2, ["tuesday", "friday"])]:
+        set_limits(max_reheats=1000, keep_days=keep_days)
+        shopping = call("GET", week)["offers"]["shopping"]
+        assert shopping["totals"] == [{"food": food, "grams": 999_996 // len(nights), "night": night}
+                                      for night in nights for food in FOODS]
+    assert call("POST", f"{week}/accept", {"offer": shopping["id"]})["losses"] == []
 
 
 def test_fullest_fridge():
@@ -166,6 +181,7 @@ try:
     test_longest_search()
     test_most_dead_ends()
     test_most_purchases()
+    test_largest_totals()
     test_fullest_fridge()
     test_fullest_page()
 finally:
