@@ -7,7 +7,7 @@ import ./kitchen/menu { Menu, Night }
 import ./kitchen/reorder { is_in_order, may_offer, reordered, respects }
 import ./kitchen/shares { shortfall }
 import ./kitchen/shopping { is_added, is_listed, is_topped_up, listed, top_up, top_ups }
-import ./kitchen/totals { Total, totals }
+import ./kitchen/totals { Total, are_totals_of, grams_of, totals }
 import ./kitchen/trips { with_trips }
 import ./kitchen/week { Week, passed_shares_stand }
 
@@ -199,11 +199,12 @@ spec fn Purchase.is_for(self, week: Week, plan: Plan, at: Size) -> Bool {
     and if @top_up {
       @grams == top_up(week, plan, at) and not plan.bought.has(at)
     } else {
-      @grams == draw.grams and plan.bought.get(at) == some(@night)
+      @grams == draw.grams and plan.bought.get(at) is some(trip) and Int(trip) <= Int(@night)
     }
 }
 
-// Whether `plan` moves no dinner, and this has one item for each draw that it adds or tops up.
+// Whether `plan` moves no dinner, and this has one item for each draw that it adds or tops up, and
+// totals for just what it buys on each night.
 spec fn ShoppingOffer.shows(self, week: Week, plan: Plan) -> Bool {
   opaque
 
@@ -219,20 +220,61 @@ spec fn ShoppingOffer.shows(self, week: Week, plan: Plan) -> Bool {
       any at in 0..menu.draws.size { is_listed(week, plan, at) and item.is_for(week, plan, at) }
     })
     and @items.size == plan.servings(menu).count(((_, at)) => is_listed(week, plan, at))
+    and are_totals_of(week, plan, @totals)
+    and @adds_up()
+}
+
+// For each food, the totals add up to just the grams of its items.
+spec fn ShoppingOffer.adds_up(self) -> Bool {
+  every food: Text {
+    @totals.sum(total => if total.food == food { total.grams } else { 0 })
+      == @items.sum(item => if item.food == food { item.grams } else { 0 })
+  }
 }
 
 fn shopping_offer(week: Week, plan: Plan) -> ShoppingOffer {
   proved require plan.nights == week.plan.nights
   proved require is_topped_up(week, plan, week.menu.draws.size, plan.stock)
   proved require every at, draw in week.menu.draws {
-    if is_added(week, plan, at) { plan.bought.get(at) == plan.night_of(draw.dinner) }
+    if is_added(week, plan, at) {
+      plan.night_of(draw.dinner) is some(night)
+        and plan.bought.get(at) is some(trip)
+        and Int(trip) <= Int(night)
+    }
   }
 
   claim result.id == offer_id(week, plan) and result.shows(week, plan)
 
-  topped_up = top_ups(week, plan)
-  items = listed(week, plan).map(((night, at)) => purchase(week, at, night, topped_up[at]))
+  (wanted, topped_up) = (listed(week, plan), top_ups(week, plan))
+  items = wanted.map(((night, at)) => purchase(week, at, night, topped_up[at]))
+  prove every food: Text {
+    items.sum(item => if item.food == food { item.grams } else { 0 })
+      == wanted.sum(((_, at)) => grams_of(week, plan, at, food))
+  } by {
+    items_add_up(week, plan, wanted, items, food)
+  }
+
   ShoppingOffer { id: offer_id(week, plan), items, totals: totals(week, plan) }
+}
+
+proof fn items_add_up(
+  week: Week,
+  plan: Plan,
+  wanted: [(Night, Size)],
+  items: [Purchase],
+  food: Text,
+) {
+  require items.size == wanted.size
+  require every line, (_, at) in wanted {
+    is_listed(week, plan, at) and items[line].is_for(week, plan, at)
+  }
+
+  claim items.sum(item => if item.food == food { item.grams } else { 0 })
+    == wanted.sum(((_, at)) => grams_of(week, plan, at, food))
+
+  if items.size > 0 {
+    items_add_up(week, plan, wanted[..items.size - 1], items[..items.size - 1], food)
+  }
 }
 
 // The draw is bought whole if there's nothing to top up.
@@ -240,7 +282,7 @@ fn purchase(week: Week, at: Size, night: Night, top_up_grams: Int) -> Purchase {
   claim every plan: Plan {
     if plan.night_of(week.menu.draws[at].dinner) == some(night)
         and top_up_grams == top_up(week, plan, at)
-        and (top_up_grams > 0 or plan.bought.get(at) == some(night)) {
+        and (top_up_grams > 0 or (plan.bought.get(at) is some(trip) and Int(trip) <= Int(night))) {
       result.is_for(week, plan, at)
     }
   }

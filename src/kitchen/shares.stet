@@ -222,6 +222,17 @@ pub proof fn equal_plans_share_alike(menu: Menu, plan: Plan, other: Plan, at: Si
   later_turns_change_nothing(menu, plan, other, menu.draws[at].portion, turn_of(menu, plan, at))
 }
 
+// It doesn't matter to the shares which night a purchase is for.
+pub proof fn trips_change_no_share(menu: Menu, plan: Plan, other: Plan, at: Size) {
+  require plan.nights == other.nights, plan.stock == other.stock
+  require every item: Size { plan.bought.has(item) == other.bought.has(item) }
+  claim shortfall(menu, plan, at) == shortfall(menu, other, at)
+
+  if at < menu.draws.size {
+    later_turns_change_nothing(menu, plan, other, menu.draws[at].portion, turn_of(menu, plan, at))
+  }
+}
+
 pub proof fn no_more_is_asked_than_planned(menu: Menu, plan: Plan, portion: Size, turn: Turn) {
   require menu.has_enough(), portion < menu.portions.size
   claim asked_before(menu, plan, portion, turn) <= menu.portions[portion].grams

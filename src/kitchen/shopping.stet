@@ -10,7 +10,8 @@ import ./supplies { is_missing }
 import ./week { Week, keeps_purchases, passed_shares_stand }
 
 // Returns the week's plan with some draws bought, or bought again, and some portions topped up. The
-// top-ups come last, since a draw that's bought whole frees its share.
+// top-ups come last, since a draw that's bought whole frees its share. This settles the list's
+// items, and `with_trips` then settles when each is bought.
 pub fn with_shopping(week: Week) -> Plan {
   claim week.is_mended_by(result)
   claim result.nights == week.plan.nights and keeps_purchases(week.menu, week.plan, result)
@@ -73,8 +74,44 @@ pub spec fn is_listed(week: Week, plan: Plan, at: Size) -> Bool {
   is_added(week, plan, at) or top_up(week, plan, at) > 0
 }
 
+// Whether `items` has each draw that's listed once, with its dinner's night, soonest first.
+pub spec fn is_list_of(week: Week, plan: Plan, items: [(Night, Size)]) -> Bool {
+  draws = week.menu.draws
+  (every (night, at) in items {
+    at < draws.size and is_listed(week, plan, at) and plan.night_of(draws[at].dinner) == some(night)
+  })
+    and (every at, draw in draws {
+      if is_listed(week, plan, at) and plan.night_of(draw.dinner) is some(night) {
+        items.has((night, at))
+      }
+    })
+    and every later in 0..items.size {
+      every earlier in 0..later {
+        Int(items[earlier].0) <= Int(items[later].0) and items[earlier].1 != items[later].1
+      }
+    }
+}
+
+// Whether the list has that food for that night's dinner.
+pub spec fn is_wanted_on(week: Week, plan: Plan, food: Str, night: Night) -> Bool {
+  any at, draw in week.menu.draws {
+    is_listed(week, plan, at)
+      and week.menu.portions[draw.portion].food == food
+      and plan.night_of(draw.dinner) == some(night)
+  }
+}
+
+pub spec fn is_first_wanted_on(week: Week, plan: Plan, food: Str, night: Night) -> Bool {
+  is_wanted_on(week, plan, food, night) and every other: Night {
+    if is_wanted_on(week, plan, food, other) { Int(night) <= Int(other) }
+  }
+}
+
 // The draws that `plan` buys or tops up, each with its dinner's night, soonest first.
 pub fn listed(week: Week, plan: Plan) -> List<(Night, Size)> {
+  claim result == plan.servings(week.menu).filter(((_, at)) => is_listed(week, plan, at))
+  claim is_list_of(week, plan, result)
+
   topped_up = top_ups(week, plan)
   plan.servings(week.menu).filter(((_, at)) => {
     is_new = plan.bought.has(at) and plan.bought.get(at) != week.plan.bought.get(at)

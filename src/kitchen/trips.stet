@@ -1,20 +1,168 @@
 // Buys a shopping list's items for one food together, in as few trips as keep it fresh enough.
-import ./chains { Plan }
-import ./menu { Night }
-import ./shopping { listed, with_shopping }
-import ./week { Week }
+import ./chains { Plan, arrives, contains, nights_before }
+import ./history { Lot }
+import ./menu { Menu, Night }
+import ./shares { gets_none, shortfall, trips_change_no_share }
+import ./shopping {
+  is_added, is_first_wanted_on, is_list_of, is_listed, is_topped_up, is_wanted_on, listed, top_up,
+  with_shopping,
+}
+import ./supplies { is_lost, is_missing }
+import ./week { Week, keeps_purchases }
+
+// Returns the plan that accepting the list leads to.
+pub fn with_trips(week: Week) -> Plan {
+  claim week.is_mended_by(result)
+  claim result.nights == week.plan.nights and keeps_purchases(week.menu, week.plan, result)
+
+  // It has the same items, and changes only the nights that they're bought for.
+  spec own = with_shopping(week)
+  claim is_on_trips(week, own, result)
+  claim every at in 0..week.menu.draws.size {
+    is_added(week, result, at) == is_added(week, own, at)
+      and top_up(week, result, at) == top_up(week, own, at)
+      and shortfall(week.menu, result, at) == shortfall(week.menu, own, at)
+  }
+
+  claim is_topped_up(week, result, week.menu.draws.size, result.stock)
+
+  // Nobody is sent shopping on a night that has passed, or after the dinner that it's for.
+  claim every at, draw in week.menu.draws {
+    if is_added(week, result, at) {
+      result.night_of(draw.dinner) is some(night)
+        and result.bought.get(at) is some(trip)
+        and week.next_night <= Int(trip) <= Int(night)
+    }
+  }
+
+  // Each food takes one trip, on the soonest of its nights, unless a dinner would then lose out.
+  claim every other: Plan {
+    if is_in_one_trip(week, own, other) and week.is_mended_by(other) {
+      every at in 0..week.menu.draws.size { result.bought.get(at) == other.bought.get(at) }
+    }
+  }
+
+  listed_plan = with_shopping(week)
+  plan = brought_forward(week, listed_plan)
+  proof trips_keep_the_items(week, listed_plan, plan)
+  plan
+}
+
+// Whether the plans differ only in that `sooner` has some purchases for earlier nights.
+spec fn is_bought_sooner(plan: Plan, sooner: Plan) -> Bool {
+  sooner.nights == plan.nights and sooner.stock == plan.stock and every at: Size {
+    if plan.bought.get(at) is some(night) {
+      sooner.bought.get(at) is some(trip) and Int(trip) <= Int(night)
+    } else {
+      not sooner.bought.has(at)
+    }
+  }
+}
+
+// Whether `plan` is `own`, with some of its items bought on a night that wants the same food.
+pub spec fn is_on_trips(week: Week, own: Plan, plan: Plan) -> Bool {
+  is_bought_sooner(own, plan) and every at: Size {
+    plan.bought.get(at) == own.bought.get(at)
+      or (week.menu.draws.get(at) is some(draw)
+        and is_added(week, own, at)
+        and plan.bought.get(at) is some(trip)
+        and is_wanted_on(week, own, week.menu.portions[draw.portion].food, trip))
+  }
+}
+
+// Whether `plan` is `own`, with each item bought on the soonest night that wants its food.
+spec fn is_in_one_trip(week: Week, own: Plan, plan: Plan) -> Bool {
+  is_on_trips(week, own, plan) and every at, draw in week.menu.draws {
+    if is_added(week, own, at) {
+      plan.bought.get(at) is some(trip)
+        and is_first_wanted_on(week, own, week.menu.portions[draw.portion].food, trip)
+    }
+  }
+}
+
+spec fn is_bought_for_own_nights(week: Week, own: Plan) -> Bool {
+  every at, draw in week.menu.draws {
+    if is_added(week, own, at) {
+      own.night_of(draw.dinner) is some(night)
+        and Int(night) >= week.next_night
+        and own.bought.get(at) == some(night)
+    }
+  }
+}
 
 data Trip { food: Text, night: Night }
 
-// Returns the plan that accepting the list leads to. Each item joins the soonest trip for its food
-// that it would keep from, or else begins one on its own night.
-pub fn with_trips(week: Week) -> Plan {
-  var plan = with_shopping(week), trips = List<Trip>()
-  for (night, at) in listed(week, plan) {
+// Whether the trips are in order, each is for an item's night, and no item comes before them all.
+spec fn are_trips_for(
+  week: Week,
+  own: Plan,
+  items: [(Night, Size)],
+  done: Size,
+  trips: [Trip],
+) -> Bool {
+  menu = week.menu
+  (every trip in trips { is_wanted_on(week, own, trip.food, trip.night) })
+    and (every later in 0..trips.size {
+      every earlier in 0..later { Int(trips[earlier].night) <= Int(trips[later].night) }
+    })
+    and every line, (night, at) in items {
+      if line >= done {
+        every trip in trips { Int(trip.night) <= Int(night) }
+      } else {
+        menu.draws.get(at) is some(draw) and any trip in trips {
+          trip.food == menu.portions[draw.portion].food and Int(trip.night) <= Int(night)
+        }
+      }
+    }
+}
+
+// Each item joins the soonest trip for its food that it would keep from, or else begins one on its
+// own night.
+fn brought_forward(week: Week, own: Plan) -> Plan {
+  proved require week.is_mended_by(own), is_bought_for_own_nights(week, own)
+  claim week.is_mended_by(result) and is_on_trips(week, own, result)
+  claim every other: Plan {
+    if is_in_one_trip(week, own, other) and week.is_mended_by(other) {
+      every at in 0..week.menu.draws.size { result.bought.get(at) == other.bought.get(at) }
+    }
+  }
+
+  items = listed(week, own)
+  var plan = copy own, trips = List<Trip>()
+  for done, (night, at) in items {
+    invariant week.is_mended_by(plan) and is_on_trips(week, own, plan)
+    invariant are_trips_for(week, own, items, done, trips)
+    invariant every line in done..items.size {
+      plan.bought.get(items[line].1) == own.bought.get(items[line].1)
+    }
+
+    invariant every other: Plan {
+      if is_in_one_trip(week, own, other) and week.is_mended_by(other) {
+        is_bought_sooner(plan, other) and every line in 0..done {
+          plan.bought.get(items[line].1) == other.bought.get(items[line].1)
+        }
+      }
+    }
+
     food = week.menu.food_of(week.menu.draws[at])
     joined = trips.first_where(trip => trip.food == food and keeps_from(week, plan, at, trip.night))
+    prove every first: Night {
+      if is_first_wanted_on(week, own, food, first) {
+        (first == night and not trips.any(trip => trip.food == food))
+          or (trips.first_where(trip => trip.food == food) is some(trip) and trip.night == first)
+      }
+    } by {
+      the_first_trip_is_soonest(week, own, items, done, trips, first)
+    }
+
+    prove every other: Plan {
+      if is_in_one_trip(week, own, other) and week.is_mended_by(other) and plan.bought.has(at) {
+        other.bought.get(at) == some(joined?.night else night)
+      }
+    }
+
     if joined is some(trip) {
-      if plan.bought.has(at) { plan.bought[at] = trip.night }
+      if plan.bought.has(at) { plan = bought_on(plan, at, trip.night) }
     } else {
       trips.push(Trip { food, night })
     }
@@ -26,9 +174,120 @@ pub fn with_trips(week: Week) -> Plan {
 // Whether each coming dinner would still have all that it needs, with the item bought on `night`.
 // A top-up is as old as its leftover, whenever it's bought.
 fn keeps_from(week: Week, plan: Plan, at: Size, night: Night) -> Bool {
+  proved require week.is_mended_by(plan)
+  claim result == (not plan.bought.has(at) or week.is_mended_by(bought_on(plan, at, night)))
+  claim every other: Plan {
+    if is_bought_sooner(plan, other)
+        and other.bought.get(at) == some(night)
+        and week.is_mended_by(other) {
+      result
+    }
+  }
+
   if not plan.bought.has(at) { return true }
 
-  var sooner = copy plan
-  sooner.bought[at] = night
+  sooner = bought_on(plan, at, night)
+  prove every other in 0..week.menu.draws.size {
+    shortfall(week.menu, plan, other) == shortfall(week.menu, sooner, other)
+  } by {
+    trips_change_no_share(week.menu, plan, sooner, other)
+  }
+
+  prove every other: Plan {
+    every draw in 0..week.menu.draws.size {
+      if is_bought_sooner(sooner, other) and is_lost(week.menu, sooner, draw) {
+        is_lost(week.menu, other, draw)
+      }
+    }
+  } by {
+    sooner_is_no_fresher(week.menu, sooner, other, draw)
+  }
+
   week.next_missing(sooner) is none
+}
+
+fn bought_on(take plan: Plan, at: Size, night: Night) -> Plan {
+  plan.bought[at] = night
+  plan
+}
+
+proof fn the_first_trip_is_soonest(
+  week: Week,
+  own: Plan,
+  items: [(Night, Size)],
+  done: Size,
+  trips: [Trip],
+  first: Night,
+) {
+  require is_list_of(week, own, items),
+    done < items.size,
+    are_trips_for(week, own, items, done, trips)
+
+  spec food = week.menu.portions[week.menu.draws[items[done].1].portion].food
+
+  require is_first_wanted_on(week, own, food, first)
+
+  claim (first == items[done].0 and not trips.any(trip => trip.food == food))
+    or (trips.first_where(trip => trip.food == food) is some(trip) and trip.night == first)
+}
+
+// ## Why only freshness is at stake
+
+proof fn trips_keep_the_items(week: Week, own: Plan, plan: Plan) {
+  spec menu = week.menu
+
+  require own.nights == week.plan.nights, keeps_purchases(menu, week.plan, own)
+  require is_bought_for_own_nights(week, own), is_on_trips(week, own, plan), week.is_mended_by(plan)
+
+  claim every at in 0..menu.draws.size {
+    is_added(week, plan, at) == is_added(week, own, at)
+      and top_up(week, plan, at) == top_up(week, own, at)
+      and shortfall(menu, plan, at) == shortfall(menu, own, at)
+  } by {
+    trips_change_no_share(menu, own, plan, at)
+    trips_change_no_share(
+      menu,
+      Plan { ..own, stock: week.plan.stock },
+      Plan { ..plan, stock: week.plan.stock },
+      at,
+    )
+  }
+}
+
+// Food that's bought sooner is never fresher, alone or in another dish.
+proof fn sooner_is_no_fresher(menu: Menu, plan: Plan, sooner: Plan, at: Size) {
+  require is_bought_sooner(plan, sooner), at < menu.draws.size
+  decreases nights_before(menu, plan, at)
+  claim arrives(menu, plan, at) == arrives(menu, sooner, at)
+  claim every lot: Lot {
+    if contains(menu, plan, at, lot) {
+      any cooked_on: Night {
+        Int(cooked_on) <= Int(lot.cooked_on)
+          and contains(menu, sooner, at, Lot { ..lot, cooked_on })
+      }
+    }
+  }
+
+  claim if is_lost(menu, plan, at) { is_lost(menu, sooner, at) }
+
+  prove every other in 0..menu.draws.size {
+    shortfall(menu, plan, other) == shortfall(menu, sooner, other)
+  } by {
+    trips_change_no_share(menu, plan, sooner, other)
+  }
+
+  prove every earlier in 0..menu.draws.size {
+    if nights_before(menu, plan, earlier) < nights_before(menu, plan, at) {
+      arrives(menu, plan, earlier) == arrives(menu, sooner, earlier) and every lot: Lot {
+        if contains(menu, plan, earlier, lot) {
+          any cooked_on: Night {
+            Int(cooked_on) <= Int(lot.cooked_on)
+              and contains(menu, sooner, earlier, Lot { ..lot, cooked_on })
+          }
+        }
+      }
+    }
+  } by {
+    sooner_is_no_fresher(menu, plan, sooner, earlier)
+  }
 }
