@@ -234,7 +234,6 @@ proof fn what_was_used_stays_used(before: Week, after: Week, portion: Size, at: 
     equal_plans_share_alike(menu, before.plan, after.plan, at)
   } else if has_share(menu, before.plan, at) {
     now = Turn { night: before.next_night, line: 0 }
-    prove turn_of(menu, before.plan, at).is_before(now)
     no_more_is_served_than_there_is(menu, before.plan, portion, now)
     a_draw_counts_after_its_turn(menu, before.plan, at, now)
     later_turns_change_nothing(

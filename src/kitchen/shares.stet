@@ -110,7 +110,6 @@ pub fn shortfalls(menu: Menu, plan: Plan) -> List<Int> {
   if plan.stock.is_empty() { return short }
 
   var asked = List.filled(menu.portions.size, 0)
-  proof nothing_comes_first(menu, plan)
   for night in 0..Night.all.size {
     for at, draw in menu.draws {
       invariant is_shared_until(menu, plan, Turn { night, line: at }, asked, short)
@@ -197,8 +196,6 @@ pub proof fn no_more_is_served_than_there_is(menu: Menu, plan: Plan, portion: Si
     })
 
     one_more_night(menu, plan, turn.night - 1)
-  } else {
-    sum_bounds(range_list(0, menu.draws.size), at => asks(menu, plan, portion, turn, at), 0, 0)
   }
 }
 
@@ -290,12 +287,6 @@ spec fn is_shared_until(menu: Menu, plan: Plan, turn: Turn, asked: [Int], short:
       short[at]
         == if turn_of(menu, plan, at).is_before(turn) { shortfall(menu, plan, at) } else { 0 }
     }
-}
-
-proof fn nothing_comes_first(menu: Menu, plan: Plan) {
-  claim every portion: Size {
-    asked_before(menu, plan, portion, Turn { night: 0, line: 0 }) == 0
-  }
 }
 
 proof fn one_more_turn(menu: Menu, plan: Plan, night: Int, at: Size) {

@@ -309,12 +309,7 @@ proof fn later_purchases_change_nothing(menu: Menu, plan: Plan, other: Plan, at:
   claim is_missing(menu, plan, at) == is_missing(menu, other, at)
 
   later_turns_change_nothing(menu, plan, other, menu.draws[at].portion, turn_of(menu, plan, at))
-  if has_share(menu, plan, at) {
-    what_a_draw_gets(menu, plan, at)
-    what_a_draw_gets(menu, other, at)
-  }
 
-  prove gets_none(menu, plan, at) == gets_none(menu, other, at)
   prove every earlier in 0..menu.draws.size {
     if nights_before(menu, plan, earlier) < nights_before(menu, plan, at) {
       is_served_alike(menu, plan, other, earlier)

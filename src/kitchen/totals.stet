@@ -154,19 +154,7 @@ fn gathered(pieces: [Total]) -> List<Total> {
   }
 
   var found = List<Total>()
-  for done, piece in pieces {
-    invariant are_gathered(found)
-    invariant every food: Text {
-      every night: Night {
-        grams_on(found, food, night) == grams_on(pieces[..done], food, night)
-      }
-    }
-
-    invariant every food: Text {
-      found.sum(total => if total.food == food { total.grams } else { 0 })
-        == pieces[..done].sum(earlier => if earlier.food == food { earlier.grams } else { 0 })
-    }
-
+  for piece in pieces {
     if found.find_where(total => total.food == piece.food and total.night == piece.night)
         is some(at) {
       found[at].grams += piece.grams
