@@ -40,7 +40,8 @@ The last reply ends with this:
         {"night": "wednesday", "dinner": "Soup"},
         {"night": "thursday", "dinner": "Risotto"}], "drops": []},
       "shopping": {"id": "8e3882746c7c8b4e", "items": [
-        {"food": "chicken", "grams": 400, "night": "tuesday", "dinner": "Soup", "top_up": false}]}}
+        {"food": "chicken", "grams": 400, "night": "tuesday", "dinner": "Soup", "top_up": false}],
+        "totals": [{"food": "chicken", "grams": 400, "night": "tuesday"}]}}
 
 Accept either offer by its id:
 
@@ -69,7 +70,7 @@ A menu has up to seven dinners, one to a night, as in [examples/roast-week.json]
 - `sets_aside` has `{food, grams}`. That food is taken to have in it everything that the dinner takes. Add `"cooked_apart": true` if it doesn't, as with a pot of plain rice.
 - `takes` has `{food, from, grams}`, where `from` names a dinner. That counts as a reheating, unless you add `"reheated": false`.
 
-In `meals`, an ingredient's `status` is `leftover`, `bought` or `lost`. A leftover's `history` has `age_days`, `reheats`, `days_left` and `reheats_left`, each for the worst food in it. A loss's `reason` is `source_not_cooked`, `source_not_earlier`, `source_lacks_ingredient`, `too_old`, `reheated_too_often` or `not_enough`. The last has `grams_short`, and is only given if no other applies. Bought food ages from its `night` on the list that was accepted, and can be lost as `too_old`.
+In `meals`, an ingredient's `status` is `leftover`, `bought` or `lost`. A leftover's `history` has `age_days`, `reheats`, `days_left` and `reheats_left`, each for the worst food in it. A loss's `reason` is `source_not_cooked`, `source_not_earlier`, `source_lacks_ingredient`, `too_old`, `reheated_too_often` or `not_enough`. The last has `grams_short`, and is only given if no other applies. Bought food ages from its total's `night` on the list that was accepted, and can be lost as `too_old`.
 
 A week's `fridge` has a line for each food that's set aside by a dinner that's cooked tonight or earlier, unless the dish lacks an ingredient. Lines go by night, and then in the menu's order. Each has its `dinner` and `food`, and:
 - `set_aside`, `topped_up` and `removed`, in grams. They start as the planner's figure, 0 and 0.
@@ -79,6 +80,8 @@ A week's `fridge` has a line for each food that's set aside by a dinner that's c
 In a report, `set_aside` is what was really put by, and `removed` is the total that was eaten or binned outside the menu's dinners. Each replaces the last figure. A report gets 409 `not_in_fridge` if there's no such line now, and 409 `overdrawn` if it would leave less than the line's `used`.
 
 The soonest dinner gets its share of a leftover first. If a take is `not_enough` and gets some, its shopping item has `"top_up": true`, and just the missing grams, which join the leftover. Any other take that's lost is bought whole. Menus and their checks go by the planner's figures alone.
+
+A shopping list's `items` each show their own dinner's night. Its `totals` say what to buy, and accepting the list buys those. A total is `{food, grams, night}`: the sum of a food's items, top-ups included, on the soonest of their nights. Totals go in the order of their first items. A food has more than one only if an item wouldn't keep from that night, for its own dinner or for one that takes a dish made from it. That item goes in a later total.
 
 An order has to put each dinner after those that it draws on, even on nights that have passed. That can leave a week with no order: once a dinner's night has passed without its source, only a shopping list is offered, even for another chain, until the subscriber skips that night too.
 
@@ -93,7 +96,8 @@ The proofs run from a week or a menu in memory to the meals, fridge, losses and 
 - **A report or a top-up (10).** It's proved that a report is refused just when there's no such line or it would be overdrawn, that a refusal changes nothing, and that otherwise it replaces only the figures that it gives, and its dinner's night counts as passed. It's proved that no report takes grams or an ingredient from a dinner whose night has passed, that accepting an offer leaves such a dinner just the grams that it had, and that reports and top-ups play no part in a food's age or reheatings. The 400s are only tested.
 - **An offered order (3)** puts each dinner after every dinner that it still draws on for food that wasn't bought, and leaves no coming dinner short of an ingredient or of grams. It keeps to the subscriber's skips and moves and the nights that have passed, and cooks no fewer dinners. Those rules are checked on every call, and it's proved that no order is offered without passing. It's also proved that a week that's short is offered an order whenever one would pass, that no other is less of an upset, and that the offer's `nights` and `drops` are that order's.
 - **The right meals are flagged (4).** It's proved that `losses` has each ingredient that's lost and no other, with a `reason` that's true. One is lost exactly when a dinner up its chains isn't cooked in time or gets none of a take, a food in it is past its limits, or it gets too few grams. `grams_short` is proved to be the grams that it doesn't get. It's proved that `meals` has each dinner that's cooked, with the right `status` for all that it takes. The wording of a `detail`, and the lists `skipped`, `not_cooked` and `shortages`, are only tested.
-- **A shopping list** is proved to be offered exactly when a coming dinner is short, to leave none short, and to move none. It's proved to list just what it would buy, buy again or top up, each for its dinner's night. Nothing is bought whole unless its dinner would otherwise get none that's fit to eat, and a top-up is just the grams that its dinner would otherwise be short of.
+- **A shopping list** is proved to be offered exactly when a coming dinner is short, to leave none short, and to move none. It's proved to list just what it would buy, buy again or top up, each with its dinner's night. Nothing is bought whole unless its dinner would otherwise get none that's fit to eat, and a top-up is just the grams that its dinner would otherwise be short of.
+- **A list's totals (11, 12)** are proved to add up to just the grams of each food's items. It's proved that accepting the list buys just the grams that they show of each food on each night, counting a top-up on its food's soonest night, and that nothing is bought for a night that has passed or after its dinner's. It's proved that each food has one total, on the soonest of its nights, if buying the whole list that way would leave no dinner short. How the items are divided otherwise, and the order of the totals, are only tested.
 - **Accepting an offer (5, 6)** is proved to leave no coming dinner short by a gram, bought food included, to use no skipped night, to keep each dinner that the subscriber moved, and to change no night that has passed. It's proved to succeed for just the ids that the week would be shown at that moment, and to do what that offer shows. That an id from one of a week's earlier replies can't come to stand for another of its offers rests on a 64-bit hash, and is only tested. Another week's offer may have the same id.
 - **A skip or a move** is proved to change only the night or the dinner that it names, and any dinner that a move trades places with. It keeps every purchase and its night, and every other skip and move. A skip forgets the reports and top-ups of what its dinner set aside, and neither forgets any other. No skip, move or offer puts two dinners on one night, or one on a skipped night.
 - **Who may see and change what (7).** It's proved that every route but `/healthz` needs a caller who is signed in. The compiler checks that all code reaches weeks through one function, which is proved to ask for the caller's own, and that it takes a planner or an admin to write a menu or a limit. That trusts the server library to test the role and to narrow the SQL. It doesn't keep out an admin, who can make a token for any account and use it. Finding a token's account is only tested. So is that no count, id or refusal gives a week away, by comparing what everyone else is sent with and without it.
