@@ -88,20 +88,29 @@ An order has to put each dinner after those that it draws on, even on nights tha
 Lists take `limit` and `after`, and return `items` and `next`. An error has `error`, and may have a `code` or a `field`. Send an `idempotency-key` header to make a write safe to retry. An account may send 2,000 writes to its weeks at once, and earns back one a minute. Past that it gets 429, with a `retry-after`, and can still read. NOTES.md has the finer rules.
 
 ## What's proved, and what's tested
-The proofs run from a week or a menu in memory to the meals, fridge, losses and offers in its reply, and cover the calls that return. The numbers here are those of the rules in NOTES.md.
+The proofs start from a week or a menu in memory, and end at the meals, fridge, losses and offers in its reply. They cover the calls that return. The numbers here are those of the rules in NOTES.md. A dinner is *short* if any of its ingredients is lost, for any reason.
 
-- **Age and reheatings are never reset (1).** It's proved that each number in a leftover's `history` is that of the worst food anywhere up its chains, and that cooking a lost leftover into a new dish never makes it usable, unless it was only short of some grams. That takes a planner's word for `cooked_apart` and `reheated`, and takes bought food to be fresh on the night that it was bought for, or on its dinner's if that's earlier.
-- **Grams (2).** It's proved that a menu is valid exactly when nothing is lost or overdrawn, and that no portion of such a menu runs out, whichever of its meals are cooked. Its check is proved to say `valid` just then, and otherwise to list a loss or a shortage. Its item in the list is proved to have the same `valid`, though pairing each item with its menu is only tested. A menu is checked each time that it's published, and it's proved that no route gets around that check. That trusts the condition in `access.editable_drafts` to keep a draft a draft. The rest is checked at run time, by Postgres: it refuses a published menu that overdraws, a change to a menu that has been published, and a week of a draft.
+They take people at their word. A planner says what's `cooked_apart` and `reheated`. Bought food is taken to be fresh on its total's night, or on its dinner's if that's earlier. The service isn't told when it was really bought, so food that's bought sooner can be older than the week says.
+
+- **Age and reheatings are never reset (1).** It's proved that each number in a leftover's `history` is that of the worst food anywhere up its chains. It's also proved that cooking a lost leftover into a new dish never makes it usable, unless all that it lacked was some of its grams.
+- **A menu has enough (2).** It's proved that a menu is `valid` exactly when nothing is lost or overdrawn, and that the check of any other lists a loss or a shortage. No portion of a valid menu runs out, whichever of its meals are cooked. The list of menus is proved to work out `valid` in the same way, though pairing each item with its menu is only tested.
+- **Only a valid menu is published (2).** It's checked each time, and it's proved that no route gets around the check. That trusts the SQL condition in `access.editable_drafts` to keep a draft a draft. Postgres checks the rest at run time: it refuses a published menu that overdraws, a change to a menu that has been published, and a week of a draft. A limit that's tightened later can still make a published menu invalid.
 - **The fridge (2).** It's proved that `fridge` has just the lines that it should, in order, and that each take gets what it asks for or all that remains, soonest first. On each line, `used` and `reserved` are the sums of those shares, and `use_by` and `reheats_left` are those of the worst food in it. It's proved that `set_aside` + `topped_up` = `removed` + `used` + `reserved` + `spare`, and that none is negative if the menu has enough, as every published one does.
-- **A report or a top-up (10).** It's proved that a report is refused just when there's no such line or it would be overdrawn, that a refusal changes nothing, and that otherwise it replaces only the figures that it gives, and its dinner's night counts as passed. It's proved that no report takes grams or an ingredient from a dinner whose night has passed, that accepting an offer leaves such a dinner just the grams that it had, and that reports and top-ups play no part in a food's age or reheatings. The 400s are only tested.
-- **An offered order (3)** puts each dinner after every dinner that it still draws on for food that wasn't bought, and leaves no coming dinner short of an ingredient or of grams. It keeps to the subscriber's skips and moves and the nights that have passed, and cooks no fewer dinners. Those rules are checked on every call, and it's proved that no order is offered without passing. It's also proved that a week that's short is offered an order whenever one would pass, that no other is less of an upset, and that the offer's `nights` and `drops` are that order's.
-- **The right meals are flagged (4).** It's proved that `losses` has each ingredient that's lost and no other, with a `reason` that's true. One is lost exactly when a dinner up its chains isn't cooked in time or gets none of a take, a food in it is past its limits, or it gets too few grams. `grams_short` is proved to be the grams that it doesn't get. It's proved that `meals` has each dinner that's cooked, with the right `status` for all that it takes. The wording of a `detail`, and the lists `skipped`, `not_cooked` and `shortages`, are only tested.
-- **A shopping list** is proved to be offered exactly when a coming dinner is short, to leave none short, and to move none. It's proved to list just what it would buy, buy again or top up, each with its dinner's night. Nothing is bought whole unless its dinner would otherwise get none that's fit to eat, and a top-up is just the grams that its dinner would otherwise be short of.
-- **A list's totals (11, 12)** are proved to add up to just the grams of each food's items. It's proved that accepting the list buys just the grams that they show of each food on each night, counting a top-up on its food's soonest night, and that nothing is bought for a night that has passed or after its dinner's. It's proved that each food has one total, on the soonest of its nights, if buying the whole list that way would leave no dinner short. How the items are divided otherwise, and the order of the totals, are only tested.
-- **Accepting an offer (5, 6)** is proved to leave no coming dinner short by a gram, bought food included, to use no skipped night, to keep each dinner that the subscriber moved, and to change no night that has passed. It's proved to succeed for just the ids that the week would be shown at that moment, and to do what that offer shows. That an id from one of a week's earlier replies can't come to stand for another of its offers rests on a 64-bit hash, and is only tested. Another week's offer may have the same id.
-- **A skip or a move** is proved to change only the night or the dinner that it names, and any dinner that a move trades places with. It keeps every purchase and its night, and every other skip and move. A skip forgets the reports and top-ups of what its dinner set aside, and neither forgets any other. No skip, move or offer puts two dinners on one night, or one on a skipped night.
-- **Who may see and change what (7).** It's proved that every route but `/healthz` needs a caller who is signed in. The compiler checks that all code reaches weeks through one function, which is proved to ask for the caller's own, and that it takes a planner or an admin to write a menu or a limit. That trusts the server library to test the role and to narrow the SQL. It doesn't keep out an admin, who can make a token for any account and use it. Finding a token's account is only tested. So is that no count, id or refusal gives a week away, by comparing what everyone else is sent with and without it.
-- **Bought food never keeps longer (8).** It's proved that, whichever nights the dinners are on, it's shown as lost if it would be served more than its `keep_days` after the night that it was bought for, alone or in another dish. It's proved that no skip, move or order changes that night, and that a shopping list only does for a purchase that's lost. The nights that were given to older purchases are only tested.
-- **No new food is another's twin (9).** That's only tested, including with planners who add them at once.
+- **A report (10)** is proved to be refused just when there's no such line or it would be overdrawn, and then to change nothing. Otherwise it replaces only the figures that it gives, and its dinner's night counts as passed. It's proved never to take grams or an ingredient from a dinner whose night has passed, though it can give that dinner more. Neither a report nor a top-up changes a food's age or reheatings. The 400s are only tested.
+- **An offered order (3)** puts each dinner after every dinner that it draws on, except for food that was bought whole, and leaves no coming dinner short. It keeps to the subscriber's skips and moves and the nights that have passed, and cooks no fewer dinners. Those rules are checked on every call, and it's proved that no order is offered without passing. It's also proved that if a coming dinner is short and any order would pass, one is offered. That one drops the fewest dinners, then changes the fewest, and then moves them by the fewest days. Its `nights` and `drops` are proved to show it truly.
+- **The right meals are flagged (4).** It's proved that `losses` has each ingredient that's lost and no other, with a true `reason` and `grams_short`. An ingredient is lost exactly when a dinner up its chains isn't cooked in time or gets none of a take, a food in it is past its limits, or it gets too few grams. It's proved that `meals` has each dinner that's cooked, with the right `status` for all that it takes. The wording of a `detail`, and the lists `skipped`, `not_cooked` and `shortages`, are only tested.
+- **A shopping list** is proved to be offered exactly when a coming dinner is short, to leave no coming dinner short, and to move none. Its `items` are proved to be just what it would buy or top up, each with its dinner's night. Nothing is bought whole unless its dinner would otherwise get none that's fit to eat, and a top-up is just the missing grams.
+- **A list's totals (11, 12)** are proved to add up to just the grams of each food's items. It's proved that accepting the list buys just the grams that they show of each food on each night. A top-up counts on its food's soonest night. Nothing is bought for a night that has passed, or after its dinner's.
+- **One trip for each food.** It's proved that each food has one total, on the soonest of its nights, if buying the whole list that way would leave no coming dinner short. If any food needs a second trip, how that list's items are divided is only tested, for its other foods too. So is the order of the totals.
+- **Accepting an offer (5, 6)** is proved to leave no coming dinner short, to use no skipped night, and to keep each dinner where the subscriber moved it. Each night that has passed keeps its dinner, its purchases and its grams. It's proved to succeed for just the ids that are on offer at that moment, and to do what that offer shows. That an old id can't come to stand for a different offer in the same week rests on a 64-bit hash, and is only tested. Another week's offer may have the same id.
+- **A skip or a move** is proved to change only the night or the dinner that it names, and any dinner that a move trades places with. It keeps every purchase, and every other skip and move. A skip forgets the reports and top-ups of just what its dinner set aside, and a move forgets none. No skip, move or offer puts two dinners on one night, or one on a skipped night.
+- **Who may see and change what (7).** It's proved that every route but `/healthz` needs a caller who is signed in. The compiler checks that all code reaches weeks through one function, which is proved to ask for the caller's own, and that it takes a planner or an admin to write a menu or a limit. That trusts the server library to test the role and to narrow the SQL. It doesn't keep out an admin, who can make a token for any account and use it. Three things are only tested: finding a token's account, hiding unpublished menus from subscribers, and that no count, id or refusal tells others that a week exists.
+- **Bought food never keeps longer (8).** It's proved that food that's bought whole is shown as lost if it would be served more than its `keep_days` after the night that it was bought for, alone or in another dish. No skip, move or order changes that night, and a shopping list only changes it by buying again what's lost. A top-up is as old as the leftover that it joins. Giving nights to purchases that were saved without one is only tested.
+- **No new food differs from another only in case or encoding (9).** That's only tested, including with planners who add them at once.
 
-SQL, JSON, today's date, matching a menu's or a report's names to its dinners and foods, the limit on writes, and a handler's passing on what it was sent are only tested. One test takes the same random steps on a server and on a week in memory, and another sends generated requests to every route. Requests that race or are retried are only tested too, as are the absence of panics and the time that the largest menu takes.
+These are only tested:
+- SQL, JSON, today's date, and the limit on writes.
+- Matching the names in a request to a menu's dinners and foods, and passing the rest of the request to the proved code.
+- Requests that race or are retried, the absence of panics, and the time that the largest menu takes.
+
+One test takes the same random steps on a server and on a week in memory, and another sends generated requests to every route.
