@@ -25,3 +25,25 @@ The program follows README.md and NOTES.md in each of these, but a user could be
 8. **One missed dinner stops orders for every chain.** The menu has just Roast, Soup, and a Pilaf on Friday that sets aside rice for Saturday's dinner. On Friday, skip Monday and Friday. No order is offered until Tuesday's Soup is skipped too, and the reply doesn't say so.
 9. **Foods that look the same can have different limits.** "olive oil" is accepted both with a plain space and with a no-break space. So is "chicken" with a soft hyphen or a zero-width space in it. Rule 9 only covers case and encoding.
 10. **A purchase stands when its source comes back.** Skip Monday, accept the list, and move Roast back to Monday. Both takes stay `bought`, and no dinner takes the Roast's 700 g, even if the subscriber hasn't been to the shop yet.
+
+## 2027-01-08, a second review, at 3f156fb
+**No bug found.** Case 11 comes closest, since two of the owner's rules disagree there.
+
+### What I tried
+I looked where the first review didn't. All of it went through the server, on Postgres.
+- **Midnight.** Four weeks crossed a real one in Shanghai, with offers open. The offers that it changed went stale, and an order that it left alone was still accepted. On a test's clock, a night passed at midnight in six zones, five of them as their clocks changed, and the weeks still opened 400 days later. Each of 598 zones gave the right day.
+- **Upgrades.** The builds at 11e9d50, e5d5dd7, abcab0f and 37b913c each saved 300 random weeks. Two copies of this build then started at once on each database. Every week kept its nights, skips, purchases and fridge, and none got a 5xx while old and new builds took turns at it.
+- **Two copies of the server.** Planners raced to replace, publish and delete 300 drafts as weeks were begun from them. 100 subscribers wrote at once, 8 planners saved the largest menus at once, and one account's token was replaced 32 times, 16 at once.
+- **A failing database.** I cut its connections 539 times, some as it committed, and retried each write under its `idempotency-key`. No menu, week, report or top-up was lost or doubled.
+- **Names that look like SQL or JSON,** such as `NULL`, `a,b` and `{x}`, from a food through to an accepted total, and paged one at a time. Misspelled fields are refused.
+- **The slowest weeks that I could build,** and 17,000 random steps on menus of 140 portions. The worst reply took 55 ms.
+
+### For the owner to decide
+These are new, and go on from the ten above. The program follows NOTES.md in each, I saw each one, and the worst come first. Limits and grams are as above, and each menu has just the dinners that are named.
+
+11. **A top-up feeds a dinner before the night to buy it.** Roast is on Thursday, Soup on Saturday and Tacos on Sunday. On Friday, report `set_aside` 500, and accept the total of 200 g for Sunday. Then report `removed` 200. Only Tacos are shown as short, and the list says 200 g for Sunday again. Accept it, and nothing is lost. But someone who shops when the totals say has 300 g on Saturday, and Soup needs 400. The tickets say that a top-up is shared like the rest once it's accepted, but also that `night` is when to buy it, and that an accepted offer leaves no dinner short (rule 5). Should a top-up only count from its total's night?
+12. **Bought food gets younger when a night that has passed is skipped.** Roast is on Monday and Tacos on Thursday. On Monday, skip Monday, accept the total of 300 g for Thursday, and move Tacos to Monday, so the chicken is needed that day. On Tuesday, skip Monday again, and move Tacos to Sunday. Their chicken is `bought` and nothing is lost, though it would be 6 days old. Unlike case 1, this takes just one item. Should a purchase keep the earlier night once that has passed?
+13. **An order can put a dinner before its shopping, and doesn't say so.** Roast is on Monday and Tacos on Thursday, and Tuesday's Pilaf sets aside broth for Wednesday's Stew. Skip Monday, and accept the chicken for Thursday. Skip Friday, Saturday and Sunday, and move Pilaf to Wednesday. The order puts Tacos on Tuesday, and accepting it shows no loss and no list. Should an order say what has to be bought sooner?
+14. **A true report is refused once a dinner has passed.** Roast is on Wednesday, Soup on Thursday and Tacos on Saturday. On Friday, report that Roast set aside 350 g. That gets `overdrawn`, as the fridge's ticket asks, so Tacos keep 300 g that don't exist. The subscriber has to report 400 g to be told to buy any. Should the refusal give that figure?
+15. **A gram of chicken makes all of the broth.** With the nights of case 3, on Friday, report `set_aside` 1. Soup is short, but the fridge has its 900 g of broth, and Risotto loses nothing. With 0 g there's no broth. Should a dish warn that its dinner was short?
+16. **One wrong `cooked_apart` resets an age.** Monday's Roast feeds Thursday's Pie, which sets aside chicken as `cooked_apart` for Sunday's Tacos. The menu is valid, and says 3 days, where the Roast's chicken would be 6. The owner has allowed this for a fresh pot of rice. Should the check point it out when a dinner takes the same food?
