@@ -988,6 +988,51 @@ test "a list is refused once a limit has changed its totals, though its items ar
   })
 }
 
+// ## Purchases
+
+// Returns a subscriber, and the path of their taco week, which begins today or next Monday. She has
+// skipped its Monday, and bought all of her chicken for Tuesday.
+fn buy_for_tacos(has_begun: Bool = true) -> (TestClient, Text) {
+  (ann, week) = if has_begun { subscribe_to_tacos() } else { plan_next_week() }
+  expect losses(accept(ann, week, skip(ann, week, "monday"), "shopping")) == ""
+  (ann, week)
+}
+
+test "bought food keeps the night that its dinner was on, though that night is skipped later" {
+  with_server(() => {
+    is_moved_on_the_day = each(true, false)
+    (ann, week) = buy_for_tacos(has_begun: is_moved_on_the_day)
+    _ = move(ann, week, "Tacos", "monday")
+    pass_time(if is_moved_on_the_day { 24h } else { 8 * 24h })
+
+    _ = skip(ann, week, "monday")
+    shown = move(ann, week, "Tacos", "friday")
+    expect losses(shown) == "Tacos chicken too_old"
+    expect items(shown) == "300 chicken friday Tacos false"
+    expect losses(accept(ann, week, shown, "shopping")) == ""
+  })
+}
+
+test "bought food keeps its dinner's earlier night only if that day has come" {
+  with_server(() => {
+    has_begun = each(true, false)
+    (ann, week) = buy_for_tacos(has_begun)
+    _ = move(ann, week, "Tacos", "monday")
+    shown = move(ann, week, "Tacos", "friday")
+    expect losses(shown) == if has_begun { "Tacos chicken too_old" } else { "" }
+  })
+}
+
+test "no order puts off tonight's dinner as if its food were still to be bought" {
+  with_server(() => {
+    (ann, week) = buy_for_tacos()
+    _ = move(ann, week, "Tacos", "monday")
+    _ = move(ann, week, "Tacos", "tuesday")  // This leaves the soup on Monday, and not pinned.
+    shown = move(ann, week, "Risotto", "friday")
+    expect losses(shown) == "Risotto broth too_old" and shown.json_at("offers.order") == "null"
+  })
+}
+
 // ## Against a week in memory
 // The claims stop at SQL, JSON and the clock. This takes the same steps with and without those.
 
