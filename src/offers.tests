@@ -1,5 +1,6 @@
 import random
 import ./kitchen/chains { Purchases }
+import ./kitchen/menu { Night }
 import ./kitchen/model
 import ./kitchen/samples { roast_week }
 import ./kitchen/shares { Stock }
@@ -99,4 +100,49 @@ test "a list's totals add up its items, and accepting it buys just those" {
   }
 
   expect gathered >= 100 and split >= 100
+}
+
+// ## Weeks that are lived through
+
+// Takes one step at random, as a subscriber or the calendar might. A refusal changes nothing.
+fn take_a_step(edit rng: random.Rng, edit week: Week) {
+  night = Night.all[rng.below(7)]
+  match rng.below(8) {
+    0 => week.skip(night)
+    1..=3 => week.move(rng.below(week.menu.dinners.size), night) catch _ {}
+    4 => if for_week(week).order is some(order) { accept(edit week, order.id) }
+    5..=6 => if for_week(week).shopping is some(list) { accept(edit week, list.id) }
+    else => week = Week.resume(week.menu, week.plan, week.skipped, week.pinned, week.today + 1)
+  }
+}
+
+test "bought food is as old as a receipt that's dated by the list, or by the day it was needed" {
+  var rng = random.new(11), needed_sooner = 0
+  for _ in 0..3_000 {
+    var week = Week.begin(model.random_menu(edit rng, 2 + rng.below(4)), today: -1)
+    var receipts = Map<Size, Night>()
+    for _ in 0..20 {
+      before = copy week
+      take_a_step(edit rng, edit week)
+
+      if week.plan == with_trips(before) {
+        for at, night in week.plan.bought {
+          if before.plan.bought.get(at) != some(night) { receipts[at] = night }
+        }
+      }
+
+      for at, edit date in receipts {
+        night = week.plan.nights[week.menu.draws[at].dinner] else continue
+        if Int(night) <= week.today and Int(night) < Int(date) {
+          date = night
+          needed_sooner += 1
+        }
+      }
+
+      expect model.cook(week.menu, week.plan)
+        == model.cook(week.menu, Plan { ..copy week.plan, bought: copy receipts })
+    }
+  }
+
+  expect needed_sooner >= 100
 }

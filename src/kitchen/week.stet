@@ -18,6 +18,21 @@ pub type Week {
   claim every method {
     @menu == old @menu and @today == old @today and keeps_purchases(@menu, old @plan, @plan)
   }
+  claim every method { makes_nothing_younger(@menu, @today, old @plan, @plan) }
+
+// Once a dinner's day has come, the food that I bought for it is dated no later than that day,
+// wherever the dinner goes next. No purchase gets a later date unless it's lost and bought again.
+pub spec fn makes_nothing_younger(menu: Menu, today: Int, before: Plan, after: Plan) -> Bool {
+  every at, draw in menu.draws {
+    if before.bought.get(at) is some(was) and not is_lost(menu, before, at) {
+      after.bought.get(at) is some(now)
+        and Int(now) <= Int(was)
+        and if before.night_of(draw.dinner) is some(night) and Int(night) <= today {
+          Int(now) <= Int(night)
+        }
+    }
+  }
+}
 
 // Whether `after` has each of the purchases in `before`, for the same night unless it was lost.
 pub spec fn keeps_purchases(menu: Menu, before: Plan, after: Plan) -> Bool {
