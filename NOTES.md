@@ -1,8 +1,5 @@
 # Notes
 
-## Open question
-- **May a food take a second trip?** The ticket on totals buys all of a food on its soonest night. But chicken that keeps for 3 days can't be bought on Tuesday for Saturday's tacos, or for a broth that's eaten on Saturday, without breaking rule 5. That rule wins: such an item goes in a later total of the same food. Any list that can keep rule 5 with one total for each food has just that.
-
 ## Rules that must always hold
 1. Cooking a leftover into a new dish never resets its age or its count of reheatings.
 2. Later meals never use more grams than earlier ones set aside, apart from what's bought. My dinners never get more of a leftover than I really have: on every line of the fridge, `set_aside` + `topped_up` = `removed` + `used` + `reserved` + `spare`, and none is negative.
@@ -11,7 +8,7 @@
 5. If I accept an offer, every dinner still to come has all that it needs, to the gram and within its limits, bought food included.
 6. An offer never has me cook on a night that I skipped, undoes my move, or changes a night that has passed.
 7. Nobody sees or changes my week without my account's token, and only planners change menus and limits.
-8. Moving a dinner, skipping it or accepting an order never makes the food that I bought keep longer, alone or in another dish. It keeps no longer than it would from the night that it was bought for.
+8. Moving a dinner, skipping it or accepting an order never makes the food that I bought keep longer, alone or in another dish. It keeps no longer than it would from the night that it was bought for. Once a dinner's day has come, nothing makes the food that I bought for it younger, short of buying it again.
 9. No new food differs from another only in case or encoding.
 10. No report or top-up makes a leftover younger or less reheated, or takes grams from a dinner whose night has passed.
 11. For each food, a shopping list's totals add up to just the grams of its items.
@@ -40,8 +37,8 @@
 - Of the orders that work, the one offered drops the fewest dinners, then changes the fewest, and then moves them by the fewest days. It only drops a dinner to bring back another.
 - Rule 3 covers nights that have passed.
 - A shopping list buys only what's lost, soonest first, and needn't be the shortest. It counts the shares that its own earlier items free, so a top-up may be less than the loss's `grams_short`, and a take that gets none now may only need a top-up.
-- Each item joins the soonest total of its food from whose night it would keep, for its own dinner and for each coming dinner that takes a dish made from it. If there's none, it begins a new total on its own night. A top-up always goes in its food's first total.
-- Bought food counts as first cooked on its total's `night` on the accepted list, or on its dinner's night while that's earlier. Its own dinner doesn't count as a reheating. Past its food's `keep_days` it's lost as `too_old`, and a list buys it again, in place of the old purchase. A purchase that's still good is in no total, and keeps its night.
+- A food may take a second trip, since rule 5 comes first. Each item joins the soonest total of its food from whose night it would keep, for its own dinner and for each coming dinner that takes a dish made from it. If there's none, it begins a new total on its own night. A top-up always goes in its food's first total.
+- Bought food counts as first cooked on its total's `night` on the accepted list, or on its dinner's night while that's earlier. Once the dinner is on such a night and that day has come, the purchase keeps that night for good, even if the dinner is moved on the same day. Its own dinner doesn't count as a reheating. Past its food's `keep_days` it's lost as `too_old`, and a list buys it again, in place of the old purchase. A purchase that's still good is in no total, and keeps its night.
 - Skipping a dinner and bringing it back keeps its purchases and their nights.
 - A purchase that was saved without a night counts as bought for the one that its dinner was saved on, or for the planner's if the dinner wasn't being cooked.
 - A purchase stands, even if its source comes back. Its dinner no longer draws on the source for it, so an order may then have the soup before the roast.

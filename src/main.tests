@@ -1033,6 +1033,16 @@ test "no order puts off tonight's dinner as if its food were still to be bought"
   })
 }
 
+test "an offer outlasts the midnight at which a purchase takes its dinner's night" {
+  with_server(() => {
+    (ann, week) = buy_for_tacos(has_begun: false)
+    _ = move(ann, week, "Tacos", "monday")
+    shown = move(ann, week, "Risotto", "saturday")
+    pass_time(7 * 24h)
+    expect losses(accept(ann, week, shown, "shopping")) == ""
+  })
+}
+
 // ## Against a week in memory
 // The claims stop at SQL, JSON and the clock. This takes the same steps with and without those.
 

@@ -4,9 +4,11 @@ import json { Json }
 import sha256
 import ./kitchen/chains { Plan }
 import ./kitchen/menu { Menu, Night }
-import ./kitchen/reorder { is_in_order, may_offer, reordered, respects }
+import ./kitchen/purchases { are_kept, is_settled, settle, settling_changes_no_meal }
+import ./kitchen/reorder { is_in_order, may_offer, reordered }
 import ./kitchen/shares { shortfall }
 import ./kitchen/shopping { is_added, is_listed, is_topped_up, listed, top_up, top_ups }
+import ./kitchen/supplies { is_lost }
 import ./kitchen/totals { Total, are_totals_of, grams_of, totals }
 import ./kitchen/trips { with_trips }
 import ./kitchen/week { Week, passed_shares_stand }
@@ -14,11 +16,13 @@ import ./kitchen/week { Week, passed_shares_stand }
 // Offers aren't stored. An id stands for the plan before and after, so it stops matching if the
 // week, the limits or the date have changed what would be offered.
 fn offer_id(week: Week, plan: Plan) -> Text {
-  codec.hex(sha256.sha256(spelled_out(week.plan) + spelled_out(plan))[..8])
+  codec.hex(sha256.sha256(spelled_out(week.menu, week.plan) + spelled_out(week.menu, plan))[..8])
 }
 
-// A week with no reports has the ids that it had before there were any.
-fn spelled_out(plan: Plan) -> Text {
+// A week with no reports has the ids that it had before there were any. Each purchase is spelled
+// with the night that it ages from, so that an id doesn't change just because that day comes.
+fn spelled_out(menu: Menu, take plan: Plan) -> Text {
+  settle(menu, edit plan, today: Night.all.size)
   stock = if plan.stock.is_empty() { "" } else { json.encode(plan.stock) }
   json.encode(plan.nights) + json.encode(plan.bought) + stock
 }
@@ -39,7 +43,9 @@ pub fn accept(edit week: Week, id: Str) {
     (shown.shopping is some(shopping) and shopping.id == id and shopping.shows(old week, week.plan))
       or (shown.order is some(order)
         and order.id == id
-        and order.shows(old week, week.plan)
+        and reordered(old week) is some(plan)
+        and order.shows(old week, plan)
+        and is_adopted(old week, plan, week.plan)
         and is_in_order(week.menu, week.plan))
   }
 
@@ -57,11 +63,15 @@ pub fn accept(edit week: Week, id: Str) {
 
   shopping = with_trips(week)
   prove leaves_the_past(week, shopping)
+  prove is_settled(week.menu, shopping, week.today)
   if offer_id(week, shopping) == id { return week.adopt(shopping) }
 
   if reordered(week) is some(order) and offer_id(week, order) == id {
-    proof an_order_leaves_the_past(week, order)
-    return week.adopt(order)
+    spec before = week
+    spec offered = order
+    week.adopt(order)
+    proof an_order_is_as_offered(before, offered, week)
+    return
   }
 
   fail NoSuchOffer {}
@@ -83,13 +93,36 @@ spec fn leaves_the_past(week: Week, plan: Plan) -> Bool {
     }
 }
 
-proof fn an_order_leaves_the_past(week: Week, order: Plan) {
-  require respects(week, order)
-  claim leaves_the_past(week, order)
+// Whether `after` is the order, but for the purchases of a dinner that it brings forward to
+// tonight.
+spec fn is_adopted(week: Week, order: Plan, after: Plan) -> Bool {
+  opaque
 
-  prove every at, draw in week.menu.draws {
+  after.nights == order.nights
+    and after.stock == order.stock
+    and are_kept(week.menu, order, week.today, after.bought)
+}
+
+proof fn an_order_is_as_offered(week: Week, order: Plan, after: Week) {
+  spec menu = week.menu
+
+  require may_offer(week, order), is_adopted(week, order, after.plan)
+  require after.menu == menu, after.today == week.today
+
+  claim after.is_mended_by(after.plan) and is_in_order(menu, after.plan)
+  claim leaves_the_past(week, after.plan)
+
+  prove after.next_night >= week.next_night
+  prove every at in 0..menu.draws.size {
+    is_lost(menu, order, at) == is_lost(menu, after.plan, at)
+      and shortfall(menu, order, at) == shortfall(menu, after.plan, at)
+  } by {
+    settling_changes_no_meal(menu, order, after.plan, week.today, at)
+  }
+
+  prove every at, draw in menu.draws {
     if week.plan.night_of(draw.dinner) is some(night) and week.has_passed(night) {
-      shortfall(week.menu, order, at) == shortfall(week.menu, week.plan, at)
+      shortfall(menu, order, at) == shortfall(menu, week.plan, at)
     }
   } by {
     passed_shares_stand(week, order, at)

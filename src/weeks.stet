@@ -14,6 +14,7 @@ import ./calendar { Monday }
 import ./kitchen/chains { Plan }
 import ./kitchen/fridge { Report, ReportRefusal }
 import ./kitchen/menu { Night }
+import ./kitchen/purchases { are_kept }
 import ./kitchen/shares { ReportedGrams, Stocks }
 import ./kitchen/week { MoveRefusal, Week }
 import ./menu_form { find_portion }
@@ -50,19 +51,27 @@ data WeekRow is Row {
   stock: json.AsText<Stocks>,
 }
 
-spec fn WeekRow.holds(self, week: Week) -> Bool {
-  @nights == week.plan.nights
-    and (every at in @bought { week.plan.bought.has(at) })
-    and (every at, night in week.plan.bought {
+spec fn WeekRow.holds(self, plan: Plan, skipped: Set<Night>, pinned: Set<Size>) -> Bool {
+  @nights == plan.nights
+    and (every at in @bought { plan.bought.has(at) })
+    and (every at, night in plan.bought {
       any line, draw in @bought { draw == at and @bought_for.get(line) == some(night) }
     })
-    and @skipped == week.skipped
-    and @pinned == week.pinned
-    and @stock.value == week.plan.stock
+    and @skipped == skipped
+    and @pinned == pinned
+    and @stock.value == plan.stock
 }
 
 fn WeekRow.load(self, edit tx: Tx) -> Week {
-  claim if succeeds { @holds(result) }
+  // The days since it was saved may have given a purchase an earlier night.
+  claim if succeeds {
+    any saved: Plan {
+      @holds(saved, result.skipped, result.pinned)
+        and result.plan.nights == saved.nights
+        and result.plan.stock == saved.stock
+        and are_kept(result.menu, saved, result.today, result.plan.bought)
+    }
+  }
 
   today = calendar.days_since(@starts_on, @time_zone, Clock.now())
     else panic("the time zone was known when the week began")
@@ -84,7 +93,8 @@ fn update(
 ) -> WeekView {
   // The week that's shown is the one that was saved.
   claim before view(stored, shown) {
-    stored.holds(shown) and db.Tx.save<Weeks, sql.OneOwner, WeekRow>(after: stored) called
+    stored.holds(shown.plan, shown.skipped, shown.pinned)
+      and db.Tx.save<Weeks, sql.OneOwner, WeekRow>(after: stored) called
   }
 
   before = error.found(tx.find_for_update<WeekRow>(access.own_weeks(caller), id))

@@ -1,6 +1,7 @@
 // One subscriber's week of a menu, as their skips, moves and reports have left it.
 import ./chains { Plan, as_planned, nights_before }
 import ./menu { Menu, Night }
+import ./purchases { are_kept, is_settled, kept_night, settle }
 import ./shares { has_share, later_turns_change_nothing, shortfall, shortfalls, turn_of }
 import ./supplies { is_lost, is_missing, supplies }
 
@@ -14,11 +15,22 @@ pub type Week {
 }
   claim fits(@menu, @skipped, @plan.nights)
   claim @next_night == if has_report_on(@menu, @plan, @today) { @today + 1 } else { @today }
+  claim is_settled(@menu, @plan, @today)
   // Nothing that's done to a week changes its menu or its date, or forgets a purchase.
-  claim every method {
-    @menu == old @menu and @today == old @today and keeps_purchases(@menu, old @plan, @plan)
-  }
+  claim every method { @menu == old @menu and @today == old @today }
+  claim every method { carries_purchases(@menu, @today, old @plan, @plan) }
   claim every method { makes_nothing_younger(@menu, @today, old @plan, @plan) }
+
+// Whether `after` has each of the purchases in `before`, for the night that it keeps unless it was
+// lost.
+pub spec fn carries_purchases(menu: Menu, today: Int, before: Plan, after: Plan) -> Bool {
+  every at, _ in before.bought {
+    after.bought.has(at)
+      and (is_lost(menu, before, at)
+        or after.bought.get(at)
+          == kept_night(menu, Plan { ..after, bought: before.bought }, today, at))
+  }
+}
 
 // Once a dinner's day has come, the food that I bought for it is dated no later than that day,
 // wherever the dinner goes next. No purchase gets a later date unless it's lost and bought again.
@@ -95,9 +107,13 @@ pub fn Week.resume(
   today: Int,
 ) -> Week {
   require fits(menu, skipped, plan.nights)
-  claim result.menu == menu and identical(result.plan, plan) and result.today == today
+  claim result.menu == menu and result.today == today
+  claim result.plan.nights == plan.nights and identical(result.plan.stock, plan.stock)
+  claim are_kept(menu, plan, today, result.plan.bought)
+  claim if is_settled(menu, plan, today) { identical(result.plan, plan) }
   claim identical(result.skipped, skipped) and identical(result.pinned, pinned)
 
+  settle(menu, edit plan, today)
   next_night = first_to_come(menu, plan, today)
   Week { menu, plan, skipped, pinned, today, next_night }
 }
@@ -202,10 +218,13 @@ pub fn Week.needs_mending(self) -> Bool {
 
 pub fn Week.adopt(edit self, take plan: Plan) {
   proved require fits(@menu, @skipped, plan.nights), keeps_purchases(@menu, @plan, plan)
-  claim identical(@plan, plan)
+  claim @plan.nights == plan.nights and identical(@plan.stock, plan.stock)
+  claim are_kept(@menu, plan, @today, @plan.bought)
+  claim if is_settled(@menu, plan, @today) { identical(@plan, plan) }
   claim identical(@skipped, old @skipped) and identical(@pinned, old @pinned)
 
   @plan = plan
+  settle(@menu, edit @plan, @today)
   @next_night = first_to_come(@menu, @plan, @today)
 }
 
@@ -273,7 +292,8 @@ pub fn Week.move(edit self, dinner: Size, to: Night) {
   }
 
   // It keeps each purchase and report, and each skip or move but one of the night that it goes to.
-  claim identical(@plan.bought, old @plan.bought) and identical(@plan.stock, old @plan.stock)
+  claim are_kept(@menu, Plan { ..@plan, bought: old @plan.bought }, @today, @plan.bought)
+  claim identical(@plan.stock, old @plan.stock)
   claim if succeeds {
     every night: Night {
       @skipped.has(night) == (night != to and (old @skipped).has(night))
@@ -301,5 +321,6 @@ pub fn Week.move(edit self, dinner: Size, to: Night) {
   @plan.nights[dinner] = to
   @pinned.add(dinner)
   _ = @skipped.swap_remove(to)
+  settle(@menu, edit @plan, @today)
   @next_night = first_to_come(@menu, @plan, @today)
 }
