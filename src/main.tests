@@ -1043,6 +1043,71 @@ test "an offer outlasts the midnight at which a purchase takes its dinner's nigh
   })
 }
 
+// ## Food that turns up
+
+// Returns a subscriber, and the path of their taco week. It's Tuesday, and she has reported that
+// the roast set aside that many grams.
+fn run_short_on_tuesday(set_aside: Int) -> (TestClient, Text) {
+  (ann, week) = subscribe_to_tacos()
+  pass_time(24h)
+  expect report_chicken(ann, week, "\"set_aside\": {set_aside}").status() == 200
+  (ann, week)
+}
+
+test "chicken that turns up after the soup's night goes to the tacos, and makes no broth" {
+  with_server(() => {
+    (ann, week) = run_short_on_tuesday(set_aside: 0)
+    pass_time(24h)
+    shown = report_chicken(ann, week, `"set_aside": 300`)
+    expect in_fridge(shown) == "chicken 300/0/0/0/300/0" and ann.get(week).body == shown.body
+    expect losses(shown) == "Soup chicken not_enough, Risotto broth source_lacks_ingredient"
+    expect shown.int_at("losses.0.grams_short") == 400
+    expect items(shown) == "750 broth thursday Risotto false"
+    expect report_chicken(ann, week, `"set_aside": 0`).status() == 200
+  })
+}
+
+test "a dinner that has passed stays as short as it was, after a find and a top-up" {
+  with_server(() => {
+    (ann, week) = run_short_on_tuesday(set_aside: 100)
+    pass_time(24h)
+    shown = report_chicken(ann, week, `"set_aside": 300`)
+    expect in_fridge(shown) == "chicken 300/0/0/100/200/0, broth 900/0/0/0/750/150"
+    expect shortfalls(shown) == "Soup not_enough 300, Tacos not_enough 100"
+    expect items(shown) == "100 chicken wednesday Tacos true"
+
+    mended = accept(ann, week, shown, "shopping")
+    expect in_fridge(mended) == "chicken 300/100/0/100/300/0, broth 900/0/0/0/750/150"
+    expect shortfalls(mended) == "Soup not_enough 300"
+  })
+}
+
+test "skipping a passed night gives a later one only what was there by its own night" {
+  with_server(() => {
+    (ann, week) = run_short_on_tuesday(set_aside: 100)
+    pass_time(48h)
+    shown = report_chicken(ann, week, `"set_aside": 400`)
+    expect in_fridge(shown) == "chicken 400/0/0/100/0/300, broth 900/0/0/0/750/150"
+    expect shortfalls(shown) == "Soup not_enough 300, Tacos not_enough 300"
+
+    skipped = skip(ann, week, "tuesday")
+    expect in_fridge(skipped) == "chicken 400/0/0/100/0/300"
+    expect skipped.text_at("losses.0.dinner") == "Tacos"
+      and skipped.int_at("losses.0.grams_short") == 200
+  })
+}
+
+test "a find misses tonight's dinner once that's cooked, but not one that takes its place" {
+  with_server(() => {
+    (ann, week) = run_short_on_tuesday(set_aside: 100)
+    _ = report_on(ann, week, "Soup", "broth", `"removed": 0`)
+    expect shortfalls(report_chicken(ann, week, `"set_aside": 700`)) == "Soup not_enough 300"
+
+    _ = skip(ann, week, "tuesday")
+    expect losses(move(ann, week, "Soup", "tuesday")) == ""
+  })
+}
+
 // ## Against a week in memory
 // The claims stop at SQL, JSON and the clock. This takes the same steps with and without those.
 
