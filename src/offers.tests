@@ -1,9 +1,10 @@
 import random
 import ./kitchen/chains { Purchases }
+import ./kitchen/fridge { Report, record }
 import ./kitchen/menu { Night }
 import ./kitchen/model
 import ./kitchen/samples { roast_week }
-import ./kitchen/shares { Stock }
+import ./kitchen/shares { Stock, shortfalls }
 
 // The claims are about one week at one moment. That an id which was shown earlier can't come to
 // mean something else rests on this.
@@ -107,11 +108,15 @@ test "a list's totals add up its items, and accepting it buys just those" {
 // Takes one step at random, as a subscriber or the calendar might. A refusal changes nothing.
 fn take_a_step(edit rng: random.Rng, edit week: Week) {
   night = Night.all[rng.below(7)]
-  match rng.below(8) {
+  match rng.below(14) {
     0 => week.skip(night)
     1..=3 => week.move(rng.below(week.menu.dinners.size), night) catch _ {}
     4 => if for_week(week).order is some(order) { accept(edit week, order.id) }
     5..=6 => if for_week(week).shopping is some(list) { accept(edit week, list.id) }
+    7..=11 => if rng.choice(week.menu.draws) is some(draw) {
+      report = Report { set_aside: rng.below(16), removed: rng.below(3) }
+      record(edit week, draw.portion, report) catch _ {}
+    }
     else => week = Week.resume(week.menu, week.plan, week.skipped, week.pinned, week.today + 1)
   }
 }
@@ -121,7 +126,7 @@ test "bought food is as old as a receipt that's dated by the list, or by the day
   for _ in 0..3_000 {
     var week = Week.begin(model.random_menu(edit rng, 2 + rng.below(4)), today: -1)
     var receipts = Map<Size, Night>()
-    for _ in 0..20 {
+    for _ in 0..35 {
       before = copy week
       take_a_step(edit rng, edit week)
 
@@ -145,4 +150,61 @@ test "bought food is as old as a receipt that's dated by the list, or by the day
   }
 
   expect needed_sooner >= 100
+}
+
+// Each gram of each portion, oldest first, labeled with the first night on which it may be served.
+type Tubs = List<List<Int>>
+
+// Makes the tubs as full as the week says. New grams are for the nights that haven't passed.
+fn refill(edit tubs: Tubs, week: Week) {
+  first_open = Night.all.count(night => model.has_passed(week, night))
+  for at, edit tub in tubs {
+    portion = week.menu.portions[at]
+    stock = week.plan.stock.get(at) else Stock { set_aside: portion.grams }
+    grams = stock.set_aside + stock.topped_up - stock.removed
+    if not week.plan.stock.has(at) { tub = List.filled(grams, 0) }
+
+    tub.truncate(grams)
+    tub.grow_to(grams, first_open)
+    for edit label in tub { label = min(label, first_open) }  // A skip can open tonight again.
+  }
+}
+
+fn shortfalls_from(take tubs: Tubs, week: Week) -> List<Int> {
+  var short = week.menu.draws.map(_ => 0)
+  for (night, at) in week.plan.servings(week.menu) {
+    draw = week.menu.draws[at]
+    cooked_on = week.plan.nights[week.menu.source_of(draw)] else continue
+    if Int(cooked_on) >= Int(night) or week.plan.bought.has(at) { continue }
+
+    edit tub = tubs[draw.portion]
+    for _ in 0..draw.grams {
+      if tub.first() is some(label) and label <= Int(night) {
+        _ = tub.remove(0)
+      } else {
+        short[at] += 1
+      }
+    }
+  }
+
+  short
+}
+
+test "each gram goes only to a dinner whose night hadn't passed when that gram was added" {
+  set_time_limit(120s)
+  var rng = random.new(12), held_back = 0
+  for _ in 0..3_000 {
+    var week = Week.begin(model.random_menu(edit rng, 3 + rng.below(5)), today: rng.below(3))
+    var tubs: Tubs = week.menu.portions.map(_ => [])
+    for _ in 0..35 {
+      refill(edit tubs, week)
+      expected = shortfalls_from(tubs, week)
+      expect shortfalls(week.menu, week.plan) == expected
+      if expected != shortfalls_from(tubs.map(tub => tub.map(_ => 0)), week) { held_back += 1 }
+
+      take_a_step(edit rng, edit week)
+    }
+  }
+
+  expect held_back >= 1_000  // The weeks are ones in which food turns up late.
 }

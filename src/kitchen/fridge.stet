@@ -178,11 +178,11 @@ pub fn record(edit week: Week, portion: Size, report: Report) {
     week.plan.night_of(week.menu.portions[portion].dinner) is some(night) and week.has_passed(night)
   }
 
-  // It takes no grams from a dinner whose night has passed, and costs none of them an ingredient.
+  // A dinner whose night has passed keeps just the grams that it got, and just its losses.
   claim every at in 0..week.menu.draws.size {
     if nights_before(week.menu, week.plan, at) < week.next_night {
-      shortfall(week.menu, week.plan, at) <= shortfall(week.menu, old week.plan, at)
-        and (if is_lost(week.menu, week.plan, at) { is_lost(week.menu, old week.plan, at) })
+      shortfall(week.menu, week.plan, at) == shortfall(week.menu, old week.plan, at)
+        and is_lost(week.menu, week.plan, at) == is_lost(week.menu, old week.plan, at)
     }
   }
 
