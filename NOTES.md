@@ -10,7 +10,7 @@
 7. Nobody sees or changes my week without my account's token, and only planners change menus and limits.
 8. Moving a dinner, skipping it or accepting an order never makes the food that I bought keep longer, alone or in another dish. It keeps no longer than it would from the night that it was bought for. Once a dinner's day has come, nothing makes the food that I bought for it younger, short of buying it again.
 9. No new food differs from another only in case or encoding.
-10. No report or top-up makes a leftover younger or less reheated, or takes grams from a dinner whose night has passed.
+10. No report or top-up makes a leftover younger or less reheated, or changes what a dinner got once its night has passed.
 11. For each food, a shopping list's totals add up to just the grams of its items.
 12. Accepting a list buys what its totals showed, for the nights that they showed, and nothing else.
 
@@ -47,6 +47,8 @@
 - A dinner that gets some of a take still makes its dishes. One that gets none lacks the ingredient, even if the take is shown as lost for an older reason, such as `too_old`.
 - A top-up joins its leftover, with that leftover's age and reheatings, and is shared like the rest. Its take still draws on its source.
 - Skipping a dinner's night forgets the reports and top-ups of what it set aside. A dish that loses its line because it lacks an ingredient keeps them, in case the line comes back.
-- A report that raises a line's grams gives them first to any dinner that was short, even on a night that has passed.
+- Grams that a report or a top-up adds never go to a dinner whose night had passed by then. They go to later dinners, or are spare. A report adds only what it raises `set_aside` − `removed` by.
+- Skipping a passed night frees its dinner's share, and a later passed dinner may get what there was by its own night. If a skip opens tonight again, its next dinner may get all that there is.
+- A week that was saved before finds were dated has all of its grams from the start.
 - A figure that's null in a report gets 400. A line's first report, or one that changes a figure, makes the week's offers stale.
 - A line's `reheats_left` is negative if a food in it has already been reheated too often.

@@ -1108,6 +1108,24 @@ test "a find misses tonight's dinner once that's cooked, but not one that takes 
   })
 }
 
+test "a saved week opens with the grams and the offer that it had, and then holds back a find" {
+  // It was reported on Wednesday, and the soup got it all.
+  saved: Sql = """
+    update week set stock = '[[0, \{"set_aside": 300, "topped_up": 0, "removed": 0}]]'
+    """
+  with_server(() => {
+    (ann, week) = subscribe_to_tacos()
+    pass_time(48h)
+    expect rule_broken_by(saved) is none
+
+    opened = ann.get(week)
+    expect in_fridge(opened) == "chicken 300/0/0/300/0/0, broth 900/0/0/0/750/150"
+    expect opened.text_at("offers.shopping.id") == "064b0404485ccc9b"
+    expect in_fridge(report_chicken(ann, week, `"set_aside": 400`))
+      == "chicken 400/0/0/300/100/0, broth 900/0/0/0/750/150"
+  })
+}
+
 // ## Against a week in memory
 // The claims stop at SQL, JSON and the clock. This takes the same steps with and without those.
 

@@ -6,12 +6,12 @@ import ./kitchen/chains { Plan }
 import ./kitchen/menu { Menu, Night }
 import ./kitchen/purchases { are_kept, is_settled, settle, settling_changes_no_meal }
 import ./kitchen/reorder { is_in_order, may_offer, reordered }
-import ./kitchen/shares { shortfall }
+import ./kitchen/shares { are_open_from, shortfall }
 import ./kitchen/shopping { is_added, is_listed, is_topped_up, listed, top_up, top_ups }
 import ./kitchen/supplies { is_lost }
 import ./kitchen/totals { Total, are_totals_of, grams_of, totals }
 import ./kitchen/trips { with_trips }
-import ./kitchen/week { Week, passed_shares_stand }
+import ./kitchen/week { Week, has_report_on, passed_shares_stand }
 
 // Offers aren't stored. An id stands for the plan before and after, so it stops matching if the
 // week, the limits or the date have changed what would be offered.
@@ -19,11 +19,17 @@ fn offer_id(week: Week, plan: Plan) -> Text {
   codec.hex(sha256.sha256(spelled_out(week.menu, week.plan) + spelled_out(week.menu, plan))[..8])
 }
 
+data Figures is Json { set_aside: Int, topped_up: Int, removed: Int }
+
 // A week with no reports has the ids that it had before there were any. Each purchase is spelled
 // with the night that it ages from, so that an id doesn't change just because that day comes.
 fn spelled_out(menu: Menu, take plan: Plan) -> Text {
   settle(menu, edit plan, today: Night.all.size)
-  stock = if plan.stock.is_empty() { "" } else { json.encode(plan.stock) }
+  figures = plan.stock.map((at, stock) => {
+    (at, Figures { set_aside: stock.set_aside, topped_up: stock.topped_up, removed: stock.removed })
+  })
+
+  stock = if figures.is_empty() { "" } else { json.encode(figures) }
   json.encode(plan.nights) + json.encode(plan.bought) + stock
 }
 
@@ -63,10 +69,12 @@ pub fn accept(edit week: Week, id: Str) {
 
   shopping = with_trips(week)
   prove leaves_the_past(week, shopping)
+  proof a_list_keeps_the_date(week, shopping)
   prove is_settled(week.menu, shopping, week.today)
   if offer_id(week, shopping) == id { return week.adopt(shopping) }
 
   if reordered(week) is some(order) and offer_id(week, order) == id {
+    proof an_order_keeps_the_date(week, order)
     spec before = week
     spec offered = order
     week.adopt(order)
@@ -127,6 +135,25 @@ proof fn an_order_is_as_offered(week: Week, order: Plan, after: Week) {
   } by {
     passed_shares_stand(week, order, at)
   }
+}
+
+// Whether the same nights would have passed under `plan`, and it holds nothing back from the
+// others.
+spec fn keeps_the_date(week: Week, plan: Plan) -> Bool {
+  (if has_report_on(week.menu, week.plan, week.today) {
+    has_report_on(week.menu, plan, week.today)
+  }) and are_open_from(plan.stock, week.next_night)
+}
+
+proof fn a_list_keeps_the_date(week: Week, plan: Plan) {
+  require plan.nights == week.plan.nights,
+    is_topped_up(week, plan, week.menu.draws.size, plan.stock)
+  claim keeps_the_date(week, plan)
+}
+
+proof fn an_order_keeps_the_date(week: Week, plan: Plan) {
+  require may_offer(week, plan)
+  claim keeps_the_date(week, plan)
 }
 
 spec fn is_night_unchanged(menu: Menu, before: Plan, after: Plan, night: Night) -> Bool {

@@ -15,7 +15,7 @@ import ./kitchen/chains { Plan }
 import ./kitchen/fridge { Report, ReportRefusal }
 import ./kitchen/menu { Night }
 import ./kitchen/purchases { are_kept }
-import ./kitchen/shares { ReportedGrams, Stocks }
+import ./kitchen/shares { ReportedGrams, Stocks, are_opened }
 import ./kitchen/week { MoveRefusal, Week }
 import ./menu_form { find_portion }
 import ./menu_rows
@@ -68,7 +68,7 @@ fn WeekRow.load(self, edit tx: Tx) -> Week {
     any saved: Plan {
       @holds(saved, result.skipped, result.pinned)
         and result.plan.nights == saved.nights
-        and result.plan.stock == saved.stock
+        and are_opened(saved.stock, result.next_night, result.plan.stock)
         and are_kept(result.menu, saved, result.today, result.plan.bought)
     }
   }

@@ -6,8 +6,8 @@ import ./chains {
 import ./history { History }
 import ./menu { Menu, Night }
 import ./shares {
-  ReportedGrams, Stock, Turn, a_draw_counts_after_its_turn, asking_only_grows,
-  equal_plans_share_alike, grams_served, has_share, later_turns_change_nothing,
+  ReportedGrams, Stock, Turn, asks, served_ahead, share_after, a_draw_counts_after_its_turn,
+  serving_only_grows, equal_plans_share_alike, grams_served, has_share, later_turns_change_nothing,
   no_more_is_asked_than_planned, no_more_is_served_than_there_is, served_before, shortfall,
   shortfalls, turn_of, what_a_draw_gets,
 }
@@ -60,7 +60,7 @@ pub proof fn no_line_is_overdrawn(week: Week, line: Line) {
   no_more_is_served_than_there_is(menu, plan, line.portion, now)
   no_more_is_served_than_there_is(menu, plan, line.portion, end)
   no_more_is_asked_than_planned(menu, plan, line.portion, end)
-  asking_only_grows(menu, plan, line.portion, now, end)
+  serving_only_grows(menu, plan, line.portion, now, end)
 }
 
 // Whether `portion` comes before line `at` of `night`, by night and then in the menu's order.
@@ -134,6 +134,7 @@ pub fn stock_of(week: Week, portion: Size) -> Stock {
     result.set_aside == week.menu.portions[portion].grams
       and result.topped_up == 0
       and result.removed == 0
+      and result.had.is_empty()
   }
 
   week.plan.stock.get(portion) else Stock { set_aside: week.menu.portions[portion].grams }
@@ -165,6 +166,13 @@ pub fn record(edit week: Week, portion: Size, report: Report) {
       and now.topped_up == was.topped_up
   }
 
+  // What it adds is never for a night that has passed, even if an earlier one is skipped later.
+  claim if succeeds and (old week.plan.stock).has(portion) {
+    week.plan.stock.get(portion) is some(now) and every night in 0..min(old week.next_night, 7) {
+      now.grams_by(night) == min(was.grams_by(night), now.grams())
+    }
+  }
+
   claim every other: Size {
     other == portion or week.plan.stock.get(other) == (old week.plan.stock).get(other)
   }
@@ -192,29 +200,36 @@ pub fn record(edit week: Week, portion: Size, report: Report) {
   removed = report.removed else line.stock.removed
   if set_aside + line.stock.topped_up - removed < line.used { fail ReportRefusal.overdrawn }
 
+  var stock = Stock { ..copy line.stock, set_aside, removed }
+
+  // No dinner is short of a line that has no report, so only a later one has to hold grams back.
+  if stock.grams() > line.stock.grams() and week.plan.stock.has(portion) {
+    nights_passed = min(week.next_night, Night.all.size)
+    stock.had = List.filled_by(nights_passed, night => line.stock.grams_by(night))
+  }
+
   var plan = week.plan
-  plan.stock[portion] = Stock { ..line.stock, set_aside, removed }
+  plan.stock[portion] = stock
   spec before = week
   week.adopt(plan)
   prove every at in 0..week.menu.draws.size {
     if nights_before(week.menu, week.plan, at) < week.next_night {
-      shortfall(week.menu, week.plan, at) <= shortfall(week.menu, before.plan, at)
+      shortfall(week.menu, week.plan, at) == shortfall(week.menu, before.plan, at)
     }
   } by {
     what_was_used_stays_used(before, week, portion, at)
   }
 
   prove every at in 0..week.menu.draws.size {
-    if nights_before(week.menu, week.plan, at) < week.next_night
-        and is_lost(week.menu, week.plan, at) {
-      is_lost(week.menu, before.plan, at)
+    if nights_before(week.menu, week.plan, at) < week.next_night {
+      is_lost(week.menu, week.plan, at) == is_lost(week.menu, before.plan, at)
     }
   } by {
-    more_grams_lose_nothing(week.menu, before.plan, week.plan, at)
+    the_same_grams_lose_the_same(week.menu, before.plan, week.plan, at)
   }
 }
 
-// ## Why a report takes nothing from the past
+// ## Why a report leaves the past alone
 
 proof fn what_was_used_stays_used(before: Week, after: Week, portion: Size, at: Size) {
   spec menu = before.menu
@@ -225,46 +240,57 @@ proof fn what_was_used_stays_used(before: Week, after: Week, portion: Size, at: 
     other == portion or after.plan.stock.get(other) == before.plan.stock.get(other)
   }
 
-  require after.plan.stock.get(portion) is some(stock) and stock.grams() >= used_of(before, portion)
+  require after.plan.stock.get(portion) is some(stock)
+    and stock.grams() >= used_of(before, portion)
+    and if before.plan.stock.get(portion) is some(was) {
+      every night in 0..min(before.next_night, 7) {
+        stock.grams_by(night) == min(was.grams_by(night), stock.grams())
+      }
+    } else {
+      stock.had.is_empty()
+    }
+
   require at < menu.draws.size, nights_before(menu, after.plan, at) < after.next_night
 
-  claim shortfall(menu, after.plan, at) <= shortfall(menu, before.plan, at)
+  claim shortfall(menu, after.plan, at) == shortfall(menu, before.plan, at)
 
   if menu.draws[at].portion != portion {
     equal_plans_share_alike(menu, before.plan, after.plan, at)
   } else if has_share(menu, before.plan, at) {
     now = Turn { night: before.next_night, line: 0 }
-    no_more_is_served_than_there_is(menu, before.plan, portion, now)
-    a_draw_counts_after_its_turn(menu, before.plan, at, now)
-    later_turns_change_nothing(
-      menu,
-      before.plan,
-      after.plan,
-      portion,
-      turn_of(menu, before.plan, at),
-    )
+    prove every other in 0..menu.draws.size {
+      if asks(menu, before.plan, portion, now, other) > 0 {
+        gone = served_ahead(menu, before.plan, other)
+        share_after(menu, before.plan, other, gone) == share_after(menu, after.plan, other, gone)
+      }
+    } by {
+      what_a_draw_gets(menu, before.plan, other)
+      a_draw_counts_after_its_turn(menu, before.plan, other, now)
+    }
+
+    later_turns_change_nothing(menu, before.plan, after.plan, portion, now)
+    prove nights_before(menu, before.plan, at) < before.next_night
   }
 }
 
-proof fn more_grams_lose_nothing(menu: Menu, before: Plan, after: Plan, at: Size) {
+proof fn the_same_grams_lose_the_same(menu: Menu, before: Plan, after: Plan, at: Size) {
   require before.nights == after.nights, before.bought == after.bought, at < menu.draws.size
   require every other in 0..menu.draws.size {
     if nights_before(menu, before, other) <= nights_before(menu, before, at) {
-      shortfall(menu, after, other) <= shortfall(menu, before, other)
+      shortfall(menu, after, other) == shortfall(menu, before, other)
     }
   }
 
   decreases nights_before(menu, before, at)
-  claim if arrives(menu, before, at) { arrives(menu, after, at) }
-  claim if is_lost(menu, after, at) { is_lost(menu, before, at) }
+  claim arrives(menu, before, at) == arrives(menu, after, at)
+  claim is_lost(menu, after, at) == is_lost(menu, before, at)
 
   stock_changes_no_lot(menu, before, after, at)
   prove every earlier in 0..menu.draws.size {
-    if nights_before(menu, before, earlier) < nights_before(menu, before, at)
-        and arrives(menu, before, earlier) {
-      arrives(menu, after, earlier)
+    if nights_before(menu, before, earlier) < nights_before(menu, before, at) {
+      arrives(menu, before, earlier) == arrives(menu, after, earlier)
     }
   } by {
-    more_grams_lose_nothing(menu, before, after, earlier)
+    the_same_grams_lose_the_same(menu, before, after, earlier)
   }
 }

@@ -31,12 +31,12 @@ test "a report replaces the figures that it gives, and keeps the others" {
   var week = Week.begin(roast_week(), today: 1)
   record(edit week, 0, Report { removed: 30 })
   record(edit week, 0, Report { removed: 20 })
-  expect stock_of(week, 0) == Stock { set_aside: 500, removed: 20 }
+  expect stock_of(week, 0) == Stock { set_aside: 500, removed: 20, had: [470] }
 
   record(edit week, 0, Report { set_aside: 350 })
   week.adopt(with_shopping(week))
   record(edit week, 0, Report { set_aside: 0 })
-  expect stock_of(week, 0) == Stock { set_aside: 0, topped_up: 70, removed: 20 }
+  expect stock_of(week, 0) == Stock { set_aside: 0, topped_up: 70, removed: 20, had: [470] }
   expect record(edit week, 0, Report { removed: 71 }) fails :overdrawn
 }
 
@@ -46,15 +46,24 @@ test "a report on tonight's dish keeps what went into it from being reported awa
   expect record(edit week, 0, Report { set_aside: 399 }) fails :overdrawn
 }
 
-test "a report gives a dinner that has passed more of what it was short of, but never less" {
-  var week = Week.begin(roast_week(), today: 2)
+test "what a report adds is spare if the dinner that was short has passed, and can be taken back" {
+  var week = Week.begin(roast_week(), today: each(2, 9_000))
   week.adopt(with_chicken(week.plan, set_aside: 350))
   record(edit week, 0, Report { set_aside: 380 })
-  expect lines(week)[0].used == 380
-  expect record(edit week, 0, Report { set_aside: 350 }) fails :overdrawn
+  expect lines(week)[0].used == 350 and lines(week)[0].spare() == 30
+
+  record(edit week, 0, Report { set_aside: 350 })
+  expect record(edit week, 0, Report { set_aside: 349 }) fails :overdrawn
 }
 
-test "in a plain kitchen, no report or top-up changes a tub's age or takes from a past dinner" {
+test "a passed dinner that ate more than the week says is corrected by counting that as removed" {
+  var week = Week.begin(roast_week(), today: 2)
+  week.adopt(with_chicken(week.plan, set_aside: 100))
+  record(edit week, 0, Report { set_aside: 450, removed: 300 })
+  expect lines(week)[0].used == 100 and lines(week)[0].spare() == 50
+}
+
+test "in a plain kitchen, no report or top-up changes a tub's age or a past dinner's grams" {
   var rng = random.new(9), recorded = 0
   for _ in 0..5_000 {
     before = model.random_week_with_reports(edit rng, 2 + rng.below(6))
@@ -70,7 +79,7 @@ test "in a plain kitchen, no report or top-up changes a tub's age or takes from 
     (had, has) = (model.share_out(week.menu, before.plan), model.share_out(week.menu, week.plan))
     for at, draw in week.menu.draws {
       night = week.plan.nights[draw.dinner] else continue
-      if model.has_passed(week, night) { expect (has[at] else 0) >= (had[at] else 0) }
+      if model.has_passed(week, night) { expect has[at] == had[at] }
     }
 
     for tub in model.fridge(week) {

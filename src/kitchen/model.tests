@@ -22,15 +22,15 @@ fn worst(labels: [Label]) -> Worst? {
 
 // Returns the grams that each draw gets, or none if it doesn't come to a tub for them.
 pub fn share_out(menu: Menu, plan: Plan) -> List<Int?> {
-  var tubs = Map<Int, Int>(), got: List<Int?> = menu.draws.map(_ => none)
+  var tubs = Map<Int, List<Int>>(), got: List<Int?> = menu.draws.map(_ => none)
   for night in Night.all {
     for at, draw in menu.draws {
       if plan.nights[draw.dinner] != some(night) or plan.bought.has(at) { continue }
       edit tub = tubs.get(draw.portion) else continue
       var spooned = 0
-      while spooned < draw.grams and tub > 0 {
+      while spooned < draw.grams and tub.first() is some(added_on) and added_on <= Int(night) {
         spooned += 1
-        tub -= 1
+        _ = tub.remove(0)
       }
 
       got[at] = spooned
@@ -39,7 +39,10 @@ pub fn share_out(menu: Menu, plan: Plan) -> List<Int?> {
     for at, portion in menu.portions {
       if plan.nights[portion.dinner] != some(night) { continue }
       stock = plan.stock.get(at) else Stock { set_aside: portion.grams }
-      tubs[at] = stock.set_aside + stock.topped_up - stock.removed
+
+      // Each gram is labeled with the first night that it was there for.
+      grams = stock.set_aside + stock.topped_up - stock.removed
+      tubs[at] = List.filled_by(grams, gram => stock.had.count(had => had <= gram))
     }
   }
 
@@ -187,7 +190,8 @@ pub fn random_week(edit rng: random.Rng, size: Size) -> Week {
   week
 }
 
-// The same, once it has begun, with only a few grams left of most that has been cooked.
+// The same, once it has begun, with only a few grams left of most that has been cooked. Some
+// of those turned up after a night had passed.
 pub fn random_week_with_reports(edit rng: random.Rng, size: Size) -> Week {
   week = random_week(edit rng, size)
   var plan = copy week.plan
@@ -196,7 +200,8 @@ pub fn random_week_with_reports(edit rng: random.Rng, size: Size) -> Week {
     night = plan.nights[portion.dinner] else continue
     if Int(night) > today or rng.below(4) == 0 { continue }
     (set_aside, topped_up) = (rng.below(12), rng.below(3))
-    plan.stock[at] = Stock { set_aside, topped_up, removed: rng.below(topped_up + 1) }
+    had = List.filled_by(rng.below(today + 1), _ => Size(rng.below(12))).sorted()
+    plan.stock[at] = Stock { set_aside, topped_up, removed: rng.below(topped_up + 1), had }
   }
 
   Week.resume(week.menu, plan, week.skipped, week.pinned, today)

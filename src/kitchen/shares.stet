@@ -5,9 +5,14 @@ import ./menu { Menu, Night }
 
 pub type ReportedGrams = Int where 0 <= it <= 1_000_000
 
-// What the subscriber has reported of a portion, and bought to top it up.
-pub data Stock is Json { set_aside: ReportedGrams, topped_up: Size = 0, removed: ReportedGrams = 0 }
-  where removed <= set_aside + topped_up
+// What the subscriber has reported of a portion, and bought to top it up. `had` has the grams that
+// there were by each night from Monday, for those that had passed when a report last added any.
+pub data Stock is Json {
+  set_aside: ReportedGrams,
+  topped_up: Size = 0,
+  removed: ReportedGrams = 0,
+  had: List<Size> = [],
+} where removed <= set_aside + topped_up
 
 // The portions that have a report. The others go by the planner's figures, of which a published
 // menu has enough, and so aren't rationed.
@@ -15,6 +20,38 @@ pub type Stocks = Map<Size, Stock>
 
 // What there is for the menu's dinners.
 pub fn Stock.grams(self) -> Int { @set_aside + @topped_up - @removed }
+
+// How much of that there is for the dinners up to a night, which counts from 0 for Monday.
+pub fn Stock.grams_by(self, night: Int) -> Int {
+  claim 0 <= result <= @grams()
+
+  if @had.get(night) is some(then) { min(then, @grams()) } else { @grams() }
+}
+
+// Whether the dinners from that night on may have all that there is.
+pub spec fn are_open_from(stocks: Stocks, night: Int) -> Bool {
+  every _, stock in stocks { stock.had.size <= max(night, 0) }
+}
+
+// Whether `after` is `before`, but for what there was by that night and by later ones.
+pub spec fn is_opened(before: Stock?, night: Int, after: Stock?) -> Bool {
+  was = before else return after is none
+  after is some(now)
+    and now.set_aside == was.set_aside
+    and now.topped_up == was.topped_up
+    and now.removed == was.removed
+    and now.had == was.had[..min(max(night, 0), was.had.size)]
+}
+
+pub spec fn are_opened(before: Stocks, night: Int, after: Stocks) -> Bool {
+  every at: Size { is_opened(before.get(at), night, after.get(at)) }
+}
+
+pub fn open_from(edit stocks: Stocks, night: Int) {
+  claim are_opened(old stocks, night, stocks) and are_open_from(stocks, night)
+
+  for _, edit stock in stocks { stock.had.truncate(max(night, 0)) }
+}
 
 // ## What a share means
 
@@ -52,7 +89,33 @@ pub spec fn asked_before(menu: Menu, plan: Plan, portion: Size, turn: Turn) -> I
   range_list(0, menu.draws.size).sum(at => asks(menu, plan, portion, turn, at))
 }
 
-// The grams that the draw doesn't get. It gets what it asks for, or all that remains.
+// The grams that the draw gets, if `gone` were served before its turn. That's what it asks for, or
+// all that remains of what there was by its night.
+pub spec fn share_after(menu: Menu, plan: Plan, at: Size, gone: Int) -> Int {
+  draw = menu.draws.get(at) else return 0
+  stock = plan.stock.get(draw.portion) else return draw.grams
+  min(draw.grams, max(stock.grams_by(nights_before(menu, plan, at)) - gone, 0))
+}
+
+// What the draws before `turn` take of `portion`, one after another.
+spec fn gone_before(menu: Menu, plan: Plan, portion: Size, turn: Turn) -> Int {
+  opaque
+
+  decreases (max(turn.night, 0), max(turn.line, 0))
+
+  if turn.line <= 0 {
+    if turn.night <= 0 { return 0 }
+    return gone_before(menu, plan, portion, Turn { night: turn.night - 1, line: menu.draws.size })
+  }
+
+  at = turn.line - 1
+  previous = Turn { night: turn.night, line: at }
+  gone = gone_before(menu, plan, portion, previous)
+  if asks(menu, plan, portion, turn, at) == asks(menu, plan, portion, previous, at) { return gone }
+  gone + share_after(menu, plan, at, gone)
+}
+
+// The grams that the draw doesn't get.
 pub spec fn shortfall(menu: Menu, plan: Plan, at: Size) -> Int {
   opaque
 
@@ -62,11 +125,10 @@ pub spec fn shortfall(menu: Menu, plan: Plan, at: Size) -> Int {
       and 0 < result <= menu.draws[at].grams)
 
   draw = menu.draws.get(at) else return 0
-  stock = plan.stock.get(draw.portion) else return 0
   if not has_share(menu, plan, at) { return 0 }
 
-  ahead = asked_before(menu, plan, draw.portion, turn_of(menu, plan, at))
-  draw.grams - min(draw.grams, max(stock.grams() - ahead, 0))
+  gone = gone_before(menu, plan, draw.portion, turn_of(menu, plan, at))
+  draw.grams - share_after(menu, plan, at, gone)
 }
 
 pub spec fn gets_none(menu: Menu, plan: Plan, at: Size) -> Bool {
@@ -82,7 +144,15 @@ pub spec fn gets(menu: Menu, plan: Plan, portion: Size, turn: Turn, at: Int) -> 
 pub spec fn served_before(menu: Menu, plan: Plan, portion: Size, turn: Turn) -> Int {
   opaque
 
+  claim result >= 0
+
   range_list(0, menu.draws.size).sum(at => gets(menu, plan, portion, turn, at))
+}
+
+// What's been served of the draw's portion when its turn comes.
+pub spec fn served_ahead(menu: Menu, plan: Plan, at: Size) -> Int {
+  draw = menu.draws.get(at) else return 0
+  served_before(menu, plan, draw.portion, turn_of(menu, plan, at))
 }
 
 // Whether `short` has the grams that each draw is short of.
@@ -109,21 +179,23 @@ pub fn shortfalls(menu: Menu, plan: Plan) -> List<Int> {
   var short = List.filled(menu.draws.size, 0)
   if plan.stock.is_empty() { return short }
 
-  var asked = List.filled(menu.portions.size, 0)
+  var served = List.filled(menu.portions.size, 0)
   for night in 0..Night.all.size {
     for at, draw in menu.draws {
-      invariant is_shared_until(menu, plan, Turn { night, line: at }, asked, short)
+      invariant is_shared_until(menu, plan, Turn { night, line: at }, served, short)
 
       proof one_more_turn(menu, plan, night, at)
 
       if not (plan.night_of(draw.dinner) is some(own) and Int(own) == night) { continue }
       if not is_sharing(menu, plan, at) { continue }
 
+      proof what_a_draw_gets(menu, plan, at)
+
       if plan.stock.get(draw.portion) is some(stock) {
-        short[at] = (asked[draw.portion] + draw.grams - stock.grams()).clamp(0, draw.grams)
+        short[at] = (served[draw.portion] + draw.grams - stock.grams_by(night)).clamp(0, draw.grams)
       }
 
-      asked[draw.portion] += draw.grams
+      served[draw.portion] += draw.grams - short[at]
     }
 
     proof one_more_night(menu, plan, night)
@@ -158,15 +230,20 @@ pub fn grams_served(menu: Menu, plan: Plan, short: [Int], portion: Size, before:
 
 // ## Why the shares add up
 
-// The harm that the rules are against: the dinners get more of a leftover than there is. They also
-// get all that they ask for, while it lasts.
+// The harm that the rules are against: the dinners get more of a leftover than there is. Unless
+// some turned up late, they also get all that they ask for, while it lasts.
 pub proof fn no_more_is_served_than_there_is(menu: Menu, plan: Plan, portion: Size, turn: Turn) {
   require turn.line == 0 or (turn.night >= 0 and 0 <= turn.line <= menu.draws.size)
   decreases (max(turn.night, 0), turn.line)
 
   spec asked = asked_before(menu, plan, portion, turn)
-  claim served_before(menu, plan, portion, turn)
-    == if plan.stock.get(portion) is some(stock) { min(asked, stock.grams()) } else { asked }
+  spec served = served_before(menu, plan, portion, turn)
+  claim if plan.stock.get(portion) is some(stock) {
+    served <= min(asked, stock.grams())
+      and if stock.had.is_empty() { served == min(asked, stock.grams()) }
+  } else {
+    served == asked
+  }
 
   if turn.line > 0 {
     at = turn.line - 1
@@ -178,14 +255,7 @@ pub proof fn no_more_is_served_than_there_is(menu: Menu, plan: Plan, portion: Si
       prove gets(menu, plan, portion, previous, at) == 0
       what_a_draw_gets(menu, plan, at)
       prove gets(menu, plan, portion, turn, at)
-        == if plan.stock.get(portion) is some(stock) {
-          min(
-            menu.draws[at].grams,
-            max(stock.grams() - asked_before(menu, plan, portion, previous), 0),
-          )
-        } else {
-          menu.draws[at].grams
-        }
+        == share_after(menu, plan, at, served_before(menu, plan, portion, previous))
     } else {
       prove gets(menu, plan, portion, previous, at) == gets(menu, plan, portion, turn, at)
     }
@@ -202,12 +272,39 @@ pub proof fn no_more_is_served_than_there_is(menu: Menu, plan: Plan, portion: Si
 // `shortfall` is opaque, which keeps its sum out of the proofs that don't need it.
 pub proof fn what_a_draw_gets(menu: Menu, plan: Plan, at: Size) {
   require has_share(menu, plan, at)
+  claim shortfall(menu, plan, at)
+    == menu.draws[at].grams - share_after(menu, plan, at, served_ahead(menu, plan, at))
 
-  spec draw = menu.draws[at]
-  spec ahead = asked_before(menu, plan, draw.portion, turn_of(menu, plan, at))
+  what_is_gone_was_served(menu, plan, menu.draws[at].portion, turn_of(menu, plan, at))
+}
 
-  claim if plan.stock.get(draw.portion) is some(stock) {
-    shortfall(menu, plan, at) == draw.grams - min(draw.grams, max(stock.grams() - ahead, 0))
+proof fn what_is_gone_was_served(menu: Menu, plan: Plan, portion: Size, turn: Turn) {
+  require turn.night >= 0 and 0 <= turn.line <= menu.draws.size
+  decreases (turn.night, turn.line)
+  claim gone_before(menu, plan, portion, turn) == served_before(menu, plan, portion, turn)
+
+  unfold gone_before(menu, plan, portion, turn)
+  if turn.line > 0 {
+    at = turn.line - 1
+    previous = Turn { night: turn.night, line: at }
+    what_is_gone_was_served(menu, plan, portion, previous)
+    one_more_turn(menu, plan, turn.night, at)
+    if asks(menu, plan, portion, turn, at) != asks(menu, plan, portion, previous, at) {
+      prove turn_of(menu, plan, at) == previous and menu.draws[at].portion == portion
+      prove gets(menu, plan, portion, previous, at) == 0
+      unfold shortfall(menu, plan, at)
+      prove gets(menu, plan, portion, turn, at)
+        == share_after(menu, plan, at, gone_before(menu, plan, portion, previous))
+    } else {
+      prove gets(menu, plan, portion, previous, at) == gets(menu, plan, portion, turn, at)
+    }
+  } else if turn.night > 0 {
+    what_is_gone_was_served(menu, plan, portion, Turn {
+      night: turn.night - 1,
+      line: menu.draws.size,
+    })
+
+    one_more_night(menu, plan, turn.night - 1)
   }
 }
 
@@ -216,7 +313,7 @@ pub proof fn equal_plans_share_alike(menu: Menu, plan: Plan, other: Plan, at: Si
   require plan.stock.get(menu.draws[at].portion) == other.stock.get(menu.draws[at].portion)
   claim shortfall(menu, plan, at) == shortfall(menu, other, at)
 
-  later_turns_change_nothing(menu, plan, other, menu.draws[at].portion, turn_of(menu, plan, at))
+  later_turns_change_nothing(menu, plan, other, menu.draws[at].portion, Turn { night: 7, line: 0 })
 }
 
 // It doesn't matter to the shares which night a purchase is for.
@@ -226,7 +323,10 @@ pub proof fn trips_change_no_share(menu: Menu, plan: Plan, other: Plan, at: Size
   claim shortfall(menu, plan, at) == shortfall(menu, other, at)
 
   if at < menu.draws.size {
-    later_turns_change_nothing(menu, plan, other, menu.draws[at].portion, turn_of(menu, plan, at))
+    later_turns_change_nothing(menu, plan, other, menu.draws[at].portion, Turn {
+      night: 7,
+      line: 0,
+    })
   }
 }
 
@@ -235,33 +335,56 @@ pub proof fn no_more_is_asked_than_planned(menu: Menu, plan: Plan, portion: Size
   claim asked_before(menu, plan, portion, turn) <= menu.portions[portion].grams
 }
 
-pub proof fn asking_only_grows(menu: Menu, plan: Plan, portion: Size, turn: Turn, later: Turn) {
+pub proof fn serving_only_grows(menu: Menu, plan: Plan, portion: Size, turn: Turn, later: Turn) {
   require not later.is_before(turn) or later.night >= Night.all.size
-  claim asked_before(menu, plan, portion, turn) <= asked_before(menu, plan, portion, later)
+  claim served_before(menu, plan, portion, turn) <= served_before(menu, plan, portion, later)
+
+  sum_le(
+    range_list(0, menu.draws.size),
+    at => gets(menu, plan, portion, turn, at),
+    at => gets(menu, plan, portion, later, at),
+  )
 }
 
-// What a draw asks for counts at every later turn, and at no earlier one.
+// What a draw gets counts at every later turn, and at no earlier one.
 pub proof fn a_draw_counts_after_its_turn(menu: Menu, plan: Plan, at: Size, turn: Turn) {
   require has_share(menu, plan, at)
 
   spec draw = menu.draws[at]
   spec own = turn_of(menu, plan, at)
-  spec ahead = asked_before(menu, plan, draw.portion, own)
-  spec asked = asked_before(menu, plan, draw.portion, turn)
+  spec ahead = served_ahead(menu, plan, at)
+  spec served = served_before(menu, plan, draw.portion, turn)
 
-  claim if own.is_before(turn) { ahead + draw.grams <= asked } else { asked <= ahead }
+  claim if own.is_before(turn) {
+    ahead + draw.grams - shortfall(menu, plan, at) <= served
+  } else {
+    served <= ahead
+  }
 
   if own.is_before(turn) {
     one_more_turn(menu, plan, own.night, at)
-    asking_only_grows(menu, plan, draw.portion, Turn { night: own.night, line: at + 1 }, turn)
+    serving_only_grows(menu, plan, draw.portion, Turn { night: own.night, line: at + 1 }, turn)
+  } else {
+    serving_only_grows(menu, plan, draw.portion, turn, own)
   }
 }
 
-// Whether the same draws have a share before `turn` in both plans.
-pub spec fn share_alike_before(menu: Menu, plan: Plan, other: Plan, turn: Turn) -> Bool {
+// Whether the same draws on `portion` take their turns before `turn` in both plans, and each would
+// get as much from the other's stock.
+pub spec fn share_alike_before(
+  menu: Menu,
+  plan: Plan,
+  other: Plan,
+  portion: Size,
+  turn: Turn,
+) -> Bool {
   every at in 0..menu.draws.size {
-    (has_share(menu, plan, at) and turn_of(menu, plan, at).is_before(turn))
-      == (has_share(menu, other, at) and turn_of(menu, other, at).is_before(turn))
+    asks(menu, plan, portion, turn, at) == asks(menu, other, portion, turn, at)
+      and if asks(menu, plan, portion, turn, at) > 0 {
+        gone = served_ahead(menu, plan, at)
+        nights_before(menu, plan, at) == nights_before(menu, other, at)
+          and share_after(menu, plan, at, gone) == share_after(menu, other, at, gone)
+      }
   }
 }
 
@@ -272,16 +395,39 @@ pub proof fn later_turns_change_nothing(
   portion: Size,
   turn: Turn,
 ) {
-  require share_alike_before(menu, plan, other, turn)
-  claim asked_before(menu, plan, portion, turn) == asked_before(menu, other, portion, turn)
+  require share_alike_before(menu, plan, other, portion, turn)
+  decreases (max(turn.night, 0), max(turn.line, 0))
+  claim served_before(menu, plan, portion, turn) == served_before(menu, other, portion, turn)
+  claim every at in 0..menu.draws.size {
+    if asks(menu, plan, portion, turn, at) > 0 {
+      shortfall(menu, plan, at) == shortfall(menu, other, at)
+    }
+  }
+
+  prove every at in 0..menu.draws.size {
+    if asks(menu, plan, portion, turn, at) > 0 {
+      shortfall(menu, plan, at) == shortfall(menu, other, at)
+    }
+  } by {
+    later_turns_change_nothing(menu, plan, other, portion, turn_of(menu, plan, at))
+    what_a_draw_gets(menu, plan, at)
+    what_a_draw_gets(menu, other, at)
+  }
+
+  sum_same(
+    range_list(0, menu.draws.size),
+    at => gets(menu, plan, portion, turn, at),
+    at => gets(menu, other, portion, turn, at),
+  )
 }
 
-// Whether `asked` has what's asked of each portion before `turn`, and `short` is right up to there.
-spec fn is_shared_until(menu: Menu, plan: Plan, turn: Turn, asked: [Int], short: [Int]) -> Bool {
-  asked.size == menu.portions.size
+// Whether `served` has what's served of each portion before `turn`, and `short` is right up to
+// there.
+spec fn is_shared_until(menu: Menu, plan: Plan, turn: Turn, served: [Int], short: [Int]) -> Bool {
+  served.size == menu.portions.size
     and short.size == menu.draws.size
-    and (every portion in 0..asked.size {
-      asked[portion] == asked_before(menu, plan, portion, turn)
+    and (every portion in 0..served.size {
+      served[portion] == served_before(menu, plan, portion, turn)
     })
     and every at in 0..short.size {
       short[at]

@@ -3,8 +3,9 @@
 import ./chains { Plan, is_served_alike, nights_before }
 import ./menu { Menu, Night }
 import ./shares {
-  Stocks, Turn, a_draw_counts_after_its_turn, asked_before, gets_none, has_share,
-  later_turns_change_nothing, shortfall, shortfalls, turn_of, what_a_draw_gets,
+  Stocks, Turn, a_draw_counts_after_its_turn, asks, served_before, served_ahead, serving_only_grows,
+  share_after, gets_none, has_share, later_turns_change_nothing, shortfall, shortfalls, turn_of,
+  what_a_draw_gets,
 }
 import ./supplies { is_missing }
 import ./week { Week, keeps_purchases, passed_shares_stand }
@@ -129,6 +130,7 @@ pub spec fn is_topped_up(week: Week, plan: Plan, lines: Size, stock: Stocks) -> 
         and stock.get(draws[at].portion) is some(now)
         and now.set_aside == was.set_aside
         and now.removed == was.removed
+        and now.had == was.had
         and now.topped_up == was.topped_up + top_up(week, plan, at)
     }
   })
@@ -156,6 +158,9 @@ fn with_top_ups(week: Week, bought: Plan) -> Plan {
 
     edit stock = stocks.get(week.menu.draws[at].portion)
       else panic("only a portion that has a report runs short")
+
+    // These can't reach a passed dinner. If one is short while a coming dinner gets some, then
+    // `had` already holds it to what there was.
     stock.topped_up += grams
   }
 
@@ -239,16 +244,14 @@ spec fn agree_before(menu: Menu, plan: Plan, other: Plan, turn: Turn) -> Bool {
     })
     and every at in 0..menu.draws.size {
       if not turn.is_before(turn_of(menu, plan, at)) {
-        has_run_out(menu, plan, plan.stock, at) == has_run_out(menu, plan, other.stock, at)
+        has_run_out(menu, plan, at) == has_run_out(menu, other, at)
       }
     }
 }
 
-// Whether `stock` has none of the draw's portion left when its turn comes.
-spec fn has_run_out(menu: Menu, plan: Plan, stock: Stocks, at: Size) -> Bool {
-  draw = menu.draws.get(at) else return false
-  stock.get(draw.portion) is some(left)
-    and left.grams() <= asked_before(menu, plan, draw.portion, turn_of(menu, plan, at))
+// Whether none of the draw's portion is left for it when its turn comes.
+spec fn has_run_out(menu: Menu, plan: Plan, at: Size) -> Bool {
+  share_after(menu, plan, at, served_ahead(menu, plan, at)) == 0
 }
 
 proof fn soonest_loss_is_needed(week: Week, before: Plan, lost: Size, after: Plan) {
@@ -266,22 +269,7 @@ proof fn soonest_loss_is_needed(week: Week, before: Plan, lost: Size, after: Pla
     if is_needed(week, before, item) { is_needed(week, after, item) }
   }
 
-  prove every at in 0..menu.draws.size {
-    if not turn.is_before(turn_of(menu, before, at)) {
-      every stock: Stocks {
-        has_run_out(menu, before, stock, at) == has_run_out(menu, after, stock, at)
-      }
-    }
-  } by {
-    later_turns_change_nothing(
-      menu,
-      before,
-      after,
-      menu.draws[at].portion,
-      turn_of(menu, before, at),
-    )
-  }
-
+  later_purchases_empty_nothing(menu, before, after, turn)
   prove every at in 0..menu.draws.size {
     if turn_of(menu, before, at).is_before(turn) {
       is_missing(menu, before, at) == is_missing(menu, after, at)
@@ -300,6 +288,23 @@ proof fn soonest_loss_is_needed(week: Week, before: Plan, lost: Size, after: Pla
   }
 }
 
+proof fn later_purchases_empty_nothing(menu: Menu, plan: Plan, other: Plan, turn: Turn) {
+  require plan.nights == other.nights, plan.stock == other.stock
+  require every at in 0..menu.draws.size {
+    if turn_of(menu, plan, at).is_before(turn) { plan.bought.get(at) == other.bought.get(at) }
+  }
+
+  claim agree_before(menu, plan, other, turn)
+
+  prove every at in 0..menu.draws.size {
+    if not turn.is_before(turn_of(menu, plan, at)) {
+      has_run_out(menu, plan, at) == has_run_out(menu, other, at)
+    }
+  } by {
+    later_turns_change_nothing(menu, plan, other, menu.draws[at].portion, turn_of(menu, plan, at))
+  }
+}
+
 proof fn later_purchases_change_nothing(menu: Menu, plan: Plan, other: Plan, at: Size) {
   require at < menu.draws.size, agree_before(menu, plan, other, turn_of(menu, plan, at))
   require plan.bought.get(at) == other.bought.get(at)
@@ -308,7 +313,10 @@ proof fn later_purchases_change_nothing(menu: Menu, plan: Plan, other: Plan, at:
   claim gets_none(menu, plan, at) == gets_none(menu, other, at)
   claim is_missing(menu, plan, at) == is_missing(menu, other, at)
 
-  later_turns_change_nothing(menu, plan, other, menu.draws[at].portion, turn_of(menu, plan, at))
+  if has_share(menu, plan, at) {
+    what_a_draw_gets(menu, plan, at)
+    what_a_draw_gets(menu, other, at)
+  }
 
   prove every earlier in 0..menu.draws.size {
     if nights_before(menu, plan, earlier) < nights_before(menu, plan, at) {
@@ -347,6 +355,8 @@ proof fn one_top_up_for_a_portion(week: Week, bought: Plan, at: Size, other: Siz
   if top_up(week, bought, at) > 0 and top_up(week, bought, other) > 0 {
     a_draw_counts_after_its_turn(menu, bought, at, turn_of(menu, bought, other))
     a_draw_counts_after_its_turn(menu, bought, other, turn_of(menu, bought, at))
+    what_a_draw_gets(menu, bought, at)
+    what_a_draw_gets(menu, bought, other)
   }
 }
 
@@ -355,33 +365,90 @@ proof fn a_top_up_helps_only_its_draw(week: Week, bought: Plan, plan: Plan, at: 
 
   require misses_nothing(week, bought), is_finish_of(week, bought, plan), at < menu.draws.size
 
-  claim has_run_out(menu, bought, bought.stock, at) == has_run_out(menu, bought, plan.stock, at)
+  claim has_run_out(menu, bought, at) == has_run_out(menu, plan, at)
   claim shortfall(menu, plan, at) == shortfall(menu, bought, at) - top_up(week, bought, at)
 
   portion = menu.draws[at].portion
-  later_turns_change_nothing(menu, bought, plan, portion, turn_of(menu, bought, at))
+  own = turn_of(menu, bought, at)
   if has_share(menu, bought, at) {
     what_a_draw_gets(menu, bought, at)
     what_a_draw_gets(menu, plan, at)
   }
 
   lines = range_list(0, menu.draws.size)
-  topped = lines.find_where(
+  if lines.find_where(
     other => menu.draws[other].portion == portion and top_up(week, bought, other) > 0
-  ) else return
+  ) is some(topped) {
+    a_top_up_changes_no_earlier_turn(week, bought, plan, topped, turn_of(menu, bought, topped))
+    if turn_of(menu, bought, topped).is_before(own) {
+      what_a_draw_gets(menu, bought, topped)
+      what_a_draw_gets(menu, plan, topped)
+      a_draw_counts_after_its_turn(menu, bought, topped, own)
+      a_draw_counts_after_its_turn(menu, plan, topped, own)
+      prove has_run_out(menu, bought, at) and has_run_out(menu, plan, at)
+
+      // A draw that came later would get none, and so would have been bought whole.
+      prove not has_share(menu, bought, at)
+    } else {
+      a_top_up_changes_no_earlier_turn(week, bought, plan, topped, own)
+      if has_share(menu, bought, at) and at != topped {
+        a_draw_counts_after_its_turn(menu, bought, at, turn_of(menu, bought, topped))
+        prove shortfall(menu, plan, at) == shortfall(menu, bought, at)
+        prove top_up(week, bought, at) == 0
+      }
+    }
+  } else {
+    prove plan.stock.get(portion) == bought.stock.get(portion)
+    later_turns_change_nothing(menu, bought, plan, portion, own)
+  }
+}
+
+// Some is left when the topped draw's turn comes. So an earlier one that's short is held to what
+// there was by its night, which the top-up doesn't change.
+proof fn a_top_up_changes_no_earlier_turn(
+  week: Week,
+  bought: Plan,
+  plan: Plan,
+  topped: Size,
+  turn: Turn,
+) {
+  spec menu = week.menu
+
+  require misses_nothing(week, bought), is_finish_of(week, bought, plan), topped < menu.draws.size
+  require top_up(week, bought, topped) > 0, not turn_of(menu, bought, topped).is_before(turn)
+
+  spec portion = menu.draws[topped].portion
+  spec ahead = served_ahead(menu, bought, topped)
+
+  claim has_share(menu, bought, topped)
+    and bought.stock.get(portion) is some(was)
+    and plan.stock.get(portion) is some(now)
+    and now.had == was.had
+    and was.had.size <= nights_before(menu, bought, topped)
+    and served_before(menu, bought, portion, turn) <= ahead < was.grams() < now.grams()
+    and now.grams() == ahead + menu.draws[topped].grams
+  claim served_before(menu, plan, portion, turn) == served_before(menu, bought, portion, turn)
+
   prove not week.will_miss(bought, topped) and has_share(menu, bought, topped)
   what_a_draw_gets(menu, bought, topped)
-  spec ahead = asked_before(menu, bought, portion, turn_of(menu, bought, topped))
+  serving_only_grows(menu, bought, portion, turn, turn_of(menu, bought, topped))
   prove bought.stock.get(portion) is some(was)
     and plan.stock.get(portion) is some(now)
+    and now.had == was.had
+    and was.had.size <= nights_before(menu, bought, topped)
     and ahead < was.grams() < now.grams()
     and now.grams() == ahead + menu.draws[topped].grams
-  if has_share(menu, bought, at) and at != topped {
+  prove every at in 0..menu.draws.size {
+    if asks(menu, bought, portion, turn, at) > 0 {
+      gone = served_ahead(menu, bought, at)
+      share_after(menu, bought, at, gone) == share_after(menu, plan, at, gone)
+    }
+  } by {
+    what_a_draw_gets(menu, bought, at)
     a_draw_counts_after_its_turn(menu, bought, at, turn_of(menu, bought, topped))
-
-    // A draw that came later would get none, and so would have been bought whole.
-    prove turn_of(menu, bought, at).is_before(turn_of(menu, bought, topped))
   }
+
+  later_turns_change_nothing(menu, bought, plan, portion, turn)
 }
 
 proof fn top_ups_finish_the_job(week: Week, bought: Plan, plan: Plan) {
@@ -410,10 +477,20 @@ proof fn top_ups_finish_the_job(week: Week, bought: Plan, plan: Plan) {
   }
 
   prove every at in 0..menu.draws.size {
-    has_run_out(menu, bought, bought.stock, at) == has_run_out(menu, bought, plan.stock, at)
+    has_run_out(menu, bought, at) == has_run_out(menu, plan, at)
       and shortfall(menu, plan, at) == shortfall(menu, bought, at) - top_up(week, bought, at)
   } by {
     a_top_up_helps_only_its_draw(week, bought, plan, at)
+  }
+
+  prove every other: Plan {
+    every item in 0..menu.draws.size {
+      if leaves_off(week, plan, item, other) {
+        agree_before(menu, bought, other, turn_of(menu, bought, item))
+      }
+    }
+  } by {
+    later_purchases_empty_nothing(menu, plan, other, turn_of(menu, bought, item))
   }
 
   prove every at in 0..menu.draws.size { not week.will_miss(plan, at) } by {

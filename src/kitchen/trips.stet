@@ -189,6 +189,8 @@ fn keeps_from(week: Week, plan: Plan, at: Size, night: Night) -> Bool {
   sooner = bought_on(plan, at, night)
   prove every other in 0..week.menu.draws.size {
     shortfall(week.menu, plan, other) == shortfall(week.menu, sooner, other)
+  } by {
+    trips_change_no_share(week.menu, plan, sooner, other)
   }
 
   prove every other: Plan {

@@ -2,7 +2,10 @@
 import ./chains { Plan, as_planned, nights_before }
 import ./menu { Menu, Night }
 import ./purchases { are_kept, is_settled, kept_night, settle }
-import ./shares { has_share, later_turns_change_nothing, shortfall, shortfalls, turn_of }
+import ./shares {
+  Turn, are_open_from, are_opened, has_share, is_opened, later_turns_change_nothing, open_from,
+  shortfall, shortfalls, turn_of,
+}
 import ./supplies { is_lost, is_missing, supplies }
 
 pub type Week {
@@ -15,6 +18,7 @@ pub type Week {
 }
   claim fits(@menu, @skipped, @plan.nights)
   claim @next_night == if has_report_on(@menu, @plan, @today) { @today + 1 } else { @today }
+  claim are_open_from(@plan.stock, @next_night)
   claim is_settled(@menu, @plan, @today)
   // Nothing that's done to a week changes its menu or its date, or forgets a purchase.
   claim every method { @menu == old @menu and @today == old @today }
@@ -108,13 +112,20 @@ pub fn Week.resume(
 ) -> Week {
   require fits(menu, skipped, plan.nights)
   claim result.menu == menu and result.today == today
-  claim result.plan.nights == plan.nights and identical(result.plan.stock, plan.stock)
+  claim result.plan.nights == plan.nights
+  claim are_opened(plan.stock, result.next_night, result.plan.stock)
   claim are_kept(menu, plan, today, result.plan.bought)
-  claim if is_settled(menu, plan, today) { identical(result.plan, plan) }
+  claim if is_settled(menu, plan, today) and are_open_from(plan.stock, result.next_night) {
+    result.plan == plan
+  }
+
   claim identical(result.skipped, skipped) and identical(result.pinned, pinned)
 
   settle(menu, edit plan, today)
   next_night = first_to_come(menu, plan, today)
+
+  // The clock that saved it may have been ahead of this one.
+  open_from(edit plan.stock, next_night)
   Week { menu, plan, skipped, pinned, today, next_night }
 }
 
@@ -147,8 +158,10 @@ pub proof fn passed_shares_stand(week: Week, plan: Plan, at: Size) {
   claim shortfall(menu, plan, at) == shortfall(menu, week.plan, at)
 
   prove has_share(menu, plan, at) == has_share(menu, week.plan, at)
-  prove turn_of(menu, plan, at) == turn_of(menu, week.plan, at)
-  later_turns_change_nothing(menu, plan, week.plan, menu.draws[at].portion, turn_of(menu, plan, at))
+  later_turns_change_nothing(menu, plan, week.plan, menu.draws[at].portion, Turn {
+    night: week.next_night,
+    line: 0,
+  })
 }
 
 // Whether under `plan`, every dinner that's still to come has all that it takes.
@@ -218,6 +231,7 @@ pub fn Week.needs_mending(self) -> Bool {
 
 pub fn Week.adopt(edit self, take plan: Plan) {
   proved require fits(@menu, @skipped, plan.nights), keeps_purchases(@menu, @plan, plan)
+  proved require are_open_from(plan.stock, first_to_come(@menu, plan, @today))
   claim @plan.nights == plan.nights and identical(@plan.stock, plan.stock)
   claim are_kept(@menu, plan, @today, @plan.bought)
   claim if is_settled(@menu, plan, @today) { identical(@plan, plan) }
@@ -245,10 +259,15 @@ pub fn Week.skip(edit self, night: Night) {
       == ((old @pinned).has(dinner) and (old @plan).night_of(dinner) != some(night))
   }
 
-  // It forgets the reports and top-ups of what that night's dinner set aside, and no others.
+  // It forgets the reports and top-ups of what that night's dinner set aside, and no others. If it
+  // opens tonight again, then tonight's next dinner may have all that there is.
   claim every at, portion in @menu.portions {
     is_skipped = (old @plan).night_of(portion.dinner) == some(night)
-    @plan.stock.get(at) == if is_skipped { none } else { (old @plan.stock).get(at) }
+    if is_skipped {
+      not @plan.stock.has(at)
+    } else {
+      is_opened((old @plan.stock).get(at), @next_night, @plan.stock.get(at))
+    }
   }
 
   if @plan.dinner_on(night) is some(dinner) {
@@ -259,6 +278,7 @@ pub fn Week.skip(edit self, night: Night) {
 
   @skipped.add(night)
   @next_night = first_to_come(@menu, @plan, @today)
+  open_from(edit @plan.stock, @next_night)
 }
 
 pub type MoveRefusal = night_passed | already_cooked | night_taken
