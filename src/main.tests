@@ -9,6 +9,7 @@ import server/request_search
 import server/scenarios { Reply, TestClient, anonymous, kill, start, wait }
 import server/test_db
 import server/two_worlds
+import ./bought
 import ./kitchen/chains { as_planned, follow }
 import ./kitchen/fridge { Report, record }
 import ./kitchen/menu { Menu, Night }
@@ -1225,6 +1226,7 @@ fn expect_shown(reply: Reply, week: Week) {
   expect reply.json_at("skipped") == json.encode(Night.all.filter(night => week.skipped.has(night)))
   expect reply.json_at("meals") == json.encode(report.meals(week.menu, week.plan))
   expect reply.json_at("fridge") == json.encode(report.fridge_lines(week, first_monday))
+  expect reply.json_at("purchases") == json.encode(bought.purchases(week))
   expect reply.json_at("losses") == json.encode(report.losses(week.menu, week.plan))
   expect reply.json_at("offers") == json.encode(offers.for_week(week))
 }

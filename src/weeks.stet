@@ -10,6 +10,7 @@ import server/row
 import server/row_ids { Id }
 import server/verbs { Verbs }
 import ./access { Subscriber, Weeks }
+import ./bought
 import ./calendar { Monday }
 import ./kitchen/chains { Plan }
 import ./kitchen/fridge { Report, ReportRefusal }
@@ -19,7 +20,7 @@ import ./kitchen/shares { ReportedGrams, Stocks, are_opened }
 import ./kitchen/week { MoveRefusal, Week }
 import ./menu_form { find_portion }
 import ./menu_rows
-import ./offers { Offers }
+import ./offers { Offers, Purchase }
 import ./report { FridgeLine, LostIngredient, Meal }
 
 // About twenty years of them.
@@ -125,15 +126,17 @@ data WeekView is Json {
   not_cooked: List<Text>,
   meals: List<Meal>,
   fridge: List<FridgeLine>,
+  purchases: List<Purchase>,
   losses: List<LostIngredient>,
   offers: Offers,
 }
 
-WeekView is row_ids.Searchable { skip not_cooked, meals, fridge, losses, offers }
+WeekView is row_ids.Searchable { skip not_cooked, meals, fridge, purchases, losses, offers }
 
 fn view(stored: WeekRow, week: Week) -> WeekView {
   claim result.meals == report.meals(week.menu, week.plan)
   claim result.fridge == report.fridge_lines(week, stored.starts_on)
+  claim result.purchases == bought.purchases(week)
   claim result.losses == report.losses(week.menu, week.plan)
   claim result.offers == offers.for_week(week)
 
@@ -151,6 +154,7 @@ fn view(stored: WeekRow, week: Week) -> WeekView {
     not_cooked,
     meals: report.meals(week.menu, week.plan),
     fridge: report.fridge_lines(week, stored.starts_on),
+    purchases: bought.purchases(week),
     losses: report.losses(week.menu, week.plan),
     offers: offers.for_week(week),
   }

@@ -52,6 +52,13 @@ pub fn share_out(menu: Menu, plan: Plan) -> List<Int?> {
 // Returns how each draw is served, or none if it isn't served in full.
 pub fn cook(menu: Menu, plan: Plan) -> List<Worst?> { cook_and_keep(menu, plan).0 }
 
+// Whether the draw would be served, if it asked for no more than it gets.
+pub fn is_fit_to_eat(menu: Menu, plan: Plan, at: Size) -> Bool {
+  var modest = copy menu
+  if share_out(menu, plan)[at] is some(grams) and grams > 0 { modest.draws[at].grams = grams }
+  cook(modest, plan)[at] is not none
+}
+
 // Also returns each tub's labels, as they are on the Monday after the week.
 fn cook_and_keep(menu: Menu, plan: Plan) -> (List<Worst?>, Map<Int, List<Label>>) {
   got = share_out(menu, plan)
