@@ -13,6 +13,7 @@
 10. No report or top-up makes a leftover younger or less reheated, or changes what a dinner got once its night has passed.
 11. For each food, a shopping list's totals add up to just the grams of its items.
 12. Accepting a list buys what its totals showed, for the nights that they showed, and nothing else.
+13. If I buy what `purchases` shows, on the nights that it shows, each coming dinner with no loss has all of its grams in time.
 
 ## Other rules
 - `ADMIN_TOKEN` always signs in as account 1. A token that's made for that account works beside it, and doesn't end it.

@@ -1059,7 +1059,7 @@ test "purchases show each dinner's bought food on the night that it ages from, u
 
     pass_time(24h)
     _ = skip(ann, week, "monday")
-    expect purchases(move(ann, week, "Tacos", "thursday"))
+    expect purchases(move(ann, week, "Tacos", "wednesday"))
       == "400 chicken tuesday Soup false, 300 chicken monday Tacos false"
     expect purchases(move(ann, week, "Tacos", "friday")) == "400 chicken tuesday Soup false"
 

@@ -245,7 +245,7 @@ fn order_offer(week: Week, plan: Plan) -> OrderOffer {
 }
 
 pub data ShoppingOffer { id: Text, items: List<Purchase>, totals: List<Total> }
-pub data Purchase { food: Text, grams: Int, night: Night, dinner: Text, top_up: Bool }
+pub data Purchase is Json { food: Text, grams: Int, night: Night, dinner: Text, top_up: Bool }
 
 // Whether it replaces the whole draw, or else makes up just the grams that it's short of.
 spec fn Purchase.is_for(self, week: Week, plan: Plan, at: Size) -> Bool {

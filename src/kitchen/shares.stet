@@ -204,17 +204,25 @@ pub fn shortfalls(menu: Menu, plan: Plan) -> List<Int> {
   short
 }
 
-// The grams of a portion that go to the dinners before a night, which counts from 0 for Monday.
-pub fn grams_served(menu: Menu, plan: Plan, short: [Int], portion: Size, before: Int) -> Int {
+// The grams of a portion that go to the dinners before a night, which counts from 0 for Monday, and
+// to that night's draws before `line`.
+pub fn grams_served(
+  menu: Menu,
+  plan: Plan,
+  short: [Int],
+  portion: Size,
+  before: Int,
+  line: Size = 0,
+) -> Int {
   proved require are_shortfalls(menu, plan, short)
-  claim result == served_before(menu, plan, portion, Turn { night: before, line: 0 })
+  claim result == served_before(menu, plan, portion, Turn { night: before, line })
 
-  spec turn = Turn { night: before, line: 0 }
+  spec turn = Turn { night: before, line }
   var served = 0
   for at, draw in menu.draws {
     invariant served == range_list(0, at).sum(done => gets(menu, plan, portion, turn, done))
 
-    is_before = plan.night_of(draw.dinner) is some(night) and Int(night) < before
+    is_before = plan.night_of(draw.dinner) is some(night) and (Int(night), at) < (before, line)
     grams = if draw.portion == portion and is_before and is_sharing(menu, plan, at) {
       draw.grams - short[at]
     } else {
