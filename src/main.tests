@@ -778,6 +778,25 @@ test "a report that's bad, or would take from a dinner that has passed, changes 
   })
 }
 
+test "a report that's overdrawn is told by how much, and what to send in its place" {
+  with_server(() => {
+    (ann, week) = subscribe_to_tacos()
+    pass_time(48h)
+    before = ann.get(week).body
+    refusal = report_chicken(ann, week, `"set_aside": 350`)
+    expect refusal.status() == 409 and refusal.text_at("code") == "overdrawn"
+    expect refusal.json_at("grams_over") == "50"
+    expect refusal.text_at("error")
+      == "That's 50 g less than the dinners that have passed have used. "
+        + "Raise set_aside or lower removed by 50 g."
+    expect report_chicken(ann, week, `"removed": 400`).json_at("grams_over") == "100"
+    expect ann.get(week).body == before
+
+    expect items(report_chicken(ann, week, `"set_aside": 400`))
+      == "300 chicken wednesday Tacos false"
+  })
+}
+
 test "a report closes tonight, until a skip forgets it and its top-up" {
   with_server(() => {
     (ann, week) = subscribe()
