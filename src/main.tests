@@ -797,6 +797,37 @@ test "a report that's overdrawn is told by how much, and what to send in its pla
   })
 }
 
+test "any report that's overdrawn is accepted once it's changed as it was told, and no sooner" {
+  var rng = random.new(7), raised = 0, lowered = 0
+  with_server(() => {
+    (ann, week) = subscribe_to_tacos()
+    _ = accept(ann, week, report_chicken(ann, week, `"set_aside": 550`), "shopping")
+    for _ in 0..4 {
+      for _ in 0..15 {
+        (set_aside, removed) = (rng.below(900), rng.below(500))
+        refusal = report_figures(ann, week, set_aside, removed)
+        if refusal.status() == 200 { continue }
+
+        over = refusal.int_at("grams_over")
+        expect refusal.text_at("error").contains("by {over} g")
+        (more, fewer) = if over <= removed { (0, over) } else { (over, 0) }
+        expect report_figures(ann, week, set_aside + more, removed - fewer + 1).int_at("grams_over")
+          == 1
+        expect report_figures(ann, week, set_aside + more, removed - fewer).status() == 200
+        if more > 0 { raised += 1 } else { lowered += 1 }
+      }
+
+      pass_time(24h)
+    }
+  })
+
+  expect raised >= 3 and lowered >= 3
+}
+
+fn report_figures(client: TestClient, week: Str, set_aside: Int, removed: Int) -> Reply {
+  report_chicken(client, week, "\"set_aside\": {set_aside}, \"removed\": {removed}")
+}
+
 test "a report closes tonight, until a skip forgets it and its top-up" {
   with_server(() => {
     (ann, week) = subscribe()
