@@ -787,9 +787,13 @@ test "a report that's overdrawn is told by how much, and what to send in its pla
     expect refusal.status() == 409 and refusal.text_at("code") == "overdrawn"
     expect refusal.json_at("grams_over") == "50"
     expect refusal.text_at("error")
-      == "That's 50 g less than the dinners that have passed have used. "
-        + "Raise set_aside or lower removed by 50 g."
-    expect report_chicken(ann, week, `"removed": 400`).json_at("grams_over") == "100"
+      == "That's 50 g less than has been used. Raise set_aside or lower removed by 50 g."
+
+    keyed = ann.with_header("idempotency-key", "k")
+    for _ in 0..2 {
+      expect report_chicken(keyed, week, `"removed": 400`).json_at("grams_over") == "100"
+    }
+
     expect ann.get(week).body == before
 
     expect items(report_chicken(ann, week, `"set_aside": 400`))
@@ -1351,7 +1355,8 @@ test "a saved week goes just as one in memory does" {
               record(edit week, at, Report { set_aside, removed })
               expect_shown(reply, week)
             } catch refusal {
-              expect reply.text_at("code") == refusal.name
+              expect reply.text_at("code")
+                == if refusal is :overdrawn(_) { "overdrawn" } else { "not_in_fridge" }
             }
           }
           :next_day => {

@@ -34,7 +34,10 @@ pub fn add_routes(edit router: http.Router<Text>) {
   router.change("POST /weeks/:id/skip", skip_night)
   router.change("POST /weeks/:id/move", move_dinner)
   router.change("POST /weeks/:id/accept", accept_offer)
-  router.change("POST /weeks/:id/fridge", report_leftover)
+  router.with_errors(
+    with_grams_over,
+    group => group.change("POST /weeks/:id/fridge", report_leftover),
+  )
 }
 
 // ## Rows
@@ -254,15 +257,27 @@ fn report_leftover(caller: Subscriber, edit tx: Tx, id: Id<Weeks>, form: ReportF
     }
 
     figures = Report { set_aside: form.set_aside, removed: form.removed }
-    fridge.record(edit week, portion, figures) catch refusal {
-      fail error.conflict(explain_report(refusal), code: "{refusal}")
-    }
+    fridge.record(edit week, portion, figures) catch refusal { fail report_conflict(refusal) }
   })
 }
 
-fn explain_report(refusal: ReportRefusal) -> error.Sentence {
+fn report_conflict(refusal: ReportRefusal) -> error.Error {
   match refusal {
-    :not_in_fridge => "That isn't in the fridge now."
-    :overdrawn => "That would leave less than the dinners that have passed have used."
+    :not_in_fridge => error.conflict("That isn't in the fridge now.", code: "not_in_fridge")
+    :overdrawn(grams) => error.with_sentence(
+      error.conflict("That's less than the dinners that have passed have used.", code: "overdrawn"),
+      `That's {grams} g less than has been used. Raise set_aside or lower removed by {grams} g.`,
+      [("grams", "{grams}")],
+    )
   }
+}
+
+// The library's errors have no room for a number of ours.
+fn with_grams_over(_: http.Request, failure: error.Error) -> http.Response {
+  some((sentence, [("grams", grams)])) = failure.sentence() else fail failure
+  body = json.object()
+    .text("error", sentence.replace(`{grams}`, grams))
+    .text("code", failure.client_code())
+    .int("grams_over", grams.to_int() else panic("it was written from a number"))
+  http.json(failure.status, body.finish())
 }

@@ -143,7 +143,7 @@ pub fn stock_of(week: Week, portion: Size) -> Stock {
 // A figure that's none is left as it was.
 pub data Report { set_aside: ReportedGrams? = none, removed: ReportedGrams? = none }
 
-pub type ReportRefusal = not_in_fridge | overdrawn
+pub type ReportRefusal = not_in_fridge | overdrawn(grams_over: Int)
 
 pub fn record(edit week: Week, portion: Size, report: Report) {
   require portion < week.menu.portions.size
@@ -157,6 +157,11 @@ pub fn record(edit week: Week, portion: Size, report: Report) {
   claim fails
     == (not has_line(old week, portion)
       or put_by + was.topped_up - taken_out < used_of(old week, portion))
+
+  // A refusal says how far the report falls below what has been used.
+  claim if fails ReportRefusal.overdrawn(grams) {
+    put_by + was.topped_up - taken_out + grams == used_of(old week, portion)
+  }
 
   // It replaces the figures that it gives, and changes nothing else.
   claim if succeeds {
@@ -198,7 +203,8 @@ pub fn record(edit week: Week, portion: Size, report: Report) {
     lines(week).first_where(line => line.portion == portion) else fail ReportRefusal.not_in_fridge
   set_aside = report.set_aside else line.stock.set_aside
   removed = report.removed else line.stock.removed
-  if set_aside + line.stock.topped_up - removed < line.used { fail ReportRefusal.overdrawn }
+  grams_over = line.used - (set_aside + line.stock.topped_up - removed)
+  if grams_over > 0 { fail ReportRefusal.overdrawn(grams_over) }
 
   var stock = Stock { ..copy line.stock, set_aside, removed }
 

@@ -37,13 +37,13 @@ test "a report replaces the figures that it gives, and keeps the others" {
   week.adopt(with_shopping(week))
   record(edit week, 0, Report { set_aside: 0 })
   expect stock_of(week, 0) == Stock { set_aside: 0, topped_up: 70, removed: 20, had: [470] }
-  expect record(edit week, 0, Report { removed: 71 }) fails :overdrawn
+  expect record(edit week, 0, Report { removed: 71 }) fails :overdrawn(1)
 }
 
 test "a report on tonight's dish keeps what went into it from being reported away" {
   var week = Week.begin(roast_week(), today: 1)
   record(edit week, 1, Report { removed: 0 })
-  expect record(edit week, 0, Report { set_aside: 399 }) fails :overdrawn
+  expect record(edit week, 0, Report { set_aside: 399 }) fails :overdrawn(1)
 }
 
 test "what a report adds is spare if the dinner that was short has passed, and can be taken back" {
@@ -53,7 +53,7 @@ test "what a report adds is spare if the dinner that was short has passed, and c
   expect lines(week)[0].used == 350 and lines(week)[0].spare() == 30
 
   record(edit week, 0, Report { set_aside: 350 })
-  expect record(edit week, 0, Report { set_aside: 349 }) fails :overdrawn
+  expect record(edit week, 0, Report { set_aside: 349 }) fails :overdrawn(1)
 }
 
 test "a passed dinner that ate more than the week says is corrected by counting that as removed" {
