@@ -135,11 +135,13 @@ def test_largest_totals():
         shopping = call("GET", week)["offers"]["shopping"]
         assert shopping["totals"] == [{"food": food, "grams": 999_996 // len(nights), "night": night}
                                       for night in nights for food in FOODS]
-    assert call("POST", f"{week}/accept", {"offer": shopping["id"]})["losses"] == []
+    mended = call("POST", f"{week}/accept", {"offer": shopping["id"]})
+    assert mended["losses"] == []
+    assert [entry["night"] for entry in mended["purchases"]] == ["tuesday"] * 60 + ["friday"] * 60
 
 
-def test_fullest_fridge():
-    """Each line of this week's fridge has a report, and Monday's have a gram for coming dinners."""
+def begin_this_week():
+    """Returns a week in which each dinner draws on Monday's, and tonight's place in it."""
     set_limits(max_reheats=1000)
     menu_id = call("POST", "/menus", largest_menu(lambda at: 0 if at else None))["id"]
 
@@ -147,8 +149,12 @@ def test_fullest_fridge():
     now = datetime.datetime.now(datetime.timezone.utc)
     tonight = now.weekday()
     monday = now.date() - datetime.timedelta(days=tonight)
-    week = begin_week(menu_id, monday.isoformat(), f"Etc/GMT{now.hour - 12:+d}")
+    return begin_week(menu_id, monday.isoformat(), f"Etc/GMT{now.hour - 12:+d}"), tonight
 
+
+def test_fullest_fridge():
+    """Each line of this week's fridge has a report, and Monday's have a gram for coming dinners."""
+    week, tonight = begin_this_week()
     for at in reversed(range(tonight + 1)):
         removed = 1_000_000 - (0 if at else 166_666 * tonight + 1)
         for food in FOODS:
@@ -159,7 +165,27 @@ def test_fullest_fridge():
     if tonight < 6:
         shopping = shown["offers"]["shopping"]
         assert [item["grams"] for item in shopping["items"] if item["top_up"]] == [166_665] * 20
-        assert call("POST", f"{week}/accept", {"offer": shopping["id"]})["losses"] == []
+        mended = call("POST", f"{week}/accept", {"offer": shopping["id"]})
+        assert mended["losses"] == [] and len(mended["purchases"]) == 20 * (6 - tonight)
+        assert [entry["grams"] for entry in mended["purchases"] if entry["top_up"]] == [166_665] * 20
+    call("DELETE", week)
+
+
+def test_most_finds():
+    """Tonight's dinner is cooked with a gram of each food, and then the rest turns up."""
+    week, tonight = begin_this_week()
+    if tonight == 0:
+        return  # Monday's dinner takes nothing.
+
+    used = 166_666 * (tonight - 1) + 1
+    for at, set_aside in [(0, used), (tonight, 1_000_000), (0, 1_000_000)]:
+        for food in FOODS:
+            report = {"dinner": DINNERS[at], "food": food, "set_aside": set_aside}
+            shown = call("POST", f"{week}/fridge", report)
+
+    assert [loss["grams_short"] for loss in shown["losses"]] == [166_665] * 20
+    assert [(line["used"], line["reserved"]) for line in shown["fridge"][:20]] == [
+        (used, 166_666 * (6 - tonight))] * 20
 
 
 def test_fullest_page():
@@ -183,6 +209,7 @@ try:
     test_most_purchases()
     test_largest_totals()
     test_fullest_fridge()
+    test_most_finds()
     test_fullest_page()
 finally:
     server.terminate()
