@@ -4,7 +4,7 @@ import json { Json }
 import sha256
 import ./kitchen/chains { Plan }
 import ./kitchen/menu { Menu, Night }
-import ./kitchen/purchases { are_kept, is_settled, settle, settling_changes_no_meal }
+import ./kitchen/purchase_nights { are_kept, is_settled, settle, settling_changes_no_meal }
 import ./kitchen/reorder { is_in_order, may_offer, reordered }
 import ./kitchen/shares { are_open_from, shortfall }
 import ./kitchen/shopping { is_added, is_listed, is_topped_up, listed, top_up, top_ups }
@@ -19,6 +19,8 @@ fn offer_id(week: Week, plan: Plan) -> Text {
   codec.hex(sha256.sha256(spelled_out(week.menu, week.plan) + spelled_out(week.menu, plan))[..8])
 }
 
+// A line as the subscriber sees it. What it had on passed nights only matters to an offer through
+// the plan that the offer leads to.
 data Figures is Json { set_aside: Int, topped_up: Int, removed: Int }
 
 // A week with no reports has the ids that it had before there were any. Each purchase is spelled

@@ -15,7 +15,7 @@ import ./calendar { Monday }
 import ./kitchen/chains { Plan }
 import ./kitchen/fridge { Report, ReportRefusal }
 import ./kitchen/menu { Night }
-import ./kitchen/purchases { are_kept }
+import ./kitchen/purchase_nights { are_kept }
 import ./kitchen/shares { ReportedGrams, Stocks, are_opened }
 import ./kitchen/week { MoveRefusal, Week }
 import ./menu_form { find_portion }

@@ -4,7 +4,8 @@ import ./menu { Menu, Night }
 import ./shares { Stocks, are_shortfalls, gets_none, shortfalls }
 
 // One way to cook a menu. `nights` has each dinner's night, or none if it isn't cooked. `bought`
-// has the draws that are replaced by food from a shop, each with the night that it was bought for.
+// has the draws that are replaced by food from a shop, each with the night that it was bought for,
+// or with an earlier one on which it was needed.
 pub data Plan { nights: List<Night?>, bought: Purchases = Map(), stock: Stocks = Map() }
 pub type Purchases = Map<Size, Night>
 

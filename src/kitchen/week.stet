@@ -1,7 +1,7 @@
 // One subscriber's week of a menu, as their skips, moves and reports have left it.
 import ./chains { Plan, as_planned, nights_before }
 import ./menu { Menu, Night }
-import ./purchases { are_kept, is_settled, kept_night, settle }
+import ./purchase_nights { are_kept, is_settled, kept_night, settle }
 import ./shares {
   Turn, are_open_from, are_opened, has_share, is_opened, later_turns_change_nothing, open_from,
   shortfall, shortfalls, turn_of,
