@@ -57,10 +57,11 @@ pub proof fn no_line_is_overdrawn(week: Week, line: Line) {
 
   (menu, plan) = (week.menu, week.plan)
   (now, end) = (Turn { night: week.next_night, line: 0 }, Turn { night: 7, line: 0 })
-  no_more_is_served_than_there_is(menu, plan, line.portion, now)
   no_more_is_served_than_there_is(menu, plan, line.portion, end)
-  no_more_is_asked_than_planned(menu, plan, line.portion, end)
   serving_only_grows(menu, plan, line.portion, now, end)
+
+  // A line that has no report gives each dinner all that it asks for, and the menu has enough.
+  no_more_is_asked_than_planned(menu, plan, line.portion, end)
 }
 
 // Whether `portion` comes before line `at` of `night`, by night and then in the menu's order.
@@ -275,7 +276,6 @@ proof fn what_was_used_stays_used(before: Week, after: Week, portion: Size, at: 
     }
 
     later_turns_change_nothing(menu, before.plan, after.plan, portion, now)
-    prove nights_before(menu, before.plan, at) < before.next_night
   }
 }
 

@@ -220,8 +220,6 @@ pub fn grams_served(
   spec turn = Turn { night: before, line }
   var served = 0
   for at, draw in menu.draws {
-    invariant served == range_list(0, at).sum(done => gets(menu, plan, portion, turn, done))
-
     is_before = plan.night_of(draw.dinner) is some(night) and (Int(night), at) < (before, line)
     grams = if draw.portion == portion and is_before and is_sharing(menu, plan, at) {
       draw.grams - short[at]
@@ -264,8 +262,6 @@ pub proof fn no_more_is_served_than_there_is(menu: Menu, plan: Plan, portion: Si
       what_a_draw_gets(menu, plan, at)
       prove gets(menu, plan, portion, turn, at)
         == share_after(menu, plan, at, served_before(menu, plan, portion, previous))
-    } else {
-      prove gets(menu, plan, portion, previous, at) == gets(menu, plan, portion, turn, at)
     }
   } else if turn.night > 0 {
     no_more_is_served_than_there_is(menu, plan, portion, Turn {
@@ -291,21 +287,11 @@ proof fn what_is_gone_was_served(menu: Menu, plan: Plan, portion: Size, turn: Tu
   decreases (turn.night, turn.line)
   claim gone_before(menu, plan, portion, turn) == served_before(menu, plan, portion, turn)
 
-  unfold gone_before(menu, plan, portion, turn)
   if turn.line > 0 {
     at = turn.line - 1
     previous = Turn { night: turn.night, line: at }
     what_is_gone_was_served(menu, plan, portion, previous)
     one_more_turn(menu, plan, turn.night, at)
-    if asks(menu, plan, portion, turn, at) != asks(menu, plan, portion, previous, at) {
-      prove turn_of(menu, plan, at) == previous and menu.draws[at].portion == portion
-      prove gets(menu, plan, portion, previous, at) == 0
-      unfold shortfall(menu, plan, at)
-      prove gets(menu, plan, portion, turn, at)
-        == share_after(menu, plan, at, gone_before(menu, plan, portion, previous))
-    } else {
-      prove gets(menu, plan, portion, previous, at) == gets(menu, plan, portion, turn, at)
-    }
   } else if turn.night > 0 {
     what_is_gone_was_served(menu, plan, portion, Turn {
       night: turn.night - 1,
@@ -346,12 +332,6 @@ pub proof fn no_more_is_asked_than_planned(menu: Menu, plan: Plan, portion: Size
 pub proof fn serving_only_grows(menu: Menu, plan: Plan, portion: Size, turn: Turn, later: Turn) {
   require not later.is_before(turn) or later.night >= Night.all.size
   claim served_before(menu, plan, portion, turn) <= served_before(menu, plan, portion, later)
-
-  sum_le(
-    range_list(0, menu.draws.size),
-    at => gets(menu, plan, portion, turn, at),
-    at => gets(menu, plan, portion, later, at),
-  )
 }
 
 // What a draw gets counts at every later turn, and at no earlier one.
@@ -419,14 +399,7 @@ pub proof fn later_turns_change_nothing(
   } by {
     later_turns_change_nothing(menu, plan, other, portion, turn_of(menu, plan, at))
     what_a_draw_gets(menu, plan, at)
-    what_a_draw_gets(menu, other, at)
   }
-
-  sum_same(
-    range_list(0, menu.draws.size),
-    at => gets(menu, plan, portion, turn, at),
-    at => gets(menu, other, portion, turn, at),
-  )
 }
 
 // Whether `served` has what's served of each portion before `turn`, and `short` is right up to

@@ -313,10 +313,7 @@ proof fn later_purchases_change_nothing(menu: Menu, plan: Plan, other: Plan, at:
   claim gets_none(menu, plan, at) == gets_none(menu, other, at)
   claim is_missing(menu, plan, at) == is_missing(menu, other, at)
 
-  if has_share(menu, plan, at) {
-    what_a_draw_gets(menu, plan, at)
-    what_a_draw_gets(menu, other, at)
-  }
+  if has_share(menu, plan, at) { what_a_draw_gets(menu, plan, at) }
 
   prove every earlier in 0..menu.draws.size {
     if nights_before(menu, plan, earlier) < nights_before(menu, plan, at) {
@@ -381,7 +378,6 @@ proof fn a_top_up_helps_only_its_draw(week: Week, bought: Plan, plan: Plan, at: 
   ) is some(topped) {
     a_top_up_changes_no_earlier_turn(week, bought, plan, topped, turn_of(menu, bought, topped))
     if turn_of(menu, bought, topped).is_before(own) {
-      what_a_draw_gets(menu, bought, topped)
       what_a_draw_gets(menu, plan, topped)
       a_draw_counts_after_its_turn(menu, bought, topped, own)
       a_draw_counts_after_its_turn(menu, plan, topped, own)

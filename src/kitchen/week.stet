@@ -157,7 +157,6 @@ pub proof fn passed_shares_stand(week: Week, plan: Plan, at: Size) {
 
   claim shortfall(menu, plan, at) == shortfall(menu, week.plan, at)
 
-  prove has_share(menu, plan, at) == has_share(menu, week.plan, at)
   later_turns_change_nothing(menu, plan, week.plan, menu.draws[at].portion, Turn {
     night: week.next_night,
     line: 0,
