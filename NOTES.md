@@ -1,5 +1,8 @@
 # Notes
 
+## Open question
+- **Should a find count as a coming dinner's own grams, if a passed dinner ate a top-up?** Soup eats 100 g of chicken and a 300 g top-up. The next day 300 g turn up, and Tacos get them. The ticket shares out a line's own 400 g first, so they count as Soup's, and `purchases` shows a top-up of 300 g for Tacos that was already bought. The program follows the ticket. At worst that buys too much, and no dinner goes short.
+
 ## Rules that must always hold
 1. Cooking a leftover into a new dish never resets its age or its count of reheatings.
 2. Later meals never use more grams than earlier ones set aside, apart from what's bought. My dinners never get more of a leftover than I really have: on every line of the fridge, `set_aside` + `topped_up` = `removed` + `used` + `reserved` + `spare`, and none is negative.
@@ -41,15 +44,15 @@
 - A food may take a second trip, since rule 5 comes first. Each item joins the soonest total of its food from whose night it would keep, for its own dinner and for each coming dinner that takes a dish made from it. If there's none, it begins a new total on its own night. A top-up always goes in its food's first total.
 - Bought food counts as first cooked on its total's `night` on the accepted list, or on its dinner's night while that's earlier. Once the dinner is on such a night and that day has come, the purchase keeps that night for good, even if the dinner is moved on the same day. Its own dinner doesn't count as a reheating. Past its food's `keep_days` it's lost as `too_old`, and a list buys it again, in place of the old purchase. A purchase that's still good is in no total, and keeps its night.
 - Skipping a dinner and bringing it back keeps its purchases and their nights.
+- A week that was saved by an earlier build only knows where its dinners are now, so a purchase doesn't keep an earlier night that its dinner had already left.
 - A purchase that was saved without a night counts as bought for the one that its dinner was saved on, or for the planner's if the dinner wasn't being cooked.
 - A purchase stands, even if its source comes back. Its dinner no longer draws on the source for it, so an order may then have the soup before the roast.
 - A loss on a night that has passed is still shown, but nothing is bought for it.
-- A leftover is shared among the takes that are on later nights than its source and weren't bought whole, even those past their limits. They go soonest first, then in the menu's order, and each gets what it asks for or all that remains.
+- A leftover is shared among the takes that are on later nights than its source and weren't bought whole, even those past their limits. They go soonest first, then in the menu's order, and each gets what it asks for or all that remains of what there was by its night.
 - A dinner that gets some of a take still makes its dishes. One that gets none lacks the ingredient, even if the take is shown as lost for an older reason, such as `too_old`.
 - A top-up joins its leftover, with that leftover's age and reheatings, and is shared like the rest. Its take still draws on its source.
 - Skipping a dinner's night forgets the reports and top-ups of what it set aside. A dish that loses its line because it lacks an ingredient keeps them, in case the line comes back.
-- Grams that a report or a top-up adds never go to a dinner whose night had passed by then. They go to later dinners, or are spare. A report adds only what it raises `set_aside` − `removed` by.
-- Skipping a passed night frees its dinner's share, and a later passed dinner may get what there was by its own night. If a skip opens tonight again, its next dinner may get all that there is.
+- A report adds only what it raises `set_aside` − `removed` by. Once tonight counts as passed, its dinner gets none of that. If a skip opens tonight again, its next dinner may get all that there is.
 - A week that was saved before finds were dated has all of its grams from the start.
 - A figure that's null in a report gets 400. A line's first report, or one that changes a figure, makes the week's offers stale.
 - A line's `reheats_left` is negative if a food in it has already been reheated too often.

@@ -1,4 +1,5 @@
 # Reviews
+The owner has answered these. Cases 2, 3 and 11 to 14 were mended after the second review, and the other choices stay as they are.
 
 ## 2027-01-08, at c461d04
 **No bug found.**
