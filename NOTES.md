@@ -1,8 +1,5 @@
 # Notes
 
-## Open question
-- **Should a find count as a coming dinner's own grams, if a passed dinner ate a top-up?** Soup eats 100 g of chicken and a 300 g top-up. The next day 300 g turn up, and Tacos get them. The ticket shares out a line's own 400 g first, so they count as Soup's, and `purchases` shows a top-up of 300 g for Tacos that was already bought. The program follows the ticket. At worst that buys too much, and no dinner goes short.
-
 ## Rules that must always hold
 1. Cooking a leftover into a new dish never resets its age or its count of reheatings.
 2. Later meals never use more grams than earlier ones set aside, apart from what's bought. My dinners never get more of a leftover than I really have: on every line of the fridge, `set_aside` + `topped_up` = `removed` + `used` + `reserved` + `spare`, and none is negative.

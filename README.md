@@ -89,6 +89,8 @@ A week's `purchases` say what its coming dinners get from accepted lists. Look a
 - A take that's `bought` has an entry with all of its grams. Its `night` is the one that it ages from, even if that has passed.
 - A take that's a `leftover`, or is lost as `not_enough`, has a top-up entry if some of its share is topped up. A line's own grams, which are `set_aside` − `removed` or else none, are shared out first. The entry has just the topped-up grams, and its dinner's night.
 
+The service can't tell whether a top-up was really bought. So after a find, `purchases` may show a top-up that's already been bought.
+
 An order has to put each dinner after those that it draws on, even on nights that have passed. That can leave a week with no order: once a dinner's night has passed without its source, only a shopping list is offered, even for another chain, until the subscriber skips that night too.
 
 Lists take `limit` and `after`, and return `items` and `next`. An error has `error`, and may have a `code` or a `field`. Send an `idempotency-key` header to make a write safe to retry. An account may send 2,000 writes to its weeks at once, and earns back one a minute. Past that it gets 429, with a `retry-after`, and can still read. NOTES.md has the finer rules.
