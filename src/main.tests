@@ -21,7 +21,7 @@ import ./report
 import ./scenes {
   accept, add_account, add_draft, add_planner, add_week, admin, begin_week, listed, losses, meals,
   move, publish, report_chicken, report_on, skip, roast_week_json, set_limits, test_keys,
-  with_token,
+  with_token, this_monday, next_monday,
 }
 
 with scenarios
@@ -29,9 +29,15 @@ with Keys, KeyChecks = test_keys()
 
 fn with_server(scene: fn()) { test_db.run(main, database.Migrations.steps, scene) }
 
-// Starts the server on rows that were saved before the migration "add_week_bought_for".
+// Starts the server on rows that were saved before a purchase had a night. It then runs that
+// migration, and all later ones.
 fn with_old_rows(saved: Sql, scene: fn()) {
-  test_db.run(main, database.Migrations.steps[..21], inserts: [saved], scene)
+  steps = database.Migrations.steps
+  first_to_run = steps.find_where(step => {
+    step.statement().with_placeholders().contains("add column bought_for")
+  }) else panic("a migration is never edited")
+
+  test_db.run(main, steps[..first_to_run], inserts: [saved], scene)
 }
 
 // ## Accounts
@@ -278,7 +284,7 @@ test "the list shows each caller that a limit broke a menu, which can still be b
       if not is_valid {
         begun = begin_week(ann, menu_id)
         expect losses(begun) == "Risotto broth too_old"
-        expect shopping_list(begun) == "750 broth thursday Risotto"
+        expect items(begun) == "750 broth thursday Risotto false"
       }
     }
   })
@@ -321,10 +327,10 @@ test "an edit that races with publishing can't slip past the check" {
 
 // ## Weeks
 
-// Returns a subscriber, and the path of their roast week, which begins today.
-fn subscribe() -> (TestClient, Text) {
+// Returns a subscriber, and the path of her week of that menu.
+fn subscribe(form: MenuForm = roast_form(), starts_on: Str = this_monday) -> (TestClient, Text) {
   ann = add_account("ann", :subscriber)
-  week = add_week(ann, publish(add_planner()))
+  week = add_week(ann, publish(add_planner(), json.encode(form)), starts_on)
   (ann, week)
 }
 
@@ -345,13 +351,13 @@ test "a week begins once, on a Monday, from a published menu" {
     expect begin_week(ann, menu_id).text_at("code") == "week_taken"
     expect begin_week(ann, menu_id, "2027-03-09").text_at("field") == "starts_on"
     expect begin_week(ann, menu_id, "2027-02-22").text_at("code") == "week_over"
-    expect begin_week(ann, menu_id, "2027-03-08", "Atlantis").text_at("field") == "time_zone"
+    expect begin_week(ann, menu_id, next_monday, "Atlantis").text_at("field") == "time_zone"
     expect begin_week(ann, menu_id, "9999-12-27").status() == 201
     expect listed(ann.get("/weeks"), "items", ["starts_on"]) == "9999-12-27, 2027-03-01"
 
     expect begin_week(pat, pat.post("/menus", roast_week_json).int_at("id")).status() == 404
     _ = pat.post("/menus/{menu_id}/withdraw", "")
-    expect begin_week(ann, menu_id, "2027-03-08").status() == 404
+    expect begin_week(ann, menu_id, next_monday).status() == 404
     expect ann.get(week).status() == 200
     expect ann.delete(week).status() == 204 and ann.get(week).status() == 404
   })
@@ -436,10 +442,6 @@ test "a subscriber can begin all of their weeks at once, but can't fill the data
 
 const no_offers: Str = `{"order":null,"shopping":null}`
 
-fn shopping_list(reply: Reply) -> Text {
-  listed(reply, "offers.shopping.items", ["grams", "food", "night", "dinner"])
-}
-
 test "accepting the new order mends the week" {
   with_server(() => {
     (ann, week) = subscribe()
@@ -457,12 +459,12 @@ test "accepting the shopping list mends the week, and nothing is listed twice" {
   with_server(() => {
     (ann, week) = subscribe()
     shown = skip(ann, week, "monday")
-    expect shopping_list(shown) == "400 chicken tuesday Soup"
+    expect items(shown) == "400 chicken tuesday Soup false"
 
     mended = accept(ann, week, shown, "shopping")
     expect losses(mended) == "" and mended.text_at("meals.0.takes.0.status") == "bought"
     expect mended.int_at("meals.1.takes.0.history.age_days") == 2
-    expect shopping_list(skip(ann, week, "tuesday")) == "750 broth thursday Risotto"
+    expect items(skip(ann, week, "tuesday")) == "750 broth thursday Risotto false"
   })
 }
 
@@ -516,13 +518,16 @@ test "a retry of an acceptance succeeds, even if a reply was lost" {
 
 // ## Bought food
 
-// Returns a subscriber, and the path of next week's roast week. She has skipped its Monday, and
-// bought chicken for Tuesday's soup.
-fn buy_chicken() -> (TestClient, Text) {
-  ann = add_account("ann", :subscriber)
-  week = "/weeks/{begin_week(ann, publish(add_planner()), later_monday(1)).int_at("id")}"
+// Like `subscribe`, but she has skipped Monday's roast, and bought all of her chicken for Tuesday.
+fn buy_chicken(form: MenuForm, starts_on: Str) -> (TestClient, Text) {
+  (ann, week) = subscribe(form, starts_on)
   shown = skip(ann, week, "monday")
-  expect shopping_list(shown) == "400 chicken tuesday Soup"
+  wanted = form.dinners.flat_map(dinner => {
+    chicken = dinner.takes.filter(taken => taken.food == "chicken")
+    chicken.map(taken => "{taken.grams} chicken {dinner.night.name} {dinner.name} false")
+  })
+
+  expect items(shown) == wanted.join(", ")
   expect losses(accept(ann, week, shown, "shopping")) == ""
   (ann, week)
 }
@@ -531,12 +536,12 @@ fn chicken_status(reply: Reply) -> Text { reply.text_at("meals.0.takes.0.status"
 
 test "bought food that's put off for too long is lost, and is bought again" {
   with_server(() => {
-    (ann, week) = buy_chicken()
+    (ann, week) = buy_chicken(roast_form(), next_monday)
     _ = move(ann, week, "Risotto", "sunday")
     shown = move(ann, week, "Soup", "saturday")
     expect losses(shown) == "Soup chicken too_old, Risotto broth too_old"
     expect chicken_status(shown) == "lost" and shown.json_at("offers.order") == "null"
-    expect shopping_list(shown) == "400 chicken saturday Soup"
+    expect items(shown) == "400 chicken saturday Soup false"
 
     mended = accept(ann, week, shown, "shopping")
     expect losses(mended) == "" and ann.get(week).body == mended.body
@@ -547,17 +552,17 @@ test "bought food that's put off for too long is lost, and is bought again" {
 
 test "bought food that's still good can be too old for the dish that's made from it" {
   with_server(() => {
-    (ann, week) = buy_chicken()
+    (ann, week) = buy_chicken(roast_form(), next_monday)
     _ = move(ann, week, "Risotto", "saturday")
     shown = move(ann, week, "Soup", "friday")
     expect chicken_status(shown) == "bought" and losses(shown) == "Risotto broth too_old"
-    expect shopping_list(shown) == "750 broth saturday Risotto"
+    expect items(shown) == "750 broth saturday Risotto false"
   })
 }
 
-test "bought food counts from an earlier night only while its dinner is on it" {
+test "before the week begins, bought food ages from an earlier night only while its dinner is on it" {
   with_server(() => {
-    (ann, week) = buy_chicken()
+    (ann, week) = buy_chicken(roast_form(), next_monday)
     for (night, age, days_left) in [("wednesday", 2, 1), ("monday", 3, 0), ("wednesday", 2, 1)] {
       shown = move(ann, week, "Soup", night)
       expect shown.int_at("meals.1.takes.0.history.age_days") == age
@@ -569,16 +574,16 @@ test "bought food counts from an earlier night only while its dinner is on it" {
 
 test "bought food isn't made younger by an order that puts off its dinner" {
   with_server(() => {
-    (ann, week) = buy_chicken()
+    (ann, week) = buy_chicken(roast_form(), next_monday)
     shown = move(ann, week, "Risotto", "saturday")
     expect losses(shown) == "Risotto broth too_old" and shown.json_at("offers.order") == "null"
-    expect shopping_list(shown) == "750 broth saturday Risotto"
+    expect items(shown) == "750 broth saturday Risotto false"
   })
 }
 
 test "bought food keeps its night while its dinner is skipped" {
   with_server(() => {
-    (ann, week) = buy_chicken()
+    (ann, week) = buy_chicken(roast_form(), next_monday)
     _ = skip(ann, week, "tuesday")
     expect chicken_status(move(ann, week, "Soup", "wednesday")) == "bought"
 
@@ -590,14 +595,14 @@ test "bought food keeps its night while its dinner is skipped" {
 
 test "a tighter limit reaches bought food, even if its source has come back" {
   with_server(() => {
-    (ann, week) = buy_chicken()
+    (ann, week) = buy_chicken(roast_form(), next_monday)
     _ = move(ann, week, "Risotto", "friday")
     _ = move(ann, week, "Soup", "thursday")
     expect move(ann, week, "Roast", "wednesday").text_at("meals.1.takes.0.status") == "bought"
 
     _ = set_limits(admin(), "chicken", 1, 2)
     expect losses(ann.get(week)) == "Soup chicken too_old, Risotto broth too_old"
-    expect shopping_list(ann.get(week)) == "400 chicken thursday Soup"
+    expect items(ann.get(week)) == "400 chicken thursday Soup false"
   })
 }
 
@@ -636,7 +641,7 @@ test "a saved purchase was bought for its dinner's night, or else for the planne
 
 // ## The fridge
 
-// Each line's food, and then its grams as the ticket writes them.
+// Each line's food, and then those six figures, as in "chicken 500/0/0/0/400/100".
 fn in_fridge(reply: Reply) -> Text {
   grams = ["set_aside", "topped_up", "removed", "used", "reserved", "spare"]
   List
@@ -654,7 +659,7 @@ fn keeping(reply: Reply) -> Text {
 test "the fridge fills as dinners are cooked, and a skip leaves its dinner's share spare" {
   with_server(() => {
     (ann, week) = subscribe()
-    expect begin_week(ann, 1, later_monday(1)).json_at("fridge") == "[]"
+    expect begin_week(ann, 1, next_monday).json_at("fridge") == "[]"
     expect ann.get(week).json_at("fridge")
       == `[{"dinner":"Roast","food":"chicken","set_aside":500,"topped_up":0,"removed":0,"used":0,`
         + `"reserved":400,"spare":100,"use_by":"2027-03-04","reheats_left":2}]`
@@ -667,25 +672,23 @@ test "the fridge fills as dinners are cooked, and a skip leaves its dinner's sha
   })
 }
 
+fn roast_form() -> MenuForm { json.decode<MenuForm>(roast_week_json) }
+
 // The roast week with 700 g of chicken, of which Wednesday's tacos take 300 g.
 fn taco_form() -> MenuForm {
   tacos = `{"name": "Tacos", "night": "wednesday",`
     + `"takes": [{"food": "chicken", "from": "Roast", "grams": 300}]}`
-  var form = json.decode<MenuForm>(roast_week_json.replace("500", "700"))
+  var form = roast_form()
+  form.dinners[0].sets_aside[0].grams = 700
   form.dinners.push(json.decode<DinnerForm>(tacos))
   form
 }
 
-fn subscribe_to_tacos() -> (TestClient, Text) {
-  (pat, ann) = (add_planner(), add_account("ann", :subscriber))
-  menu_id = pat.post("{add_draft(pat, json.encode(taco_form()))}/publish", "").int_at("id")
-  week = add_week(ann, menu_id)
-  (ann, week)
-}
+const grocery_fields: List<Text> = ["grams", "food", "night", "dinner", "top_up"]
 
-fn items(reply: Reply) -> Text {
-  listed(reply, "offers.shopping.items", ["grams", "food", "night", "dinner", "top_up"])
-}
+fn items(reply: Reply) -> Text { listed(reply, "offers.shopping.items", grocery_fields) }
+
+fn purchases(reply: Reply) -> Text { listed(reply, "purchases", grocery_fields) }
 
 fn shortfalls(reply: Reply) -> Text { listed(reply, "losses", ["dinner", "reason", "grams_short"]) }
 
@@ -736,7 +739,7 @@ test "a leftover that's all gone is bought whole, and stays bought if it turns u
 
 test "the soonest dinner is served first, so a move changes who is short" {
   with_server(() => {
-    (ann, week) = subscribe_to_tacos()
+    (ann, week) = subscribe(taco_form())
     pass_time(24h)
     shown = report_chicken(ann, week, `"set_aside": 350`)
     expect shortfalls(shown) == "Soup not_enough 50, Tacos not_enough 300"
@@ -780,7 +783,7 @@ test "a report that's bad, or would take from a dinner that has passed, changes 
 
 test "a report that's overdrawn is told by how much, and what to send in its place" {
   with_server(() => {
-    (ann, week) = subscribe_to_tacos()
+    (ann, week) = subscribe(taco_form())
     pass_time(48h)
     before = ann.get(week).body
     refusal = report_chicken(ann, week, `"set_aside": 350`)
@@ -804,7 +807,7 @@ test "a report that's overdrawn is told by how much, and what to send in its pla
 test "any report that's overdrawn is accepted once it's changed as it was told, and no sooner" {
   var rng = random.new(7), raised = 0, lowered = 0
   with_server(() => {
-    (ann, week) = subscribe_to_tacos()
+    (ann, week) = subscribe(taco_form())
     _ = accept(ann, week, report_chicken(ann, week, `"set_aside": 550`), "shopping")
     for _ in 0..4 {
       for _ in 0..15 {
@@ -851,7 +854,7 @@ test "a report closes tonight, until a skip forgets it and its top-up" {
 
 test "an order brings a dinner back only if there's enough for it" {
   with_server(() => {
-    (ann, week) = subscribe_to_tacos()
+    (ann, week) = subscribe(taco_form())
     _ = set_limits(admin(), "chicken", 6, 2)
     pass_time(24h)
 
@@ -921,23 +924,13 @@ test "a saved week opens with no reports" {
 
 // ## Totals
 
-// Returns a subscriber, and the path of their week of that menu, which begins next Monday.
-fn plan_next_week(form: MenuForm = taco_form()) -> (TestClient, Text) {
-  (pat, ann) = (add_planner(), add_account("ann", :subscriber))
-  _ = set_limits(pat, "gravy", 3, 2)
-  _ = set_limits(pat, "filling", 4, 2)
-  menu_id = pat.post("{add_draft(pat, json.encode(form))}/publish", "").int_at("id")
-  week = "/weeks/{begin_week(ann, menu_id, "2027-03-08").int_at("id")}"
-  (ann, week)
-}
-
 fn totals(reply: Reply) -> Text {
   listed(reply, "offers.shopping.totals", ["grams", "food", "night"])
 }
 
 test "two dinners' chicken is one total, and all of it ages from that night" {
   with_server(() => {
-    (ann, week) = plan_next_week()
+    (ann, week) = subscribe(taco_form(), next_monday)
     shown = skip(ann, week, "monday")
     expect items(shown) == "400 chicken tuesday Soup false, 300 chicken wednesday Tacos false"
     expect shown.json_at("offers.shopping.totals")
@@ -955,7 +948,7 @@ test "two dinners' chicken is one total, and all of it ages from that night" {
 
 test "each food has a total of its own" {
   with_server(() => {
-    (ann, week) = plan_next_week()
+    (ann, week) = subscribe(taco_form(), next_monday)
     _ = skip(ann, week, "monday")
     expect totals(skip(ann, week, "tuesday")) == "300 chicken wednesday, 750 broth thursday"
   })
@@ -963,7 +956,7 @@ test "each food has a total of its own" {
 
 test "a top-up counts in its food's total, and still joins its leftover" {
   with_server(() => {
-    (ann, week) = plan_next_week()
+    (ann, week) = subscribe(taco_form(), next_monday)
     pass_time(8 * 24h)
     shown = report_chicken(ann, week, `"set_aside": 350`)
     expect items(shown) == "50 chicken tuesday Soup true, 300 chicken wednesday Tacos false"
@@ -980,7 +973,7 @@ test "a top-up counts in its food's total, and still joins its leftover" {
 
 test "a dish is as old as the total that its chicken was bought in" {
   with_server(() => {
-    (ann, week) = plan_next_week()
+    (ann, week) = subscribe(taco_form(), next_monday)
     _ = move(ann, week, "Tacos", "tuesday")
     shown = skip(ann, week, "monday")
     expect totals(shown) == "700 chicken tuesday"
@@ -993,7 +986,8 @@ test "a dish that no dinner takes keeps from its chicken's total too" {
   var form = taco_form()
   form.dinners[3].sets_aside.push(SetAside { food: "filling", grams: 200 })
   with_server(() => {
-    (ann, week) = plan_next_week(form)
+    _ = set_limits(admin(), "filling", 4, 2)
+    (ann, week) = subscribe(form, next_monday)
     _ = accept(ann, week, skip(ann, week, "monday"), "shopping")
     pass_time(9 * 24h)
     expect listed(ann.get(week), "fridge", ["food", "use_by"])
@@ -1006,14 +1000,15 @@ test "totals go in the order of their first items" {
   form.dinners[0].sets_aside.push(SetAside { food: "gravy", grams: 200 })
   form.dinners[1].takes.insert(0, Taken { food: "gravy", from: "Roast", grams: 100 })
   with_server(() => {
-    (ann, week) = plan_next_week(form)
+    _ = set_limits(admin(), "gravy", 3, 2)
+    (ann, week) = subscribe(form, next_monday)
     expect totals(skip(ann, week, "monday")) == "100 gravy tuesday, 700 chicken tuesday"
   })
 }
 
 test "a loss on a night that has passed is in no total" {
   with_server(() => {
-    (ann, week) = plan_next_week()
+    (ann, week) = subscribe(taco_form(), next_monday)
     pass_time(9 * 24h)
     shown = skip(ann, week, "monday")
     expect losses(shown).starts_with("Soup chicken source_not_cooked")
@@ -1023,7 +1018,7 @@ test "a loss on a night that has passed is in no total" {
 
 test "chicken that wouldn't keep from the first trip has a second total" {
   with_server(() => {
-    (ann, week) = plan_next_week()
+    (ann, week) = subscribe(taco_form(), next_monday)
     _ = move(ann, week, "Tacos", "saturday")
     shown = skip(ann, week, "monday")
     expect items(shown) == "400 chicken tuesday Soup false, 300 chicken saturday Tacos false"
@@ -1034,7 +1029,7 @@ test "chicken that wouldn't keep from the first trip has a second total" {
 
 test "a list is refused once a limit has changed its totals, though its items are the same" {
   with_server(() => {
-    (ann, week) = plan_next_week()
+    (ann, week) = subscribe(taco_form(), next_monday)
     _ = move(ann, week, "Tacos", "saturday")
     shown = skip(ann, week, "monday")
     _ = set_limits(admin(), "chicken", 4, 2)
@@ -1045,20 +1040,12 @@ test "a list is refused once a limit has changed its totals, though its items ar
 
 // ## Purchases
 
-// Returns a subscriber, and the path of their taco week, which begins today or next Monday. She has
-// skipped its Monday, and bought all of her chicken for Tuesday.
-fn buy_for_tacos(has_begun: Bool = true) -> (TestClient, Text) {
-  (ann, week) = if has_begun { subscribe_to_tacos() } else { plan_next_week() }
-  expect losses(accept(ann, week, skip(ann, week, "monday"), "shopping")) == ""
-  (ann, week)
-}
-
 test "bought food keeps the night that its dinner was on, though that night is skipped later" {
   with_server(() => {
-    is_moved_on_the_day = each(true, false)
-    (ann, week) = buy_for_tacos(has_begun: is_moved_on_the_day)
+    (starts_on, until_tuesday) = each((this_monday, 24h), (next_monday, 8 * 24h))
+    (ann, week) = buy_chicken(taco_form(), starts_on)
     _ = move(ann, week, "Tacos", "monday")
-    pass_time(if is_moved_on_the_day { 24h } else { 8 * 24h })
+    pass_time(until_tuesday)
 
     _ = skip(ann, week, "monday")
     shown = move(ann, week, "Tacos", "friday")
@@ -1070,17 +1057,17 @@ test "bought food keeps the night that its dinner was on, though that night is s
 
 test "bought food keeps its dinner's earlier night only if that day has come" {
   with_server(() => {
-    has_begun = each(true, false)
-    (ann, week) = buy_for_tacos(has_begun)
+    (starts_on, lost) = each((this_monday, "Tacos chicken too_old"), (next_monday, ""))
+    (ann, week) = buy_chicken(taco_form(), starts_on)
     _ = move(ann, week, "Tacos", "monday")
     shown = move(ann, week, "Tacos", "friday")
-    expect losses(shown) == if has_begun { "Tacos chicken too_old" } else { "" }
+    expect losses(shown) == lost
   })
 }
 
 test "no order puts off tonight's dinner as if its food were still to be bought" {
   with_server(() => {
-    (ann, week) = buy_for_tacos()
+    (ann, week) = buy_chicken(taco_form(), this_monday)
     _ = move(ann, week, "Tacos", "monday")
     _ = move(ann, week, "Tacos", "tuesday")  // This leaves the soup on Monday, and not pinned.
     shown = move(ann, week, "Risotto", "friday")
@@ -1090,7 +1077,7 @@ test "no order puts off tonight's dinner as if its food were still to be bought"
 
 test "an offer outlasts the midnight at which a purchase takes its dinner's night" {
   with_server(() => {
-    (ann, week) = buy_for_tacos(has_begun: false)
+    (ann, week) = buy_chicken(taco_form(), next_monday)
     _ = move(ann, week, "Tacos", "monday")
     shown = move(ann, week, "Risotto", "saturday")
     pass_time(7 * 24h)
@@ -1098,13 +1085,9 @@ test "an offer outlasts the midnight at which a purchase takes its dinner's nigh
   })
 }
 
-fn purchases(reply: Reply) -> Text {
-  listed(reply, "purchases", ["grams", "food", "night", "dinner", "top_up"])
-}
-
 test "purchases show each dinner's bought food on the night that it ages from, until it's lost" {
   with_server(() => {
-    (ann, week) = buy_for_tacos()
+    (ann, week) = buy_chicken(taco_form(), this_monday)
     expect ann.get(week).json_at("purchases")
       == `[{"food":"chicken","grams":400,"night":"tuesday","dinner":"Soup","top_up":false},`
         + `{"food":"chicken","grams":300,"night":"tuesday","dinner":"Tacos","top_up":false}]`
@@ -1124,7 +1107,7 @@ test "purchases show each dinner's bought food on the night that it ages from, u
 
 test "before the week begins, a purchase follows its dinner forward and back" {
   with_server(() => {
-    (ann, week) = buy_for_tacos(has_begun: false)
+    (ann, week) = buy_chicken(taco_form(), next_monday)
     _ = move(ann, week, "Tacos", "monday")
     expect purchases(move(ann, week, "Tacos", "friday"))
       == "400 chicken tuesday Soup false, 300 chicken tuesday Tacos false"
@@ -1133,9 +1116,9 @@ test "before the week begins, a purchase follows its dinner forward and back" {
 
 test "purchases show a top-up for each dinner that comes to rely on it" {
   with_server(() => {
-    (ann, week) = subscribe_to_tacos()
+    (ann, week) = subscribe(taco_form())
     expect ann.get(week).json_at("purchases") == "[]"
-    expect begin_week(ann, 1, later_monday(1)).json_at("purchases") == "[]"
+    expect begin_week(ann, 1, next_monday).json_at("purchases") == "[]"
 
     shown = report_chicken(ann, week, `"set_aside": 500`)
     expect purchases(shown) == ""
@@ -1161,7 +1144,7 @@ test "purchases show that an order has brought the shopping forward" {
   )
 
   with_server(() => {
-    (ann, week) = plan_next_week(form)
+    (ann, week) = subscribe(form, next_monday)
     expect purchases(accept(ann, week, skip(ann, week, "monday"), "shopping"))
       == "300 chicken thursday Tacos false"
 
@@ -1177,7 +1160,7 @@ test "purchases show that an order has brought the shopping forward" {
 // Returns a subscriber, and the path of their taco week. It's Tuesday, and she has reported that
 // the roast set aside that many grams.
 fn run_short_on_tuesday(set_aside: Int) -> (TestClient, Text) {
-  (ann, week) = subscribe_to_tacos()
+  (ann, week) = subscribe(taco_form())
   pass_time(24h)
   expect report_chicken(ann, week, "\"set_aside\": {set_aside}").status() == 200
   (ann, week)
@@ -1244,7 +1227,7 @@ test "a saved week opens with the grams and the offer that it had, and then hold
     update week set stock = '[[0, \{"set_aside": 300, "topped_up": 0, "removed": 0}]]'
     """
   with_server(() => {
-    (ann, week) = subscribe_to_tacos()
+    (ann, week) = subscribe(taco_form())
     pass_time(48h)
     expect rule_broken_by(saved) is none
 
@@ -1268,7 +1251,7 @@ fn publish_random_menu(edit rng: random.Rng) -> (Int, Menu) {
 
   for portion in menu.portions { _ = set_limits(admin(), portion.food, 9, 9) }
   form = json.encode(MenuForm { name: "Random", dinners: dinner_forms(menu) })
-  id = admin().post("{add_draft(admin(), form)}/publish", "").int_at("id")
+  id = publish(admin(), form)
   for portion in menu.portions {
     _ = set_limits(admin(), portion.food, portion.limits.keep_days, portion.limits.max_reheats)
   }
@@ -1468,11 +1451,11 @@ fn set_up_subscriber(name: Str) -> Customer {
 
   // Nobody could guess an offer's id. So two weeks get the same offer, and one is left open for a
   // copy of the other's acceptance.
-  for starts_on in ["2027-03-08", "2035-01-01"] {
-    week = "/weeks/{begin_week(subscriber, menu_id, starts_on).int_at("id")}"
+  for starts_on in [next_monday, "2035-01-01"] {
+    week = add_week(subscriber, menu_id, starts_on)
     _ = move(subscriber, week, "Risotto", "friday")
     shown = skip(subscriber, week, "monday")
-    if starts_on == "2027-03-08" {
+    if starts_on == next_monday {
       expect accept(subscriber, week, shown, "order").status() == 200
     }
   }
@@ -1514,7 +1497,7 @@ test "nobody else can tell that Ann has a week" {
   set_time_limit(5m)
   two_worlds.run(with_server, worlds => with_outsiders((ann, menu_id, outsiders) => {
     _ = worlds.secretly(owner: ann, outsiders, () => begin_week(ann, menu_id))
-    for outsider in outsiders { _ = begin_week(outsider, menu_id, "2027-03-08") }
+    for outsider in outsiders { _ = begin_week(outsider, menu_id, next_monday) }
   }))
 }
 

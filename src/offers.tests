@@ -53,7 +53,8 @@ test "a week with no reports has the ids that it had before there were any" {
   expect offered.order?.id == "bd4532cd3164cb27" and offered.shopping?.id == "8e3882746c7c8b4e"
 }
 
-// The ticket's totals, with no thought for how long anything keeps.
+// One total for each food, on the soonest of its nights, with no thought for how long anything
+// keeps.
 fn one_for_each_food(items: [Purchase]) -> List<Total> {
   Set.of(items.map(item => item.food)).keys().map(food => {
     alike = items.filter(item => item.food == food)

@@ -5,6 +5,9 @@ import keys { FakeKeys }
 import server/scenarios { Reply, TestClient, as_user }
 import ./access { Role }
 
+pub const this_monday: Str = "2027-03-01"
+pub const next_monday: Str = "2027-03-08"
+
 const admin_token: Str = "the admin's token for tests"
 
 // The test database accepts any client, so its password is empty.
@@ -51,15 +54,15 @@ pub fn add_draft(planner: TestClient, form: Str = roast_week_json) -> Text {
   "/menus/{planner.post("/menus", form).int_at("id")}"
 }
 
-// Publishes the roast week, and returns its id.
-pub fn publish(planner: TestClient) -> Int {
-  planner.post("{add_draft(planner)}/publish", "").int_at("id")
+// Returns the new menu's id.
+pub fn publish(planner: TestClient, form: Str = roast_week_json) -> Int {
+  planner.post("{add_draft(planner, form)}/publish", "").int_at("id")
 }
 
 pub fn begin_week(
   client: TestClient,
   menu_id: Int,
-  starts_on: Str = "2027-03-01",
+  starts_on: Str = this_monday,
   time_zone: Str = "UTC",
 ) -> Reply {
   body = json.object().int("menu_id", menu_id).text("starts_on", starts_on)
@@ -67,8 +70,8 @@ pub fn begin_week(
 }
 
 // Returns the new week's path.
-pub fn add_week(client: TestClient, menu_id: Int) -> Text {
-  "/weeks/{begin_week(client, menu_id).int_at("id")}"
+pub fn add_week(client: TestClient, menu_id: Int, starts_on: Str = this_monday) -> Text {
+  "/weeks/{begin_week(client, menu_id, starts_on).int_at("id")}"
 }
 
 pub fn skip(client: TestClient, week: Str, night: Str) -> Reply {

@@ -74,7 +74,7 @@ test "food that doesn't keep overnight is bought on each dinner's night" {
     == (:tuesday, :wednesday)
 }
 
-// The ticket's rule, with no thought for how long anything keeps.
+// Buys each food on the soonest of its nights, with no thought for how long anything keeps.
 fn in_one_trip(week: Week) -> Plan {
   (menu, own) = (week.menu, with_shopping(week))
   var plan = copy own
