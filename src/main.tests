@@ -10,7 +10,6 @@ import server/scenarios { Reply, TestClient, anonymous, kill, start, wait }
 import server/test_db
 import server/two_worlds
 import ./bought
-import ./kitchen/chains { as_planned, follow }
 import ./kitchen/fridge { Report, record }
 import ./kitchen/menu { Menu, Night }
 import ./kitchen/model
@@ -18,10 +17,17 @@ import ./kitchen/week { Week }
 import ./menu_form { DinnerForm, MenuForm, SetAside, Taken, dinner_forms }
 import ./offers
 import ./report
-import ./scenes {
-  accept, add_account, add_draft, add_planner, add_week, admin, begin_week, listed, losses, meals,
-  move, publish, report_chicken, report_on, skip, roast_week_json, set_limits, test_keys,
-  with_token, this_monday, next_monday,
+import ./scenes/readers {
+  chicken_status, in_fridge, items, keeping, listed, losses, meals, purchases, shortfalls, totals,
+}
+import ./scenes/requests {
+  accept, add_account, add_draft, add_planner, add_week, admin, begin_week, move, next_monday,
+  publish, report_chicken, report_on, roast_week_json, set_limits, skip, test_keys, this_monday,
+  with_token,
+}
+import ./scenes/setups {
+  buy_chicken, old_weeks, pass_time, publish_random_menu, roast_form, rule_broken_by, subscribe,
+  taco_form, with_chicken_in_the_risotto,
 }
 
 with scenarios
@@ -327,20 +333,6 @@ test "an edit that races with publishing can't slip past the check" {
 
 // ## Weeks
 
-// Returns a subscriber, and the path of her week of that menu.
-fn subscribe(form: MenuForm = roast_form(), starts_on: Str = this_monday) -> (TestClient, Text) {
-  ann = add_account("ann", :subscriber)
-  week = add_week(ann, publish(add_planner(), json.encode(form)), starts_on)
-  (ann, week)
-}
-
-// Time passes quickest while the server is off.
-fn pass_time(duration: Duration) {
-  kill()
-  wait(duration)
-  start([])
-}
-
 test "a week begins once, on a Monday, from a published menu" {
   with_server(() => {
     (pat, ann) = (add_planner(), add_account("ann", :subscriber))
@@ -518,22 +510,6 @@ test "a retry of an acceptance succeeds, even if a reply was lost" {
 
 // ## Bought food
 
-// Like `subscribe`, but she has skipped Monday's roast, and bought all of her chicken for Tuesday.
-fn buy_chicken(form: MenuForm, starts_on: Str) -> (TestClient, Text) {
-  (ann, week) = subscribe(form, starts_on)
-  shown = skip(ann, week, "monday")
-  wanted = form.dinners.flat_map(dinner => {
-    chicken = dinner.takes.filter(taken => taken.food == "chicken")
-    chicken.map(taken => "{taken.grams} chicken {dinner.night.name} {dinner.name} false")
-  })
-
-  expect items(shown) == wanted.join(", ")
-  expect losses(accept(ann, week, shown, "shopping")) == ""
-  (ann, week)
-}
-
-fn chicken_status(reply: Reply) -> Text { reply.text_at("meals.0.takes.0.status") }
-
 test "bought food that's put off for too long is lost, and is bought again" {
   with_server(() => {
     (ann, week) = buy_chicken(roast_form(), next_monday)
@@ -606,24 +582,6 @@ test "a tighter limit reaches bought food, even if its source has come back" {
   })
 }
 
-// The admin's roast weeks, from before a purchase had a night. In week 1, the soup was moved to
-// Wednesday after its chicken was bought. In week 2, the broth and then the chicken were bought,
-// and the soup was skipped. Nothing was bought in week 3.
-const old_weeks: Sql = """
-  insert into food values ('chicken', 3, 2), ('broth', 4, 2);
-  insert into menu (name) values ('Roast week');
-  insert into dinner
-  values (1, 0, 'Roast', 'monday'), (1, 1, 'Soup', 'tuesday'), (1, 2, 'Risotto', 'thursday');
-  insert into portion values (1, 0, 0, 'chicken', 500, false), (1, 1, 1, 'broth', 900, false);
-  insert into draw values (1, 0, 1, 0, 400, true), (1, 1, 2, 1, 750, true);
-  set constraints all immediate;
-  update menu set status = 'published';
-  insert into week (subscriber_id, menu_id, starts_on, time_zone, nights, bought) values
-    (1, 1, '2027-03-08', 'UTC', array[null, 'wednesday', 'thursday'], array[0]),
-    (1, 1, '2027-03-15', 'UTC', array[null, null, 'sunday'], array[1, 0]),
-    (1, 1, '2027-03-22', 'UTC', array['monday', 'tuesday', 'thursday'], default)
-  """
-
 test "a saved purchase was bought for its dinner's night, or else for the planner's" {
   with_old_rows(old_weeks, () => {
     expect test_db.rows("select array_to_string(bought_for, ' ') from week order by id")
@@ -641,21 +599,6 @@ test "a saved purchase was bought for its dinner's night, or else for the planne
 
 // ## The fridge
 
-// Each line's food, and then those six figures, as in "chicken 500/0/0/0/400/100".
-fn in_fridge(reply: Reply) -> Text {
-  grams = ["set_aside", "topped_up", "removed", "used", "reserved", "spare"]
-  List
-    .filled_by(reply.int_at("fridge.size"), at => {
-      figures = grams.map(field => reply.text_at("fridge.{at}.{field}")).join("/")
-      "{reply.text_at("fridge.{at}.food")} {figures}"
-    })
-    .join(", ")
-}
-
-fn keeping(reply: Reply) -> Text {
-  listed(reply, "fridge", ["dinner", "use_by", "reheats_left"])
-}
-
 test "the fridge fills as dinners are cooked, and a skip leaves its dinner's share spare" {
   with_server(() => {
     (ann, week) = subscribe()
@@ -671,26 +614,6 @@ test "the fridge fills as dinners are cooked, and a skip leaves its dinner's sha
     expect in_fridge(skip(ann, week, "tuesday")) == "chicken 500/0/0/0/0/500"
   })
 }
-
-fn roast_form() -> MenuForm { json.decode<MenuForm>(roast_week_json) }
-
-// The roast week with 700 g of chicken, of which Wednesday's tacos take 300 g.
-fn taco_form() -> MenuForm {
-  tacos = `{"name": "Tacos", "night": "wednesday",`
-    + `"takes": [{"food": "chicken", "from": "Roast", "grams": 300}]}`
-  var form = roast_form()
-  form.dinners[0].sets_aside[0].grams = 700
-  form.dinners.push(json.decode<DinnerForm>(tacos))
-  form
-}
-
-const grocery_fields: List<Text> = ["grams", "food", "night", "dinner", "top_up"]
-
-fn items(reply: Reply) -> Text { listed(reply, "offers.shopping.items", grocery_fields) }
-
-fn purchases(reply: Reply) -> Text { listed(reply, "purchases", grocery_fields) }
-
-fn shortfalls(reply: Reply) -> Text { listed(reply, "losses", ["dinner", "reason", "grams_short"]) }
 
 test "a small roast is topped up, and the top-up is as old as the roast" {
   with_server(() => {
@@ -923,10 +846,6 @@ test "a saved week opens with no reports" {
 }
 
 // ## Totals
-
-fn totals(reply: Reply) -> Text {
-  listed(reply, "offers.shopping.totals", ["grams", "food", "night"])
-}
 
 test "two dinners' chicken is one total, and all of it ages from that night" {
   with_server(() => {
@@ -1242,23 +1161,6 @@ test "a saved week opens with the grams and the offer that it had, and then hold
 // ## Against a week in memory
 // The claims stop at SQL, JSON and the clock. This takes the same steps with and without those.
 
-// Publishes a menu under loose limits, and then sets its own, which may make it invalid.
-fn publish_random_menu(edit rng: random.Rng) -> (Int, Menu) {
-  var menu = model.random_menu(edit rng, 2 + rng.below(6))
-  while follow(menu, as_planned(menu)).has(none) {
-    menu = model.random_menu(edit rng, menu.dinners.size)
-  }
-
-  for portion in menu.portions { _ = set_limits(admin(), portion.food, 9, 9) }
-  form = json.encode(MenuForm { name: "Random", dinners: dinner_forms(menu) })
-  id = publish(admin(), form)
-  for portion in menu.portions {
-    _ = set_limits(admin(), portion.food, portion.limits.keep_days, portion.limits.max_reheats)
-  }
-
-  (id, Menu { ..menu, draws: menu.draws.sorted_by(draw => draw.dinner) })
-}
-
 fn expect_shown(reply: Reply, week: Week) {
   expect reply.json_at("skipped") == json.encode(Night.all.filter(night => week.skipped.has(night)))
   expect reply.json_at("meals") == json.encode(report.meals(week.menu, week.plan))
@@ -1365,18 +1267,6 @@ test "a saved week goes just as one in memory does" {
 
 // ## The database's own rules
 
-// Sends a statement as a faulty route or another program might, and returns the rule that it broke.
-fn rule_broken_by(statement: Sql) -> Text? {
-  with db.Pool = db.new_pool(), Db = test_db.of_scene() {
-    _ = db.execute(db.unchecked(statement)) catch e {
-      if e.cause is :constraint(name) { return copy name }
-      return "{e}".replace("it broke the rule ", "")
-    }
-  }
-
-  none
-}
-
 test "the database refuses each way around a published menu's grams" {
   with_server(() => {
     // Menu 1 has a week, menu 2 is withdrawn, and menu 3 is a draft that's a gram short.
@@ -1417,11 +1307,6 @@ test "the database refuses a purchase that has no night" {
     _ = subscribe()
     expect rule_broken_by("update week set bought = array[0]") == "purchase_has_its_night"
   })
-}
-
-// The soup already takes 400 g of the 500 g.
-fn with_chicken_in_the_risotto(grams: Int) -> Text {
-  roast_week_json.replace("750", `750}, {"food": "chicken", "from": "Roast", "grams": ` + "{grams}")
 }
 
 test "a menu that shares a portion to its last gram is published and cooked" {

@@ -1,5 +1,5 @@
 import ./kitchen/samples { roast_week }
-import ./scenes { roast_week_json }
+import ./scenes/requests { roast_week_json }
 
 fn resolved(text: Str) -> Menu {
   limits = Map.of(roast_week().portions, portion => (copy portion.food, portion.limits))

@@ -1,9 +1,9 @@
-// Helpers for tests that run the real server beside an empty database, on a simulated network and
-// clock. The clock starts on Monday 2027-03-01, just after 09:00 UTC.
+// The requests that scenes send. A scene is a test that runs the real server beside an empty
+// database, on a simulated network and clock. That starts on `this_monday`, just after 09:00 UTC.
 import json
 import keys { FakeKeys }
 import server/scenarios { Reply, TestClient, as_user }
-import ./access { Role }
+import ../access { Role }
 
 pub const this_monday: Str = "2027-03-01"
 pub const next_monday: Str = "2027-03-08"
@@ -39,7 +39,7 @@ pub fn set_limits(planner: TestClient, food: Str, keep_days: Int, max_reheats: I
 }
 
 // The same menu as `roast_week` in kitchen/samples.tests.
-pub const roast_week_json: Str = embed "../examples/roast-week.json"
+pub const roast_week_json: Str = embed "../../examples/roast-week.json"
 
 // Adds a planner, who sets limits that are just enough for the roast week.
 pub fn add_planner() -> TestClient {
@@ -93,18 +93,6 @@ pub fn report_on(client: TestClient, week: Str, dinner: Str, food: Str, figures:
 pub fn report_chicken(client: TestClient, week: Str, figures: Str) -> Reply {
   report_on(client, week, "Roast", "chicken", figures)
 }
-
-// Some fields of each item in one of a reply's lists, as in "monday Roast, tuesday Soup".
-pub fn listed(reply: Reply, list: Str, fields: [Str]) -> Text {
-  List
-    .filled_by(reply.int_at("{list}.size"), at => {
-      fields.map(field => reply.text_at("{list}.{at}.{field}")).join(" ")
-    })
-    .join(", ")
-}
-
-pub fn meals(reply: Reply) -> Text { listed(reply, "meals", ["night", "dinner"]) }
-pub fn losses(reply: Reply) -> Text { listed(reply, "losses", ["dinner", "food", "reason"]) }
 
 // Accepts the "order" or the "shopping" that a reply offered.
 pub fn accept(client: TestClient, week: Str, shown: Reply, kind: Str) -> Reply {
