@@ -6,15 +6,15 @@ import time { Date }
 import server/access_test { Customer }
 import server/db { Schema }
 import server/request_search
-import server/scenarios { Reply, TestClient, anonymous, kill, start, wait }
+import server/scenarios { Reply, TestClient, anonymous, wait }
 import server/test_db
 import server/two_worlds
 import ./bought
 import ./kitchen/fridge { Report, record }
-import ./kitchen/menu { Menu, Night }
+import ./kitchen/menu { Night }
 import ./kitchen/model
 import ./kitchen/week { Week }
-import ./menu_form { DinnerForm, MenuForm, SetAside, Taken, dinner_forms }
+import ./menu_form { MenuForm, SetAside, Taken }
 import ./offers
 import ./report
 import ./scenes/readers {
@@ -23,7 +23,6 @@ import ./scenes/readers {
 import ./scenes/requests {
   accept, add_account, add_draft, add_planner, add_week, admin, begin_week, move, next_monday,
   publish, report_chicken, report_on, roast_week_json, set_limits, skip, test_keys, this_monday,
-  with_token,
 }
 import ./scenes/setups {
   buy_chicken, old_weeks, pass_time, publish_random_menu, roast_form, rule_broken_by, subscribe,
@@ -33,302 +32,21 @@ import ./scenes/setups {
 with scenarios
 with Keys, KeyChecks = test_keys()
 
-fn with_server(scene: fn()) { test_db.run(main, database.Migrations.steps, scene) }
+pub fn with_server(scene: fn()) { test_db.run(main, database.Migrations.steps, scene) }
+
+pub fn with_rows(saved: Sql, scene: fn()) {
+  test_db.run(main, database.Migrations.steps, inserts: [saved], scene)
+}
 
 // Starts the server on rows that were saved before a purchase had a night. It then runs that
 // migration, and all later ones.
-fn with_old_rows(saved: Sql, scene: fn()) {
+pub fn with_old_rows(saved: Sql, scene: fn()) {
   steps = database.Migrations.steps
   first_to_run = steps.find_where(step => {
     step.statement().with_placeholders().contains("add column bought_for")
   }) else panic("a migration is never edited")
 
   test_db.run(main, steps[..first_to_run], inserts: [saved], scene)
-}
-
-// ## Accounts
-
-test "only admins hand out tokens, and a new token ends the last one" {
-  with_server(() => {
-    pat = add_account("pat", :planner)
-    expect anonymous().post("/accounts/2/token", "").status() == 401
-    expect pat.post("/accounts/2/token", "").status() == 403
-    expect pat.post("/accounts", `{"name":"eve","role":"admin"}`).status() == 403
-    expect admin().post("/accounts/2/token", "").status() == 201
-    expect pat.post("/accounts/2/token", "").status() == 401
-  })
-}
-
-test "a token for the first admin's account signs in, beside the one in the settings" {
-  with_server(() => {
-    issued = with_token("issued", admin().post("/accounts/1/token", "").text_at("token"))
-    for client in [issued, admin()] {
-      expect client.post("/accounts", `{"name":"pat","role":"planner"}`).status() == 201
-    }
-  })
-}
-
-// ## Foods
-
-test "planners set a food's limits, and subscribers only read them" {
-  with_server(() => {
-    (pat, ann) = (add_account("pat", :planner), add_account("ann", :subscriber))
-    expect set_limits(pat, "rice", 2, 1).status() == 204
-    expect set_limits(pat, "rice", 1, 0).status() == 204
-    expect set_limits(pat, "rice", -1, 0).status() == 400
-    expect set_limits(ann, "rice", 9, 9).status() == 403
-    expect ann.get("/foods").json_at("items") == `[{"name":"rice","keep_days":1,"max_reheats":0}]`
-  })
-}
-
-// What a paste from a page or a spreadsheet may bring along unseen.
-const strays: List<Text> = ["\u{a0}", "\u{3000}", "\u{200b}", "\u{feff}", "\u{9b}", "\u{202e}"]
-
-test "a new name with a stray space or a control character is refused" {
-  with_server(() => {
-    pat = add_planner()
-    for name in strays.flat_map(stray => ["chicken{stray}", "{stray}chicken"]) {
-      refusals = [
-        set_limits(pat, name, 1, 0),
-        admin().post("/accounts", json.object().text("name", name).text("role", "admin").finish()),
-        pat.post("/menus", roast_week_json.replace("Roast week", name)),
-        pat.post("/menus", roast_week_json.replace("Risotto", name)),
-      ]
-
-      expect refusals.map(reply => reply.status()) == [400, 400, 400, 400]
-      expect refusals.map(reply => reply.text_at("field"))
-        == ["name", "name", "name", "dinners[2].name"]
-    }
-  })
-}
-
-test "a saved name with a stray space is still shown, and its food's limits can be tightened" {
-  saved: Sql = """
-    insert into food values ('rice' || chr(160), 2, 1);
-    insert into menu (name) values ('Rice week' || chr(160));
-    insert into dinner values (1, 0, 'Pilaf' || chr(160), 'monday');
-    insert into portion values (1, 0, 0, 'rice' || chr(160), 500, false)
-    """
-  test_db.run(main, database.Migrations.steps, inserts: [saved], () => {
-    expect admin().get("/menus/1").text_at("dinners.0.sets_aside.0.food") == "rice\u{a0}"
-    expect set_limits(admin(), "rice\u{a0}", 1, 0).status() == 204
-    expect listed(admin().get("/foods"), "items", ["name", "keep_days"]) == "rice\u{a0} 1"
-  })
-}
-
-// The food that a name was refused for being too like, or none if its limits were set.
-fn twin_in(reply: Reply) -> Text? {
-  if reply.status() == 204 { return none }
-  expect reply.status() == 409 and reply.text_at("code") == "similar_food"
-  reply.text_at("existing")
-}
-
-test "a food's twin in another case or encoding is refused, and accents still count" {
-  with_server(() => {
-    pat = add_planner()
-    before = pat.get("/foods").body
-    refusal = set_limits(pat, "Chicken", 1, 0)
-    expect twin_in(refusal) == "chicken"
-    expect refusal.text_at("error") == `That food is already listed, as "chicken".`
-    expect pat.get("/foods").body == before
-
-    expect twin_in(set_limits(pat, "cr\u{e8}me", 1, 0)) is none
-    expect twin_in(set_limits(pat, "cre\u{300}me", 1, 0)) == "cr\u{e8}me"
-    expect twin_in(set_limits(pat, "CR\u{c8}ME", 1, 0)) == "cr\u{e8}me"
-    expect twin_in(set_limits(pat, "creme", 1, 0)) is none
-  })
-}
-
-test "twins that were saved earlier each keep their own limits, and get no third" {
-  saved: Sql = "insert into food values ('rice', 2, 1), ('Rice', 2, 1), ('tofu' || chr(160), 2, 1)"
-  with_old_rows(saved, () => {
-    expect twin_in(set_limits(admin(), "rice", 1, 0)) is none
-    expect twin_in(set_limits(admin(), "Rice", 0, 0)) is none
-    expect twin_in(set_limits(admin(), "RICE", 9, 9)) == "Rice"
-
-    // A stray space is another kind of difference, so the tidy name is still free.
-    expect twin_in(set_limits(admin(), "tofu", 3, 0)) is none
-    expect listed(admin().get("/foods"), "items", ["name", "keep_days"])
-      == "Rice 0, rice 1, tofu 3, tofu\u{a0} 2"
-  })
-}
-
-// Each list has ways to write one letter, which differ only in case or encoding.
-const letters: List<List<Text>> = [
-  ["e", "E"],
-  ["\u{e8}", "\u{c8}", "e\u{300}", "E\u{300}"],
-  ["\u{1ec7}", "\u{1ec6}", "\u{ea}\u{323}", "e\u{323}\u{302}", "E\u{302}\u{323}"],
-  ["\u{e5}", "\u{c5}", "\u{212b}", "a\u{30a}"],
-  ["ß", "ẞ", "SS"],
-  ["σ", "ς", "Σ"],
-  ["\u{439}", "\u{419}", "\u{438}\u{306}"],
-  ["\u{304c}", "\u{304b}\u{3099}"],
-]
-
-test "each word is one food with no twin, however planners who add it at once spell it" {
-  set_time_limit(120s)
-  var rng = random.new(5)
-  with_server(() => {
-    planners = ["pat", "quinn", "ros"].map(name => add_account(name, :planner))
-    var spellings = Map<List<Int>, Text>()
-    for _ in 0..60 {
-      word = List.filled_by(2, _ => rng.below(letters.size))
-      names = planners.map(_ => word.map(at => letters[at][rng.below(letters[at].size)]).join(""))
-      twins = tasks.map_index(3, i => twin_in(set_limits(planners[i], names[i], 1, 1)))
-      first = spellings.get_or_insert(word, twins[0] else names[0])
-      expect twins == names.map(name => if name == first { none } else { some(first) })
-    }
-
-    expect listed(admin().get("/foods"), "items", ["name"])
-      == spellings.values().sorted().join(", ")
-  })
-}
-
-// ## Menus
-
-test "a draft is saved, replaced and deleted" {
-  with_server(() => {
-    pat = add_planner()
-    menu = add_draft(pat)
-    expect pat.put(menu, roast_week_json.replace("750", `600, "reheated": false`)).status() == 200
-
-    kill()
-    start([])
-    expect pat.get(menu).json_at("dinners.2.takes")
-      == `[{"food":"broth","from":"Soup","grams":600,"reheated":false}]`
-    expect pat.get("/menus").json_at("items")
-      == `[{"id":1,"name":"Roast week","status":"draft","valid":true}]`
-    expect pat.delete(menu).status() == 204
-    expect pat.get(menu).status() == 404
-  })
-}
-
-test "a bad menu is refused by its field, and leaves the draft alone" {
-  with_server(() => {
-    pat = add_planner()
-    menu = add_draft(pat)
-    before = pat.get(menu).body
-    refusal = pat.put(menu, roast_week_json.replace("broth", "stock"))
-    expect refusal.status() == 400 and refusal.text_at("field") == "dinners[1].sets_aside[0].food"
-    expect pat.put(menu, roast_week_json.replace("750", "0")).status() == 400
-    expect pat.put(menu, `{"name":"Fast","dinners":[]}`).status() == 400
-    expect pat.get(menu).body == before
-  })
-}
-
-test "subscribers neither see nor change a draft" {
-  with_server(() => {
-    (menu, ann) = (add_draft(add_planner()), add_account("ann", :subscriber))
-    expect ann.get(menu).status() == 404 and ann.get("/menus").int_at("items.size") == 0
-    expect ann.post("/menus", roast_week_json).status() == 403
-    expect ann.put(menu, roast_week_json).status() == 403 and ann.delete(menu).status() == 403
-  })
-}
-
-test "a check follows the roast through the broth and into the risotto" {
-  with_server(() => {
-    pat = add_planner()
-    menu = add_draft(pat)
-    passed = pat.get("{menu}/check")
-    expect passed.json_at("valid") == "true" and passed.json_at("losses") == "[]"
-    expect passed.json_at("meals.2.takes.0.history")
-      == `{"age_days":3,"reheats":2,"days_left":0,"reheats_left":0}`
-
-    _ = set_limits(pat, "chicken", 2, 2)
-    stale = pat.get("{menu}/check")
-    expect stale.json_at("valid") == "false" and stale.int_at("losses.size") == 1
-    expect stale.text_at("losses.0.dinner") == "Risotto"
-      and stale.text_at("losses.0.reason") == "too_old"
-    expect stale.text_at("losses.0.detail")
-      == "The chicken would be 3 days old, and its limit is 2."
-
-    _ = set_limits(pat, "chicken", 3, 1)
-    expect pat.get("{menu}/check").text_at("losses.0.detail")
-      == "The chicken would be reheated 2 times, and its limit is 1."
-    expect pat.post("{menu}/publish", "").text_at("code") == "invalid_menu"
-  })
-}
-
-test "a menu that takes more than it sets aside can't be published" {
-  with_server(() => {
-    pat = add_planner()
-    menu = add_draft(pat, roast_week_json.replace("400", "501"))
-    expect pat.get("{menu}/check").json_at("shortages")
-      == `[{"dinner":"Roast","food":"chicken","grams_set_aside":500,"grams_taken":501}]`
-    expect pat.post("{menu}/publish", "").text_at("code") == "invalid_menu"
-  })
-}
-
-test "a published menu never changes, and is seen until it's withdrawn" {
-  with_server(() => {
-    (pat, ann) = (add_planner(), add_account("ann", :subscriber))
-    menu = add_draft(pat)
-    expect pat.post("{menu}/withdraw", "").text_at("code") == "not_published"
-    expect ann.post("{menu}/publish", "").status() == 403
-    expect pat.post("{menu}/publish", "").text_at("status") == "published"
-    expect pat.put(menu, roast_week_json).text_at("code") == "not_a_draft"
-    expect ann.get(menu).status() == 200 and ann.post("{menu}/withdraw", "").status() == 403
-
-    expect pat.post("{menu}/withdraw", "").text_at("status") == "withdrawn"
-    expect pat.delete(menu).text_at("code") == "not_a_draft"
-    expect ann.get(menu).status() == 404 and ann.get("{menu}/check").status() == 404
-  })
-}
-
-test "the list shows each caller that a limit broke a menu, which can still be begun" {
-  with_server(() => {
-    (pat, ann) = (add_planner(), add_account("ann", :subscriber))
-    menu_id = publish(pat)
-    for (keep_days, is_valid) in [(3, true), (2, false), (3, true)] {
-      _ = set_limits(pat, "chicken", keep_days, 2)
-      for caller in [pat, ann, admin()] {
-        list = caller.get("/menus")
-        expect list.json_at("items.0.valid") == "{is_valid}"
-        expect list.text_at("items.0.status") == "published"
-      }
-
-      if not is_valid {
-        begun = begin_week(ann, menu_id)
-        expect losses(begun) == "Risotto broth too_old"
-        expect items(begun) == "750 broth thursday Risotto false"
-      }
-    }
-  })
-}
-
-test "each page of the list agrees with its menus' checks" {
-  var rng = random.new(6)
-  with_server(() => {
-    pat = add_planner()
-    _ = add_draft(pat, with_chicken_in_the_risotto(101))
-    _ = add_draft(pat, `{"name":"Plain","dinners":[{"name":"Toast","night":"monday"}]}`)
-    _ = pat.post("/menus/{publish(pat)}/withdraw", "")
-    for _ in 0..9 { _ = publish_random_menu(edit rng) }
-
-    first = pat.get("/menus?limit=6")
-    pages = [first, pat.get("/menus?after={first.text_at("next")}")]
-    shown = pages.flat_map(page => List.filled_by(6, at => page.json_at("items.{at}.valid")))
-    expect shown[..3] == ["false", "true", "true"]
-    expect shown == List.filled_by(12, at => pat.get("/menus/{at + 1}/check").json_at("valid"))
-  })
-}
-
-test "an edit that races with publishing can't slip past the check" {
-  with_server(() => {
-    pat = add_planner()
-    menu = add_draft(pat)
-    statuses = tasks.map_index(2, i => {
-      if i == 0 {
-        return pat.put(menu, roast_week_json.replace("400", "501")).status()
-      }
-
-      pat.post("{menu}/publish", "").status()
-    })
-
-    expect statuses.sorted() == [200, 409]
-    is_published = pat.get(menu).text_at("status") == "published"
-    expect pat.get("{menu}/check").json_at("valid") == "{is_published}"
-  })
 }
 
 // ## Weeks
@@ -1306,17 +1024,6 @@ test "the database refuses a purchase that has no night" {
   with_server(() => {
     _ = subscribe()
     expect rule_broken_by("update week set bought = array[0]") == "purchase_has_its_night"
-  })
-}
-
-test "a menu that shares a portion to its last gram is published and cooked" {
-  with_server(() => {
-    pat = add_planner()
-    expect pat.post("{add_draft(pat, with_chicken_in_the_risotto(101))}/publish", "").status()
-      == 409
-
-    published = pat.post("{add_draft(pat, with_chicken_in_the_risotto(100))}/publish", "")
-    expect begin_week(pat, published.int_at("id")).status() == 201
   })
 }
 
