@@ -2,11 +2,10 @@ import json
 import random
 import sql
 import tasks
-import time { Date }
 import server/access_test { Customer }
 import server/db { Schema }
 import server/request_search
-import server/scenarios { Reply, TestClient, anonymous, wait }
+import server/scenarios { Reply, TestClient, anonymous }
 import server/test_db
 import server/two_worlds
 import ./bought
@@ -14,15 +13,16 @@ import ./kitchen/fridge { Report, record }
 import ./kitchen/menu { Night }
 import ./kitchen/model
 import ./kitchen/week { Week }
-import ./menu_form { MenuForm, SetAside, Taken }
+import ./menu_form { MenuForm }
 import ./offers
 import ./report
 import ./scenes/readers {
-  chicken_status, in_fridge, items, keeping, listed, losses, meals, purchases, shortfalls, totals,
+  chicken_status, in_fridge, items, keeping, listed, losses, meals, purchases, shortfalls,
 }
 import ./scenes/requests {
-  accept, add_account, add_draft, add_planner, add_week, admin, begin_week, move, next_monday,
-  publish, report_chicken, report_on, roast_week_json, set_limits, skip, test_keys, this_monday,
+  accept, add_account, add_draft, add_planner, add_week, admin, begin_week, first_monday, move,
+  next_monday, publish, report_chicken, report_on, roast_week_json, set_limits, skip, test_keys,
+  this_monday,
 }
 import ./scenes/setups {
   buy_chicken, old_weeks, pass_time, publish_random_menu, roast_form, rule_broken_by, subscribe,
@@ -47,183 +47,6 @@ pub fn with_old_rows(saved: Sql, scene: fn()) {
   }) else panic("a migration is never edited")
 
   test_db.run(main, steps[..first_to_run], inserts: [saved], scene)
-}
-
-// ## Weeks
-
-test "a week begins once, on a Monday, from a published menu" {
-  with_server(() => {
-    (pat, ann) = (add_planner(), add_account("ann", :subscriber))
-    menu_id = publish(pat)
-    begun = begin_week(ann, menu_id)
-    week = "/weeks/{begun.int_at("id")}"
-    expect meals(begun) == "monday Roast, tuesday Soup, thursday Risotto"
-    expect begin_week(ann, menu_id).text_at("code") == "week_taken"
-    expect begin_week(ann, menu_id, "2027-03-09").text_at("field") == "starts_on"
-    expect begin_week(ann, menu_id, "2027-02-22").text_at("code") == "week_over"
-    expect begin_week(ann, menu_id, next_monday, "Atlantis").text_at("field") == "time_zone"
-    expect begin_week(ann, menu_id, "9999-12-27").status() == 201
-    expect listed(ann.get("/weeks"), "items", ["starts_on"]) == "9999-12-27, 2027-03-01"
-
-    expect begin_week(pat, pat.post("/menus", roast_week_json).int_at("id")).status() == 404
-    _ = pat.post("/menus/{menu_id}/withdraw", "")
-    expect begin_week(ann, menu_id, next_monday).status() == 404
-    expect ann.get(week).status() == 200
-    expect ann.delete(week).status() == 204 and ann.get(week).status() == 404
-  })
-}
-
-test "a skip shows every meal down the chain that loses an ingredient" {
-  with_server(() => {
-    (ann, week) = subscribe()
-    skipped = skip(ann, week, "monday")
-    expect losses(skipped)
-      == "Soup chicken source_not_cooked, Risotto broth source_lacks_ingredient"
-    expect skipped.json_at("skipped") == `["monday"]`
-      and skipped.json_at("not_cooked") == `["Roast"]`
-    expect ann.get(week).body == skipped.body
-    expect losses(move(ann, week, "Roast", "monday")) == ""
-  })
-}
-
-test "a move shows what has become too old, and can't change the past" {
-  with_server(() => {
-    (ann, week) = subscribe()
-    expect losses(move(ann, week, "Risotto", "friday")) == "Risotto broth too_old"
-    expect move(ann, week, "Stew", "friday").text_at("field") == "dinner"
-
-    pass_time(24h)
-    expect move(ann, week, "Roast", "wednesday").text_at("code") == "already_cooked"
-    expect move(ann, week, "Soup", "monday").text_at("code") == "night_passed"
-  })
-}
-
-test "a tighter limit reaches a week that has begun" {
-  with_server(() => {
-    (ann, week) = subscribe()
-    _ = set_limits(admin(), "chicken", 3, 1)
-    expect losses(ann.get(week)) == "Risotto broth reheated_too_often"
-  })
-}
-
-test "skips that are sent at once are all kept" {
-  with_server(() => {
-    (ann, week) = subscribe()
-    nights = ["monday", "thursday", "sunday"]
-    expect tasks.map_index(3, i => skip(ann, week, nights[i]).status()) == [200, 200, 200]
-    expect ann.get(week).json_at("skipped") == `["monday","thursday","sunday"]`
-    expect meals(ann.get(week)) == "tuesday Soup"
-  })
-}
-
-const first_monday = Date { year: 2027, month: 3, day: 1 }
-
-fn later_monday(weeks_later: Int) -> Text {
-  "{first_monday.plus_days(7 * weeks_later) else panic("it's long before the year 9999")}"
-}
-
-// The reply to each of these skips is kept for a day, in case it's retried.
-test "a subscriber can begin all of their weeks at once, but can't fill the database with replies" {
-  set_time_limit(5m)
-  with_server(() => {
-    (ann, week) = subscribe()
-    began = Clock.now()
-    for later in 1..1_000 {
-      expect begin_week(ann, 1, later_monday(later)).status() == 201
-    }
-
-    expect begin_week(ann, 1, later_monday(1_000)).text_at("code") == "too_many_weeks"
-
-    for sent in 1_002..=2_010 {
-      allowed = 2_000 + (Clock.now() - began).seconds() / 60
-      status = skip(ann.with_header("idempotency-key", "key {sent}"), week, "monday").status()
-      expect status == if sent <= allowed { 200 } else { 429 }
-    }
-
-    // She can still read, nobody else is held back, and she soon gets another turn.
-    expect ann.get(week).status() == 200
-    expect begin_week(add_account("bo", :subscriber), 1).status() == 201
-    wait(1m)
-    expect ["tuesday", "friday"].map(night => skip(ann, week, night).status()) == [200, 429]
-  })
-}
-
-// ## Offers
-
-const no_offers: Str = `{"order":null,"shopping":null}`
-
-test "accepting the new order mends the week" {
-  with_server(() => {
-    (ann, week) = subscribe()
-    shown = skip(ann, week, "monday")
-    order = "tuesday Roast, wednesday Soup, thursday Risotto"
-    expect listed(shown, "offers.order.nights", ["night", "dinner"]) == order
-    expect accept(ann, week, shown, "order").status() == 200
-
-    mended = ann.get(week)
-    expect meals(mended) == order and losses(mended) == "" and mended.json_at("offers") == no_offers
-  })
-}
-
-test "accepting the shopping list mends the week, and nothing is listed twice" {
-  with_server(() => {
-    (ann, week) = subscribe()
-    shown = skip(ann, week, "monday")
-    expect items(shown) == "400 chicken tuesday Soup false"
-
-    mended = accept(ann, week, shown, "shopping")
-    expect losses(mended) == "" and mended.text_at("meals.0.takes.0.status") == "bought"
-    expect mended.int_at("meals.1.takes.0.history.age_days") == 2
-    expect items(skip(ann, week, "tuesday")) == "750 broth thursday Risotto false"
-  })
-}
-
-test "an order names the dinner that it drops for want of a night" {
-  with_server(() => {
-    (ann, week) = subscribe()
-    for night in ["wednesday", "friday", "saturday", "sunday"] {
-      expect skip(ann, week, night).json_at("offers") == no_offers
-    }
-
-    shown = skip(ann, week, "monday")
-    expect shown.json_at("offers.order.drops") == `["Risotto"]`
-    expect meals(accept(ann, week, shown, "order")) == "tuesday Roast, thursday Soup"
-  })
-}
-
-test "an order is refused once a skip, a tighter limit or the date has overtaken it" {
-  with_server(() => {
-    (ann, week) = subscribe()
-    shown = skip(ann, week, "monday")
-    match each("skip", "limit", "date") {
-      "skip" => _ = skip(ann, week, "wednesday")
-      "limit" => _ = set_limits(admin(), "chicken", 1, 2)
-      else => pass_time(48h)
-    }
-
-    expect accept(ann, week, shown, "order").text_at("code") == "stale_offer"
-    expect meals(ann.get(week)) == "tuesday Soup, thursday Risotto"
-  })
-}
-
-test "when both offers are accepted at once, only one is applied" {
-  with_server(() => {
-    (ann, week) = subscribe()
-    (shown, kinds) = (skip(ann, week, "monday"), ["order", "shopping"])
-    statuses = tasks.map_index(2, i => accept(ann, week, shown, kinds[i]).status())
-    expect statuses.sorted() == [200, 409]
-  })
-}
-
-test "a retry of an acceptance succeeds, even if a reply was lost" {
-  set_time_limit(5m)
-  with_server(() => {
-    (ann, week) = subscribe()
-    (shown, keyed) = (skip(ann, week, "monday"), ann.with_header("idempotency-key", "k"))
-    _ = simulate(only: [:lost_reply], () => accept(keyed, week, shown, "order"))
-    expect accept(keyed, week, shown, "order").status() == 200
-    expect meals(ann.get(week)) == "tuesday Roast, wednesday Soup, thursday Risotto"
-  })
 }
 
 // ## Bought food
@@ -560,118 +383,6 @@ test "a saved week opens with no reports" {
     expect in_fridge(admin().get("/weeks/3")) == "chicken 500/0/0/0/400/100"
     expect in_fridge(report_chicken(admin(), "/weeks/3", `"removed": 5`))
       == "chicken 500/0/5/0/400/95"
-  })
-}
-
-// ## Totals
-
-test "two dinners' chicken is one total, and all of it ages from that night" {
-  with_server(() => {
-    (ann, week) = subscribe(taco_form(), next_monday)
-    shown = skip(ann, week, "monday")
-    expect items(shown) == "400 chicken tuesday Soup false, 300 chicken wednesday Tacos false"
-    expect shown.json_at("offers.shopping.totals")
-      == `[{"food":"chicken","grams":700,"night":"tuesday"}]`
-
-    mended = accept(ann, week, shown, "shopping")
-    expect chicken_status(mended) == "bought"
-      and mended.text_at("meals.1.takes.0.status") == "bought"
-    expect losses(mended) == "" and losses(move(ann, week, "Tacos", "friday")) == ""
-
-    late = move(ann, week, "Tacos", "saturday")
-    expect losses(late) == "Tacos chicken too_old" and totals(late) == "300 chicken saturday"
-  })
-}
-
-test "each food has a total of its own" {
-  with_server(() => {
-    (ann, week) = subscribe(taco_form(), next_monday)
-    _ = skip(ann, week, "monday")
-    expect totals(skip(ann, week, "tuesday")) == "300 chicken wednesday, 750 broth thursday"
-  })
-}
-
-test "a top-up counts in its food's total, and still joins its leftover" {
-  with_server(() => {
-    (ann, week) = subscribe(taco_form(), next_monday)
-    pass_time(8 * 24h)
-    shown = report_chicken(ann, week, `"set_aside": 350`)
-    expect items(shown) == "50 chicken tuesday Soup true, 300 chicken wednesday Tacos false"
-    expect totals(shown) == "350 chicken tuesday"
-
-    mended = accept(ann, week, shown, "shopping")
-    expect in_fridge(mended) == "chicken 350/50/0/0/400/0, broth 900/0/0/0/750/150"
-    expect mended.text_at("fridge.0.use_by") == "2027-03-11"
-    expect listed(mended, "meals.1.takes", ["status", "history.age_days"]) == "leftover 1"
-    expect mended.text_at("meals.2.takes.0.status") == "bought"
-    expect losses(move(ann, week, "Tacos", "saturday")) == "Tacos chicken too_old"
-  })
-}
-
-test "a dish is as old as the total that its chicken was bought in" {
-  with_server(() => {
-    (ann, week) = subscribe(taco_form(), next_monday)
-    _ = move(ann, week, "Tacos", "tuesday")
-    shown = skip(ann, week, "monday")
-    expect totals(shown) == "700 chicken tuesday"
-    expect accept(ann, week, shown, "shopping").json_at("meals.2.takes.0.history")
-      == `{"age_days":2,"reheats":1,"days_left":1,"reheats_left":1}`
-  })
-}
-
-test "a dish that no dinner takes keeps from its chicken's total too" {
-  var form = taco_form()
-  form.dinners[3].sets_aside.push(SetAside { food: "filling", grams: 200 })
-  with_server(() => {
-    _ = set_limits(admin(), "filling", 4, 2)
-    (ann, week) = subscribe(form, next_monday)
-    _ = accept(ann, week, skip(ann, week, "monday"), "shopping")
-    pass_time(9 * 24h)
-    expect listed(ann.get(week), "fridge", ["food", "use_by"])
-      == "broth 2027-03-12, filling 2027-03-12"
-  })
-}
-
-test "totals go in the order of their first items" {
-  var form = taco_form()
-  form.dinners[0].sets_aside.push(SetAside { food: "gravy", grams: 200 })
-  form.dinners[1].takes.insert(0, Taken { food: "gravy", from: "Roast", grams: 100 })
-  with_server(() => {
-    _ = set_limits(admin(), "gravy", 3, 2)
-    (ann, week) = subscribe(form, next_monday)
-    expect totals(skip(ann, week, "monday")) == "100 gravy tuesday, 700 chicken tuesday"
-  })
-}
-
-test "a loss on a night that has passed is in no total" {
-  with_server(() => {
-    (ann, week) = subscribe(taco_form(), next_monday)
-    pass_time(9 * 24h)
-    shown = skip(ann, week, "monday")
-    expect losses(shown).starts_with("Soup chicken source_not_cooked")
-    expect totals(shown) == "300 chicken wednesday, 750 broth thursday"
-  })
-}
-
-test "chicken that wouldn't keep from the first trip has a second total" {
-  with_server(() => {
-    (ann, week) = subscribe(taco_form(), next_monday)
-    _ = move(ann, week, "Tacos", "saturday")
-    shown = skip(ann, week, "monday")
-    expect items(shown) == "400 chicken tuesday Soup false, 300 chicken saturday Tacos false"
-    expect totals(shown) == "400 chicken tuesday, 300 chicken saturday"
-    expect losses(accept(ann, week, shown, "shopping")) == ""
-  })
-}
-
-test "a list is refused once a limit has changed its totals, though its items are the same" {
-  with_server(() => {
-    (ann, week) = subscribe(taco_form(), next_monday)
-    _ = move(ann, week, "Tacos", "saturday")
-    shown = skip(ann, week, "monday")
-    _ = set_limits(admin(), "chicken", 4, 2)
-    expect items(ann.get(week)) == items(shown) and totals(ann.get(week)) == "700 chicken tuesday"
-    expect accept(ann, week, shown, "shopping").text_at("code") == "stale_offer"
   })
 }
 

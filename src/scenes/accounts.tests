@@ -5,7 +5,7 @@ import ../main { with_server }
 import ./requests { add_account, admin, test_keys, with_token }
 
 with scenarios
-with Keys, keys.KeyChecks = test_keys()
+with Keys, KeyChecks = test_keys()
 
 test "only admins hand out tokens, and a new token ends the last one" {
   with_server(() => {

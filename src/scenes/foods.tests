@@ -10,7 +10,7 @@ import ./readers { listed }
 import ./requests { add_account, add_planner, admin, roast_week_json, set_limits, test_keys }
 
 with scenarios
-with Keys, keys.KeyChecks = test_keys()
+with Keys, KeyChecks = test_keys()
 
 test "planners set a food's limits, and subscribers only read them" {
   with_server(() => {

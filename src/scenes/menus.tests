@@ -12,7 +12,7 @@ import ./requests {
 import ./setups { publish_random_menu, with_chicken_in_the_risotto }
 
 with scenarios
-with Keys, keys.KeyChecks = test_keys()
+with Keys, KeyChecks = test_keys()
 
 test "a draft is saved, replaced and deleted" {
   with_server(() => {

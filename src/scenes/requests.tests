@@ -2,9 +2,13 @@
 // database, on a simulated network and clock. That starts on `this_monday`, just after 09:00 UTC.
 import json
 import keys { FakeKeys }
+import time { Date }
 import server/scenarios { Reply, TestClient, as_user }
 import ../access { Role }
 
+pub const first_monday = Date { year: 2027, month: 3, day: 1 }
+
+// That day and the next Monday, as a request gives them.
 pub const this_monday: Str = "2027-03-01"
 pub const next_monday: Str = "2027-03-08"
 
