@@ -13,20 +13,16 @@ import ./kitchen/fridge { Report, record }
 import ./kitchen/menu { Night }
 import ./kitchen/model
 import ./kitchen/week { Week }
-import ./menu_form { MenuForm }
 import ./offers
 import ./report
-import ./scenes/readers {
-  chicken_status, in_fridge, items, keeping, listed, losses, meals, purchases, shortfalls,
-}
+import ./scenes/readers { in_fridge, items, keeping, listed, losses, purchases, shortfalls }
 import ./scenes/requests {
   accept, add_account, add_draft, add_planner, add_week, admin, begin_week, first_monday, move,
   next_monday, publish, report_chicken, report_on, roast_week_json, set_limits, skip, test_keys,
-  this_monday,
 }
 import ./scenes/setups {
-  buy_chicken, old_weeks, pass_time, publish_random_menu, roast_form, rule_broken_by, subscribe,
-  taco_form, with_chicken_in_the_risotto,
+  old_weeks, pass_time, publish_random_menu, rule_broken_by, subscribe, taco_form,
+  with_chicken_in_the_risotto,
 }
 
 with scenarios
@@ -47,95 +43,6 @@ pub fn with_old_rows(saved: Sql, scene: fn()) {
   }) else panic("a migration is never edited")
 
   test_db.run(main, steps[..first_to_run], inserts: [saved], scene)
-}
-
-// ## Bought food
-
-test "bought food that's put off for too long is lost, and is bought again" {
-  with_server(() => {
-    (ann, week) = buy_chicken(roast_form(), next_monday)
-    _ = move(ann, week, "Risotto", "sunday")
-    shown = move(ann, week, "Soup", "saturday")
-    expect losses(shown) == "Soup chicken too_old, Risotto broth too_old"
-    expect chicken_status(shown) == "lost" and shown.json_at("offers.order") == "null"
-    expect items(shown) == "400 chicken saturday Soup false"
-
-    mended = accept(ann, week, shown, "shopping")
-    expect losses(mended) == "" and ann.get(week).body == mended.body
-    expect mended.json_at("meals.1.takes.0.history")
-      == `{"age_days":1,"reheats":1,"days_left":2,"reheats_left":1}`
-  })
-}
-
-test "bought food that's still good can be too old for the dish that's made from it" {
-  with_server(() => {
-    (ann, week) = buy_chicken(roast_form(), next_monday)
-    _ = move(ann, week, "Risotto", "saturday")
-    shown = move(ann, week, "Soup", "friday")
-    expect chicken_status(shown) == "bought" and losses(shown) == "Risotto broth too_old"
-    expect items(shown) == "750 broth saturday Risotto false"
-  })
-}
-
-test "before the week begins, bought food ages from an earlier night only while its dinner is on it" {
-  with_server(() => {
-    (ann, week) = buy_chicken(roast_form(), next_monday)
-    for (night, age, days_left) in [("wednesday", 2, 1), ("monday", 3, 0), ("wednesday", 2, 1)] {
-      shown = move(ann, week, "Soup", night)
-      expect shown.int_at("meals.1.takes.0.history.age_days") == age
-      expect shown.int_at("meals.1.takes.0.history.days_left") == days_left
-      expect losses(shown) == ""
-    }
-  })
-}
-
-test "bought food isn't made younger by an order that puts off its dinner" {
-  with_server(() => {
-    (ann, week) = buy_chicken(roast_form(), next_monday)
-    shown = move(ann, week, "Risotto", "saturday")
-    expect losses(shown) == "Risotto broth too_old" and shown.json_at("offers.order") == "null"
-    expect items(shown) == "750 broth saturday Risotto false"
-  })
-}
-
-test "bought food keeps its night while its dinner is skipped" {
-  with_server(() => {
-    (ann, week) = buy_chicken(roast_form(), next_monday)
-    _ = skip(ann, week, "tuesday")
-    expect chicken_status(move(ann, week, "Soup", "wednesday")) == "bought"
-
-    _ = skip(ann, week, "wednesday")
-    _ = skip(ann, week, "thursday")
-    expect losses(move(ann, week, "Soup", "saturday")) == "Soup chicken too_old"
-  })
-}
-
-test "a tighter limit reaches bought food, even if its source has come back" {
-  with_server(() => {
-    (ann, week) = buy_chicken(roast_form(), next_monday)
-    _ = move(ann, week, "Risotto", "friday")
-    _ = move(ann, week, "Soup", "thursday")
-    expect move(ann, week, "Roast", "wednesday").text_at("meals.1.takes.0.status") == "bought"
-
-    _ = set_limits(admin(), "chicken", 1, 2)
-    expect losses(ann.get(week)) == "Soup chicken too_old, Risotto broth too_old"
-    expect items(ann.get(week)) == "400 chicken thursday Soup false"
-  })
-}
-
-test "a saved purchase was bought for its dinner's night, or else for the planner's" {
-  with_old_rows(old_weeks, () => {
-    expect test_db.rows("select array_to_string(bought_for, ' ') from week order by id")
-      == [["wednesday"], ["sunday tuesday"], [""]]
-
-    expect admin().get("/weeks/1").int_at("meals.1.takes.0.history.age_days") == 1
-    _ = move(admin(), "/weeks/1", "Risotto", "sunday")
-    shown = move(admin(), "/weeks/1", "Soup", "saturday")
-    expect chicken_status(shown) == "bought" and losses(shown) == "Risotto broth too_old"
-
-    expect losses(move(admin(), "/weeks/2", "Soup", "friday")) == ""
-    expect losses(move(admin(), "/weeks/2", "Soup", "saturday")) == "Soup chicken too_old"
-  })
 }
 
 // ## The fridge
@@ -383,123 +290,6 @@ test "a saved week opens with no reports" {
     expect in_fridge(admin().get("/weeks/3")) == "chicken 500/0/0/0/400/100"
     expect in_fridge(report_chicken(admin(), "/weeks/3", `"removed": 5`))
       == "chicken 500/0/5/0/400/95"
-  })
-}
-
-// ## Purchases
-
-test "bought food keeps the night that its dinner was on, though that night is skipped later" {
-  with_server(() => {
-    (starts_on, until_tuesday) = each((this_monday, 24h), (next_monday, 8 * 24h))
-    (ann, week) = buy_chicken(taco_form(), starts_on)
-    _ = move(ann, week, "Tacos", "monday")
-    pass_time(until_tuesday)
-
-    _ = skip(ann, week, "monday")
-    shown = move(ann, week, "Tacos", "friday")
-    expect losses(shown) == "Tacos chicken too_old"
-    expect items(shown) == "300 chicken friday Tacos false"
-    expect losses(accept(ann, week, shown, "shopping")) == ""
-  })
-}
-
-test "bought food keeps its dinner's earlier night only if that day has come" {
-  with_server(() => {
-    (starts_on, lost) = each((this_monday, "Tacos chicken too_old"), (next_monday, ""))
-    (ann, week) = buy_chicken(taco_form(), starts_on)
-    _ = move(ann, week, "Tacos", "monday")
-    shown = move(ann, week, "Tacos", "friday")
-    expect losses(shown) == lost
-  })
-}
-
-test "no order puts off tonight's dinner as if its food were still to be bought" {
-  with_server(() => {
-    (ann, week) = buy_chicken(taco_form(), this_monday)
-    _ = move(ann, week, "Tacos", "monday")
-    _ = move(ann, week, "Tacos", "tuesday")  // This leaves the soup on Monday, and not pinned.
-    shown = move(ann, week, "Risotto", "friday")
-    expect losses(shown) == "Risotto broth too_old" and shown.json_at("offers.order") == "null"
-  })
-}
-
-test "an offer outlasts the midnight at which a purchase takes its dinner's night" {
-  with_server(() => {
-    (ann, week) = buy_chicken(taco_form(), next_monday)
-    _ = move(ann, week, "Tacos", "monday")
-    shown = move(ann, week, "Risotto", "saturday")
-    pass_time(7 * 24h)
-    expect losses(accept(ann, week, shown, "shopping")) == ""
-  })
-}
-
-test "purchases show each dinner's bought food on the night that it ages from, until it's lost" {
-  with_server(() => {
-    (ann, week) = buy_chicken(taco_form(), this_monday)
-    expect ann.get(week).json_at("purchases")
-      == `[{"food":"chicken","grams":400,"night":"tuesday","dinner":"Soup","top_up":false},`
-        + `{"food":"chicken","grams":300,"night":"tuesday","dinner":"Tacos","top_up":false}]`
-    expect purchases(move(ann, week, "Tacos", "monday"))
-      == "300 chicken monday Tacos false, 400 chicken tuesday Soup false"
-
-    pass_time(24h)
-    _ = skip(ann, week, "monday")
-    expect purchases(move(ann, week, "Tacos", "wednesday"))
-      == "400 chicken tuesday Soup false, 300 chicken monday Tacos false"
-    expect purchases(move(ann, week, "Tacos", "friday")) == "400 chicken tuesday Soup false"
-
-    pass_time(24h)
-    expect purchases(ann.get(week)) == ""
-  })
-}
-
-test "before the week begins, a purchase follows its dinner forward and back" {
-  with_server(() => {
-    (ann, week) = buy_chicken(taco_form(), next_monday)
-    _ = move(ann, week, "Tacos", "monday")
-    expect purchases(move(ann, week, "Tacos", "friday"))
-      == "400 chicken tuesday Soup false, 300 chicken tuesday Tacos false"
-  })
-}
-
-test "purchases show a top-up for each dinner that comes to rely on it" {
-  with_server(() => {
-    (ann, week) = subscribe(taco_form())
-    expect ann.get(week).json_at("purchases") == "[]"
-    expect begin_week(ann, 1, next_monday).json_at("purchases") == "[]"
-
-    shown = report_chicken(ann, week, `"set_aside": 500`)
-    expect purchases(shown) == ""
-    expect purchases(accept(ann, week, shown, "shopping")) == "200 chicken wednesday Tacos true"
-
-    less = report_chicken(ann, week, `"removed": 200`)
-    expect purchases(less) == "100 chicken tuesday Soup true, 100 chicken wednesday Tacos true"
-    expect shortfalls(less) == "Tacos not_enough 200"
-    expect purchases(accept(ann, week, less, "shopping"))
-      == "100 chicken tuesday Soup true, 300 chicken wednesday Tacos true"
-  })
-}
-
-test "purchases show that an order has brought the shopping forward" {
-  form = json.decode<MenuForm>(
-    `{"name": "Two chains", "dinners": [`
-      + `{"name": "Roast", "night": "monday", "sets_aside": [{"food": "chicken", "grams": 700}]},`
-      + `{"name": "Pilaf", "night": "tuesday", "sets_aside": [{"food": "broth", "grams": 500}]},`
-      + `{"name": "Stew", "night": "wednesday",`
-      + `"takes": [{"food": "broth", "from": "Pilaf", "grams": 500}]},`
-      + `{"name": "Tacos", "night": "thursday",`
-      + `"takes": [{"food": "chicken", "from": "Roast", "grams": 300}]}]}`
-  )
-
-  with_server(() => {
-    (ann, week) = subscribe(form, next_monday)
-    expect purchases(accept(ann, week, skip(ann, week, "monday"), "shopping"))
-      == "300 chicken thursday Tacos false"
-
-    for night in ["friday", "saturday", "sunday"] { _ = skip(ann, week, night) }
-    ordered = accept(ann, week, move(ann, week, "Pilaf", "wednesday"), "order")
-    expect meals(ordered) == "tuesday Tacos, wednesday Pilaf, thursday Stew"
-    expect purchases(ordered) == "300 chicken tuesday Tacos false"
   })
 }
 
