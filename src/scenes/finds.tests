@@ -74,6 +74,22 @@ test "a find misses tonight's dinner once that's cooked, but not one that takes 
   })
 }
 
+// A line's own grams are shared out first, so the find counts as the soup's.
+test "after a find, purchases may show a top-up that a passed dinner has already eaten" {
+  with_server(() => {
+    (ann, week) = subscribe(taco_form())
+    _ = skip(ann, week, "wednesday")
+    _ = accept(ann, week, report_chicken(ann, week, `"set_aside": 100`), "shopping")
+
+    pass_time(48h)
+    _ = report_chicken(ann, week, `"set_aside": 400`)
+    shown = move(ann, week, "Tacos", "wednesday")
+    expect losses(shown) == ""
+    expect in_fridge(shown) == "chicken 400/300/0/400/300/0, broth 900/0/0/0/750/150"
+    expect purchases(shown) == "300 chicken wednesday Tacos true"
+  })
+}
+
 test "a saved week opens with the grams and the offer that it had, and then holds back a find" {
   // It was reported on Wednesday, and the soup got it all.
   saved: Sql = """

@@ -106,6 +106,45 @@ test "a report closes tonight, until a skip forgets it and its top-up" {
   })
 }
 
+test "a report keeps tonight closed, though its line has left the fridge" {
+  with_server(() => {
+    (ann, week) = subscribe(taco_form())
+    pass_time(24h)
+    _ = report_on(ann, week, "Soup", "broth", `"removed": 0`)
+    shown = skip(ann, week, "monday")
+    expect in_fridge(shown) == ""
+    expect items(shown) == "300 chicken wednesday Tacos false, 750 broth thursday Risotto false"
+
+    refusal = move(ann, week, "Soup", "friday")
+    expect refusal.status() == 409 and refusal.text_at("code") == "already_cooked"
+  })
+}
+
+test "a report that's sent again leaves the list's id as it was" {
+  with_server(() => {
+    (ann, week) = subscribe(taco_form())
+    pass_time(24h)
+    first = report_chicken(ann, week, `"set_aside": 350`)
+    again = report_chicken(ann, week, `"set_aside": 350`)
+    expect again.text_at("offers.shopping.id") == first.text_at("offers.shopping.id")
+    expect in_fridge(accept(ann, week, first, "shopping"))
+      == "chicken 350/50/0/0/400/0, broth 900/0/0/0/750/150"
+  })
+}
+
+test "a line's first report makes a list stale, even if it repeats the planner's figure" {
+  with_server(() => {
+    (ann, week) = subscribe(taco_form())
+    pass_time(24h)
+    shown = move(ann, week, "Tacos", "saturday")
+    expect items(shown) == "300 chicken saturday Tacos false"
+    expect items(report_chicken(ann, week, `"set_aside": 700`)) == items(shown)
+
+    refusal = accept(ann, week, shown, "shopping")
+    expect refusal.status() == 409 and refusal.text_at("code") == "stale_offer"
+  })
+}
+
 test "an order brings a dinner back only if there's enough for it" {
   with_server(() => {
     (ann, week) = subscribe(taco_form())

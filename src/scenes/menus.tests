@@ -9,7 +9,7 @@ import ./requests {
   add_account, add_draft, add_planner, admin, begin_week, publish, roast_week_json, set_limits,
   test_keys,
 }
-import ./setups { publish_random_menu, with_chicken_in_the_risotto }
+import ./setups { publish_random_menu, subscribe, taco_form, with_chicken_in_the_risotto }
 
 with scenarios
 with Keys, KeyChecks = test_keys()
@@ -100,6 +100,21 @@ test "a published menu never changes, and is seen until it's withdrawn" {
     expect pat.post("{menu}/withdraw", "").text_at("status") == "withdrawn"
     expect pat.delete(menu).text_at("code") == "not_a_draft"
     expect ann.get(menu).status() == 404 and ann.get("{menu}/check").status() == 404
+  })
+}
+
+test "a withdrawn menu is published again only if it's still valid" {
+  with_server(() => {
+    (ann, _) = subscribe(taco_form(), "2035-01-01")
+    _ = admin().post("/menus/1/withdraw", "")
+    _ = set_limits(admin(), "chicken", 2, 2)
+    refusal = admin().post("/menus/1/publish", "")
+    expect refusal.status() == 409 and refusal.text_at("code") == "invalid_menu"
+    expect admin().get("/menus/1").text_at("status") == "withdrawn"
+
+    _ = set_limits(admin(), "chicken", 3, 2)
+    expect admin().post("/menus/1/publish", "").status() == 200
+    expect begin_week(ann, 1, "2035-01-08").status() == 201
   })
 }
 

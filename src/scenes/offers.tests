@@ -3,14 +3,12 @@ import keys
 import tasks
 import server/scenarios
 import ../main { with_server }
-import ./readers { items, listed, losses, meals }
+import ./readers { items, listed, losses, meals, no_offers }
 import ./requests { accept, admin, set_limits, skip, test_keys }
 import ./setups { pass_time, subscribe }
 
 with scenarios
 with Keys, KeyChecks = test_keys()
-
-const no_offers: Str = `{"order":null,"shopping":null}`
 
 test "accepting the new order mends the week" {
   with_server(() => {

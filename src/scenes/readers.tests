@@ -43,3 +43,5 @@ pub fn purchases(reply: Reply) -> Text { listed(reply, "purchases", grocery_fiel
 pub fn totals(reply: Reply) -> Text {
   listed(reply, "offers.shopping.totals", ["grams", "food", "night"])
 }
+
+pub const no_offers: Str = `{"order":null,"shopping":null}`

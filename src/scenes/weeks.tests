@@ -3,12 +3,12 @@ import keys
 import tasks
 import server/scenarios { wait }
 import ../main { with_server }
-import ./readers { listed, losses, meals }
+import ./readers { listed, losses, meals, no_offers }
 import ./requests {
-  add_account, add_planner, admin, begin_week, first_monday, move, next_monday, publish,
+  add_account, add_planner, add_week, admin, begin_week, first_monday, move, next_monday, publish,
   roast_week_json, set_limits, skip, test_keys,
 }
-import ./setups { pass_time, subscribe }
+import ./setups { buy_chicken, pass_time, subscribe, taco_form }
 
 with scenarios
 with Keys, KeyChecks = test_keys()
@@ -35,6 +35,35 @@ test "a week begins once, on a Monday, from a published menu" {
   })
 }
 
+test "a week that's deleted and begun again starts afresh" {
+  with_server(() => {
+    (ann, week) = buy_chicken(taco_form(), "2035-01-01")
+    expect ann.delete(week).status() == 204
+
+    begun = begin_week(ann, 1, "2035-01-01")
+    expect begun.status() == 201
+    expect meals(begun) == "monday Roast, tuesday Soup, wednesday Tacos, thursday Risotto"
+    for list in ["skipped", "purchases", "losses"] { expect begun.json_at(list) == "[]" }
+    expect begun.json_at("offers") == no_offers
+  })
+}
+
+test "weeks are listed latest first, and the last page has no next" {
+  with_server(() => {
+    (ann, _) = subscribe(taco_form(), "2035-01-01")
+    for starts_on in ["2035-01-08", "2035-01-15"] { _ = add_week(ann, 1, starts_on) }
+
+    first = ann.get("/weeks?limit=2")
+    expect listed(first, "items", ["starts_on"]) == "2035-01-15, 2035-01-08"
+
+    last = ann.get("/weeks?limit=2&after={first.text_at("next")}")
+    expect listed(last, "items", ["starts_on"]) == "2035-01-01" and not last.body.contains(`"next"`)
+
+    whole = ann.get("/weeks?limit=3")
+    expect whole.int_at("items.size") == 3 and not whole.body.contains(`"next"`)
+  })
+}
+
 test "a skip shows every meal down the chain that loses an ingredient" {
   with_server(() => {
     (ann, week) = subscribe()
@@ -57,6 +86,17 @@ test "a move shows what has become too old, and can't change the past" {
     pass_time(24h)
     expect move(ann, week, "Roast", "wednesday").text_at("code") == "already_cooked"
     expect move(ann, week, "Soup", "monday").text_at("code") == "night_passed"
+  })
+}
+
+test "a loss's detail says what became of its source" {
+  with_server(() => {
+    (ann, week) = subscribe(taco_form(), "2035-01-01")
+    expect listed(move(ann, week, "Soup", "monday"), "losses", ["dinner", "detail"])
+      == "Soup Roast isn't cooked on an earlier night., Risotto Soup has lost an ingredient."
+    expect listed(skip(ann, week, "tuesday"), "losses", ["dinner", "detail"])
+      == "Soup Roast isn't being cooked., Tacos Roast isn't being cooked., "
+        + "Risotto Soup has lost an ingredient."
   })
 }
 
