@@ -15,7 +15,7 @@ import ./kitchen/menu { Menu }
 import ./kitchen/supplies { is_valid }
 import ./menu_form { DinnerForm, MenuForm, dinner_forms }
 import ./menu_rows
-import ./report { LostIngredient, Meal, Shortage }
+import ./replies { LostIngredient, Meal, Shortage }
 
 // Enough for the largest menu, even if each character of each name is escaped.
 const max_menu_bytes = 1 << 20
@@ -118,8 +118,8 @@ fn check_menu(caller: Subscriber, edit tx: Tx, id: Id<Menus>) -> Check {
 
 fn check_of(menu: Menu) -> Check {
   claim result.valid == is_valid(menu)
-  claim result.losses == report.losses(menu, as_planned(menu))
-  claim result.meals == report.meals(menu, as_planned(menu))
+  claim result.losses == replies.losses(menu, as_planned(menu))
+  claim result.meals == replies.meals(menu, as_planned(menu))
 
   // A planner is never told that a menu is invalid without a reason, or valid in spite of one.
   claim result.valid == (result.shortages.is_empty() and result.losses.is_empty())
@@ -127,9 +127,9 @@ fn check_of(menu: Menu) -> Check {
   plan = as_planned(menu)
   Check {
     valid: is_valid(menu),
-    shortages: report.shortages(menu),
-    losses: report.losses(menu, plan),
-    meals: report.meals(menu, plan),
+    shortages: replies.shortages(menu),
+    losses: replies.losses(menu, plan),
+    meals: replies.meals(menu, plan),
   }
 }
 

@@ -173,7 +173,7 @@ pub data Offers { order: OrderOffer?, shopping: ShoppingOffer? }
 pub Offers is Json { writes_null = true }
 
 pub fn for_week(week: Week) -> Offers {
-  // There's a shopping list just when a coming dinner is short, and an order too if one is found.
+  // There's a shopping list just when a coming dinner has a loss, and an order too if one is found.
   claim (result.shopping is none) == week.is_mended_by(week.plan)
   claim (result.order is none) == (week.is_mended_by(week.plan) or reordered(week) is none)
   claim if result.shopping is some(shopping) {
@@ -246,11 +246,13 @@ fn order_offer(week: Week, plan: Plan) -> OrderOffer {
   OrderOffer { id: offer_id(week, plan), nights, drops }
 }
 
-pub data ShoppingOffer { id: Text, items: List<Purchase>, totals: List<Total> }
-pub data Purchase is Json { food: Text, grams: Int, night: Night, dinner: Text, top_up: Bool }
+pub data ShoppingOffer { id: Text, items: List<Item>, totals: List<Total> }
+
+// What one take needs from a shop. Its `night` is its dinner's, and the totals say when to buy it.
+pub data Item is Json { food: Text, grams: Int, night: Night, dinner: Text, top_up: Bool }
 
 // Whether it replaces the whole draw, or else makes up just the grams that it's short of.
-spec fn Purchase.is_for(self, week: Week, plan: Plan, at: Size) -> Bool {
+spec fn Item.is_for(self, week: Week, plan: Plan, at: Size) -> Bool {
   opaque
 
   menu = week.menu
@@ -308,7 +310,7 @@ fn shopping_offer(week: Week, plan: Plan) -> ShoppingOffer {
   claim result.id == offer_id(week, plan) and result.shows(week, plan)
 
   (wanted, topped_up) = (listed(week, plan), top_ups(week, plan))
-  items = wanted.map(((night, at)) => purchase(week, at, night, topped_up[at]))
+  items = wanted.map(((night, at)) => item_for(week, at, night, topped_up[at]))
   prove every food: Text {
     items.sum(item => if item.food == food { item.grams } else { 0 })
       == wanted.sum(((_, at)) => grams_of(week, plan, at, food))
@@ -319,13 +321,7 @@ fn shopping_offer(week: Week, plan: Plan) -> ShoppingOffer {
   ShoppingOffer { id: offer_id(week, plan), items, totals: totals(week, plan) }
 }
 
-proof fn items_add_up(
-  week: Week,
-  plan: Plan,
-  wanted: [(Night, Size)],
-  items: [Purchase],
-  food: Text,
-) {
+proof fn items_add_up(week: Week, plan: Plan, wanted: [(Night, Size)], items: [Item], food: Text) {
   require items.size == wanted.size
   require every line, (_, at) in wanted {
     is_listed(week, plan, at) and items[line].is_for(week, plan, at)
@@ -340,7 +336,7 @@ proof fn items_add_up(
 }
 
 // The draw is bought whole if there's nothing to top up.
-fn purchase(week: Week, at: Size, night: Night, top_up_grams: Int) -> Purchase {
+fn item_for(week: Week, at: Size, night: Night, top_up_grams: Int) -> Item {
   claim every plan: Plan {
     if plan.night_of(week.menu.draws[at].dinner) == some(night)
         and top_up_grams == top_up(week, plan, at)
@@ -350,7 +346,7 @@ fn purchase(week: Week, at: Size, night: Night, top_up_grams: Int) -> Purchase {
   }
 
   draw = week.menu.draws[at]
-  Purchase {
+  Item {
     food: week.menu.food_of(draw),
     grams: if top_up_grams > 0 { top_up_grams } else { draw.grams },
     night,

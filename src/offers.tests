@@ -1,5 +1,5 @@
 import random
-import ./kitchen/chains { Purchases }
+import ./kitchen/chains { PurchaseNights }
 import ./kitchen/fridge { Report, record }
 import ./kitchen/menu { Night }
 import ./kitchen/model
@@ -9,7 +9,7 @@ import ./kitchen/shares { Stock, shortfalls }
 // The claims are about one week at one moment. That an id which was shown earlier can't come to
 // mean something else rests on this.
 test "an id stands for one plan before, and one after" {
-  purchases: List<Purchases> = [
+  purchases: List<PurchaseNights> = [
     Map(),
     Map.of_pairs([(0, :monday)]),
     Map.of_pairs([(0, :tuesday)]),
@@ -55,7 +55,7 @@ test "a week with no reports has the ids that it had before there were any" {
 
 // One total for each food, on the soonest of its nights, with no thought for how long anything
 // keeps.
-fn one_for_each_food(items: [Purchase]) -> List<Total> {
+fn one_for_each_food(items: [Item]) -> List<Total> {
   Set.of(items.map(item => item.food)).keys().map(food => {
     alike = items.filter(item => item.food == food)
     soonest = alike.min_by(item => Int(item.night)) else panic("a food comes from an item")

@@ -10,7 +10,6 @@ import server/row
 import server/row_ids { Id }
 import server/verbs { Verbs }
 import ./access { Subscriber, Weeks }
-import ./bought
 import ./calendar { Monday }
 import ./kitchen/chains { Plan }
 import ./kitchen/fridge { Report, ReportRefusal }
@@ -20,8 +19,9 @@ import ./kitchen/shares { ReportedGrams, Stocks, are_opened }
 import ./kitchen/week { MoveRefusal, Week }
 import ./menu_form { find_portion }
 import ./menu_rows
-import ./offers { Offers, Purchase }
-import ./report { FridgeLine, LostIngredient, Meal }
+import ./offers { Offers }
+import ./purchases { Purchase, purchases }
+import ./replies { FridgeLine, LostIngredient, Meal }
 
 // About twenty years of them.
 const max_weeks_per_subscriber = 1_000
@@ -79,8 +79,8 @@ fn WeekRow.load(self, edit tx: Tx) -> Week {
 
   today = calendar.days_since(@starts_on, @time_zone, Clock.now())
     else panic("the time zone was known when the week began")
-  purchases = List.filled_by(@bought.size, line => (@bought[line], @bought_for[line]))
-  plan = Plan { nights: @nights, bought: Map.of_pairs(purchases), stock: @stock.value }
+  pairs = List.filled_by(@bought.size, line => (@bought[line], @bought_for[line]))
+  plan = Plan { nights: @nights, bought: Map.of_pairs(pairs), stock: @stock.value }
   Week.resume(menu_rows.load(edit tx, @menu_id), plan, @skipped, @pinned, today)
 }
 
@@ -137,10 +137,10 @@ data WeekView is Json {
 WeekView is row_ids.Searchable { skip not_cooked, meals, fridge, purchases, losses, offers }
 
 fn view(stored: WeekRow, week: Week) -> WeekView {
-  claim result.meals == report.meals(week.menu, week.plan)
-  claim result.fridge == report.fridge_lines(week, stored.starts_on)
-  claim result.purchases == bought.purchases(week)
-  claim result.losses == report.losses(week.menu, week.plan)
+  claim result.meals == replies.meals(week.menu, week.plan)
+  claim result.fridge == replies.fridge_lines(week, stored.starts_on)
+  claim result.purchases == purchases(week)
+  claim result.losses == replies.losses(week.menu, week.plan)
   claim result.offers == offers.for_week(week)
 
   var not_cooked = List<Text>()
@@ -155,10 +155,10 @@ fn view(stored: WeekRow, week: Week) -> WeekView {
     time_zone: stored.time_zone,
     skipped: Night.all.filter(night => week.skipped.has(night)),
     not_cooked,
-    meals: report.meals(week.menu, week.plan),
-    fridge: report.fridge_lines(week, stored.starts_on),
-    purchases: bought.purchases(week),
-    losses: report.losses(week.menu, week.plan),
+    meals: replies.meals(week.menu, week.plan),
+    fridge: replies.fridge_lines(week, stored.starts_on),
+    purchases: purchases(week),
+    losses: replies.losses(week.menu, week.plan),
     offers: offers.for_week(week),
   }
 }

@@ -6,8 +6,8 @@ import ./shares { Stocks, are_shortfalls, gets_none, shortfalls }
 // One way to cook a menu. `nights` has each dinner's night, or none if it isn't cooked. `bought`
 // has the draws that are replaced by food from a shop, each with the night that it was bought for,
 // or with an earlier one on which it was needed.
-pub data Plan { nights: List<Night?>, bought: Purchases = Map(), stock: Stocks = Map() }
-pub type Purchases = Map<Size, Night>
+pub data Plan { nights: List<Night?>, bought: PurchaseNights = Map(), stock: Stocks = Map() }
+pub type PurchaseNights = Map<Size, Night>
 
 // Whether it has a place for each of the menu's dinners, and no two share a night.
 pub spec fn Plan.is_for(self, menu: Menu) -> Bool {

@@ -2,14 +2,14 @@
 // a dinner gets its ingredients depends only on the nights of its lineage: itself, the dinners that
 // it draws on, and theirs in turn. So one failure rules out every order that has those nights.
 // Running short also depends on who else takes a share, so that's never recorded as a failure.
-import ./chains { Plan, Purchases, is_served_alike, nights_before }
+import ./chains { Plan, PurchaseNights, is_served_alike, nights_before }
 import ./menu { Menu, Night }
 import ./shares { gets_none, shortfall }
 import ./week { Week, passed_shares_stand }
 
 pub type DeadEnds { lineages: List<List<Size>>, failed: Set<(Size, List<Night?>)> = Set() }
 
-// Whether each order that's ruled out would leave a coming dinner short.
+// Whether each order that's ruled out would leave a coming dinner with a loss.
 pub spec fn DeadEnds.are_true_of(self, week: Week) -> Bool {
   @lineages.size == week.menu.dinners.size
     and (every dinner, members in @lineages {
@@ -38,7 +38,7 @@ pub spec fn only_moves_coming(week: Week, plan: Plan) -> Bool {
 }
 
 // Whether `members` has each dinner that any of them draws on.
-spec fn is_lineage(menu: Menu, bought: Purchases, members: [Size]) -> Bool {
+spec fn is_lineage(menu: Menu, bought: PurchaseNights, members: [Size]) -> Bool {
   every at, draw in menu.draws {
     if members.has(draw.dinner) and not bought.has(at) {
       members.has(menu.portions[draw.portion].dinner)
@@ -46,7 +46,7 @@ spec fn is_lineage(menu: Menu, bought: Purchases, members: [Size]) -> Bool {
   }
 }
 
-pub fn DeadEnds.new(menu: Menu, bought: Purchases) -> DeadEnds {
+pub fn DeadEnds.new(menu: Menu, bought: PurchaseNights) -> DeadEnds {
   claim every week: Week {
     if week.menu == menu and week.plan.bought == bought { result.are_true_of(week) }
   }
@@ -54,7 +54,7 @@ pub fn DeadEnds.new(menu: Menu, bought: Purchases) -> DeadEnds {
   DeadEnds { lineages: List.filled_by(menu.dinners.size, dinner => lineage(menu, bought, dinner)) }
 }
 
-fn lineage(menu: Menu, bought: Purchases, dinner: Size) -> List<Size> {
+fn lineage(menu: Menu, bought: PurchaseNights, dinner: Size) -> List<Size> {
   claim result.has(dinner) and is_lineage(menu, bought, result)
 
   var found: List<Size> = [dinner], next = 0

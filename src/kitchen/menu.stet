@@ -17,7 +17,8 @@ pub data Limits is Json, Row { keep_days: Limit, max_reheats: Limit }
 // `night` is the one that the planner chose.
 pub data Dinner is Row { name: Text, night: Night }
 
-// Food that a dinner sets aside. It has in it all that the dinner takes, unless it's cooked apart.
+// Food that a dinner sets aside, which the API lists in `sets_aside`. It has in it all that the
+// dinner takes, unless it's cooked apart.
 pub data Portion is Row {
   dinner: Size,
   food: Text,
@@ -26,7 +27,7 @@ pub data Portion is Row {
   is_cooked_apart: Bool,
 }
 
-// Some of a portion, which `dinner` takes as an ingredient.
+// Some of a portion, which `dinner` takes as an ingredient. The API calls this a take.
 pub data Draw is Row { dinner: Size, portion: Size, grams: Grams, is_reheated: Bool }
 
 pub data Menu { dinners: List<Dinner>, portions: List<Portion>, draws: List<Draw> }

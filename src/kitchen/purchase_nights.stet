@@ -1,5 +1,5 @@
 // Which night bought food ages from, as its dinner moves and the days go by.
-import ./chains { Plan, Purchases, is_served_alike, nights_before }
+import ./chains { Plan, PurchaseNights, is_served_alike, nights_before }
 import ./menu { Menu, Night }
 import ./shares { shortfall, trips_change_no_share }
 import ./supplies { is_lost }
@@ -14,7 +14,7 @@ pub spec fn kept_night(menu: Menu, plan: Plan, today: Int, at: Size) -> Night? {
 }
 
 // Whether `after` has just the purchases of `plan`, each for the night that it keeps.
-pub spec fn are_kept(menu: Menu, plan: Plan, today: Int, after: Purchases) -> Bool {
+pub spec fn are_kept(menu: Menu, plan: Plan, today: Int, after: PurchaseNights) -> Bool {
   every at: Size { after.get(at) == kept_night(menu, plan, today, at) }
 }
 

@@ -48,9 +48,9 @@ pub fn with_shopping(week: Week) -> Plan {
     }
   }
 
-  bought = with_purchases(week)
-  plan = with_top_ups(week, bought)
-  proof top_ups_finish_the_job(week, bought, plan)
+  replaced = with_purchases(week)
+  plan = with_top_ups(week, replaced)
+  proof top_ups_finish_the_job(week, replaced, plan)
   plan
 }
 
@@ -140,20 +140,20 @@ pub spec fn is_topped_up(week: Week, plan: Plan, lines: Size, stock: Stocks) -> 
     }
 }
 
-fn with_top_ups(week: Week, bought: Plan) -> Plan {
-  proved require misses_nothing(week, bought)
-  claim is_finish_of(week, bought, result)
+fn with_top_ups(week: Week, replaced: Plan) -> Plan {
+  proved require misses_nothing(week, replaced)
+  claim is_finish_of(week, replaced, result)
 
   var stocks = week.plan.stock
-  for at, grams in top_ups(week, bought) {
-    invariant is_topped_up(week, bought, at, stocks)
+  for at, grams in top_ups(week, replaced) {
+    invariant is_topped_up(week, replaced, at, stocks)
 
     if grams == 0 { continue }
     prove every earlier in 0..at {
       week.menu.draws[earlier].portion != week.menu.draws[at].portion
-        or top_up(week, bought, earlier) == 0
+        or top_up(week, replaced, earlier) == 0
     } by {
-      one_top_up_for_a_portion(week, bought, earlier, at)
+      one_top_up_for_a_portion(week, replaced, earlier, at)
     }
 
     edit stock = stocks.get(week.menu.draws[at].portion)
@@ -164,7 +164,7 @@ fn with_top_ups(week: Week, bought: Plan) -> Plan {
     stock.topped_up += grams
   }
 
-  Plan { ..bought, stock: stocks }
+  Plan { ..replaced, stock: stocks }
 }
 
 // Buys the soonest draw that's missing and then looks again, since that often mends the rest of the
@@ -329,73 +329,73 @@ proof fn later_purchases_change_nothing(menu: Menu, plan: Plan, other: Plan, at:
 // A draw that's topped up gets the last gram of its portion, before and after. So no other draw's
 // share changes.
 
-spec fn misses_nothing(week: Week, bought: Plan) -> Bool {
-  identical(bought.stock, week.plan.stock)
-    and every at in 0..week.menu.draws.size { not week.will_miss(bought, at) }
+spec fn misses_nothing(week: Week, replaced: Plan) -> Bool {
+  identical(replaced.stock, week.plan.stock)
+    and every at in 0..week.menu.draws.size { not week.will_miss(replaced, at) }
 }
 
-spec fn is_finish_of(week: Week, bought: Plan, plan: Plan) -> Bool {
-  plan.nights == bought.nights
-    and identical(plan.bought, bought.bought)
-    and is_topped_up(week, bought, week.menu.draws.size, plan.stock)
+spec fn is_finish_of(week: Week, replaced: Plan, plan: Plan) -> Bool {
+  plan.nights == replaced.nights
+    and identical(plan.bought, replaced.bought)
+    and is_topped_up(week, replaced, week.menu.draws.size, plan.stock)
 }
 
-proof fn one_top_up_for_a_portion(week: Week, bought: Plan, at: Size, other: Size) {
+proof fn one_top_up_for_a_portion(week: Week, replaced: Plan, at: Size, other: Size) {
   spec menu = week.menu
 
-  require misses_nothing(week, bought), at < other < menu.draws.size
+  require misses_nothing(week, replaced), at < other < menu.draws.size
 
   claim menu.draws[at].portion != menu.draws[other].portion
-    or top_up(week, bought, at) == 0
-    or top_up(week, bought, other) == 0
+    or top_up(week, replaced, at) == 0
+    or top_up(week, replaced, other) == 0
 
-  if top_up(week, bought, at) > 0 and top_up(week, bought, other) > 0 {
-    a_draw_counts_after_its_turn(menu, bought, at, turn_of(menu, bought, other))
-    a_draw_counts_after_its_turn(menu, bought, other, turn_of(menu, bought, at))
-    what_a_draw_gets(menu, bought, at)
-    what_a_draw_gets(menu, bought, other)
+  if top_up(week, replaced, at) > 0 and top_up(week, replaced, other) > 0 {
+    a_draw_counts_after_its_turn(menu, replaced, at, turn_of(menu, replaced, other))
+    a_draw_counts_after_its_turn(menu, replaced, other, turn_of(menu, replaced, at))
+    what_a_draw_gets(menu, replaced, at)
+    what_a_draw_gets(menu, replaced, other)
   }
 }
 
-proof fn a_top_up_helps_only_its_draw(week: Week, bought: Plan, plan: Plan, at: Size) {
+proof fn a_top_up_helps_only_its_draw(week: Week, replaced: Plan, plan: Plan, at: Size) {
   spec menu = week.menu
 
-  require misses_nothing(week, bought), is_finish_of(week, bought, plan), at < menu.draws.size
+  require misses_nothing(week, replaced), is_finish_of(week, replaced, plan), at < menu.draws.size
 
-  claim has_run_out(menu, bought, at) == has_run_out(menu, plan, at)
-  claim shortfall(menu, plan, at) == shortfall(menu, bought, at) - top_up(week, bought, at)
+  claim has_run_out(menu, replaced, at) == has_run_out(menu, plan, at)
+  claim shortfall(menu, plan, at) == shortfall(menu, replaced, at) - top_up(week, replaced, at)
 
   portion = menu.draws[at].portion
-  own = turn_of(menu, bought, at)
-  if has_share(menu, bought, at) {
-    what_a_draw_gets(menu, bought, at)
+  own = turn_of(menu, replaced, at)
+  if has_share(menu, replaced, at) {
+    what_a_draw_gets(menu, replaced, at)
     what_a_draw_gets(menu, plan, at)
   }
 
   lines = range_list(0, menu.draws.size)
   if lines.find_where(
-    other => menu.draws[other].portion == portion and top_up(week, bought, other) > 0
+    other => menu.draws[other].portion == portion and top_up(week, replaced, other) > 0
   ) is some(topped) {
-    a_top_up_changes_no_earlier_turn(week, bought, plan, topped, turn_of(menu, bought, topped))
-    if turn_of(menu, bought, topped).is_before(own) {
+    a_top_up_changes_no_earlier_turn(week, replaced, plan, topped, turn_of(menu, replaced, topped))
+    if turn_of(menu, replaced, topped).is_before(own) {
       what_a_draw_gets(menu, plan, topped)
-      a_draw_counts_after_its_turn(menu, bought, topped, own)
+      a_draw_counts_after_its_turn(menu, replaced, topped, own)
       a_draw_counts_after_its_turn(menu, plan, topped, own)
-      prove has_run_out(menu, bought, at) and has_run_out(menu, plan, at)
+      prove has_run_out(menu, replaced, at) and has_run_out(menu, plan, at)
 
       // A draw that came later would get none, and so would have been bought whole.
-      prove not has_share(menu, bought, at)
+      prove not has_share(menu, replaced, at)
     } else {
-      a_top_up_changes_no_earlier_turn(week, bought, plan, topped, own)
-      if has_share(menu, bought, at) and at != topped {
-        a_draw_counts_after_its_turn(menu, bought, at, turn_of(menu, bought, topped))
-        prove shortfall(menu, plan, at) == shortfall(menu, bought, at)
-        prove top_up(week, bought, at) == 0
+      a_top_up_changes_no_earlier_turn(week, replaced, plan, topped, own)
+      if has_share(menu, replaced, at) and at != topped {
+        a_draw_counts_after_its_turn(menu, replaced, at, turn_of(menu, replaced, topped))
+        prove shortfall(menu, plan, at) == shortfall(menu, replaced, at)
+        prove top_up(week, replaced, at) == 0
       }
     }
   } else {
-    prove plan.stock.get(portion) == bought.stock.get(portion)
-    later_turns_change_nothing(menu, bought, plan, portion, own)
+    prove plan.stock.get(portion) == replaced.stock.get(portion)
+    later_turns_change_nothing(menu, replaced, plan, portion, own)
   }
 }
 
@@ -403,61 +403,63 @@ proof fn a_top_up_helps_only_its_draw(week: Week, bought: Plan, plan: Plan, at: 
 // there was by its night, which the top-up doesn't change.
 proof fn a_top_up_changes_no_earlier_turn(
   week: Week,
-  bought: Plan,
+  replaced: Plan,
   plan: Plan,
   topped: Size,
   turn: Turn,
 ) {
   spec menu = week.menu
 
-  require misses_nothing(week, bought), is_finish_of(week, bought, plan), topped < menu.draws.size
-  require top_up(week, bought, topped) > 0, not turn_of(menu, bought, topped).is_before(turn)
+  require misses_nothing(week, replaced),
+    is_finish_of(week, replaced, plan),
+    topped < menu.draws.size
+  require top_up(week, replaced, topped) > 0, not turn_of(menu, replaced, topped).is_before(turn)
 
   spec portion = menu.draws[topped].portion
-  spec ahead = served_ahead(menu, bought, topped)
+  spec ahead = served_ahead(menu, replaced, topped)
 
-  claim has_share(menu, bought, topped)
-    and bought.stock.get(portion) is some(was)
+  claim has_share(menu, replaced, topped)
+    and replaced.stock.get(portion) is some(was)
     and plan.stock.get(portion) is some(now)
     and now.had == was.had
-    and was.had.size <= nights_before(menu, bought, topped)
-    and served_before(menu, bought, portion, turn) <= ahead < was.grams() < now.grams()
+    and was.had.size <= nights_before(menu, replaced, topped)
+    and served_before(menu, replaced, portion, turn) <= ahead < was.grams() < now.grams()
     and now.grams() == ahead + menu.draws[topped].grams
-  claim served_before(menu, plan, portion, turn) == served_before(menu, bought, portion, turn)
+  claim served_before(menu, plan, portion, turn) == served_before(menu, replaced, portion, turn)
 
-  prove not week.will_miss(bought, topped) and has_share(menu, bought, topped)
-  what_a_draw_gets(menu, bought, topped)
-  serving_only_grows(menu, bought, portion, turn, turn_of(menu, bought, topped))
-  prove bought.stock.get(portion) is some(was)
+  prove not week.will_miss(replaced, topped) and has_share(menu, replaced, topped)
+  what_a_draw_gets(menu, replaced, topped)
+  serving_only_grows(menu, replaced, portion, turn, turn_of(menu, replaced, topped))
+  prove replaced.stock.get(portion) is some(was)
     and plan.stock.get(portion) is some(now)
     and now.had == was.had
-    and was.had.size <= nights_before(menu, bought, topped)
+    and was.had.size <= nights_before(menu, replaced, topped)
     and ahead < was.grams() < now.grams()
     and now.grams() == ahead + menu.draws[topped].grams
   prove every at in 0..menu.draws.size {
-    if asks(menu, bought, portion, turn, at) > 0 {
-      gone = served_ahead(menu, bought, at)
-      share_after(menu, bought, at, gone) == share_after(menu, plan, at, gone)
+    if asks(menu, replaced, portion, turn, at) > 0 {
+      gone = served_ahead(menu, replaced, at)
+      share_after(menu, replaced, at, gone) == share_after(menu, plan, at, gone)
     }
   } by {
-    what_a_draw_gets(menu, bought, at)
-    a_draw_counts_after_its_turn(menu, bought, at, turn_of(menu, bought, topped))
+    what_a_draw_gets(menu, replaced, at)
+    a_draw_counts_after_its_turn(menu, replaced, at, turn_of(menu, replaced, topped))
   }
 
-  later_turns_change_nothing(menu, bought, plan, portion, turn)
+  later_turns_change_nothing(menu, replaced, plan, portion, turn)
 }
 
-proof fn top_ups_finish_the_job(week: Week, bought: Plan, plan: Plan) {
+proof fn top_ups_finish_the_job(week: Week, replaced: Plan, plan: Plan) {
   spec menu = week.menu
 
-  require misses_nothing(week, bought), is_finish_of(week, bought, plan)
-  require bought.nights == week.plan.nights, keeps_purchases(menu, week.plan, bought)
+  require misses_nothing(week, replaced), is_finish_of(week, replaced, plan)
+  require replaced.nights == week.plan.nights, keeps_purchases(menu, week.plan, replaced)
   require every item: Size {
-    if is_added(week, bought, item) { is_needed(week, bought, item) }
+    if is_added(week, replaced, item) { is_needed(week, replaced, item) }
   }
 
   claim week.is_mended_by(plan)
-  claim every at in 0..menu.draws.size { top_up(week, plan, at) == top_up(week, bought, at) }
+  claim every at in 0..menu.draws.size { top_up(week, plan, at) == top_up(week, replaced, at) }
   claim every at in 0..menu.draws.size {
     if nights_before(menu, week.plan, at) < week.next_night {
       shortfall(menu, plan, at) == shortfall(menu, week.plan, at)
@@ -473,31 +475,31 @@ proof fn top_ups_finish_the_job(week: Week, bought: Plan, plan: Plan) {
   }
 
   prove every at in 0..menu.draws.size {
-    has_run_out(menu, bought, at) == has_run_out(menu, plan, at)
-      and shortfall(menu, plan, at) == shortfall(menu, bought, at) - top_up(week, bought, at)
+    has_run_out(menu, replaced, at) == has_run_out(menu, plan, at)
+      and shortfall(menu, plan, at) == shortfall(menu, replaced, at) - top_up(week, replaced, at)
   } by {
-    a_top_up_helps_only_its_draw(week, bought, plan, at)
+    a_top_up_helps_only_its_draw(week, replaced, plan, at)
   }
 
   prove every other: Plan {
     every item in 0..menu.draws.size {
       if leaves_off(week, plan, item, other) {
-        agree_before(menu, bought, other, turn_of(menu, bought, item))
+        agree_before(menu, replaced, other, turn_of(menu, replaced, item))
       }
     }
   } by {
-    later_purchases_empty_nothing(menu, plan, other, turn_of(menu, bought, item))
+    later_purchases_empty_nothing(menu, plan, other, turn_of(menu, replaced, item))
   }
 
   prove every at in 0..menu.draws.size { not week.will_miss(plan, at) } by {
-    later_purchases_change_nothing(menu, bought, plan, at)
+    later_purchases_change_nothing(menu, replaced, plan, at)
   }
 
   prove every at, draw in menu.draws {
-    if bought.night_of(draw.dinner) is some(night) and Int(night) < week.next_night {
-      shortfall(menu, bought, at) == shortfall(menu, week.plan, at)
+    if replaced.night_of(draw.dinner) is some(night) and Int(night) < week.next_night {
+      shortfall(menu, replaced, at) == shortfall(menu, week.plan, at)
     }
   } by {
-    passed_shares_stand(week, bought, at)
+    passed_shares_stand(week, replaced, at)
   }
 }

@@ -179,6 +179,7 @@ pub spec fn Week.is_short_under(self, plan: Plan) -> Bool {
   }
 }
 
+// This is only about grams. `needs_mending` asks about every kind of loss.
 pub fn Week.runs_short(self, plan: Plan) -> Bool {
   claim result == @is_short_under(plan)
 

@@ -3,14 +3,14 @@ import json
 import keys
 import random
 import server/scenarios { Reply }
-import ../bought
 import ../kitchen/fridge { Report, record }
 import ../kitchen/menu { Night }
 import ../kitchen/model
 import ../kitchen/week { Week }
 import ../main { with_server }
 import ../offers
-import ../report
+import ../purchases { purchases }
+import ../replies
 import ./requests { add_account, begin_week, first_monday, move, report_on, skip, test_keys }
 import ./setups { pass_time, publish_random_menu }
 
@@ -19,10 +19,10 @@ with Keys, KeyChecks = test_keys()
 
 fn expect_shown(reply: Reply, week: Week) {
   expect reply.json_at("skipped") == json.encode(Night.all.filter(night => week.skipped.has(night)))
-  expect reply.json_at("meals") == json.encode(report.meals(week.menu, week.plan))
-  expect reply.json_at("fridge") == json.encode(report.fridge_lines(week, first_monday))
-  expect reply.json_at("purchases") == json.encode(bought.purchases(week))
-  expect reply.json_at("losses") == json.encode(report.losses(week.menu, week.plan))
+  expect reply.json_at("meals") == json.encode(replies.meals(week.menu, week.plan))
+  expect reply.json_at("fridge") == json.encode(replies.fridge_lines(week, first_monday))
+  expect reply.json_at("purchases") == json.encode(purchases(week))
+  expect reply.json_at("losses") == json.encode(replies.losses(week.menu, week.plan))
   expect reply.json_at("offers") == json.encode(offers.for_week(week))
 }
 

@@ -1,11 +1,15 @@
 // Tells a subscriber what their coming dinners get from the lists that they've accepted, and when
 // to buy it.
+import json { Json }
 import ./kitchen/chains { Plan }
 import ./kitchen/menu { Menu, Night }
 import ./kitchen/shares { are_shortfalls, grams_served, served_ahead, shortfall, shortfalls }
 import ./kitchen/supplies { Supply, is_lost, is_safe, is_supply_of, supplies }
 import ./kitchen/week { Week }
-import ./offers { Purchase }
+
+// What one take gets from a shop. Its `night` is the one that it ages from, which may be before its
+// dinner's. A top-up shows its dinner's.
+pub data Purchase is Json { food: Text, grams: Int, night: Night, dinner: Text, top_up: Bool }
 
 // The grams of a take that would be in the kitchen if I never went shopping. A line's own grams are
 // shared out before its top-ups.
