@@ -4,7 +4,9 @@ import json { Json }
 import sha256
 import ./kitchen/chains { Plan }
 import ./kitchen/menu { Menu, Night }
-import ./kitchen/purchase_nights { are_kept, is_settled, settle, settling_changes_no_meal }
+import ./kitchen/purchase_nights {
+  are_kept_nights, is_settled, nights_aged_from, settling_changes_no_meal,
+}
 import ./kitchen/reorder { is_in_order, may_offer, reordered }
 import ./kitchen/shares { are_open_from, shortfall }
 import ./kitchen/shopping { is_added, is_listed, is_topped_up, listed, top_up, top_ups }
@@ -25,14 +27,13 @@ data Figures is Json { set_aside: Int, topped_up: Int, removed: Int }
 
 // A week with no reports has the ids that it had before there were any. Each purchase is spelled
 // with the night that it ages from, so that an id doesn't change just because that day comes.
-fn spelled_out(menu: Menu, take plan: Plan) -> Text {
-  settle(menu, edit plan, today: Night.all.size)
+fn spelled_out(menu: Menu, plan: Plan) -> Text {
   figures = plan.stock.map((at, stock) => {
     (at, Figures { set_aside: stock.set_aside, topped_up: stock.topped_up, removed: stock.removed })
   })
 
   stock = if figures.is_empty() { "" } else { json.encode(figures) }
-  json.encode(plan.nights) + json.encode(plan.bought) + stock
+  json.encode(plan.nights) + json.encode(nights_aged_from(menu, plan)) + stock
 }
 
 pub data NoSuchOffer {}
@@ -110,7 +111,7 @@ spec fn is_adopted(week: Week, order: Plan, after: Plan) -> Bool {
 
   after.nights == order.nights
     and after.stock == order.stock
-    and are_kept(week.menu, order, week.today, after.bought)
+    and are_kept_nights(week.menu, order, week.today, after.bought)
 }
 
 proof fn an_order_is_as_offered(week: Week, order: Plan, after: Week) {

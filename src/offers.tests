@@ -1,8 +1,8 @@
 import random
-import ./kitchen/chains { PurchaseNights }
 import ./kitchen/fridge { Report, record }
 import ./kitchen/menu { Night }
 import ./kitchen/model
+import ./kitchen/purchase_nights { PurchaseNights }
 import ./kitchen/samples { roast_week }
 import ./kitchen/shares { Stock, shortfalls }
 

@@ -3,6 +3,7 @@
 import json { Json }
 import ./kitchen/chains { Plan }
 import ./kitchen/menu { Menu, Night }
+import ./kitchen/purchase_nights { ages_from }
 import ./kitchen/shares { are_shortfalls, grams_served, served_ahead, shortfall, shortfalls }
 import ./kitchen/supplies { Supply, is_lost, is_safe, is_supply_of, supplies }
 import ./kitchen/week { Week }
@@ -98,11 +99,10 @@ fn entry(week: Week, at: Size, night: Night, grams: Int) -> Purchase {
   }
 
   draw = week.menu.draws[at]
-  bought_for = week.plan.bought.get(at) else night
   Purchase {
     food: week.menu.food_of(draw),
     grams,
-    night: if Int(bought_for) < Int(night) { bought_for } else { night },
+    night: ages_from(week.plan.bought.get(at) else night, night),
     dinner: week.menu.dinners[draw.dinner].name,
     top_up: not week.plan.bought.has(at),
   }

@@ -14,7 +14,7 @@ import ./calendar { Monday }
 import ./kitchen/chains { Plan }
 import ./kitchen/fridge { Report, ReportRefusal }
 import ./kitchen/menu { Night }
-import ./kitchen/purchase_nights { are_kept }
+import ./kitchen/purchase_nights { are_kept_nights }
 import ./kitchen/shares { ReportedGrams, Stocks, are_opened }
 import ./kitchen/week { MoveRefusal, Week }
 import ./menu_form { find_portion }
@@ -73,7 +73,7 @@ fn WeekRow.load(self, edit tx: Tx) -> Week {
       @holds(saved, result.skipped, result.pinned)
         and result.plan.nights == saved.nights
         and are_opened(saved.stock, result.next_night, result.plan.stock)
-        and are_kept(result.menu, saved, result.today, result.plan.bought)
+        and are_kept_nights(result.menu, saved, result.today, result.plan.bought)
     }
   }
 

@@ -1,13 +1,12 @@
 // Follows each leftover from the dinner that first cooked it, through every dish that it goes into.
 import ./history { History, Lot }
 import ./menu { Menu, Night }
+import ./purchase_nights { PurchaseNights, ages_from }
 import ./shares { Stocks, are_shortfalls, gets_none, shortfalls }
 
 // One way to cook a menu. `nights` has each dinner's night, or none if it isn't cooked. `bought`
-// has the draws that are replaced by food from a shop, each with the night that it was bought for,
-// or with an earlier one on which it was needed.
+// has the draws that are replaced by food from a shop, and `stock` the portions that have a report.
 pub data Plan { nights: List<Night?>, bought: PurchaseNights = Map(), stock: Stocks = Map() }
-pub type PurchaseNights = Map<Size, Night>
 
 // Whether it has a place for each of the menu's dinners, and no two share a night.
 pub spec fn Plan.is_for(self, menu: Menu) -> Bool {
@@ -321,8 +320,7 @@ fn history_of(menu: Menu, plan: Plan, pots: [Pot], at: Size) -> History? {
   draw = menu.draws[at]
   night = try plan.night_of(draw.dinner)
   if plan.bought.get(at) is some(bought_for) {
-    first_night = if Int(night) < Int(bought_for) { night } else { bought_for }
-    return freshly_cooked(menu, draw.portion, first_night)
+    return freshly_cooked(menu, draw.portion, ages_from(bought_for, night))
   }
 
   cooked_on = try plan.night_of(menu.source_of(draw))

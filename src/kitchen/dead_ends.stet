@@ -2,8 +2,9 @@
 // a dinner gets its ingredients depends only on the nights of its lineage: itself, the dinners that
 // it draws on, and theirs in turn. So one failure rules out every order that has those nights.
 // Running short also depends on who else takes a share, so that's never recorded as a failure.
-import ./chains { Plan, PurchaseNights, is_served_alike, nights_before }
+import ./chains { Plan, is_served_alike, nights_before }
 import ./menu { Menu, Night }
+import ./purchase_nights { PurchaseNights }
 import ./shares { gets_none, shortfall }
 import ./week { Week, passed_shares_stand }
 

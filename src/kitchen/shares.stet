@@ -49,6 +49,7 @@ pub spec fn are_opened(before: Stocks, night: Int, after: Stocks) -> Bool {
 
 pub fn open_from(edit stocks: Stocks, night: Int) {
   claim are_opened(old stocks, night, stocks) and are_open_from(stocks, night)
+  claim if are_open_from(old stocks, night) { identical(stocks, old stocks) }
 
   for _, edit stock in stocks { stock.had.truncate(max(night, 0)) }
 }

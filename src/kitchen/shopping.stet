@@ -2,20 +2,21 @@
 // other leftovers and purchases that are lost.
 import ./chains { Plan, is_served_alike, nights_before }
 import ./menu { Menu, Night }
+import ./purchase_nights { rebuys_only_lost }
 import ./shares {
   Stocks, Turn, a_draw_counts_after_its_turn, asks, served_before, served_ahead, serving_only_grows,
   share_after, gets_none, has_share, later_turns_change_nothing, shortfall, shortfalls, turn_of,
   what_a_draw_gets,
 }
 import ./supplies { is_missing }
-import ./week { Week, keeps_purchases, passed_shares_stand }
+import ./week { Week, passed_shares_stand }
 
 // Returns the week's plan with some draws bought, or bought again, and some portions topped up. The
 // top-ups come last, since a draw that's bought whole frees its share. This settles the list's
 // items, and `with_trips` then settles when each is bought.
 pub fn with_shopping(week: Week) -> Plan {
   claim week.is_mended_by(result)
-  claim result.nights == week.plan.nights and keeps_purchases(week.menu, week.plan, result)
+  claim result.nights == week.plan.nights and rebuys_only_lost(week.menu, week.plan, result)
   claim if week.is_mended_by(week.plan) { result == week.plan }
 
   // Each item is bought for its dinner's night, and none for a dinner that's skipped or has passed.
@@ -171,7 +172,7 @@ fn with_top_ups(week: Week, replaced: Plan) -> Plan {
 // chain.
 fn with_purchases(week: Week) -> Plan {
   claim misses_nothing(week, result)
-  claim result.nights == week.plan.nights and keeps_purchases(week.menu, week.plan, result)
+  claim result.nights == week.plan.nights and rebuys_only_lost(week.menu, week.plan, result)
   claim if week.is_mended_by(week.plan) { identical(result, week.plan) }
   claim every item: Size {
     if is_added(week, result, item) {
@@ -183,7 +184,7 @@ fn with_purchases(week: Week) -> Plan {
   var plan = week.plan
   while week.next_missing(plan) is some(at) {
     invariant identical(plan.stock, week.plan.stock) and plan.nights == week.plan.nights
-    invariant keeps_purchases(week.menu, week.plan, plan)
+    invariant rebuys_only_lost(week.menu, week.plan, plan)
     invariant every item: Size {
       if is_added(week, plan, item) {
         is_needed(week, plan, item)
@@ -453,7 +454,7 @@ proof fn top_ups_finish_the_job(week: Week, replaced: Plan, plan: Plan) {
   spec menu = week.menu
 
   require misses_nothing(week, replaced), is_finish_of(week, replaced, plan)
-  require replaced.nights == week.plan.nights, keeps_purchases(menu, week.plan, replaced)
+  require replaced.nights == week.plan.nights, rebuys_only_lost(menu, week.plan, replaced)
   require every item: Size {
     if is_added(week, replaced, item) { is_needed(week, replaced, item) }
   }

@@ -2,18 +2,19 @@
 import ./chains { Plan, arrives, contains, nights_before }
 import ./history { Lot }
 import ./menu { Menu, Night }
+import ./purchase_nights { rebuys_only_lost }
 import ./shares { gets_none, shortfall, trips_change_no_share }
 import ./shopping {
   is_added, is_first_wanted_on, is_list_of, is_listed, is_topped_up, is_wanted_on, listed, top_up,
   with_shopping,
 }
 import ./supplies { is_lost, is_missing }
-import ./week { Week, keeps_purchases }
+import ./week { Week }
 
 // Returns the plan that accepting the list leads to.
 pub fn with_trips(week: Week) -> Plan {
   claim week.is_mended_by(result)
-  claim result.nights == week.plan.nights and keeps_purchases(week.menu, week.plan, result)
+  claim result.nights == week.plan.nights and rebuys_only_lost(week.menu, week.plan, result)
 
   // It has the same items, and changes only the nights that they're bought for.
   spec own = with_shopping(week)
@@ -236,7 +237,7 @@ proof fn the_first_trip_is_soonest(
 proof fn trips_keep_the_items(week: Week, own: Plan, plan: Plan) {
   spec menu = week.menu
 
-  require own.nights == week.plan.nights, keeps_purchases(menu, week.plan, own)
+  require own.nights == week.plan.nights, rebuys_only_lost(menu, week.plan, own)
   require is_bought_for_own_nights(week, own), is_on_trips(week, own, plan), week.is_mended_by(plan)
 
   claim every at in 0..menu.draws.size {

@@ -1,7 +1,9 @@
 // One subscriber's week of a menu, as their skips, moves and reports have left it.
 import ./chains { Plan, as_planned, nights_before }
 import ./menu { Menu, Night }
-import ./purchase_nights { are_kept, is_settled, kept_night, settle }
+import ./purchase_nights {
+  are_kept_nights, follows_kept_nights, is_settled, rebuys_only_lost, makes_nothing_younger, settle,
+}
 import ./shares {
   Turn, are_open_from, are_opened, has_share, is_opened, later_turns_change_nothing, open_from,
   shortfall, shortfalls, turn_of,
@@ -22,40 +24,8 @@ pub type Week {
   claim is_settled(@menu, @plan, @today)
   // Nothing that's done to a week changes its menu or its date, or forgets a purchase.
   claim every method { @menu == old @menu and @today == old @today }
-  claim every method { carries_purchases(@menu, @today, old @plan, @plan) }
+  claim every method { follows_kept_nights(@menu, @today, old @plan, @plan) }
   claim every method { makes_nothing_younger(@menu, @today, old @plan, @plan) }
-
-// Whether `after` has each of the purchases in `before`, for the night that it keeps unless it was
-// lost.
-pub spec fn carries_purchases(menu: Menu, today: Int, before: Plan, after: Plan) -> Bool {
-  every at, _ in before.bought {
-    after.bought.has(at)
-      and (is_lost(menu, before, at)
-        or after.bought.get(at)
-          == kept_night(menu, Plan { ..after, bought: before.bought }, today, at))
-  }
-}
-
-// Once a dinner's day has come, the food that I bought for it is dated no later than that day,
-// wherever the dinner goes next. No purchase gets a later date unless it's lost and bought again.
-pub spec fn makes_nothing_younger(menu: Menu, today: Int, before: Plan, after: Plan) -> Bool {
-  every at, draw in menu.draws {
-    if before.bought.get(at) is some(was) and not is_lost(menu, before, at) {
-      after.bought.get(at) is some(now)
-        and Int(now) <= Int(was)
-        and if before.night_of(draw.dinner) is some(night) and Int(night) <= today {
-          Int(now) <= Int(night)
-        }
-    }
-  }
-}
-
-// Whether `after` has each of the purchases in `before`, for the same night unless it was lost.
-pub spec fn keeps_purchases(menu: Menu, before: Plan, after: Plan) -> Bool {
-  every at, night in before.bought {
-    after.bought.get(at) is some(now) and (now == night or is_lost(menu, before, at))
-  }
-}
 
 // Whether there's a report on anything that the dinner of that day sets aside.
 pub spec fn has_report_on(menu: Menu, plan: Plan, day: Int) -> Bool {
@@ -75,6 +45,27 @@ fn first_to_come(menu: Menu, plan: Plan, today: Int) -> Int {
   }
 
   if has_report { today + 1 } else { today }
+}
+
+// Works out what follows from the plan and the date, and returns the first night that hasn't
+// passed. Whatever makes or changes a Week ends with this, though each step has work to do only for
+// some.
+fn catch_up(menu: Menu, edit plan: Plan, today: Int) -> Int {
+  claim plan.nights == old plan.nights
+  claim result == first_to_come(menu, old plan, today)
+    and result == first_to_come(menu, plan, today)
+  claim are_kept_nights(menu, old plan, today, plan.bought) and is_settled(menu, plan, today)
+  claim are_opened(old plan.stock, result, plan.stock) and are_open_from(plan.stock, result)
+  claim if is_settled(menu, old plan, today) { identical(plan.bought, old plan.bought) }
+  claim if are_open_from(old plan.stock, result) { identical(plan.stock, old plan.stock) }
+
+  // A dinner's day may have come, or the dinner may have been put on tonight.
+  settle(menu, edit plan, today)
+  next_night = first_to_come(menu, plan, today)
+
+  // A skip may have opened tonight again, or the clock that saved the week was ahead of this one.
+  open_from(edit plan.stock, next_night)
+  next_night
 }
 
 // Whether each dinner that's cooked has a night to itself, and that night isn't skipped.
@@ -114,18 +105,14 @@ pub fn Week.resume(
   claim result.menu == menu and result.today == today
   claim result.plan.nights == plan.nights
   claim are_opened(plan.stock, result.next_night, result.plan.stock)
-  claim are_kept(menu, plan, today, result.plan.bought)
+  claim are_kept_nights(menu, plan, today, result.plan.bought)
   claim if is_settled(menu, plan, today) and are_open_from(plan.stock, result.next_night) {
     result.plan == plan
   }
 
   claim identical(result.skipped, skipped) and identical(result.pinned, pinned)
 
-  settle(menu, edit plan, today)
-  next_night = first_to_come(menu, plan, today)
-
-  // The clock that saved it may have been ahead of this one.
-  open_from(edit plan.stock, next_night)
+  next_night = catch_up(menu, edit plan, today)
   Week { menu, plan, skipped, pinned, today, next_night }
 }
 
@@ -230,16 +217,15 @@ pub fn Week.needs_mending(self) -> Bool {
 }
 
 pub fn Week.adopt(edit self, take plan: Plan) {
-  proved require fits(@menu, @skipped, plan.nights), keeps_purchases(@menu, @plan, plan)
+  proved require fits(@menu, @skipped, plan.nights), rebuys_only_lost(@menu, @plan, plan)
   proved require are_open_from(plan.stock, first_to_come(@menu, plan, @today))
   claim @plan.nights == plan.nights and identical(@plan.stock, plan.stock)
-  claim are_kept(@menu, plan, @today, @plan.bought)
+  claim are_kept_nights(@menu, plan, @today, @plan.bought)
   claim if is_settled(@menu, plan, @today) { identical(@plan, plan) }
   claim identical(@skipped, old @skipped) and identical(@pinned, old @pinned)
 
   @plan = plan
-  settle(@menu, edit @plan, @today)
-  @next_night = first_to_come(@menu, @plan, @today)
+  @next_night = catch_up(@menu, edit @plan, @today)
 }
 
 // The night may have passed, since people often say that they didn't cook only the next morning.
@@ -277,8 +263,7 @@ pub fn Week.skip(edit self, night: Night) {
   }
 
   @skipped.add(night)
-  @next_night = first_to_come(@menu, @plan, @today)
-  open_from(edit @plan.stock, @next_night)
+  @next_night = catch_up(@menu, edit @plan, @today)
 }
 
 pub type MoveRefusal = night_passed | already_cooked | night_taken
@@ -312,7 +297,7 @@ pub fn Week.move(edit self, dinner: Size, to: Night) {
   }
 
   // It keeps each purchase and report, and each skip or move but one of the night that it goes to.
-  claim are_kept(@menu, Plan { ..@plan, bought: old @plan.bought }, @today, @plan.bought)
+  claim are_kept_nights(@menu, Plan { ..@plan, bought: old @plan.bought }, @today, @plan.bought)
   claim identical(@plan.stock, old @plan.stock)
   claim if succeeds {
     every night: Night {
@@ -341,6 +326,5 @@ pub fn Week.move(edit self, dinner: Size, to: Night) {
   @plan.nights[dinner] = to
   @pinned.add(dinner)
   _ = @skipped.swap_remove(to)
-  settle(@menu, edit @plan, @today)
-  @next_night = first_to_come(@menu, @plan, @today)
+  @next_night = catch_up(@menu, edit @plan, @today)
 }
