@@ -8,8 +8,9 @@ import ./kitchen/purchase_nights {
   are_kept_nights, is_settled, nights_aged_from, settling_changes_no_meal,
 }
 import ./kitchen/reorder { is_in_order, may_offer, reordered }
-import ./kitchen/shares { are_open_from, shortfall }
+import ./kitchen/shares { shortfall }
 import ./kitchen/shopping { is_added, is_listed, is_topped_up, listed, top_up, top_ups }
+import ./kitchen/stock { holds_end_by }
 import ./kitchen/supplies { is_lost }
 import ./kitchen/totals { Total, are_totals_of, grams_of, totals }
 import ./kitchen/trips { with_trips }
@@ -145,7 +146,7 @@ proof fn an_order_is_as_offered(week: Week, order: Plan, after: Week) {
 spec fn keeps_the_date(week: Week, plan: Plan) -> Bool {
   (if has_report_on(week.menu, week.plan, week.today) {
     has_report_on(week.menu, plan, week.today)
-  }) and are_open_from(plan.stock, week.next_night)
+  }) and holds_end_by(plan.stock, week.next_night)
 }
 
 proof fn a_list_keeps_the_date(week: Week, plan: Plan) {

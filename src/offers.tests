@@ -4,7 +4,8 @@ import ./kitchen/menu { Night }
 import ./kitchen/model
 import ./kitchen/purchase_nights { PurchaseNights }
 import ./kitchen/samples { roast_week }
-import ./kitchen/shares { Stock, shortfalls }
+import ./kitchen/shares { shortfalls }
+import ./kitchen/stock { Stock }
 
 // The claims are about one week at one moment. That an id which was shown earlier can't come to
 // mean something else rests on this.

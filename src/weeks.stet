@@ -15,7 +15,7 @@ import ./kitchen/chains { Plan }
 import ./kitchen/fridge { Report, ReportRefusal }
 import ./kitchen/menu { Night }
 import ./kitchen/purchase_nights { are_kept_nights }
-import ./kitchen/shares { ReportedGrams, Stocks, are_opened }
+import ./kitchen/stock { ReportedGrams, Stocks, have_holds_lifted }
 import ./kitchen/week { MoveRefusal, Week }
 import ./menu_form { find_portion }
 import ./menu_rows
@@ -55,7 +55,7 @@ data WeekRow is Row {
   stock: json.AsText<Stocks>,
 }
 
-spec fn WeekRow.holds(self, plan: Plan, skipped: Set<Night>, pinned: Set<Size>) -> Bool {
+spec fn WeekRow.matches(self, plan: Plan, skipped: Set<Night>, pinned: Set<Size>) -> Bool {
   @nights == plan.nights
     and (every at in @bought { plan.bought.has(at) })
     and (every at, night in plan.bought {
@@ -70,9 +70,9 @@ fn WeekRow.load(self, edit tx: Tx) -> Week {
   // The days since it was saved may have given a purchase an earlier night.
   claim if succeeds {
     any saved: Plan {
-      @holds(saved, result.skipped, result.pinned)
+      @matches(saved, result.skipped, result.pinned)
         and result.plan.nights == saved.nights
-        and are_opened(saved.stock, result.next_night, result.plan.stock)
+        and have_holds_lifted(saved.stock, result.next_night, result.plan.stock)
         and are_kept_nights(result.menu, saved, result.today, result.plan.bought)
     }
   }
@@ -97,7 +97,7 @@ fn update(
 ) -> WeekView {
   // The week that's shown is the one that was saved.
   claim before view(stored, shown) {
-    stored.holds(shown.plan, shown.skipped, shown.pinned)
+    stored.matches(shown.plan, shown.skipped, shown.pinned)
       and db.Tx.save<Weeks, sql.OneOwner, WeekRow>(after: stored) called
   }
 

@@ -2,7 +2,8 @@
 import ./history { History, Lot }
 import ./menu { Menu, Night }
 import ./purchase_nights { PurchaseNights, ages_from }
-import ./shares { Stocks, are_shortfalls, gets_none, shortfalls }
+import ./shares { are_shortfalls, gets_none, shortfalls }
+import ./stock { Stocks }
 
 // One way to cook a menu. `nights` has each dinner's night, or none if it isn't cooked. `bought`
 // has the draws that are replaced by food from a shop, and `stock` the portions that have a report.

@@ -6,11 +6,12 @@ import ./chains {
 import ./history { History }
 import ./menu { Menu, Night }
 import ./shares {
-  ReportedGrams, Stock, Turn, asks, served_ahead, share_after, a_draw_counts_after_its_turn,
-  serving_only_grows, equal_plans_share_alike, grams_served, has_share, later_turns_change_nothing,
+  Turn, asks, served_ahead, share_after, a_draw_counts_after_its_turn, serving_only_grows,
+  equal_plans_share_alike, grams_served, has_share, later_turns_change_nothing,
   no_more_is_asked_than_planned, no_more_is_served_than_there_is, served_before, shortfall,
   shortfalls, turn_of, what_a_draw_gets,
 }
+import ./stock { ReportedGrams, Stock, after_report }
 import ./supplies { is_lost }
 import ./week { Week }
 
@@ -207,16 +208,9 @@ pub fn record(edit week: Week, portion: Size, report: Report) {
   grams_over = line.used - (set_aside + line.stock.topped_up - removed)
   if grams_over > 0 { fail ReportRefusal.overdrawn(grams_over) }
 
-  var stock = Stock { ..copy line.stock, set_aside, removed }
-
-  // No dinner is short of a line that has no report, so only a later one has to hold grams back.
-  if stock.grams() > line.stock.grams() and week.plan.stock.has(portion) {
-    nights_passed = min(week.next_night, Night.all.size)
-    stock.had = List.filled_by(nights_passed, night => line.stock.grams_by(night))
-  }
-
   var plan = week.plan
-  plan.stock[portion] = stock
+  plan.stock[portion] =
+    after_report(week.plan.stock.get(portion), set_aside, removed, week.next_night)
   spec before = week
   week.adopt(plan)
   prove every at in 0..week.menu.draws.size {

@@ -4,6 +4,7 @@ import ./menu { Limits }
 import ./model
 import ./samples { roast_week, with_chicken }
 import ./shopping { with_shopping }
+import ./stock { Stock }
 
 fn portions_in(week: Week) -> List<Size> { lines(week).map(line => line.portion) }
 

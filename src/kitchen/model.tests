@@ -3,7 +3,7 @@
 import random
 import ./chains { Plan }
 import ./menu { Dinner, Draw, Limits, Menu, Night, Portion }
-import ./shares { Stock }
+import ./stock { Stock }
 import ./week { Week }
 
 data Label { limits: Limits, age: Int, reheats: Int }

@@ -1,7 +1,7 @@
 // Menus for the tests of this folder.
 import ./chains { Plan }
 import ./menu { Dinner, Draw, Limits, Menu, Portion }
-import ./shares { ReportedGrams, Stock }
+import ./stock { ReportedGrams, Stock }
 
 // The positions of `roast_week`'s dinners.
 pub const roast = 0

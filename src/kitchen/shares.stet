@@ -1,58 +1,6 @@
 // Shares out what's really left of each portion, among the dinners that take from it.
-import json { Json }
 import ./chains { Plan, nights_before }
 import ./menu { Menu, Night }
-
-pub type ReportedGrams = Int where 0 <= it <= 1_000_000
-
-// What the subscriber has reported of a portion, and bought to top it up. `had` has the grams that
-// there were by each night from Monday, for those that had passed when a report last added any.
-pub data Stock is Json {
-  set_aside: ReportedGrams,
-  topped_up: Size = 0,
-  removed: ReportedGrams = 0,
-  had: List<Size> = [],
-} where removed <= set_aside + topped_up
-
-// The portions that have a report. The others go by the planner's figures, of which a published
-// menu has enough, and so aren't rationed.
-pub type Stocks = Map<Size, Stock>
-
-// What there is for the menu's dinners.
-pub fn Stock.grams(self) -> Int { @set_aside + @topped_up - @removed }
-
-// How much of that there is for the dinners up to a night, which counts from 0 for Monday.
-pub fn Stock.grams_by(self, night: Int) -> Int {
-  claim 0 <= result <= @grams()
-
-  if @had.get(night) is some(then) { min(then, @grams()) } else { @grams() }
-}
-
-// Whether the dinners from that night on may have all that there is.
-pub spec fn are_open_from(stocks: Stocks, night: Int) -> Bool {
-  every _, stock in stocks { stock.had.size <= max(night, 0) }
-}
-
-// Whether `after` is `before`, but for what there was by that night and by later ones.
-pub spec fn is_opened(before: Stock?, night: Int, after: Stock?) -> Bool {
-  was = before else return after is none
-  after is some(now)
-    and now.set_aside == was.set_aside
-    and now.topped_up == was.topped_up
-    and now.removed == was.removed
-    and now.had == was.had[..min(max(night, 0), was.had.size)]
-}
-
-pub spec fn are_opened(before: Stocks, night: Int, after: Stocks) -> Bool {
-  every at: Size { is_opened(before.get(at), night, after.get(at)) }
-}
-
-pub fn open_from(edit stocks: Stocks, night: Int) {
-  claim are_opened(old stocks, night, stocks) and are_open_from(stocks, night)
-  claim if are_open_from(old stocks, night) { identical(stocks, old stocks) }
-
-  for _, edit stock in stocks { stock.had.truncate(max(night, 0)) }
-}
 
 // ## What a share means
 

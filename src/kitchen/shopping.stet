@@ -4,10 +4,11 @@ import ./chains { Plan, is_served_alike, nights_before }
 import ./menu { Menu, Night }
 import ./purchase_nights { rebuys_only_lost }
 import ./shares {
-  Stocks, Turn, a_draw_counts_after_its_turn, asks, served_before, served_ahead, serving_only_grows,
+  Turn, a_draw_counts_after_its_turn, asks, served_before, served_ahead, serving_only_grows,
   share_after, gets_none, has_share, later_turns_change_nothing, shortfall, shortfalls, turn_of,
   what_a_draw_gets,
 }
+import ./stock { Stocks }
 import ./supplies { is_missing }
 import ./week { Week, passed_shares_stand }
 
@@ -159,10 +160,7 @@ fn with_top_ups(week: Week, replaced: Plan) -> Plan {
 
     edit stock = stocks.get(week.menu.draws[at].portion)
       else panic("only a portion that has a report runs short")
-
-    // These can't reach a passed dinner. If one is short while a coming dinner gets some, then
-    // `had` already holds it to what there was.
-    stock.topped_up += grams
+    stock.top_up(grams)
   }
 
   Plan { ..replaced, stock: stocks }

@@ -1,8 +1,8 @@
 import random
 import ./menu { Draw, Limits, Menu }
 import ./model
-import ./shares { Stock }
 import ./samples { risotto, roast_week, taco_week, with_chicken }
+import ./stock { Stock }
 
 test "buying the soup's chicken also saves the risotto" {
   var week = Week.begin(roast_week(), today: 0)

@@ -4,10 +4,8 @@ import ./menu { Menu, Night }
 import ./purchase_nights {
   are_kept_nights, follows_kept_nights, is_settled, rebuys_only_lost, makes_nothing_younger, settle,
 }
-import ./shares {
-  Turn, are_open_from, are_opened, has_share, is_opened, later_turns_change_nothing, open_from,
-  shortfall, shortfalls, turn_of,
-}
+import ./shares { Turn, has_share, later_turns_change_nothing, shortfall, shortfalls, turn_of }
+import ./stock { has_holds_lifted, have_holds_lifted, holds_end_by, lift_holds }
 import ./supplies { is_lost, is_missing, supplies }
 
 pub type Week {
@@ -20,7 +18,7 @@ pub type Week {
 }
   claim fits(@menu, @skipped, @plan.nights)
   claim @next_night == if has_report_on(@menu, @plan, @today) { @today + 1 } else { @today }
-  claim are_open_from(@plan.stock, @next_night)
+  claim holds_end_by(@plan.stock, @next_night)
   claim is_settled(@menu, @plan, @today)
   // Nothing that's done to a week changes its menu or its date, or forgets a purchase.
   claim every method { @menu == old @menu and @today == old @today }
@@ -55,16 +53,16 @@ fn catch_up(menu: Menu, edit plan: Plan, today: Int) -> Int {
   claim result == first_to_come(menu, old plan, today)
     and result == first_to_come(menu, plan, today)
   claim are_kept_nights(menu, old plan, today, plan.bought) and is_settled(menu, plan, today)
-  claim are_opened(old plan.stock, result, plan.stock) and are_open_from(plan.stock, result)
+  claim have_holds_lifted(old plan.stock, result, plan.stock) and holds_end_by(plan.stock, result)
   claim if is_settled(menu, old plan, today) { identical(plan.bought, old plan.bought) }
-  claim if are_open_from(old plan.stock, result) { identical(plan.stock, old plan.stock) }
+  claim if holds_end_by(old plan.stock, result) { identical(plan.stock, old plan.stock) }
 
   // A dinner's day may have come, or the dinner may have been put on tonight.
   settle(menu, edit plan, today)
   next_night = first_to_come(menu, plan, today)
 
   // A skip may have opened tonight again, or the clock that saved the week was ahead of this one.
-  open_from(edit plan.stock, next_night)
+  lift_holds(edit plan.stock, next_night)
   next_night
 }
 
@@ -104,9 +102,9 @@ pub fn Week.resume(
   require fits(menu, skipped, plan.nights)
   claim result.menu == menu and result.today == today
   claim result.plan.nights == plan.nights
-  claim are_opened(plan.stock, result.next_night, result.plan.stock)
+  claim have_holds_lifted(plan.stock, result.next_night, result.plan.stock)
   claim are_kept_nights(menu, plan, today, result.plan.bought)
-  claim if is_settled(menu, plan, today) and are_open_from(plan.stock, result.next_night) {
+  claim if is_settled(menu, plan, today) and holds_end_by(plan.stock, result.next_night) {
     result.plan == plan
   }
 
@@ -218,7 +216,7 @@ pub fn Week.needs_mending(self) -> Bool {
 
 pub fn Week.adopt(edit self, take plan: Plan) {
   proved require fits(@menu, @skipped, plan.nights), rebuys_only_lost(@menu, @plan, plan)
-  proved require are_open_from(plan.stock, first_to_come(@menu, plan, @today))
+  proved require holds_end_by(plan.stock, first_to_come(@menu, plan, @today))
   claim @plan.nights == plan.nights and identical(@plan.stock, plan.stock)
   claim are_kept_nights(@menu, plan, @today, @plan.bought)
   claim if is_settled(@menu, plan, @today) { identical(@plan, plan) }
@@ -252,7 +250,7 @@ pub fn Week.skip(edit self, night: Night) {
     if is_skipped {
       not @plan.stock.has(at)
     } else {
-      is_opened((old @plan.stock).get(at), @next_night, @plan.stock.get(at))
+      has_holds_lifted((old @plan.stock).get(at), @next_night, @plan.stock.get(at))
     }
   }
 

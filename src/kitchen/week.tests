@@ -1,5 +1,5 @@
-import ./shares { Stock }
 import ./samples { risotto, roast, roast_week, soup, with_chicken }
+import ./stock { Stock }
 
 test "a skip takes that night's dinner off the week, and a move puts it back" {
   var week = Week.begin(roast_week(), today: 0)
