@@ -13,7 +13,7 @@ import ./access { Subscriber, Weeks }
 import ./calendar { Monday }
 import ./kitchen/chains { Plan }
 import ./kitchen/fridge { Report, ReportRefusal }
-import ./kitchen/menu { Night }
+import ./kitchen/menu { Night, week_end }
 import ./kitchen/purchase_nights { are_kept_nights }
 import ./kitchen/stock { ReportedGrams, Stocks, have_holds_lifted }
 import ./kitchen/week { MoveRefusal, Week }
@@ -176,7 +176,7 @@ data NewWeek is Json { menu_id: Int, starts_on: Monday, time_zone: Text = "UTC" 
 fn begin_week(caller: Subscriber, edit tx: Tx, new: NewWeek) -> Created<WeekView> {
   days = calendar.days_since(new.starts_on, new.time_zone, Clock.now())
   today = error.check_field("time_zone", days, "must be a zone such as Europe/Paris")
-  if today >= Night.all.size { fail error.conflict("That week is over.", code: "week_over") }
+  if today >= week_end { fail error.conflict("That week is over.", code: "week_over") }
 
   weeks = access.own_weeks(caller)
   if row.required(tx.one<Int>("select count(*) from {weeks}")) >= max_weeks_per_subscriber {

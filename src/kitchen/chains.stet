@@ -1,6 +1,6 @@
 // Follows each leftover from the dinner that first cooked it, through every dish that it goes into.
 import ./history { History, Lot }
-import ./menu { Menu, Night }
+import ./menu { Menu, Night, week_end }
 import ./purchase_nights { PurchaseNights, ages_from }
 import ./shares { are_shortfalls, gets_none, shortfalls }
 import ./stock { Stocks }
@@ -278,11 +278,11 @@ pub fn follow_portions(menu: Menu, plan: Plan) -> List<History?> {
 }
 
 fn fill_pots(menu: Menu, plan: Plan) -> List<Pot> {
-  claim has_pots_before(menu, plan, result, Night.all.size)
+  claim has_pots_before(menu, plan, result, week_end)
 
   short = shortfalls(menu, plan)
   var pots = List.filled(menu.dinners.size, Pot.lacks_something)
-  for night in 0..Night.all.size {
+  for night in 0..week_end {
     invariant has_pots_before(menu, plan, pots, night)
 
     for dinner in 0..menu.dinners.size {

@@ -4,7 +4,7 @@ import ./chains {
   stock_changes_no_lot,
 }
 import ./history { History }
-import ./menu { Menu, Night }
+import ./menu { Menu, Night, week_end }
 import ./shares {
   Turn, asks, served_ahead, share_after, a_draw_counts_after_its_turn, serving_only_grows,
   equal_plans_share_alike, grams_served, has_share, later_turns_change_nothing,
@@ -47,7 +47,7 @@ pub spec fn is_line_of(week: Week, line: Line) -> Bool {
     and line.stock == stock_of(week, line.portion)
     and line.used == used_of(week, line.portion)
     and line.used + line.reserved
-      == served_before(menu, plan, line.portion, Turn { night: 7, line: 0 })
+      == served_before(menu, plan, line.portion, Turn { night: week_end, line: 0 })
     and is_history_of_portion(menu, plan, line.portion, line.history)
 }
 
@@ -57,7 +57,7 @@ pub proof fn no_line_is_overdrawn(week: Week, line: Line) {
   claim line.used >= 0 and line.reserved >= 0 and line.used + line.reserved <= line.stock.grams()
 
   (menu, plan) = (week.menu, week.plan)
-  (now, end) = (Turn { night: week.next_night, line: 0 }, Turn { night: 7, line: 0 })
+  (now, end) = (Turn { night: week.next_night, line: 0 }, Turn { night: week_end, line: 0 })
   no_more_is_served_than_there_is(menu, plan, line.portion, end)
   serving_only_grows(menu, plan, line.portion, now, end)
 
@@ -120,7 +120,7 @@ pub fn lines(week: Week) -> List<Line> {
       if plan.night_of(portion.dinner) != some(night) { continue }
       history = histories[at] else continue
       used = grams_served(menu, plan, short, at, before: week.next_night)
-      reserved = grams_served(menu, plan, short, at, before: Night.all.size) - used
+      reserved = grams_served(menu, plan, short, at, before: week_end) - used
       found.push(Line { portion: at, night, stock: stock_of(week, at), used, reserved, history })
     }
   }
@@ -175,9 +175,10 @@ pub fn record(edit week: Week, portion: Size, report: Report) {
 
   // What it adds is never for a night that has passed, even if an earlier one is skipped later.
   claim if succeeds and (old week.plan.stock).has(portion) {
-    week.plan.stock.get(portion) is some(now) and every night in 0..min(old week.next_night, 7) {
-      now.grams_by(night) == min(was.grams_by(night), now.grams())
-    }
+    week.plan.stock.get(portion) is some(now)
+      and every night in 0..min(old week.next_night, week_end) {
+        now.grams_by(night) == min(was.grams_by(night), now.grams())
+      }
   }
 
   claim every other: Size {
@@ -244,7 +245,7 @@ proof fn what_was_used_stays_used(before: Week, after: Week, portion: Size, at: 
   require after.plan.stock.get(portion) is some(stock)
     and stock.grams() >= used_of(before, portion)
     and if before.plan.stock.get(portion) is some(was) {
-      every night in 0..min(before.next_night, 7) {
+      every night in 0..min(before.next_night, week_end) {
         stock.grams_by(night) == min(was.grams_by(night), stock.grams())
       }
     } else {

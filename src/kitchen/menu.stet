@@ -7,6 +7,10 @@ pub type Night = monday | tuesday | wednesday | thursday | friday | saturday | s
 pub Night is Json
 pub Night is Row
 
+// Nights are also counted from 0 for Monday, and this is the count that comes after Sunday.
+pub const week_end = Night.all.size
+expect week_end == 7
+
 pub type Grams = Int where 1 <= it <= 1_000_000
 pub type Limit = Int where 0 <= it <= 1_000
 
@@ -88,14 +92,4 @@ pub fn Menu.overdrawn(self) -> List<Size> {
   }
 
   found
-}
-
-// Skipping, moving and shopping only change which draws are served. Whichever those are, no portion
-// runs out.
-pub proof fn no_portion_runs_out(menu: Menu, portion: Size, is_served: fn(Draw) -> Bool) {
-  require menu.has_enough(), portion < menu.portions.size
-  claim menu.draws
-      .filter(draw => draw.portion == portion and is_served(draw))
-      .sum(draw => draw.grams)
-    <= menu.portions[portion].grams
 }

@@ -1,6 +1,6 @@
 // Shares out what's really left of each portion, among the dinners that take from it.
 import ./chains { Plan, nights_before }
-import ./menu { Menu, Night }
+import ./menu { Menu, Night, week_end }
 
 // ## What a share means
 
@@ -46,7 +46,8 @@ pub spec fn share_after(menu: Menu, plan: Plan, at: Size, gone: Int) -> Int {
   min(draw.grams, max(stock.grams_by(nights_before(menu, plan, at)) - gone, 0))
 }
 
-// What the draws before `turn` take of `portion`, one after another.
+// What the draws before `turn` take of `portion`, one after another. It always equals
+// `served_before`, but that's a sum of shares, and so can't be used to say what a share is.
 spec fn gone_before(menu: Menu, plan: Plan, portion: Size, turn: Turn) -> Int {
   opaque
 
@@ -90,6 +91,8 @@ pub spec fn gets(menu: Menu, plan: Plan, portion: Size, turn: Turn, at: Int) -> 
   if asked > 0 { asked - shortfall(menu, plan, at) } else { 0 }
 }
 
+// `gone_before` as a sum over the draws, which is the form that claims and proofs use.
+// `what_is_gone_was_served` shows that the two agree.
 pub spec fn served_before(menu: Menu, plan: Plan, portion: Size, turn: Turn) -> Int {
   opaque
 
@@ -129,7 +132,7 @@ pub fn shortfalls(menu: Menu, plan: Plan) -> List<Int> {
   if plan.stock.is_empty() { return short }
 
   var served = List.filled(menu.portions.size, 0)
-  for night in 0..Night.all.size {
+  for night in 0..week_end {
     for at, draw in menu.draws {
       invariant is_shared_until(menu, plan, Turn { night, line: at }, served, short)
 
@@ -222,7 +225,8 @@ pub proof fn no_more_is_served_than_there_is(menu: Menu, plan: Plan, portion: Si
   }
 }
 
-// `shortfall` is opaque, which keeps its sum out of the proofs that don't need it.
+// Restates `shortfall`, which is opaque, by what's been served ahead of the draw. So no other proof
+// has to know of `gone_before`.
 pub proof fn what_a_draw_gets(menu: Menu, plan: Plan, at: Size) {
   require has_share(menu, plan, at)
   claim shortfall(menu, plan, at)
@@ -256,7 +260,10 @@ pub proof fn equal_plans_share_alike(menu: Menu, plan: Plan, other: Plan, at: Si
   require plan.stock.get(menu.draws[at].portion) == other.stock.get(menu.draws[at].portion)
   claim shortfall(menu, plan, at) == shortfall(menu, other, at)
 
-  later_turns_change_nothing(menu, plan, other, menu.draws[at].portion, Turn { night: 7, line: 0 })
+  later_turns_change_nothing(menu, plan, other, menu.draws[at].portion, Turn {
+    night: week_end,
+    line: 0,
+  })
 }
 
 // It doesn't matter to the shares which night a purchase is for.
@@ -267,19 +274,21 @@ pub proof fn trips_change_no_share(menu: Menu, plan: Plan, other: Plan, at: Size
 
   if at < menu.draws.size {
     later_turns_change_nothing(menu, plan, other, menu.draws[at].portion, Turn {
-      night: 7,
+      night: week_end,
       line: 0,
     })
   }
 }
 
+// However its dinners are skipped, moved or bought for, a menu that has enough never asks for more
+// of a portion than its planner set aside.
 pub proof fn no_more_is_asked_than_planned(menu: Menu, plan: Plan, portion: Size, turn: Turn) {
   require menu.has_enough(), portion < menu.portions.size
   claim asked_before(menu, plan, portion, turn) <= menu.portions[portion].grams
 }
 
 pub proof fn serving_only_grows(menu: Menu, plan: Plan, portion: Size, turn: Turn, later: Turn) {
-  require not later.is_before(turn) or later.night >= Night.all.size
+  require not later.is_before(turn) or later.night >= week_end
   claim served_before(menu, plan, portion, turn) <= served_before(menu, plan, portion, later)
 }
 

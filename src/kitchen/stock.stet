@@ -4,7 +4,7 @@
 // A report that adds grams puts a hold on each night that has passed, at the grams that there were
 // by then. A hold is lifted if its night no longer counts as passed.
 import json { Json }
-import ./menu { Night }
+import ./menu { week_end }
 
 pub type ReportedGrams = Int where 0 <= it <= 1_000_000
 
@@ -46,7 +46,7 @@ pub fn after_report(
 
   var now = Stock { ..copy was, set_aside, removed }
   if now.grams() > was.grams() {
-    now.had = List.filled_by(min(next_night, Night.all.size), night => was.grams_by(night))
+    now.had = List.filled_by(min(next_night, week_end), night => was.grams_by(night))
   }
 
   now
