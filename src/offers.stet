@@ -8,10 +8,12 @@ import ./kitchen/purchase_nights {
   are_kept_nights, is_settled, nights_aged_from, settling_changes_no_meal,
 }
 import ./kitchen/reorder { is_in_order, may_offer, reordered }
+import ./kitchen/replacements { is_added }
 import ./kitchen/shares { shortfall }
-import ./kitchen/shopping { is_added, is_listed, is_topped_up, listed, top_up, top_ups }
+import ./kitchen/shopping { is_listed, listed }
 import ./kitchen/stock { holds_end_by }
 import ./kitchen/supplies { is_lost }
+import ./kitchen/top_ups { is_topped_up, top_up, top_ups }
 import ./kitchen/totals { Total, are_totals_of, grams_of, totals }
 import ./kitchen/trips { with_trips }
 import ./kitchen/week { Week, has_report_on, passed_shares_stand }

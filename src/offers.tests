@@ -1,6 +1,5 @@
 import random
 import ./kitchen/fridge { Report, record }
-import ./kitchen/menu { Night }
 import ./kitchen/model
 import ./kitchen/purchase_nights { PurchaseNights }
 import ./kitchen/samples { roast_week }

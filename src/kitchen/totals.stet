@@ -1,7 +1,9 @@
 // Adds up a shopping list: how much of each food to buy, and when.
 import ./chains { Plan }
 import ./menu { Night }
-import ./shopping { is_added, is_first_wanted_on, is_list_of, is_listed, listed, top_up, top_ups }
+import ./replacements { is_added }
+import ./shopping { is_first_wanted_on, is_list_of, is_listed, listed }
+import ./top_ups { top_up, top_ups }
 import ./week { Week }
 
 pub data Total { food: Text, grams: Int, night: Night }

@@ -3,12 +3,11 @@ import ./chains { Plan, arrives, contains, nights_before }
 import ./history { Lot }
 import ./menu { Menu, Night }
 import ./purchase_nights { rebuys_only_lost }
-import ./shares { gets_none, shortfall, trips_change_no_share }
-import ./shopping {
-  is_added, is_first_wanted_on, is_list_of, is_listed, is_topped_up, is_wanted_on, listed, top_up,
-  with_shopping,
-}
-import ./supplies { is_lost, is_missing }
+import ./replacements { is_added }
+import ./shares { shortfall, trips_change_no_share }
+import ./shopping { is_first_wanted_on, is_list_of, is_wanted_on, listed, with_shopping }
+import ./supplies { is_lost }
+import ./top_ups { is_topped_up, top_up }
 import ./week { Week }
 
 // Returns the plan that accepting the list leads to.

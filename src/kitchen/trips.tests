@@ -1,5 +1,5 @@
 import random
-import ./menu { Dinner, Draw, Limits, Menu }
+import ./menu { Dinner, Draw, Limits }
 import ./model
 import ./samples { risotto, soup, taco_week, tacos, with_chicken }
 
