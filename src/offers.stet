@@ -3,6 +3,7 @@ import codec
 import json { Json }
 import sha256
 import ./kitchen/chains { Plan }
+import ./kitchen/items { is_listed, listed }
 import ./kitchen/menu { Menu, Night }
 import ./kitchen/purchase_nights {
   are_kept_nights, is_settled, nights_aged_from, settling_changes_no_meal,
@@ -10,12 +11,11 @@ import ./kitchen/purchase_nights {
 import ./kitchen/reorder { is_in_order, may_offer, reordered }
 import ./kitchen/replacements { is_added }
 import ./kitchen/shares { shortfall }
-import ./kitchen/shopping { is_listed, listed }
+import ./kitchen/shopping { with_shopping_list }
 import ./kitchen/stock { holds_end_by }
 import ./kitchen/supplies { is_lost }
 import ./kitchen/top_ups { is_topped_up, top_up, top_ups }
 import ./kitchen/totals { Total, are_totals_of, grams_of, totals }
-import ./kitchen/trips { with_trips }
 import ./kitchen/week { Week, has_report_on, passed_shares_stand }
 
 // Offers aren't stored. An id stands for the plan before and after, so it stops matching if the
@@ -73,7 +73,7 @@ pub fn accept(edit week: Week, id: Str) {
 
   if not week.needs_mending() { fail NoSuchOffer {} }
 
-  shopping = with_trips(week)
+  shopping = with_shopping_list(week)
   prove leaves_the_past(week, shopping)
   proof a_list_keeps_the_date(week, shopping)
   prove is_settled(week.menu, shopping, week.today)
@@ -181,7 +181,8 @@ pub fn for_week(week: Week) -> Offers {
   claim (result.shopping is none) == week.is_mended_by(week.plan)
   claim (result.order is none) == (week.is_mended_by(week.plan) or reordered(week) is none)
   claim if result.shopping is some(shopping) {
-    shopping.id == offer_id(week, with_trips(week)) and shopping.shows(week, with_trips(week))
+    shopping.id == offer_id(week, with_shopping_list(week))
+      and shopping.shows(week, with_shopping_list(week))
   }
 
   claim if result.order is some(order) {
@@ -194,7 +195,7 @@ pub fn for_week(week: Week) -> Offers {
   if not week.needs_mending() { return Offers { order: none, shopping: none } }
   Offers {
     order: reordered(week).map(plan => order_offer(week, plan)),
-    shopping: shopping_offer(week, with_trips(week)),
+    shopping: shopping_offer(week, with_shopping_list(week)),
   }
 }
 

@@ -131,7 +131,7 @@ test "bought food is as old as a receipt that's dated by the list, or by the day
       before = copy week
       take_a_step(edit rng, edit week)
 
-      if week.plan == with_trips(before) {
+      if week.plan == with_shopping_list(before) {
         for at, night in week.plan.bought {
           if before.plan.bought.get(at) != some(night) { receipts[at] = night }
         }

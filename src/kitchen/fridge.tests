@@ -1,10 +1,8 @@
 import random
-import ./chains { Plan }
+import ./items { with_items }
 import ./menu { Limits }
 import ./model
 import ./samples { roast_week, with_chicken }
-import ./shopping { with_shopping }
-import ./stock { Stock }
 
 fn portions_in(week: Week) -> List<Size> { lines(week).map(line => line.portion) }
 
@@ -35,7 +33,7 @@ test "a report replaces the figures that it gives, and keeps the others" {
   expect stock_of(week, 0) == Stock { set_aside: 500, removed: 20, had: [470] }
 
   record(edit week, 0, Report { set_aside: 350 })
-  week.adopt(with_shopping(week))
+  week.adopt(with_items(week))
   record(edit week, 0, Report { set_aside: 0 })
   expect stock_of(week, 0) == Stock { set_aside: 0, topped_up: 70, removed: 20, had: [470] }
   expect record(edit week, 0, Report { removed: 71 }) fails :overdrawn(1)
@@ -70,7 +68,7 @@ test "in a plain kitchen, no report or top-up changes a tub's age or a past dinn
     before = model.random_week_with_reports(edit rng, 2 + rng.below(6))
     var week = copy before
     if rng.below(3) == 0 {
-      week.adopt(Plan { ..copy week.plan, stock: with_shopping(week).stock })
+      week.adopt(Plan { ..copy week.plan, stock: with_items(week).stock })
     } else {
       report = Report { set_aside: rng.below(12), removed: rng.below(4) }
       record(edit week, rng.below(week.menu.portions.size), report) catch _ { continue }

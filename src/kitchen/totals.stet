@@ -1,8 +1,8 @@
 // Adds up a shopping list: how much of each food to buy, and when.
 import ./chains { Plan }
+import ./items { is_first_wanted_on, is_list_of, is_listed, listed }
 import ./menu { Night }
 import ./replacements { is_added }
-import ./shopping { is_first_wanted_on, is_list_of, is_listed, listed }
 import ./top_ups { top_up, top_ups }
 import ./week { Week }
 

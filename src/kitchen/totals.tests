@@ -1,8 +1,8 @@
 import ./menu { Limits, Portion }
 import ./samples { taco_week, with_chicken }
-import ./trips { with_trips }
+import ./shopping { with_shopping_list }
 
-fn offered(week: Week) -> List<Total> { totals(week, with_trips(week)) }
+fn offered(week: Week) -> List<Total> { totals(week, with_shopping_list(week)) }
 
 fn chicken(grams: Int, night: Night) -> Total { Total { food: "chicken", grams, night } }
 

@@ -1,52 +1,15 @@
 // Buys a shopping list's items for one food together, in as few trips as keep it fresh enough.
+// `itemized` is the plan from `with_items`, which buys each item for its own dinner's night.
 import ./chains { Plan, arrives, contains, nights_before }
 import ./history { Lot }
+import ./items { is_first_wanted_on, is_list_of, is_wanted_on, listed }
 import ./menu { Menu, Night }
 import ./purchase_nights { rebuys_only_lost }
 import ./replacements { is_added }
 import ./shares { shortfall, trips_change_no_share }
-import ./shopping { is_first_wanted_on, is_list_of, is_wanted_on, listed, with_shopping }
 import ./supplies { is_lost }
-import ./top_ups { is_topped_up, top_up }
+import ./top_ups { top_up }
 import ./week { Week }
-
-// Returns the plan that accepting the list leads to.
-pub fn with_trips(week: Week) -> Plan {
-  claim week.is_mended_by(result)
-  claim result.nights == week.plan.nights and rebuys_only_lost(week.menu, week.plan, result)
-
-  // It has the same items, and changes only the nights that they're bought for.
-  spec own = with_shopping(week)
-  claim is_on_trips(week, own, result)
-  claim every at in 0..week.menu.draws.size {
-    is_added(week, result, at) == is_added(week, own, at)
-      and top_up(week, result, at) == top_up(week, own, at)
-      and shortfall(week.menu, result, at) == shortfall(week.menu, own, at)
-  }
-
-  claim is_topped_up(week, result, week.menu.draws.size, result.stock)
-
-  // Nobody is sent shopping on a night that has passed, or after the dinner that it's for.
-  claim every at, draw in week.menu.draws {
-    if is_added(week, result, at) {
-      result.night_of(draw.dinner) is some(night)
-        and result.bought.get(at) is some(trip)
-        and week.next_night <= Int(trip) <= Int(night)
-    }
-  }
-
-  // Each food takes one trip, on the soonest of its nights, unless a dinner would then lose out.
-  claim every other: Plan {
-    if is_in_one_trip(week, own, other) and week.is_mended_by(other) {
-      every at in 0..week.menu.draws.size { result.bought.get(at) == other.bought.get(at) }
-    }
-  }
-
-  listed_plan = with_shopping(week)
-  plan = brought_forward(week, listed_plan)
-  proof trips_keep_the_items(week, listed_plan, plan)
-  plan
-}
 
 // Whether the plans differ only in that `sooner` has some purchases for earlier nights.
 spec fn is_bought_sooner(plan: Plan, sooner: Plan) -> Bool {
@@ -59,33 +22,33 @@ spec fn is_bought_sooner(plan: Plan, sooner: Plan) -> Bool {
   }
 }
 
-// Whether `plan` is `own`, with some of its items bought on a night that wants the same food.
-pub spec fn is_on_trips(week: Week, own: Plan, plan: Plan) -> Bool {
-  is_bought_sooner(own, plan) and every at: Size {
-    plan.bought.get(at) == own.bought.get(at)
+// Whether `plan` is `itemized`, with some of its items bought on a night that wants the same food.
+pub spec fn is_on_trips(week: Week, itemized: Plan, plan: Plan) -> Bool {
+  is_bought_sooner(itemized, plan) and every at: Size {
+    plan.bought.get(at) == itemized.bought.get(at)
       or (week.menu.draws.get(at) is some(draw)
-        and is_added(week, own, at)
+        and is_added(week, itemized, at)
         and plan.bought.get(at) is some(trip)
-        and is_wanted_on(week, own, week.menu.portions[draw.portion].food, trip))
+        and is_wanted_on(week, itemized, week.menu.portions[draw.portion].food, trip))
   }
 }
 
-// Whether `plan` is `own`, with each item bought on the soonest night that wants its food.
-spec fn is_in_one_trip(week: Week, own: Plan, plan: Plan) -> Bool {
-  is_on_trips(week, own, plan) and every at, draw in week.menu.draws {
-    if is_added(week, own, at) {
+// Whether `plan` is `itemized`, with each item bought on the soonest night that wants its food.
+pub spec fn is_in_one_trip(week: Week, itemized: Plan, plan: Plan) -> Bool {
+  is_on_trips(week, itemized, plan) and every at, draw in week.menu.draws {
+    if is_added(week, itemized, at) {
       plan.bought.get(at) is some(trip)
-        and is_first_wanted_on(week, own, week.menu.portions[draw.portion].food, trip)
+        and is_first_wanted_on(week, itemized, week.menu.portions[draw.portion].food, trip)
     }
   }
 }
 
-spec fn is_bought_for_own_nights(week: Week, own: Plan) -> Bool {
+pub spec fn is_bought_for_own_nights(week: Week, itemized: Plan) -> Bool {
   every at, draw in week.menu.draws {
-    if is_added(week, own, at) {
-      own.night_of(draw.dinner) is some(night)
+    if is_added(week, itemized, at) {
+      itemized.night_of(draw.dinner) is some(night)
         and Int(night) >= week.next_night
-        and own.bought.get(at) == some(night)
+        and itemized.bought.get(at) == some(night)
     }
   }
 }
@@ -95,13 +58,13 @@ data Trip { food: Text, night: Night }
 // Whether the trips are in order, each is for an item's night, and no item comes before them all.
 spec fn are_trips_for(
   week: Week,
-  own: Plan,
+  itemized: Plan,
   items: [(Night, Size)],
   done: Size,
   trips: [Trip],
 ) -> Bool {
   menu = week.menu
-  (every trip in trips { is_wanted_on(week, own, trip.food, trip.night) })
+  (every trip in trips { is_wanted_on(week, itemized, trip.food, trip.night) })
     and (every later in 0..trips.size {
       every earlier in 0..later { Int(trips[earlier].night) <= Int(trips[later].night) }
     })
@@ -118,26 +81,26 @@ spec fn are_trips_for(
 
 // Each item joins the soonest trip for its food that it would keep from, or else begins one on its
 // own night.
-fn brought_forward(week: Week, own: Plan) -> Plan {
-  proved require week.is_mended_by(own), is_bought_for_own_nights(week, own)
-  claim week.is_mended_by(result) and is_on_trips(week, own, result)
+pub fn brought_forward(week: Week, itemized: Plan) -> Plan {
+  proved require week.is_mended_by(itemized), is_bought_for_own_nights(week, itemized)
+  claim week.is_mended_by(result) and is_on_trips(week, itemized, result)
   claim every other: Plan {
-    if is_in_one_trip(week, own, other) and week.is_mended_by(other) {
+    if is_in_one_trip(week, itemized, other) and week.is_mended_by(other) {
       every at in 0..week.menu.draws.size { result.bought.get(at) == other.bought.get(at) }
     }
   }
 
-  items = listed(week, own)
-  var plan = copy own, trips = List<Trip>()
+  items = listed(week, itemized)
+  var plan = copy itemized, trips = List<Trip>()
   for done, (night, at) in items {
-    invariant week.is_mended_by(plan) and is_on_trips(week, own, plan)
-    invariant are_trips_for(week, own, items, done, trips)
+    invariant week.is_mended_by(plan) and is_on_trips(week, itemized, plan)
+    invariant are_trips_for(week, itemized, items, done, trips)
     invariant every line in done..items.size {
-      plan.bought.get(items[line].1) == own.bought.get(items[line].1)
+      plan.bought.get(items[line].1) == itemized.bought.get(items[line].1)
     }
 
     invariant every other: Plan {
-      if is_in_one_trip(week, own, other) and week.is_mended_by(other) {
+      if is_in_one_trip(week, itemized, other) and week.is_mended_by(other) {
         is_bought_sooner(plan, other) and every line in 0..done {
           plan.bought.get(items[line].1) == other.bought.get(items[line].1)
         }
@@ -147,16 +110,18 @@ fn brought_forward(week: Week, own: Plan) -> Plan {
     food = week.menu.food_of(week.menu.draws[at])
     joined = trips.first_where(trip => trip.food == food and keeps_from(week, plan, at, trip.night))
     prove every first: Night {
-      if is_first_wanted_on(week, own, food, first) {
+      if is_first_wanted_on(week, itemized, food, first) {
         (first == night and not trips.any(trip => trip.food == food))
           or (trips.first_where(trip => trip.food == food) is some(trip) and trip.night == first)
       }
     } by {
-      the_first_trip_is_soonest(week, own, items, done, trips, first)
+      the_first_trip_is_soonest(week, itemized, items, done, trips, first)
     }
 
     prove every other: Plan {
-      if is_in_one_trip(week, own, other) and week.is_mended_by(other) and plan.bought.has(at) {
+      if is_in_one_trip(week, itemized, other)
+          and week.is_mended_by(other)
+          and plan.bought.has(at) {
         other.bought.get(at) == some(joined?.night else night)
       }
     }
@@ -213,19 +178,19 @@ fn bought_on(take plan: Plan, at: Size, night: Night) -> Plan {
 
 proof fn the_first_trip_is_soonest(
   week: Week,
-  own: Plan,
+  itemized: Plan,
   items: [(Night, Size)],
   done: Size,
   trips: [Trip],
   first: Night,
 ) {
-  require is_list_of(week, own, items),
+  require is_list_of(week, itemized, items),
     done < items.size,
-    are_trips_for(week, own, items, done, trips)
+    are_trips_for(week, itemized, items, done, trips)
 
   spec food = week.menu.portions[week.menu.draws[items[done].1].portion].food
 
-  require is_first_wanted_on(week, own, food, first)
+  require is_first_wanted_on(week, itemized, food, first)
 
   claim (first == items[done].0 and not trips.any(trip => trip.food == food))
     or (trips.first_where(trip => trip.food == food) is some(trip) and trip.night == first)
@@ -233,21 +198,23 @@ proof fn the_first_trip_is_soonest(
 
 // ## Why only freshness is at stake
 
-proof fn trips_keep_the_items(week: Week, own: Plan, plan: Plan) {
+pub proof fn trips_keep_the_items(week: Week, itemized: Plan, plan: Plan) {
   spec menu = week.menu
 
-  require own.nights == week.plan.nights, rebuys_only_lost(menu, week.plan, own)
-  require is_bought_for_own_nights(week, own), is_on_trips(week, own, plan), week.is_mended_by(plan)
+  require itemized.nights == week.plan.nights, rebuys_only_lost(menu, week.plan, itemized)
+  require is_bought_for_own_nights(week, itemized),
+    is_on_trips(week, itemized, plan),
+    week.is_mended_by(plan)
 
   claim every at in 0..menu.draws.size {
-    is_added(week, plan, at) == is_added(week, own, at)
-      and top_up(week, plan, at) == top_up(week, own, at)
-      and shortfall(menu, plan, at) == shortfall(menu, own, at)
+    is_added(week, plan, at) == is_added(week, itemized, at)
+      and top_up(week, plan, at) == top_up(week, itemized, at)
+      and shortfall(menu, plan, at) == shortfall(menu, itemized, at)
   } by {
-    trips_change_no_share(menu, own, plan, at)
+    trips_change_no_share(menu, itemized, plan, at)
     trips_change_no_share(
       menu,
-      Plan { ..own, stock: week.plan.stock },
+      Plan { ..itemized, stock: week.plan.stock },
       Plan { ..plan, stock: week.plan.stock },
       at,
     )

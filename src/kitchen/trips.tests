@@ -1,11 +1,13 @@
 import random
+import ./items { with_items }
 import ./menu { Dinner, Draw, Limits }
 import ./model
 import ./samples { risotto, soup, taco_week, tacos, with_chicken }
+import ./shopping { with_shopping_list }
 
 // The nights that the list buys the soup's chicken and the tacos' for.
 fn chicken_nights(week: Week) -> (Night?, Night?) {
-  bought = with_trips(week).bought
+  bought = with_shopping_list(week).bought
   (bought.get(0), bought.get(2))
 }
 
@@ -53,7 +55,7 @@ test "an item joins the soonest trip that it would keep from" {
   week.move(risotto, :sunday)
   week.move(soup, :thursday)
   expect chicken_nights(week) == (:thursday, :tuesday)
-  expect with_trips(week).bought.get(3) == some(trip)
+  expect with_shopping_list(week).bought.get(3) == some(trip)
 }
 
 test "an earlier purchase keeps its night, and isn't a trip" {
@@ -76,12 +78,12 @@ test "food that doesn't keep overnight is bought on each dinner's night" {
 
 // Buys each food on the soonest of its nights, with no thought for how long anything keeps.
 fn in_one_trip(week: Week) -> Plan {
-  (menu, own) = (week.menu, with_shopping(week))
-  var plan = copy own
-  for (_, at) in listed(week, own) {
-    if not own.bought.has(at) { continue }
+  (menu, itemized) = (week.menu, with_items(week))
+  var plan = copy itemized
+  for (_, at) in listed(week, itemized) {
+    if not itemized.bought.has(at) { continue }
     food = menu.food_of(menu.draws[at])
-    alike = listed(week, own).filter(((_, other)) => menu.food_of(menu.draws[other]) == food)
+    alike = listed(week, itemized).filter(((_, other)) => menu.food_of(menu.draws[other]) == food)
     (soonest, _) = alike.min_by(((night, _)) => Int(night)) else panic("it's like itself")
     plan.bought[at] = soonest
   }
@@ -94,10 +96,10 @@ test "in a plain kitchen the trips feed everyone, with one for each food wheneve
   var rng = random.new(3), joined = 0, split = 0
   for _ in 0..5_000 {
     week = model.with_two_foods(model.any_week(edit rng, 2 + rng.below(6), has_reports))
-    (plan, simplest) = (with_trips(week), in_one_trip(week))
+    (plan, simplest) = (with_shopping_list(week), in_one_trip(week))
     expect model.feeds_everyone(week, plan)
     expect (plan == simplest) == model.feeds_everyone(week, simplest)
-    if plan != with_shopping(week) { joined += 1 }
+    if plan != with_items(week) { joined += 1 }
     if plan != simplest { split += 1 }
   }
 
