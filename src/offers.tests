@@ -1,5 +1,7 @@
 import random
+import ./kitchen/chains { Plan }
 import ./kitchen/fridge { Report, record }
+import ./kitchen/menu { Night }
 import ./kitchen/model
 import ./kitchen/shares { shortfalls }
 import ./kitchen/stock { Stock }

@@ -4,9 +4,10 @@
 // Running short also depends on who else takes a share, so that's never recorded as a failure.
 import ./chains { Plan, is_served_alike, nights_before }
 import ./menu { Menu, Night }
+import ./passed_nights { moves_no_passed_dinner, passed_shares_stand }
 import ./purchase_nights { PurchaseNights }
 import ./shares { gets_none, shortfall }
-import ./week { Week, passed_shares_stand }
+import ./week { Week }
 
 pub type DeadEnds { lineages: List<List<Size>>, failed: Set<(Size, List<Night?>)> = Set() }
 
@@ -35,7 +36,7 @@ spec fn is_dead_end(week: Week, members: [Size], nights: [Night?]) -> Bool {
 pub spec fn only_moves_coming(week: Week, plan: Plan) -> Bool {
   plan.bought == week.plan.bought
     and plan.stock == week.plan.stock
-    and week.keeps_passed_nights(plan)
+    and moves_no_passed_dinner(week, plan)
 }
 
 // Whether `members` has each dinner that any of them draws on.

@@ -1,5 +1,6 @@
 // Tops up each portion that a coming dinner gets some of, but not enough.
 import ./chains { Plan, nights_before }
+import ./passed_nights { passed_shares_stand }
 import ./purchase_nights { rebuys_only_lost }
 import ./replacements {
   agree_before, has_run_out, is_added, is_needed, later_purchases_change_nothing,
@@ -10,7 +11,7 @@ import ./shares {
   served_before, serving_only_grows, share_after, shortfall, shortfalls, turn_of, what_a_draw_gets,
 }
 import ./stock { Stocks }
-import ./week { Week, passed_shares_stand }
+import ./week { Week }
 
 // Returns `replaced`, with the top-ups that its coming dinners still need.
 pub fn with_top_ups(week: Week, replaced: Plan) -> Plan {

@@ -2,9 +2,9 @@
 import ./chains { Plan, as_planned, nights_before }
 import ./menu { Menu, Night }
 import ./purchase_nights {
-  are_kept_nights, follows_kept_nights, is_settled, rebuys_only_lost, makes_nothing_younger, settle,
+  are_kept_nights, follows_kept_nights, is_settled, makes_nothing_younger, rebuys_only_lost, settle,
 }
-import ./shares { Turn, has_share, later_turns_change_nothing, shortfall, shortfalls, turn_of }
+import ./shares { shortfall, shortfalls, turn_of }
 import ./stock { has_holds_lifted, have_holds_lifted, holds_end_by, lift_holds }
 import ./supplies { is_lost, is_missing, supplies }
 
@@ -115,38 +115,6 @@ pub fn Week.resume(
 }
 
 pub fn Week.has_passed(self, night: Night) -> Bool { Int(night) < @next_night }
-
-// Whether under `plan`, each night that has passed has the dinner that it had.
-pub spec fn Week.keeps_passed_nights(self, plan: Plan) -> Bool {
-  every dinner in 0..@menu.dinners.size {
-    (before, after) = (@plan.night_of(dinner), plan.night_of(dinner))
-    before == after
-      or ((if before is some(night) { Int(night) >= @next_night })
-        and (if after is some(night) { Int(night) >= @next_night }))
-  }
-}
-
-// Nothing that's moved or bought for a coming night takes grams from a dinner that has passed.
-pub proof fn passed_shares_stand(week: Week, plan: Plan, at: Size) {
-  spec menu = week.menu
-
-  require week.keeps_passed_nights(plan), plan.stock == week.plan.stock
-  require every other in 0..menu.draws.size {
-    if nights_before(menu, week.plan, other) < week.next_night {
-      plan.bought.has(other) == week.plan.bought.has(other)
-    }
-  }
-
-  require at < menu.draws.size
-  require plan.night_of(menu.draws[at].dinner) is some(night) and Int(night) < week.next_night
-
-  claim shortfall(menu, plan, at) == shortfall(menu, week.plan, at)
-
-  later_turns_change_nothing(menu, plan, week.plan, menu.draws[at].portion, Turn {
-    night: week.next_night,
-    line: 0,
-  })
-}
 
 // Whether under `plan`, every dinner that's still to come has all that it takes.
 pub spec fn Week.is_mended_by(self, plan: Plan) -> Bool {
