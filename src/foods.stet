@@ -9,10 +9,11 @@ import server/verbs { Verbs }
 import ./access { Planner, Subscriber }
 import ./kitchen/menu { Limit, Limits }
 import ./names { Name }
+import ./refusals
 
 pub fn add_routes(edit router: http.Router<Text>) {
   router.read("GET /foods", list_foods)
-  router.with_errors(with_existing_spelling, group => group.change("PUT /foods", set_limits))
+  router.with_errors(refusals.respond, group => group.change("PUT /foods", set_limits))
 }
 
 data Food is Json, Row { name: Name, keep_days: Limit, max_reheats: Limit }
@@ -46,21 +47,10 @@ fn find_twin(edit tx: Tx, name: Str) -> Text? {
   candidates.first_where(other => names.key(other) == key)
 }
 
-fn similar_food(existing: Str) -> error.Error {
-  refusal = error.conflict("That food has another spelling.", code: "similar_food")
-  error.with_sentence(refusal, `That food is already listed, as "{existing}".`, [
-    ("existing", copy existing),
-  ])
-}
-
-// An error's own message is logged, so it can't have a name in it.
-fn with_existing_spelling(_: http.Request, failure: error.Error) -> http.Response {
-  some((sentence, [("existing", name)])) = failure.sentence() else fail failure
-  body = json.object()
-    .text("error", sentence.replace(`{existing}`, name))
-    .text("code", failure.client_code())
-    .text("existing", name)
-  http.json(failure.status, body.finish())
+fn similar_food(existing: Text) -> error.Error {
+  logged = error.conflict("That food has another spelling.", code: "similar_food")
+  shown = "That food is already listed, as \"{existing}\"."
+  refusals.with_extra_field(logged, shown, "existing", existing)
 }
 
 // The limits of those foods that have any.

@@ -21,6 +21,7 @@ import ./menu_form { find_portion }
 import ./menu_rows
 import ./offers { Offers }
 import ./purchases { Purchase, purchases }
+import ./refusals
 import ./replies { FridgeLine, LostIngredient, Meal }
 
 // About twenty years of them.
@@ -35,7 +36,7 @@ pub fn add_routes(edit router: http.Router<Text>) {
   router.change("POST /weeks/:id/move", move_dinner)
   router.change("POST /weeks/:id/accept", accept_offer)
   router.with_errors(
-    with_grams_over,
+    refusals.respond,
     group => group.change("POST /weeks/:id/fridge", report_leftover),
   )
 }
@@ -264,20 +265,13 @@ fn report_leftover(caller: Subscriber, edit tx: Tx, id: Id<Weeks>, form: ReportF
 fn report_conflict(refusal: ReportRefusal) -> error.Error {
   match refusal {
     :not_in_fridge => error.conflict("That isn't in the fridge now.", code: "not_in_fridge")
-    :overdrawn(grams) => error.with_sentence(
-      error.conflict("That's less than the dinners that have passed have used.", code: "overdrawn"),
-      `That's {grams} g less than has been used. Raise set_aside or lower removed by {grams} g.`,
-      [("grams", "{grams}")],
-    )
+    :overdrawn(grams) => overdrawn(grams)
   }
 }
 
-// The library's errors have no room for a number of ours.
-fn with_grams_over(_: http.Request, failure: error.Error) -> http.Response {
-  some((sentence, [("grams", grams)])) = failure.sentence() else fail failure
-  body = json.object()
-    .text("error", sentence.replace(`{grams}`, grams))
-    .text("code", failure.client_code())
-    .int("grams_over", grams.to_int() else panic("it was written from a number"))
-  http.json(failure.status, body.finish())
+fn overdrawn(grams: Int) -> error.Error {
+  logged =
+    error.conflict("That's less than the dinners that have passed have used.", code: "overdrawn")
+  shown = "That's {grams} g less than has been used. Raise set_aside or lower removed by {grams} g."
+  refusals.with_extra_field(logged, shown, "grams_over", grams)
 }
