@@ -54,7 +54,8 @@ pub fn settle(menu: Menu, edit plan: Plan, today: Int) {
 }
 
 // ## The rule
-// This is all of it. Each definition after this one applies it, or checks it from another side.
+// Each definition after this one applies it, or checks it from another side. Until a night is kept,
+// `contains` in chains.stet says what the food ages from.
 
 // The night that a purchase keeps for good. That's its dinner's, once the dinner is on a night
 // before the one that it was bought for, and that day has come.

@@ -87,7 +87,7 @@ test "a saved purchase was bought for its dinner's night, or else for the planne
 
 // ## A dinner that's brought forward
 
-test "before the week begins, bought food ages from an earlier night only while its dinner is on it" {
+test "until that day comes, bought food ages from an earlier night only while its dinner is on it" {
   with_server(() => {
     (ann, week) = buy_chicken(roast_form(), next_monday)
     for (night, age, days_left) in [("wednesday", 2, 1), ("monday", 3, 0), ("wednesday", 2, 1)] {
