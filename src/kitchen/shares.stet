@@ -169,7 +169,6 @@ pub fn grams_served(
   proved require are_shortfalls(menu, plan, short)
   claim result == served_before(menu, plan, portion, Turn { night: before, line })
 
-  spec turn = Turn { night: before, line }
   var served = 0
   for at, draw in menu.draws {
     is_before = plan.night_of(draw.dinner) is some(night) and (Int(night), at) < (before, line)
@@ -179,7 +178,6 @@ pub fn grams_served(
       0
     }
 
-    prove grams == gets(menu, plan, portion, turn, at)
     served += grams
   }
 
